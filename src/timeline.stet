@@ -1,0 +1,123 @@
+// When each segment of one quality level plays. A repeated entry stays one Run, and its segments
+// are worked out as they're needed, so a repeat count in the billions costs nothing.
+import big { Integer }
+import ./fraction { Fraction }
+
+// DASH's media times and segment numbers are 64-bit, so this is one past the last of either.
+pub const limit: i128 = 0x1_0000_0000_0000_0000
+
+pub type Position = i128 where 0 <= it <= limit
+pub type Length = i128 where 1 <= it <= limit
+pub type Timescale = Int where 1 <= it <= 0xffff_ffff
+
+// Converts between a level's ticks and seconds from the start of the presentation. The tick
+// `offset` is at the start of the Period.
+pub data MediaClock { period_start: Fraction, offset: Position, timescale: Timescale }
+
+pub fn MediaClock.time_of(self, ticks: Position) -> Fraction {
+  // It's exactly period_start + (ticks - offset) / timescale.
+  claim result.top()
+    == @period_start.top() * @timescale + (ticks - @offset) * @period_start.bottom()
+  claim result.bottom() == @period_start.bottom() * @timescale
+
+  @period_start.plus(Fraction(ticks - @offset, @timescale))
+}
+
+pub fn MediaClock.seconds(self, ticks: Length) -> Fraction { Fraction(ticks, @timescale) }
+
+// Returns the first tick that isn't before `moment`, or none if that's outside 64 bits.
+pub fn MediaClock.next_tick(self, moment: Fraction) -> Position? {
+  elapsed = @period_start.minus(moment).times(@timescale).floor().neg()
+  Position.of(try elapsed.add(Integer.from_i128(@offset)).to_i128())
+}
+
+// Why a run ends where it does. Only a `listed` run's end is a promise. The others are forecasts,
+// which a later manifest may cut short by ending the Period.
+pub type Extent = listed | until_period_end | endless
+
+// Segments of one length that follow each other, from the tick `start` up to `end`. `number` is
+// the first one's.
+pub data Run { number: Position, start: Position, end: Position, length: Length, extent: Extent }
+  where start < end
+
+pub fn Run.count(self) -> i128 { (@end - @start) / @length }
+
+// An S element. A negative `repeats` repeats it until the next entry, or the end of the Period.
+pub data Entry {
+  line: Int = 0,
+  start: Position? = none,
+  number: Position? = none,
+  length: Length,
+  repeats: Int = 0,
+}
+
+// What the rest of the manifest says about a timeline's ends.
+pub data Bounds {
+  first_number: Position = 1,
+  last_number: Position? = none,
+  period_end: Position? = none,
+}
+
+pub table Flaw   | message: Str {
+  no_next_start  | "an S that follows a negative r needs a t"
+  number_reused  | "S@n is below the number of the segment before it"
+  beyond_64_bits | "the segments' times or numbers don't fit in 64 bits"
+}
+
+pub data BadEntry { line: Int, flaw: Flaw }
+
+fn count_to_reach(start: Position, end: Position, length: Length) -> i128 {
+  claim if start < end { (result - 1) * length < end - start <= result * length }
+  claim if start >= end { result == 0 }
+
+  if start < end { (end - start + length - 1) / length } else { 0 }
+}
+
+// Returns how many segments an entry stands for. `room` is the most that would fit in 64 bits.
+fn Entry.count(
+  self,
+  start: Position,
+  next: read Entry?,
+  period_end: Position?,
+  room: i128,
+) -> (i128, Extent) {
+  if @repeats >= 0 { return (i128(@repeats) + 1, :listed) }
+
+  if next is some(following) {
+    end = following.start else fail BadEntry { line: following.line, flaw: :no_next_start }
+    return (max(count_to_reach(start, end, @length), 1), :listed)
+  }
+
+  end = period_end else return (room, :endless)
+  (count_to_reach(start, end, @length), :until_period_end)
+}
+
+// Gives each entry its times and numbers. Numbers always rise, but times may jump either way.
+pub fn expand(entries: [Entry], bounds: Bounds) -> List<Run> {
+  var runs = List<Run>(), next_start: Position = 0, next_number = bounds.first_number
+  for index, entry in entries {
+    start = entry.start else next_start
+    number = entry.number else next_number
+    if index > 0 and number < next_number {
+      fail BadEntry { line: entry.line, flaw: :number_reused }
+    }
+
+    room = min((limit - start) / entry.length, limit - number)
+    (stated, extent) = entry.count(start, entries.get(index + 1), bounds.period_end, room)
+    count = if bounds.last_number is some(last) { min(stated, last - number + 1) } else { stated }
+    if count > room or room == 0 { fail BadEntry { line: entry.line, flaw: :beyond_64_bits } }
+    if count <= 0 { break }
+
+    next_start = start + count * entry.length
+    next_number = number + count
+    runs.push(Run {
+      number,
+      start,
+      end: next_start,
+      length: entry.length,
+      extent: if count < stated { :listed } else { extent },
+    })
+  }
+
+  runs
+}
