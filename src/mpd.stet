@@ -1,0 +1,87 @@
+// Reads an MPD document into a Manifest.
+import ./attributes { Invalid }
+import ./fraction { Fraction }
+import ./manifest { Manifest, Period }
+import ./xml { Element, Xml }
+
+// MPD, Period, AdaptationSet, Representation, SegmentTemplate, SegmentTimeline and S.
+const element_depth = 7
+
+pub fn read(document: [u8]) -> Manifest {
+  root = Xml.parse(document, element_depth) catch e {
+    fail Invalid { line: e.line, message: "bad XML: {e.message}" }
+  }
+
+  if root.name != "MPD" {
+    fail Invalid { line: root.line, message: "the root element is {root.name}, and not MPD" }
+  }
+
+  is_live = match root.attribute("type") else "static" {
+    "static" => false
+    "dynamic" => true
+    else => fail Invalid { line: root.line, message: "MPD@type isn't static or dynamic" }
+  }
+
+  Manifest {
+    is_live,
+    available_from: attributes.date(root, "availabilityStartTime"),
+    published: attributes.date(root, "publishTime"),
+    window_depth: attributes.duration(root, "timeShiftBufferDepth"),
+    periods: read_periods(root, is_live),
+  }
+}
+
+// A Period whose start is known. Its end may depend on the next one.
+data Placed { element: read Element, id: Text, start: Fraction, stated_end: Fraction? }
+
+fn place_periods(root: Element, is_live: Bool) -> List<Placed> {
+  count = root.children.count(child => child.name == "Period")
+  if count == 0 { fail attributes.missing(root, "Period") }
+
+  var placed = List<Placed>(), ids = Set<Text>(), next_start: Fraction? = Fraction(0)
+  for element in root.children {
+    if element.name != "Period" { continue }
+
+    // As a live window slides, only an id can tell one of several Periods from the others.
+    if is_live and count > 1 and element.attribute("id") is none {
+      fail attributes.missing(element, "id, which a live manifest needs")
+    }
+
+    id = if element.attribute("id") is some(given) { "{given}" } else { "#{placed.size + 1}" }
+    if ids.has(id) {
+      fail Invalid { line: element.line, message: "two Periods have the id {id}" }
+    }
+
+    ids.add(id)
+
+    start = attributes.duration(element, "start") else next_start else {
+      if is_live { continue }  // It has been announced early, and schedules nothing yet.
+      fail attributes.missing(element, "start, and the one before it has no duration")
+    }
+
+    stated_end =
+      attributes.duration(element, "duration").map(length => start.plus(length).in_lowest_terms())
+    next_start = stated_end
+    placed.push(Placed { element, id, start, stated_end })
+  }
+
+  placed
+}
+
+fn read_periods(root: Element, is_live: Bool) -> List<Period> {
+  placed = place_periods(root, is_live)
+  presentation_end = attributes.duration(root, "mediaPresentationDuration")
+  var periods = List<Period>()
+  for index, each in placed {
+    cutoff = placed.get(index + 1)?.start else presentation_end
+    end = if (each.stated_end, cutoff) is (some(stated), some(cut)) {
+      some(stated.earlier(cut))
+    } else {
+      each.stated_end else cutoff
+    }
+
+    periods.push(Period { id: each.id, start: each.start, end, stated_end: each.stated_end })
+  }
+
+  periods
+}
