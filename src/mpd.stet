@@ -2,6 +2,7 @@
 import ./attributes { Invalid }
 import ./fraction { Fraction }
 import ./manifest { Manifest, Period }
+import ./mpd_levels
 import ./xml { Element, Xml }
 
 // MPD, Period, AdaptationSet, Representation, SegmentTemplate, SegmentTimeline and S.
@@ -80,7 +81,14 @@ fn read_periods(root: Element, is_live: Bool) -> List<Period> {
       each.stated_end else cutoff
     }
 
-    periods.push(Period { id: each.id, start: each.start, end, stated_end: each.stated_end })
+    levels = mpd_levels.read(root, each.element, each.start, end)
+    periods.push(Period {
+      id: each.id,
+      start: each.start,
+      end,
+      stated_end: each.stated_end,
+      levels,
+    })
   }
 
   periods

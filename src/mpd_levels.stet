@@ -1,0 +1,178 @@
+// Reads a Period's Representations, each with what it inherits from the elements around it.
+import ./address { Template }
+import ./attributes { Invalid }
+import ./fraction { Fraction }
+import ./manifest { Addresses, Level }
+import ./timeline { Bounds, Entry, MediaClock, Run }
+import ./xml { Element }
+
+// Elements that inherit from each other, with the innermost first.
+data Scope { elements: List<read Element> } where elements.size > 0
+
+// Returns the element that decides an attribute. If none has it, that's the innermost.
+fn Scope.owner(self, name: Str) -> read Element {
+  @elements.first_where(element => element.attribute(name) is not none) else @elements[0]
+}
+
+fn Scope.text(self, name: Str) -> Str? { @owner(name).attribute(name) }
+fn Scope.unsigned(self, name: Str) -> u64? { attributes.unsigned(@owner(name), name) }
+
+const schemes = ["SegmentTemplate", "SegmentList", "SegmentBase"]
+
+// Returns the elements that describe a level's segments. The innermost one chooses the scheme, and
+// inherits only from others of its kind.
+fn Scope.segments(self) -> Scope? {
+  for element in @elements {
+    chosen = element.children.first_where(child => schemes.has(child.name)) else continue
+    var elements = List<read Element>()
+    for each in @elements {
+      if each.child(chosen.name) is some(found) { elements.push(found) }
+    }
+
+    return Scope { elements }
+  }
+
+  none
+}
+
+fn read_entry(element: Element) -> Entry {
+  // These attributes change what the others mean, so ignoring them would give wrong times.
+  if (attributes.unsigned(element, "k") else 1) != 1 or element.attribute("p") is not none {
+    fail Invalid { line: element.line, message: "S@k and S@p aren't supported" }
+  }
+
+  Entry {
+    line: element.line,
+    start: attributes.unsigned(element, "t"),
+    number: attributes.unsigned(element, "n"),
+    length: attributes.length(element, "d") else fail attributes.missing(element, "d"),
+    repeats: attributes.signed(element, "r") else 0,
+  }
+}
+
+// Returns the innermost timeline, or a fixed duration as a timeline of one entry. Returns none if
+// there's neither, which means a single segment.
+fn read_entries(segments: Scope, clock: MediaClock) -> List<Entry>? {
+  for element in segments.elements {
+    if element.child("SegmentTimeline") is some(list) {
+      var entries = List<Entry>()
+      for child in list.children {
+        if child.name == "S" { entries.push(read_entry(child)) }
+      }
+
+      return entries
+    }
+
+    if attributes.length(element, "duration") is some(length) {
+      return [Entry { line: element.line, start: clock.offset, length, repeats: -1 }]
+    }
+  }
+
+  none
+}
+
+fn read_runs(entries: [Entry], segments: Scope, clock: MediaClock, end: Fraction?) -> List<Run> {
+  var bounds = Bounds {
+    first_number: segments.unsigned("startNumber") else 1,
+    last_number: segments.unsigned("endNumber"),
+  }
+
+  if end is some(moment) {
+    bounds.period_end = clock.next_tick(moment.later(clock.period_start)) else fail Invalid {
+      line: segments.elements[0].line,
+      message: "the Period's end doesn't fit in 64 bits at this timescale",
+    }
+  }
+
+  timeline.expand(entries, bounds) catch e {
+    fail Invalid { line: e.line, message: e.flaw.message }
+  }
+}
+
+fn read_template(segments: Scope, name: Str, id: Str, bandwidth: u64?) -> Template? {
+  Template.parse(try segments.text(name), id, bandwidth) catch e {
+    fail Invalid { line: segments.owner(name).line, message: "{e.identifier} can't be filled in" }
+  }
+}
+
+fn read_initialization(segments: Scope, id: Str, bandwidth: u64?) -> Text? {
+  if read_template(segments, "initialization", id, bandwidth) is some(template) {
+    return template.fill(0, 0)
+  }
+
+  for element in segments.elements {
+    child = element.child("Initialization") else continue
+    return "{try child.attribute("sourceURL")}"
+  }
+
+  none
+}
+
+// Where there are several BaseURLs, they're mirrors, and the first is used.
+fn rebase(base: Str, element: Element) -> Text {
+  address.resolve(base, element.child("BaseURL")?.text else "")
+}
+
+fn read_level(scope: Scope, set: Size, base: Str, start: Fraction, end: Fraction?) -> Level {
+  element = scope.elements[0]
+  id = element.attribute("id") else fail attributes.missing(element, "id")
+  var level = Level {
+    id,
+    kind: scope.text("contentType") else (scope.text("mimeType") else "media").cut('/').0,
+    set,
+    base: rebase(base, element),
+    initialization: none,
+    addresses: :whole_file(""),
+    clock: MediaClock { period_start: start, offset: 0, timescale: 1 },
+    runs: [],
+  }
+
+  segments = scope.segments() else return level
+  bandwidth = scope.unsigned("bandwidth")
+  level.initialization = read_initialization(segments, id, bandwidth)
+  level.clock.offset = segments.unsigned("presentationTimeOffset") else 0
+  level.clock.timescale = attributes.timescale(segments.owner("timescale"), "timescale") else 1
+
+  scheme = segments.elements[0]
+  if scheme.name == "SegmentBase" { return level }
+
+  media =
+    read_template(segments, "media", id, bandwidth) else fail attributes.missing(scheme, "media")
+  if read_entries(segments, level.clock) is some(entries) {
+    level.addresses = :template(media)
+    level.runs = read_runs(entries, segments, level.clock, end)
+  } else {
+    level.addresses =
+      :whole_file(media.fill(segments.unsigned("startNumber") else 1, level.clock.offset))
+  }
+
+  level
+}
+
+pub fn read(root: Element, period: Element, start: Fraction, end: Fraction?) -> List<Level> {
+  period_base = rebase(rebase("", root), period)
+  var levels = List<Level>(), sets_by_id = Map<Text, Size>(), set_count: Size = 0
+  for set in period.children {
+    if set.name != "AdaptationSet" { continue }
+    set_count += 1
+    for element in set.children {
+      if element.name != "Representation" { continue }
+      scope = Scope { elements: [element, set, period] }
+      var level = read_level(scope, set_count, rebase(period_base, set), start, end)
+
+      // Ids should be unique in a Period, but some packagers start again in each set.
+      if sets_by_id.get(level.id) is some(other) and other != set_count {
+        level.id += " (set {set.attribute("id") else "#{set_count}"})"
+      }
+
+      if sets_by_id.has(level.id) {
+        fail Invalid { line: element.line, message: "two Representations have the id {level.id}" }
+      }
+
+      sets_by_id[level.id] = set_count
+      levels.push(level)
+    }
+  }
+
+  levels
+}
