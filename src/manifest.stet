@@ -2,7 +2,7 @@
 // seconds from the start of the presentation, and dates are seconds since 1970.
 import ./address { Template }
 import ./fraction { Fraction }
-import ./timeline { MediaClock, Run }
+import ./timeline { MediaClock, Run, Segment }
 
 pub data Manifest {
   is_live: Bool,
@@ -20,6 +20,13 @@ pub data Period {
   levels: List<Level>,
 }
 
+pub fn Period.has(self, moment: Fraction) -> Bool {
+  not moment.is_before(@start) and not (@end is some(end) and not moment.is_before(end))
+}
+
+// How a report names one of the Period's levels.
+pub fn Period.title_of(self, level: Level) -> Text { "period {@id}, {level.kind} {level.id}" }
+
 // A quality level, which DASH calls a Representation.
 pub data Level {
   id: Text,    // unique in its Period
@@ -34,3 +41,17 @@ pub data Level {
 
 // A `whole_file` lasts as long as its Period. Any index is inside the media, so it has no runs.
 pub type Addresses = template(Template) | whole_file(Text)
+
+// There's more than one where the timeline overlaps itself.
+pub fn Level.segments_at(self, moment: Fraction) -> List<Segment> {
+  tick = @clock.tick_at(moment) else return []
+  @runs.filter_map(run => run.segment_at(tick))
+}
+
+// The segment's address, before it's resolved against `base`.
+pub fn Level.address_of(self, segment: Segment) -> Text {
+  match @addresses {
+    :template(media) => media.fill(segment.number, segment.start)
+    :whole_file(file) => file
+  }
+}

@@ -25,6 +25,12 @@ pub fn MediaClock.time_of(self, ticks: Position) -> Fraction {
 
 pub fn MediaClock.seconds(self, ticks: Length) -> Fraction { Fraction(ticks, @timescale) }
 
+// Returns the last tick that isn't after `moment`, or none if that's outside 64 bits.
+pub fn MediaClock.tick_at(self, moment: Fraction) -> Position? {
+  elapsed = moment.minus(@period_start).times(@timescale).floor()
+  Position.of(try elapsed.add(Integer.from_i128(@offset)).to_i128())
+}
+
 // Returns the first tick that isn't before `moment`, or none if that's outside 64 bits.
 pub fn MediaClock.next_tick(self, moment: Fraction) -> Position? {
   elapsed = @period_start.minus(moment).times(@timescale).floor().neg()
@@ -41,6 +47,22 @@ pub data Run { number: Position, start: Position, end: Position, length: Length,
   where start < end
 
 pub fn Run.count(self) -> i128 { (@end - @start) / @length }
+
+pub data Segment { number: i128, start: Position, end: Position }
+
+pub fn Run.segment_at(self, tick: Position) -> Segment? {
+  claim (result is not none) == (@start <= tick < @end)
+  claim if result is some(segment) {
+    segment.start <= tick < segment.end
+      and segment.start == @start + (segment.number - @number) * @length
+      and segment.end == segment.start + @length
+  }
+
+  if not (@start <= tick < @end) { return none }
+  index = (tick - @start) / @length
+  start = @start + index * @length
+  Segment { number: @number + index, start, end: start + @length }
+}
 
 // An S element. A negative `repeats` repeats it until the next entry, or the end of the Period.
 pub data Entry {

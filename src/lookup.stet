@@ -1,0 +1,96 @@
+// Lists the segments that play at one moment, according to each manifest in turn.
+import ./address
+import ./fraction { Fraction }
+import ./manifest { Level, Manifest }
+import ./xml_time
+
+pub type When = elapsed(Fraction) | date(Fraction)
+
+pub fn When.parse(text: Str) -> When? {
+  if xml_time.parse_date(text) is some(date) { return :date(date) }
+  :elapsed(try (xml_time.parse_duration(text) else Fraction.parse(text)))
+}
+
+// A file that an unbroken series of manifests asks for. `last` is a position in `Lookup.names`.
+data Sighting { file: Text, first: Size, last: Size }
+
+pub type Lookup {
+  when: When,
+  available_from: Fraction? = none,  // The manifest that ends a live stream may leave this out.
+  names: List<Text> = [],
+  by_level: Map<Text, List<Sighting>> = Map(),
+}
+
+pub fn Lookup.new(take when: When) -> Lookup { Lookup { when } }
+
+// Describes each file that a player needs for the moment. That's none if the level has a hole.
+fn needed_files(level: Level, moment: Fraction) -> List<Text> {
+  var files = if level.addresses is :whole_file(file) {
+    ["whole file: {address.resolve(level.base, file)}"]
+  } else {
+    level.segments_at(moment).map(segment => {
+      file = address.resolve(level.base, level.address_of(segment))
+      "{level.clock.time_of(segment.start)} to {level.clock.time_of(segment.end)}: {file}"
+    })
+  }
+
+  if not files.is_empty() and level.initialization is some(file) {
+    files.insert(0, "init: {address.resolve(level.base, file)}")
+  }
+
+  files
+}
+
+fn Lookup.moment(self) -> Fraction? {
+  match @when {
+    :elapsed(seconds) => seconds
+    :date(date) => date.minus(try @available_from)
+  }
+}
+
+pub fn Lookup.add(edit self, name: Str, manifest: Manifest) {
+  index = @names.size
+  @names.push(name)
+  @available_from = manifest.available_from else @available_from
+  moment = @moment() else return
+
+  for period in manifest.periods {
+    if not period.has(moment) { continue }
+    for level in period.levels {
+      edit sightings = @by_level.get_or_insert(period.title_of(level), [])
+      for file in needed_files(level, moment) {
+        if edit sightings.last_where(each => each.file == file and each.last >= index - 1)
+            is some(seen) {
+          seen.last = index
+        } else {
+          sightings.push(Sighting { file, first: index, last: index })
+        }
+      }
+    }
+  }
+}
+
+// Whether the moment falls in a Period, and every level has a segment for it in some manifest.
+pub fn Lookup.is_playable(self) -> Bool {
+  not @by_level.is_empty() and @by_level.all((_, sightings) => not sightings.is_empty())
+}
+
+pub fn Lookup.report(self) -> List<Text> {
+  if @moment() is none {
+    return ["no manifest has an availabilityStartTime to place that date"]
+  }
+
+  if @by_level.is_empty() { return ["no manifest schedules anything at that moment"] }
+
+  var lines = List<Text>()
+  for title, sightings in @by_level {
+    lines.push(title)
+    if sightings.is_empty() { lines.push("  no manifest lists a segment at that moment") }
+    for each in sightings {
+      until = if each.last == each.first { "" } else { " to {@names[each.last]}" }
+      lines.push("  {each.file} (in {@names[each.first]}{until})")
+    }
+  }
+
+  lines
+}

@@ -1,0 +1,30 @@
+// Builds small manifests for the other tests.
+
+pub const by_number = "media='$RepresentationID$/$Number$'"
+pub const by_time = "media='$RepresentationID$/$Time$'"
+
+pub fn live(periods: Str, attributes: Str = "") -> Text {
+  "<MPD type='dynamic' {attributes}>{periods}</MPD>"
+}
+
+pub fn on_demand(periods: Str) -> Text { "<MPD>{periods}</MPD>" }
+
+// A Period with one set of video levels.
+pub fn period(levels: Str, attributes: Str = "id='p'") -> Text {
+  "<Period {attributes}><AdaptationSet contentType='video'>{levels}</AdaptationSet></Period>"
+}
+
+// `entries` has the attributes of each S element, with commas between elements.
+pub fn level(id: Str, entries: Str, template: Str = by_number) -> Text {
+  timeline = entries.split(',').filter(entry => not entry.is_blank()).map(entry => {
+    "<S {entry.words().map(word => "{word.replace("=", "='")}'").join(" ")}/>"
+  })
+
+  "<Representation id='{id}'><SegmentTemplate {template}><SegmentTimeline>{timeline.join("")}"
+    + "</SegmentTimeline></SegmentTemplate></Representation>"
+}
+
+// A level whose template has a fixed duration in place of a timeline.
+pub fn steady_level(id: Str, template: Str) -> Text {
+  "<Representation id='{id}'><SegmentTemplate {by_number} {template}/></Representation>"
+}
