@@ -1,0 +1,77 @@
+// Finds the saved manifests, puts them in order and reads them one at a time.
+import io
+import printf
+import ./attributes { Invalid }
+import ./manifest { Manifest }
+import ./mpd
+
+// wget saves later copies as main.mpd.1, and keeps a query in the name.
+fn is_manifest_name(name: Str) -> Bool {
+  lower = name.lower_ascii()
+  not name.starts_with(".") and (lower.contains(".mpd") or lower.ends_with(".xml"))
+}
+
+// Sorts 2.mpd before 10.mpd, and main.mpd before main-1.mpd.
+fn order_key(name: Str) -> List<(Int, List<u8>)> {
+  stem = name.trim_suffix(".mpd").trim_suffix(".xml")
+  stem.bytes.chunks_by(byte => byte.is_digit()).map(chunk => {
+    if not chunk[0].is_digit() { return (Int.max_value(), copy chunk) }
+    digits = chunk[chunk.skip(0, "0")..]
+    (digits.size, copy digits)
+  })
+}
+
+data Capture { name: Text, path: Path }
+
+data NoManifests {}
+
+fn list(path: Path, name: Str, is_only_operand: Bool) -> List<Capture> {
+  if io.stat(path)?.kind != :folder { return [Capture { name, path }] }
+
+  files =
+    io.list_names(path).filter(file => is_manifest_name(file)).sorted_by(file => order_key(file))
+  if files.is_empty() { fail NoManifests {} }
+  files.map(file => Capture {
+    name: if is_only_operand { file } else { "{name.trim_suffix("/")}/{file}" },
+    path: "{path}/{file}",
+  })
+}
+
+pub data Operand { name: Text, path: Path }
+
+fn complain(message: Str) {
+  io.print_error("continuity: {printf.replace_control_chars(message)}")
+}
+
+// Calls `visit` with each manifest's name and contents. Any that can't be read is reported on
+// standard error and skipped, since one bad capture shouldn't hide the rest. Returns how many were.
+pub fn each_manifest<E>(operands: [Operand], visit: fn(Str, Manifest) fails E) -> Size {
+  var failures: Size = 0
+  for operand in operands {
+    captures = list(operand.path, operand.name, operands.size == 1) catch e {
+      complain(match e {
+        NoManifests(_) => "{operand.name}: it has no .mpd or .xml files"
+        io.Error(error) => error.unquoted()
+      })
+
+      failures += 1
+      continue
+    }
+
+    for capture in captures {
+      manifest = mpd.read(io.read(capture.path)) catch e {
+        complain(match e {
+          Invalid(invalid) => "{capture.name}:{invalid.line}: {invalid.message}"
+          io.Error(error) => error.unquoted()
+        })
+
+        failures += 1
+        continue
+      }
+
+      visit(capture.name, manifest)
+    }
+  }
+
+  failures
+}
