@@ -12,6 +12,16 @@ pub data Manifest {
   periods: List<Period>,
 }
 
+// How far the presentation had got when the manifest was published.
+pub fn Manifest.live_edge(self) -> Fraction? { (try @published).minus(try @available_from) }
+
+// Whether the manifest itself says that its window has moved past this moment.
+pub fn Manifest.has_expired(self, moment: Fraction) -> Bool {
+  edge = @live_edge() else return false
+  depth = @window_depth else return false
+  not edge.minus(depth).is_before(moment)
+}
+
 pub data Period {
   id: Text,
   start: Fraction,
@@ -41,6 +51,12 @@ pub data Level {
 
 // A `whole_file` lasts as long as its Period. Any index is inside the media, so it has no runs.
 pub type Addresses = template(Template) | whole_file(Text)
+
+// When the earliest segment starts, or none if there are no runs.
+pub fn Level.start(self) -> Fraction? { @clock.time_of((try @runs.min_by(run => run.start)).start) }
+
+// When the latest segment ends.
+pub fn Level.end(self) -> Fraction? { @clock.time_of((try @runs.max_by(run => run.end)).end) }
 
 // There's more than one where the timeline overlaps itself.
 pub fn Level.segments_at(self, moment: Fraction) -> List<Segment> {

@@ -1,0 +1,118 @@
+// Finds the gaps and overlaps within one manifest.
+import ./finding { Finding }
+import ./fraction { Fraction }
+import ./manifest { Level, Manifest, Period }
+import ./timeline { Position, Run }
+
+// A place where a segment doesn't start at the tick where the one before it ended.
+data Seam { ended: Position, resumed: Position }
+
+fn seams(runs: [Run]) -> List<Seam> {
+  // Every seam is found, and no other is made up.
+  claim every i in 1..runs.size {
+    runs[i - 1].end == runs[i].start
+      or result.has(Seam { ended: runs[i - 1].end, resumed: runs[i].start })
+  }
+
+  claim every seam in result {
+    seam.ended != seam.resumed and any i in 1..runs.size {
+      seam.ended == runs[i - 1].end and seam.resumed == runs[i].start
+    }
+  }
+
+  var found = List<Seam>()
+  for i in 1..runs.size {
+    seam = Seam { ended: runs[i - 1].end, resumed: runs[i].start }
+    if seam.ended != seam.resumed { found.push(seam) }
+  }
+
+  found
+}
+
+// Describes playback that reaches `ended`, and has to go on from `resumed`.
+pub fn discontinuity(subject: Str, ended: Fraction, resumed: Fraction) -> Finding? {
+  claim (result is none) == ended.equals(resumed)
+
+  if ended.equals(resumed) { return none }
+  if ended.is_before(resumed) {
+    detail = "nothing for {resumed.minus(ended)}, from {ended} to {resumed}"
+    return Finding { kind: :gap, subject, detail }
+  }
+
+  Finding {
+    kind: :overlap,
+    subject,
+    detail: "goes back {ended.minus(resumed)}, from {ended} to {resumed}",
+  }
+}
+
+// Whether the Period has levels of this kind, and all of them list segments.
+fn plays(period: Period, kind: Str) -> Bool {
+  period.levels.any(level => level.kind == kind)
+    and period.levels.all(level => level.kind != kind or not level.runs.is_empty())
+}
+
+// A late first segment is only a gap if playback can arrive there from the Period before. Otherwise
+// it's just the front of the live window.
+fn is_window_front(manifest: Manifest, index: Size, level: Level, start: Fraction) -> Bool {
+  before = manifest.periods.get(index - 1) else return true
+  not plays(before, level.kind) or manifest.has_expired(start)
+}
+
+// A live timeline may still grow, until the stream has moved on to the next Period.
+fn may_grow(manifest: Manifest, index: Size, level: Level) -> Bool {
+  if not manifest.is_live { return false }
+  next = manifest.periods.get(index + 1) else return true
+  not plays(next, level.kind) or (manifest.live_edge() is some(edge) and edge.is_before(next.start))
+}
+
+// Returns the stretches at either end of the Period that a level leaves empty. Segments may
+// overhang a Period, since players trim them.
+fn empty_ends(
+  manifest: Manifest,
+  index: Size,
+  level: Level,
+  is_window: Bool,
+) -> List<(Fraction, Fraction)> {
+  period = manifest.periods[index]
+  start = level.start() else period.end else return []
+  is_front_due = not (is_window and is_window_front(manifest, index, level, start))
+  is_back_due = not may_grow(manifest, index, level)
+
+  var stretches = List<(Fraction, Fraction)>()
+  if is_front_due and (is_back_due or not level.runs.is_empty()) {
+    stretches.push((period.start, start))
+  }
+
+  if is_back_due and (level.end(), period.end) is (some(end), some(period_end)) {
+    stretches.push((end, period_end))
+  }
+
+  stretches.filter(((from, to)) => from.is_before(to))
+}
+
+// `is_window` is true of a live stream's manifests, including the static one that ends it.
+pub fn find(manifest: Manifest, is_window: Bool) -> List<Finding> {
+  var findings = List<Finding>()
+  for index, period in manifest.periods {
+    if manifest.periods.get(index - 1) is some(before) {
+      // A Period with no duration lasts until the next one, unless that starts even earlier.
+      ended = before.stated_end else before.start.later(period.start)
+      subject = "between periods {before.id} and {period.id}"
+      if discontinuity(subject, ended, period.start) is some(found) { findings.push(found) }
+    }
+
+    for level in period.levels {
+      if level.addresses is :whole_file(_) { continue }
+      inside = seams(level.runs)
+        .map(seam => (level.clock.time_of(seam.ended), level.clock.time_of(seam.resumed)))
+      for (ended, resumed) in inside + empty_ends(manifest, index, level, is_window) {
+        if discontinuity(period.title_of(level), ended, resumed) is some(found) {
+          findings.push(found)
+        }
+      }
+    }
+  }
+
+  findings
+}
