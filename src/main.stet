@@ -1,11 +1,15 @@
+// continuity audit PATH...
 // continuity at MOMENT PATH...
 import cli
 import printf
+import ./audit { Audit }
 import ./captures { Operand }
 import ./lookup { Lookup, When }
 
 // Audits successive MPEG-DASH manifests. Each path is a manifest, or a folder of them.
 type Command =
+  // report gaps, overlaps, rewritten history and levels that don't line up
+  | audit(paths: Paths)
   // list the segments needed at a moment, such as 12.5, 1001/30, PT1M or 2027-01-07T12:00:00Z
   | at(moment: Text, paths: Paths)
 
@@ -27,6 +31,18 @@ fn operands(paths: Paths) -> List<Operand> {
 // Ids and addresses come from the manifest, and could hold a line break or a terminal escape.
 fn print(line: Str) { Console.print(printf.replace_control_chars(line)) }
 
+fn run_audit(paths: Paths) -> u8 {
+  var audit = Audit()
+  unreadable = captures.each_manifest(operands(paths), (name, manifest) => {
+    for finding in audit.add(manifest) { print("{name}: {finding}") }
+  })
+
+  problems = audit.problems.with_noun("problem", "problems")
+  skipped = if unreadable > 0 { ", and {unreadable} more that couldn't be read" } else { "" }
+  print("{problems} in {audit.manifests.with_noun("manifest", "manifests")}{skipped}")
+  exit_code(unreadable, audit.problems == 0)
+}
+
 fn list_segments(moment: Str, paths: Paths) -> u8 {
   when = When.parse(moment) else return cli.report(
     cli.invalid("continuity", "the moment isn't seconds, a duration or a date")
@@ -42,6 +58,7 @@ fn list_segments(moment: Str, paths: Paths) -> u8 {
 fn main() -> u8 {
   command = cli.read<Command>("continuity") catch e { return cli.report(e) }
   match command {
+    :audit(paths) => run_audit(paths)
     :at(moment, paths) => list_segments(moment, paths)
   }
 }

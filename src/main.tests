@@ -21,6 +21,25 @@ fn with_captures(scene: fn()) {
   )
 }
 
+test "audit exits with 0 if all is well, 1 for a problem and 2 if it missed a manifest"
+    with scenarios {
+  with_captures(() => {
+    expect run_command("audit live") == CommandResult { stdout: "0 problems in 2 manifests\n" }
+
+    write_file("live/11.mpd", window("d=2 r=1, t=5 d=2"))
+    gap = "11.mpd: gap: period p, video a: nothing for 1s, from 4s to 5s\n"
+    expect run_command("audit live")
+      == CommandResult { exit_code: 1, stdout: "{gap}1 problem in 3 manifests\n" }
+
+    write_file("live/12.mpd", "")
+    expect run_command("audit live") == CommandResult {
+      exit_code: 2,
+      stdout: "{gap}1 problem in 3 manifests, and 1 more that couldn't be read\n",
+      stderr: "continuity: 12.mpd:1: bad XML: there is no root element\n",
+    }
+  })
+}
+
 test "at reads a folder in order, and files as they're given" with scenarios {
   with_captures(() => {
     expect run_command("at 1 live")

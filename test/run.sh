@@ -26,6 +26,9 @@ cat > live/1.mpd <<'END'
 </AdaptationSet></Period></MPD>
 END
 
+expect_exit 0 "$PROGRAM" audit live
+expect_text out '0 problems in 1 manifest'
+
 expect_exit 0 "$PROGRAM" at 3 live
 expect_text out '2s to 4s: 2.m4s (in 1.mpd)'
 

@@ -1,0 +1,25 @@
+import ./mpd
+import ./samples { level, live, on_demand, period }
+
+// Audits the documents as m1, m2 and so on.
+fn report(documents: [Text]) -> List<Text> {
+  var audit = Audit(), lines = List<Text>()
+  for index, document in documents {
+    for finding in audit.add(mpd.read(document)) { lines.push("m{index + 1}: {finding}") }
+  }
+
+  lines
+}
+
+test "a gap is reported once, however many refreshes it stays for" {
+  documents =
+    ["d=2", "d=2, t=3 d=2", "d=2, t=3 d=2 r=1"].map(entries => live(period(level("a", entries))))
+  expect report(documents) == ["m2: gap: period p, video a: nothing for 1s, from 2s to 3s"]
+}
+
+test "the static manifest that ends a live stream needn't bring back its front" {
+  periods = period(level("a", "t=4 d=2"))
+  expect report([live(periods), on_demand(periods)]) == []
+  expect report([on_demand(periods)])
+    == ["m1: gap: period p, video a: nothing for 4s, from 0s to 4s"]
+}
