@@ -1,4 +1,5 @@
 // Runs every check on a series of manifests, and reports each problem where it first appears.
+import ./alignment { Alignment }
 import ./finding { Finding }
 import ./gaps
 import ./manifest { Manifest }
@@ -8,6 +9,7 @@ pub type Audit {
   pub readonly problems: Size = 0,
   was_live: Bool = false,
   known_gaps: Set<Finding> = Set(),  // A gap stays in every refresh until it leaves the window.
+  alignment: Alignment = Alignment(),
 }
 
 pub fn Audit.new() -> Audit { Audit {} }
@@ -15,8 +17,9 @@ pub fn Audit.new() -> Audit { Audit {} }
 // Returns what's new in the next manifest.
 pub fn Audit.add(edit self, manifest: Manifest) -> List<Finding> {
   @was_live = @was_live or manifest.is_live
-  findings = gaps.find(manifest, @was_live).filter(found => not @known_gaps.has(found))
+  var findings = gaps.find(manifest, @was_live).filter(found => not @known_gaps.has(found))
   @known_gaps.extend(findings)
+  findings.append(@alignment.add(manifest))
 
   @manifests += 1
   @problems += findings.size

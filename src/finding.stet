@@ -1,6 +1,6 @@
 // One line of an audit's report.
 
-pub type Kind = gap | overlap
+pub type Kind = gap | overlap | misaligned
 
 // `subject` is the Period or the level that it's about.
 pub data Finding { kind: Kind, subject: Text, detail: Text }

@@ -30,8 +30,12 @@ pub data Period {
   levels: List<Level>,
 }
 
+pub fn Period.is_over_by(self, moment: Fraction) -> Bool {
+  @end is some(end) and not moment.is_before(end)
+}
+
 pub fn Period.has(self, moment: Fraction) -> Bool {
-  not moment.is_before(@start) and not (@end is some(end) and not moment.is_before(end))
+  not moment.is_before(@start) and not @is_over_by(moment)
 }
 
 // How a report names one of the Period's levels.
@@ -57,6 +61,12 @@ pub fn Level.start(self) -> Fraction? { @clock.time_of((try @runs.min_by(run => 
 
 // When the latest segment ends.
 pub fn Level.end(self) -> Fraction? { @clock.time_of((try @runs.max_by(run => run.end)).end) }
+
+// When the latest segment that's certain starts. Of a forecast, only the first is.
+pub fn Level.last_start(self) -> Fraction? {
+  starts = @runs.map(run => if run.extent is :listed { run.end - run.length } else { run.start })
+  @clock.time_of(try starts.max())
+}
 
 // There's more than one where the timeline overlaps itself.
 pub fn Level.segments_at(self, moment: Fraction) -> List<Segment> {

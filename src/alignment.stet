@@ -1,0 +1,145 @@
+// Checks that the levels of each AdaptationSet cut their segments at the same instants, so that a
+// player can switch between them.
+import ./finding { Finding }
+import ./fraction { Fraction }
+import ./manifest { Level, Manifest, Period }
+import ./spans { Key, Span }
+import ./timeline { Extent, MediaClock, Position, Timescale }
+
+// A finding, and the time that it covers.
+data Mismatch { from: Fraction, to: Fraction, finding: Finding }
+
+// Counts a tick from the Period's start, at the product of two levels' clock rates. The ticks of
+// both are whole numbers at that rate.
+fn shared_tick(clock: MediaClock, ticks: Position, other_rate: Timescale) -> Key {
+  (ticks - clock.offset) * other_rate
+}
+
+fn shared_spans(level: Level, other_rate: Timescale) -> List<Span<Extent>> {
+  var layout = List<Span<Extent>>()
+  for run in level.runs {
+    from = shared_tick(level.clock, run.start, other_rate)
+    to = shared_tick(level.clock, run.end, other_rate)
+    spans.append(edit layout, Span { from, to, step: run.length * other_rate, label: run.extent })
+  }
+
+  layout
+}
+
+// A stretch in which two levels differ, in shared ticks, and each one's first segment there.
+data Difference { from: Key, to: Key, is_endless: Bool, ours: (Key, Key), theirs: (Key, Key) }
+
+fn differences(ours: [Span<Extent>], theirs: [Span<Extent>]) -> List<Difference> {
+  var found = List<Difference>()
+  for span in ours {
+    for meeting in spans.meet(span, theirs) {
+      other = theirs[meeting.other else continue]
+      key = other.key_at(max(meeting.from, other.from))
+      if key == meeting.from and other.step == span.step { continue }
+
+      is_endless = span.label is :endless and other.label is :endless
+      if edit found.last() is some(last) and last.to == meeting.from {
+        last.to = meeting.to
+        last.is_endless = is_endless
+      } else {
+        found.push(Difference {
+          from: meeting.from,
+          to: meeting.to,
+          is_endless,
+          ours: (meeting.from, meeting.from + span.step),
+          theirs: (key, key + other.step),
+        })
+      }
+    }
+  }
+
+  found
+}
+
+fn shared_time(a: Level, b: Level, tick: Key) -> Fraction {
+  a.clock.period_start.plus(Fraction(tick, i128(a.clock.timescale) * b.clock.timescale))
+}
+
+fn boundary_mismatches(period: Period, a: Level, b: Level) -> List<Mismatch> {
+  found = differences(shared_spans(a, b.clock.timescale), shared_spans(b, a.clock.timescale))
+  found.filter_map(each => {
+    from = shared_time(a, b, each.from)
+    to = shared_time(a, b, each.to)
+    our_end = shared_time(a, b, each.ours.1)
+    their_end = shared_time(a, b, each.theirs.1)
+
+    // Both are trimmed at the Period's end, so it doesn't matter how far each overhangs it.
+    if each.ours.0 == each.theirs.0 and period.is_over_by(our_end.earlier(their_end)) {
+      return none
+    }
+
+    extent = if each.is_endless { "from {from} on" } else { "from {from} to {to}" }
+    detail = "cut differently {extent}: {a.id} has {from} to {our_end}, "
+      + "where {b.id} has {shared_time(a, b, each.theirs.0)} to {their_end}"
+    subject = "{period.title_of(a)} and {b.id}"
+    Mismatch { from, to, finding: Finding { kind: :misaligned, subject, detail } }
+  })
+}
+
+// Reports a level that ends a whole segment or more before `leader`. An empty level
+// only counts in the last Period, since in an earlier one its segments may have left the window.
+fn lag(period: Period, level: Level, leader: Level, is_last_period: Bool) -> Mismatch? {
+  if level.runs.is_empty() and not is_last_period { return none }
+  lead = try leader.last_start()
+  end = level.end()
+  if end is some(time) and (lead.is_before(time) or period.is_over_by(time)) { return none }
+
+  state = if end is some(time) { "ends at {time}" } else { "has no segments" }
+  detail = "{state}, but {leader.id} has a segment at {lead}"
+  finding = Finding { kind: :misaligned, subject: period.title_of(level), detail }
+  Mismatch { from: period.start, to: lead.later(period.start), finding }
+}
+
+fn set_mismatches(period: Period, set: [Level], is_last_period: Bool) -> List<Mismatch> {
+  // Levels usually share one timeline, and then the first stands for them all.
+  var distinct = List<read Level>()
+  for level in set {
+    if level.addresses is :whole_file(_) { continue }
+    if distinct.any(each => each.clock == level.clock and each.runs == level.runs) { continue }
+    distinct.push(level)
+  }
+
+  var found = List<Mismatch>()
+  for index, level in distinct {
+    for other in distinct[index + 1..] { found.append(boundary_mismatches(period, level, other)) }
+    if distinct.filter_map(leader => lag(period, level, leader, is_last_period)).first()
+        is some(late) {
+      found.push(late)
+    }
+  }
+
+  found
+}
+
+// The previous manifest's mismatches, by subject and in order of time.
+pub type Alignment { known: Map<Text, List<Mismatch>> }
+
+pub fn Alignment.new() -> Alignment { Alignment { known: Map() } }
+
+// A mismatch slides and grows with the window, so it's the same one if the two touch.
+fn Alignment.continues(self, mismatch: Mismatch) -> Bool {
+  known = @known.get(mismatch.finding.subject) else return false
+  next = known.get(known.partition_point(each => each.to.is_before(mismatch.from)))
+  next is some(each) and not mismatch.to.is_before(each.from)
+}
+
+// Returns the mismatches that begin in the next manifest.
+pub fn Alignment.add(edit self, manifest: Manifest) -> List<Finding> {
+  var findings = List<Finding>(), current = Map<Text, List<Mismatch>>()
+  for index, period in manifest.periods {
+    for set in period.levels.chunks_by(level => level.set) {
+      for mismatch in set_mismatches(period, set, index == manifest.periods.size - 1) {
+        if not @continues(mismatch) { findings.push(mismatch.finding) }
+        current.get_or_insert(mismatch.finding.subject, []).push(mismatch)
+      }
+    }
+  }
+
+  @known = current
+  findings
+}

@@ -1,0 +1,69 @@
+import ./mpd
+import ./samples { by_number, level, live, period, steady_level }
+
+// Each item has the levels of one manifest.
+fn mismatches(refreshes: [Text], attributes: Str = "id='p'") -> List<Text> {
+  var alignment = Alignment()
+  refreshes.flat_map(levels => {
+    alignment.add(mpd.read(live(period(levels, attributes))))
+      .map(found => "{found.subject}: {found.detail}")
+  })
+}
+
+test "the same instants line up at different clock rates and offsets" {
+  a = level("a", "t=0 d=180180 r=3", "{by_number} timescale='90000'")
+  b = level(
+    "b",
+    "t=500 d=48048 r=1, d=48048 r=1",
+    "{by_number} timescale='24000' presentationTimeOffset='500'",
+  )
+  expect mismatches([a + b]) == []
+}
+
+test "instants that only match when they're rounded don't" {
+  a = level("a", "d=1001", "{by_number} timescale='30'")
+  b = level("b", "d=333666667", "{by_number} timescale='10000000'")
+  expect mismatches([a + b]) == [
+    "period p, video a and b: cut differently from 0s to 1001/30s (~33.366667): "
+      + "a has 0s to 1001/30s (~33.366667), where b has 0s to 33.3666667s",
+  ]
+}
+
+test "each stretch that differs is reported" {
+  expect mismatches([level("a", "d=2 r=5") + level("b", "d=2, d=3, d=1, d=2, d=4")]) == [
+    "period p, video a and b: cut differently from 2s to 6s: a has 2s to 4s, where b has 2s to 5s",
+    "period p, video a and b: cut differently from 8s to 12s: a has 8s to 10s, where b has 8s to 12s",
+  ]
+  expect mismatches([steady_level("a", "duration='2'") + steady_level("b", "duration='3'")])
+    == ["period p, video a and b: cut differently from 0s on: a has 0s to 2s, where b has 0s to 3s"]
+}
+
+test "two levels are compared where the first has no segments" {
+  found = mismatches([level("a", "t=4 d=2") + level("b", "d=2 r=2") + level("c", "d=4, d=2")])
+  expect found.size == 1 and found[0].starts_with("period p, video b and c")
+}
+
+test "levels may differ at the window's front, past the Period's end or between sets" {
+  expect mismatches([level("a", "d=2 r=3") + level("b", "t=4 d=2 r=1")]) == []
+  expect mismatches([level("a", "d=2 r=1") + level("b", "d=2, d=3")], "duration='PT4S'") == []
+  expect mismatches([level("a", "d=2") + "</AdaptationSet><AdaptationSet>" + level("b", "d=3")])
+    == []
+}
+
+test "a level that falls behind is reported once, until it catches up" {
+  refreshes = [(2, 1), (9, 7), (9, 9), (11, 9)].map(((a, b)) => {
+    level("a", "d=2 r={a}") + level("b", "d=2 r={b}")
+  })
+
+  expect mismatches(refreshes) == [
+    "period p, video b: ends at 4s, but a has a segment at 4s",
+    "period p, video b: ends at 20s, but a has a segment at 22s",
+  ]
+  expect mismatches([level("a", "d=2") + level("b", "")])
+    == ["period p, video b: has no segments, but a has a segment at 0s"]
+}
+
+test "a mismatch that slides with the window is reported once" {
+  refreshes = [0, 2, 4].map(t => level("a", "t={t} d=2 r=1") + level("b", "t={t + 1} d=2 r=1"))
+  expect mismatches(refreshes).size == 1
+}
