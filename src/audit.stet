@@ -2,6 +2,7 @@
 import ./alignment { Alignment }
 import ./finding { Finding }
 import ./gaps
+import ./history { History }
 import ./manifest { Manifest }
 
 pub type Audit {
@@ -10,16 +11,18 @@ pub type Audit {
   was_live: Bool = false,
   known_gaps: Set<Finding> = Set(),  // A gap stays in every refresh until it leaves the window.
   alignment: Alignment = Alignment(),
+  history: History = History(),
 }
 
 pub fn Audit.new() -> Audit { Audit {} }
 
 // Returns what's new in the next manifest.
-pub fn Audit.add(edit self, manifest: Manifest) -> List<Finding> {
+pub fn Audit.add(edit self, name: Str, manifest: Manifest) -> List<Finding> {
   @was_live = @was_live or manifest.is_live
   var findings = gaps.find(manifest, @was_live).filter(found => not @known_gaps.has(found))
   @known_gaps.extend(findings)
   findings.append(@alignment.add(manifest))
+  findings.append(@history.add(name, manifest))
 
   @manifests += 1
   @problems += findings.size

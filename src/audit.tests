@@ -5,7 +5,8 @@ import ./samples { level, live, on_demand, period }
 fn report(documents: [Text]) -> List<Text> {
   var audit = Audit(), lines = List<Text>()
   for index, document in documents {
-    for finding in audit.add(mpd.read(document)) { lines.push("m{index + 1}: {finding}") }
+    name = "m{index + 1}"
+    for finding in audit.add(name, mpd.read(document)) { lines.push("{name}: {finding}") }
   }
 
   lines

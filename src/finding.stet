@@ -1,6 +1,6 @@
 // One line of an audit's report.
 
-pub type Kind = gap | overlap | misaligned
+pub type Kind = gap | overlap | misaligned | moved | resized | changed
 
 // `subject` is the Period or the level that it's about.
 pub data Finding { kind: Kind, subject: Text, detail: Text }

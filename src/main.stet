@@ -34,7 +34,7 @@ fn print(line: Str) { Console.print(printf.replace_control_chars(line)) }
 fn run_audit(paths: Paths) -> u8 {
   var audit = Audit()
   unreadable = captures.each_manifest(operands(paths), (name, manifest) => {
-    for finding in audit.add(manifest) { print("{name}: {finding}") }
+    for finding in audit.add(name, manifest) { print("{name}: {finding}") }
   })
 
   problems = audit.problems.with_noun("problem", "problems")

@@ -56,6 +56,8 @@ pub data Level {
 // A `whole_file` lasts as long as its Period. Any index is inside the media, so it has no runs.
 pub type Addresses = template(Template) | whole_file(Text)
 
+pub fn Level.is_by_time(self) -> Bool { @addresses is :template(media) and media.is_by_time() }
+
 // When the earliest segment starts, or none if there are no runs.
 pub fn Level.start(self) -> Fraction? { @clock.time_of((try @runs.min_by(run => run.start)).start) }
 

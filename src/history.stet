@@ -1,0 +1,26 @@
+// Compares each manifest with those before it.
+import ./finding { Finding }
+import ./ledger { Ledger }
+import ./manifest { Manifest }
+import ./promises
+
+// Numbers and ticks can't be compared, so a level that switches between them has two ledgers.
+data LedgerKey { period: Text, level: Text, is_by_time: Bool }
+
+pub type History { count: Size = 0, ledgers: Map<LedgerKey, Ledger> = Map() }
+
+pub fn History.new() -> History { History {} }
+
+pub fn History.add(edit self, name: Str, manifest: Manifest) -> List<Finding> {
+  var findings = List<Finding>()
+  for period in manifest.periods {
+    for level in period.levels {
+      key = LedgerKey { period: period.id, level: level.id, is_by_time: level.is_by_time() }
+      edit ledger = @ledgers.get_or_insert(key, Ledger(level.is_by_time()))
+      findings.append(ledger.add(period.title_of(level), promises.listing(level, name, @count)))
+    }
+  }
+
+  @count += 1
+  findings
+}

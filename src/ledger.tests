@@ -1,0 +1,79 @@
+import ./history { History }
+import ./mpd
+import ./samples { by_number, by_time, level, live, period, steady_level }
+
+// Follows a live level through manifests m1, m2 and so on.
+fn follow(levels: [Text]) -> List<Text> {
+  var history = History(), lines = List<Text>()
+  for index, each in levels {
+    name = "m{index + 1}"
+    for found in history.add(name, mpd.read(live(period(each)))) {
+      lines.push("{name} {found.kind.name} {found.detail}")
+    }
+  }
+
+  lines
+}
+
+fn numbered(first: Int, entries: Str, timescale: Int = 1) -> Text {
+  level("a", entries, "{by_number} startNumber='{first}' timescale='{timescale}'")
+}
+
+fn timed(entries: Str) -> Text { level("a", entries, "{by_time} timescale='10'") }
+
+test "a window that slides and is written another way has no findings" {
+  expect follow([
+    numbered(1, "d=2 r=2"),
+    numbered(2, "t=2 d=2, d=2, d=3"),
+    numbered(3, "t=360000 d=180000, d=270000 r=1", timescale: 90_000),
+  ]) == []
+  expect follow([timed("d=20 r=2"), timed("t=20 d=20, d=20, d=30")]) == []
+}
+
+test "a start that moves by one tick is reported, once" {
+  moved = numbered(2, "t=180000 d=180000, t=360001 d=180000, d=180000 r=5", timescale: 90_000)
+  expect follow([numbered(1, "d=2 r=4"), moved, moved])
+    == ["m2 moved segments 3 to 5: starting at 360001/90000s (~4.000011), but at 4s in m1"]
+}
+
+test "a new length moves the segments after it" {
+  expect follow([numbered(1, "d=2 r=3"), numbered(1, "d=2, d=3 r=2")]) == [
+    "m2 resized segment 2: 3s long, but 2s in m1",
+    "m2 moved segments 3 to 4: starting at 5s, but at 4s in m1",
+  ]
+}
+
+test "a window that slides without its startNumber moves every segment" {
+  expect follow([numbered(1, "d=2 r=2"), numbered(1, "t=2 d=2 r=2")])
+    == ["m2 moved segments 1 to 3: starting at 2s, but at 0s in m1"]
+}
+
+test "a segment that comes back at another time is reported" {
+  expect follow([
+    numbered(1, "d=2 r=1"),
+    numbered(3, "t=4 d=2 r=1"),
+    numbered(2, "t=3 d=1, d=2 r=1"),
+  ]) == ["m3 moved segment 2: starting at 3s, but at 2s in m1"]
+}
+
+test "with $Time$, a moved segment is matched with the closest one" {
+  expect follow([timed("d=20 r=2"), timed("t=1 d=20 r=2")])
+    == ["m2 moved segments t=0 to t=40: starting at 0.1s, but at 0s in m1"]
+  expect follow([timed("d=20 r=2"), timed("d=21, d=19, d=20")]) == [
+    "m2 resized segment t=0: 2.1s long, but 2s in m1",
+    "m2 moved segment t=20: starting at 2.1s, but at 2s in m1",
+  ]
+}
+
+test "with $Time$, an overlap at either end of the window moves nothing" {
+  expect follow([timed("d=21"), timed("d=21, t=20 d=20"), timed("t=20 d=20 r=1")]) == []
+}
+
+test "billions of segments are compared without listing them" {
+  expect follow([numbered(1, "d=2 r=8999999999"), numbered(1, "t=1 d=2 r=8999999999")])
+    == ["m2 moved segments 1 to 9000000000: starting at 1s, but at 0s in m1"]
+  expect follow([
+    steady_level("a", "duration='2'"),
+    steady_level("a", "duration='2' startNumber='5'"),
+  ]) == ["m2 moved segments 5 onward: starting at 0s, but at 8s in m1"]
+}
