@@ -22,9 +22,9 @@ pub fn Audit.add(edit self, name: Str, manifest: Manifest) -> List<Finding> {
   var findings = gaps.find(manifest, @was_live).filter(found => not @known_gaps.has(found))
   @known_gaps.extend(findings)
   findings.append(@alignment.add(manifest))
-  findings.append(@history.add(name, manifest))
+  findings.append(@history.add(name, manifest, @was_live))
 
   @manifests += 1
-  @problems += findings.size
+  @problems += findings.count(found => found.kind.is_problem)
   findings
 }

@@ -1,5 +1,5 @@
 import ./mpd
-import ./samples { level, live, on_demand, period }
+import ./samples { by_time, level, live, on_demand, period }
 
 // Audits the documents as m1, m2 and so on.
 fn report(documents: [Text]) -> List<Text> {
@@ -23,4 +23,11 @@ test "the static manifest that ends a live stream needn't bring back its front" 
   expect report([live(periods), on_demand(periods)]) == []
   expect report([on_demand(periods)])
     == ["m1: gap: period p, video a: nothing for 4s, from 0s to 4s"]
+}
+
+test "a pause in the capture is noted, and isn't a problem" {
+  var audit = Audit()
+  _ = audit.add("m1", mpd.read(live(period(level("a", "d=2", by_time)))))
+  findings = audit.add("m2", mpd.read(live(period(level("a", "t=8 d=2", by_time)))))
+  expect findings.map(found => found.kind) == [:note] and audit.problems == 0
 }

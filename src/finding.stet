@@ -1,6 +1,16 @@
 // One line of an audit's report.
 
-pub type Kind = gap | overlap | misaligned | moved | resized | changed
+pub table Kind | is_problem: Bool {
+  gap          | true
+  overlap      | true
+  misaligned   | true
+  moved        | true
+  resized      | true
+  missing      | true
+  inserted     | true
+  changed      | true
+  note         | false
+}
 
 // `subject` is the Period or the level that it's about.
 pub data Finding { kind: Kind, subject: Text, detail: Text }

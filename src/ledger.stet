@@ -1,11 +1,15 @@
 // Follows one level's segments from each manifest to the next.
 import ./finding { Finding, Kind }
-import ./promises { Fate, Listing, Promise }
-import ./spans { Key, Span }
+import ./gaps
+import ./promises { Edition, Fate, Listing, Promise }
+import ./spans { Key, Meeting, Span }
+
+// The range of keys that a manifest listed, and that manifest's name and position.
+data Window { name: Text, index: Size, from: Key, to: Key }
 
 // It has the latest promise for every segment that was ever listed, in order of key. So a segment
 // that leaves the window and comes back at another time is still noticed.
-pub type Ledger { is_by_time: Bool, promised: Listing = [] }
+pub type Ledger { is_by_time: Bool, promised: Listing = [], previous: Window? = none }
 
 pub fn Ledger.new(is_by_time: Bool) -> Ledger { Ledger { is_by_time } }
 
@@ -59,17 +63,65 @@ fn change(before: Span<Promise>, from: Key, to: Key, listed: Listing, index: Siz
   stretch
 }
 
-// Compares the level's next listing with what was promised, and then remembers it.
-pub fn Ledger.add(edit self, subject: Str, take listed: Listing) -> List<Finding> {
-  front = (listed.first() else return []).from
-  reached = @promised.split_off(@promised.partition_point(span => span.to <= front))
+// Returns the segments that no manifest had, and that fall inside the previous one's window.
+fn Ledger.insertions(self, listed: Listing, previous: Window) -> List<Stretch> {
+  var stretches = List<Stretch>()
+  for span in listed {
+    for Meeting { from, to, other } in spans.meet(span, @promised) {
+      if other is not none or not (previous.from <= from < previous.to) { continue }
+      detail = "starting at {promises.timing(span, from).start}, and not in {previous.name}"
+      add_stretch(edit stretches, Stretch(span, from, to, :inserted, detail))
+    }
+  }
+
+  stretches
+}
+
+// Checks how a listing follows on, if it shares no segment with the ones before it.
+fn Ledger.jump(self, subject: Str, listed: Listing, previous: Window) -> Finding? {
+  front = try listed.first()
+  if not @is_by_time and (try listed.last()).to <= previous.from {
+    detail = "numbers start at {front.from}, but at {previous.from} in {previous.name}"
+    return Finding { kind: :changed, subject, detail }
+  }
+
+  last = try @promised.last()
+  if front.from < last.to { return none }
+
+  ended = promises.end_time(last, last.to)
+  resumed = promises.timing(front, front.from).start
+  if front.from == last.to or not ended.is_before(resumed) {
+    return gaps.discontinuity(subject, ended, resumed)
+  }
+
+  // Segments may have come and gone between the two captures.
+  Finding { kind: :note, subject, detail: "no manifest shows {ended} to {resumed}" }
+}
+
+// Replaces the promises that `listed` reaches, and returns those that it breaks.
+fn Ledger.replace(edit self, take listed: Listing, is_window: Bool) -> List<Stretch> {
+  require listed.size > 0
+
+  // A live window may drop anything that's before it, so there's no need to look at that.
+  untouched = if is_window {
+    @promised.partition_point(span => span.to <= listed[0].from)
+  } else {
+    0
+  }
 
   var stretches = List<Stretch>(), remembered = Listing()
-  for before in reached {
+  for before in @promised.split_off(untouched) {
+    source = before.label.edition
     for Fate { from, to, outcome } in promises.fates(before, listed) {
-      match outcome {
-        :changed(index) => add_stretch(edit stretches, change(before, from, to, listed, index))
-        :gone => remembered.push(Span { ..before, from, to })
+      if outcome is :changed(index) {
+        add_stretch(edit stretches, change(before, from, to, listed, index))
+        continue
+      }
+
+      remembered.push(Span { ..before, from, to })
+      if source.index == @previous?.index and promises.is_missing(before, from, listed, is_window) {
+        detail = "starting at {promises.timing(before, from).start} in {source.name}, and now gone"
+        add_stretch(edit stretches, Stretch(before, from, to, :missing, detail))
       }
     }
   }
@@ -77,5 +129,22 @@ pub fn Ledger.add(edit self, subject: Str, take listed: Listing) -> List<Finding
   remembered.append(listed)
   remembered.sort_by(span => span.from)
   @promised.append(remembered)
-  stretches.map(stretch => Finding { kind: stretch.kind, subject, detail: @describe(stretch) })
+  stretches
+}
+
+// Compares the level's next listing with what was promised, and then remembers it.
+pub fn Ledger.add(edit self, subject: Str, take listed: Listing, is_window: Bool) -> List<Finding> {
+  if listed.is_empty() { return [] }
+
+  var findings = List<Finding>(), stretches = List<Stretch>()
+  if @previous is some(previous) {
+    if @jump(subject, listed, previous) is some(found) { findings.push(found) }
+    stretches = @insertions(listed, previous)
+  }
+
+  Edition { name, index, .. } = listed[0].label.edition.value
+  window = Window { name, index, from: listed[0].from, to: listed[listed.size - 1].to }
+  stretches.append(@replace(listed, is_window))
+  @previous = window
+  findings + stretches.map(each => Finding { kind: each.kind, subject, detail: @describe(each) })
 }

@@ -2,12 +2,12 @@ import ./history { History }
 import ./mpd
 import ./samples { by_number, by_time, level, live, period, steady_level }
 
-// Follows a live level through manifests m1, m2 and so on.
-fn follow(levels: [Text]) -> List<Text> {
+// Follows a level through manifests m1, m2 and so on.
+fn follow(levels: [Text], is_window: Bool = true) -> List<Text> {
   var history = History(), lines = List<Text>()
   for index, each in levels {
     name = "m{index + 1}"
-    for found in history.add(name, mpd.read(live(period(each)))) {
+    for found in history.add(name, mpd.read(live(period(each))), is_window) {
       lines.push("{name} {found.kind.name} {found.detail}")
     }
   }
@@ -76,4 +76,43 @@ test "billions of segments are compared without listing them" {
     steady_level("a", "duration='2'"),
     steady_level("a", "duration='2' startNumber='5'"),
   ]) == ["m2 moved segments 5 onward: starting at 0s, but at 8s in m1"]
+}
+
+test "segments that leave the front of a live window aren't missing" {
+  expect follow([numbered(1, "d=2 r=9"), numbered(10, "t=18 d=2"), numbered(11, "t=20 d=2")]) == []
+  expect follow([timed("d=20 r=9"), timed("t=180 d=20"), timed("t=200 d=20")]) == []
+}
+
+test "on demand, they are" {
+  expect follow([numbered(1, "d=2, d=3 r=1"), numbered(3, "t=5 d=3")], is_window: false)
+    == ["m2 missing segments 1 to 2: starting at 0s in m1, and now gone"]
+}
+
+test "segments that leave the middle or the end are missing, once" {
+  short = numbered(1, "d=2 r=1")
+  expect follow([numbered(1, "d=2 r=3"), short, short, numbered(1, "d=2 r=4")])
+    == ["m2 missing segments 3 to 4: starting at 4s in m1, and now gone"]
+  expect follow([timed("d=20 r=2"), timed("d=20, t=40 d=20")])
+    == ["m2 missing segment t=20: starting at 2s in m1, and now gone"]
+}
+
+test "a forecast may be cut short" {
+  expect follow([numbered(1, "d=2 r=-1"), numbered(1, "d=2 r=3")]) == []
+}
+
+test "a segment that's added to the past is reported" {
+  expect follow([timed("d=20, t=40 d=20"), timed("d=20 r=3")])
+    == ["m2 inserted segment t=20: starting at 2s, and not in m1"]
+}
+
+test "numbers that start again are reported, and the old ones aren't called missing" {
+  expect follow([numbered(50, "t=100 d=2"), numbered(1, "t=102 d=2"), numbered(2, "t=104 d=2")])
+    == ["m2 changed numbers start at 1, but at 50 in m1"]
+}
+
+test "windows that share no segment still have to follow on" {
+  expect follow([numbered(1, "d=2"), numbered(2, "t=3 d=2"), numbered(5, "t=4 d=2")])
+    == ["m2 gap nothing for 1s, from 2s to 3s", "m3 overlap goes back 1s, from 5s to 4s"]
+  expect follow([numbered(1, "d=2"), numbered(5, "t=8 d=2")])
+    == ["m2 note no manifest shows 2s to 8s"]
 }

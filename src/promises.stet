@@ -44,6 +44,11 @@ pub fn timing(span: Span<Promise>, key: Key) -> Timing {
   Timing { start: edition.clock.time_of(ticks), duration: edition.clock.seconds(run.length) }
 }
 
+pub fn end_time(span: Span<Promise>, to: Key) -> Fraction {
+  last = timing(span, span.key_at(to - 1))
+  last.start.plus(last.duration)
+}
+
 // `changed` holds the position in the new listing of the span that the segments meet.
 pub type Outcome = changed(Size) | gone
 
@@ -75,6 +80,25 @@ pub fn fates(before: Span<Promise>, listed: [Span<Promise>]) -> List<Fate> {
   }
 
   found
+}
+
+// Whether the segments from `key`, which a new listing doesn't have, ought to be there.
+pub fn is_missing(
+  before: Span<Promise>,
+  key: Key,
+  listed: [Span<Promise>],
+  is_window: Bool,
+) -> Bool {
+  require listed.size > 0
+
+  front = listed[0]
+  is_forecast = before.label.run.extent is not :listed
+  if is_forecast and key >= listed[listed.size - 1].from { return false }
+
+  // It's older by its time too, in case the numbers have started again.
+  is_older =
+    key < front.from or timing(before, key).start.is_before(timing(front, front.from).start)
+  not (is_window and is_older)
 }
 
 // Returns the timing of the segment whose key is closest to `key`, in or just after the span at
