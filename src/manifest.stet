@@ -38,8 +38,10 @@ pub fn Period.has(self, moment: Fraction) -> Bool {
   not moment.is_before(@start) and not @is_over_by(moment)
 }
 
+pub fn Period.title(self) -> Text { "period {@id}" }
+
 // How a report names one of the Period's levels.
-pub fn Period.title_of(self, level: Level) -> Text { "period {@id}, {level.kind} {level.id}" }
+pub fn Period.title_of(self, level: Level) -> Text { "{@title()}, {level.kind} {level.id}" }
 
 // A quality level, which DASH calls a Representation.
 pub data Level {
@@ -51,12 +53,15 @@ pub data Level {
   addresses: Addresses,
   clock: MediaClock,
   runs: List<Run>,
+  terms: Map<Text, Text>,  // the attributes that a refresh mustn't change
 }
 
 // A `whole_file` lasts as long as its Period. Any index is inside the media, so it has no runs.
 pub type Addresses = template(Template) | whole_file(Text)
 
 pub fn Level.is_by_time(self) -> Bool { @addresses is :template(media) and media.is_by_time() }
+
+pub fn Level.has_media(self) -> Bool { @addresses is :whole_file(_) or not @runs.is_empty() }
 
 // When the earliest segment starts, or none if there are no runs.
 pub fn Level.start(self) -> Fraction? { @clock.time_of((try @runs.min_by(run => run.start)).start) }

@@ -108,6 +108,29 @@ fn read_initialization(segments: Scope, id: Str, bandwidth: u64?) -> Text? {
   none
 }
 
+fn Scope.pick(self, names: [Str]) -> List<(Text, Text)> {
+  names.filter_map(name => ("{name}", "{try @text(name)}"))
+}
+
+// Returns what a player relies on once it has chosen a level. A BaseURL isn't among them, since
+// moving to a mirror is allowed.
+fn read_terms(scope: Scope, level: Level) -> Map<Text, Text> {
+  var terms = Map.of_pairs(scope.pick([
+    "mimeType", "codecs", "bandwidth", "width", "height", "audioSamplingRate",
+  ]))
+
+  if level.initialization is some(file) { terms["initialization"] = file }
+  if scope.segments()?.text("media") is some(media) { terms["media"] = media }
+
+  // A numbered segment may be counted in other ticks, as long as its times stay the same.
+  if level.is_by_time() { terms["timescale"] = "{level.clock.timescale}" }
+  if level.is_by_time() or level.addresses is :whole_file(_) {
+    terms["presentationTimeOffset"] = "{level.clock.offset}"
+  }
+
+  terms
+}
+
 // Where there are several BaseURLs, they're mirrors, and the first is used.
 fn rebase(base: Str, element: Element) -> Text {
   address.resolve(base, element.child("BaseURL")?.text else "")
@@ -125,6 +148,7 @@ fn read_level(scope: Scope, set: Size, base: Str, start: Fraction, end: Fraction
     addresses: :whole_file(""),
     clock: MediaClock { period_start: start, offset: 0, timescale: 1 },
     runs: [],
+    terms: Map(),
   }
 
   segments = scope.segments() else return level
@@ -159,6 +183,7 @@ pub fn read(root: Element, period: Element, start: Fraction, end: Fraction?) -> 
       if element.name != "Representation" { continue }
       scope = Scope { elements: [element, set, period] }
       var level = read_level(scope, set_count, rebase(period_base, set), start, end)
+      level.terms = read_terms(scope, level)
 
       // Ids should be unique in a Period, but some packagers start again in each set.
       if sets_by_id.get(level.id) is some(other) and other != set_count {

@@ -1,0 +1,130 @@
+// Compares the Periods and levels of two successive manifests. ledger.stet compares the segments.
+import ./finding { Finding, Kind }
+import ./manifest { Level, Manifest, Period }
+
+// `name` is the earlier manifest's.
+data Refresh { name: Str, after: read Manifest, is_window: Bool, findings: List<Finding> = [] }
+
+fn Refresh.report(edit self, kind: Kind, take subject: Text, take detail: Text) {
+  @findings.push(Finding { kind, subject, detail })
+}
+
+// Whether a Period that's no longer listed has left the front of a live window.
+fn Refresh.has_aged_out(self, period: Period) -> Bool {
+  if not @is_window { return false }
+  if period.end is some(end) and @after.has_expired(end) { return true }
+
+  front = @after.periods.first_where(each => each.levels.any(level => level.has_media()))
+    else @after.periods.last()
+    else return false
+
+  period.start.is_before(front.start) and period.levels.all(level => {
+    last = level.last_start() else return true
+    last.is_before(front.start) or period.is_over_by(last)
+  })
+}
+
+// `level` had media, and in `period` it's now absent or empty. In a live window its segments may
+// have aged out, so they aren't called missing.
+fn Refresh.withdraw(edit self, period: Period, level: Level, is_offered: Bool) {
+  if @is_window {
+    if level.end() is some(end) and @after.has_expired(end) { return }
+
+    is_past = @after.periods.last()?.id != period.id
+    has_peers = period.levels.any(each => each.kind == level.kind and each.has_media())
+    if is_past and (is_offered or not has_peers) { return }
+  }
+
+  state = if is_offered { "has no segments" } else { "isn't offered" }
+  @report(
+    if @is_window { :changed } else { :missing },
+    period.title_of(level),
+    "{state}, unlike in {@name}",
+  )
+}
+
+fn Refresh.compare_terms(edit self, subject: Str, before: Level, after: Level) {
+  for term in Set.of(before.terms.keys() + after.terms.keys()) {
+    (was, now) = (before.terms.get(term), after.terms.get(term))
+    if was != now {
+      @report(
+        :changed,
+        subject,
+        "{term} is {now else "absent"}, but {was else "absent"} in {@name}",
+      )
+    }
+  }
+}
+
+// A Period may be extended, and an open one may be closed after its last segment.
+fn Refresh.compare_ends(edit self, before: Period, after: Period) {
+  end = after.end else return
+  if before.end is some(promised) {
+    if end.is_before(promised) {
+      @report(:changed, after.title(), "ending at {end}, but at {promised} in {@name}")
+    }
+  } else if before.levels.any(
+    level => level.last_start() is some(last) and after.is_over_by(last)
+  ) {
+    @report(:changed, after.title(), "ending at {end}, before segments that {@name} listed")
+  }
+}
+
+fn Refresh.compare_period(edit self, before: Period, after: Period) {
+  @compare_ends(before, after)
+  for level in before.levels {
+    successor = after.levels.first_where(each => each.id == level.id)
+    if successor is some(next) { @compare_terms(after.title_of(next), level, next) }
+    if level.has_media() and not (successor is some(next) and next.has_media()) {
+      @withdraw(after, level, is_offered: successor is not none)
+    }
+  }
+
+  // A Period that was announced empty may be filled in.
+  if before.levels.is_empty() { return }
+  for level in after.levels {
+    if not before.levels.any(each => each.id == level.id) {
+      @report(:changed, after.title_of(level), "is offered, unlike in {@name}")
+    }
+  }
+}
+
+fn positions(periods: [Period]) -> Map<Text, Size> {
+  var by_id = Map<Text, Size>()
+  for index, period in periods { by_id[period.id] = index }
+  by_id
+}
+
+fn Refresh.compare_periods(edit self, before: [Period]) {
+  after = @after.periods[..]
+  new_positions = positions(after)
+  for period in before {
+    if new_positions.get(period.id) is some(index) {
+      @compare_period(period, after[index])
+    } else if not @has_aged_out(period) {
+      @report(:missing, period.title(), "starting at {period.start} in {@name}, and now gone")
+    }
+  }
+
+  old_positions = positions(before)
+  first = after.find_where(period => old_positions.has(period.id)) else return
+  last = after.find_last_where(period => old_positions.has(period.id)) else return
+  for period in after[first..last] {
+    if old_positions.has(period.id) { continue }
+    @report(:inserted, period.title(), "starting at {period.start}, and not in {@name}")
+  }
+}
+
+pub fn compare(name: Str, before: Manifest, after: Manifest, is_window: Bool) -> List<Finding> {
+  var refresh = Refresh { name, after, is_window }
+  if (before.published, after.published) is (some(was), some(now)) and now.is_before(was) {
+    refresh.report(:changed, "presentation", "publishTime is {was.minus(now)} older than in {name}")
+  }
+
+  if after.is_live and not before.is_live {
+    refresh.report(:changed, "presentation", "is dynamic, but static in {name}")
+  }
+
+  refresh.compare_periods(before.periods)
+  refresh.findings
+}

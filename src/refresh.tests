@@ -1,0 +1,100 @@
+import ./history { History }
+import ./mpd
+import ./samples { by_number, by_time, level, live, on_demand, period, steady_level }
+
+// What the last of these manifests changes.
+fn changes(documents: [Text]) -> List<Text> {
+  var history = History(), findings = List<Finding>()
+  for index, document in documents {
+    manifest = mpd.read(document)
+    findings = history.add("m{index + 1}", manifest, is_window: manifest.is_live)
+  }
+
+  findings.map(found => "{found}")
+}
+
+fn part(id: Str, start: Int, levels: Str = "") -> Text {
+  period(if levels == "" { level("a", "d=5 r=1") } else { levels }, "id='{id}' start='PT{start}S'")
+}
+
+test "a new availabilityStartTime is reported, even after a manifest that had none" {
+  dated = ["00.5Z", "00Z"].map(
+    seconds => live(part("p", 0), "availabilityStartTime='2027-01-07T00:00:{seconds}'")
+  )
+  expect changes([dated[0], live(part("p", 0)), dated[1]])
+    == ["moved: presentation: availabilityStartTime moves every segment by -0.5s since m1"]
+}
+
+test "a Period that moves takes its segments along" {
+  expect changes([live(part("p", 0)), live(part("p", 1))]) == [
+    "moved: period p: starting at 1s, but at 0s in m1",
+    "moved: period p, video a: segments 1 to 2: starting at 1s, but at 0s in m1",
+  ]
+}
+
+test "a stale manifest is reported" {
+  expect changes([
+    on_demand(part("p", 0)).replace("<MPD", "<MPD publishTime='2027-01-07T00:00:04Z'"),
+    live(part("p", 0), "publishTime='2027-01-07T00:00:02Z'"),
+  ])
+    == [
+      "changed: presentation: publishTime is 2s older than in m1",
+      "changed: presentation: is dynamic, but static in m1",
+    ]
+}
+
+test "a Period may leave the front of a live window, and nowhere else" {
+  (p, q, r) = (part("p", 0), part("q", 10), part("r", 20))
+  expect changes([live(p + q), live(q + r)]) == []
+  expect changes([live(p), live(r)]) == []
+  expect changes([live(part("p", 0, steady_level("a", "duration='2'"))), live(r)]) == []
+  expect changes([live(p + q + r), live(p + r)])
+    == ["missing: period q: starting at 10s in m1, and now gone"]
+  expect changes([live(p), live(part("renamed", 1))])
+    == ["missing: period p: starting at 0s in m1, and now gone"]
+  expect changes([on_demand(p + q), on_demand(q)])
+    == ["missing: period p: starting at 0s in m1, and now gone"]
+}
+
+test "a Period may not be added to the past, or cut short" {
+  (p, q, r) = (part("p", 0), part("q", 10), part("r", 20))
+  expect changes([live(p + r), live(p + q + r)]) == [
+    "changed: period p: ending at 10s, but at 20s in m1",
+    "inserted: period q: starting at 10s, and not in m1",
+  ]
+  expect changes([live(p), live(p + q)]) == []
+  expect changes([live(p), live(p + part("q", 5))])
+    == ["changed: period p: ending at 5s, before segments that m1 listed"]
+}
+
+test "a level may not come or go, unless its segments have aged out" {
+  (a, b) = (level("a", "d=5 r=1"), level("b", "d=5 r=1"))
+  expect changes([live(period(a)), live(period(b))]) == [
+    "changed: period p, video a: isn't offered, unlike in m1",
+    "changed: period p, video b: is offered, unlike in m1",
+  ]
+  expect changes([on_demand(period(a)), on_demand(period(level("a", "")))])
+    == ["missing: period p, video a: has no segments, unlike in m1"]
+
+  q = part("q", 10)
+  expect changes([live(period(a + b) + q), live(period(each("", level("a", "") + b)) + q)]) == []
+}
+
+test "a level has to keep its terms" {
+  before = level("a", "d=2").replace("id='a'", "id='a' codecs='avc1'")
+  expect changes([live(period(before)), live(period(level("a", "d=2", "media='new/$Number$'")))])
+    == [
+      "changed: period p, video a: codecs is absent, but avc1 in m1",
+      "changed: period p, video a: media is new/$Number$, but $RepresentationID$/$Number$ in m1",
+    ]
+}
+
+test "with $Time$, a new offset moves every segment" {
+  expect changes([0, 1].map(offset => {
+    live(period(level("a", "t=4 d=2 r=1", "{by_time} presentationTimeOffset='{offset}'")))
+  }))
+    == [
+      "changed: period p, video a: presentationTimeOffset is 1, but 0 in m1",
+      "moved: period p, video a: segments t=4 to t=6: starting at 3s, but at 4s in m1",
+    ]
+}
