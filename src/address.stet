@@ -1,6 +1,19 @@
 // The addresses that a player would fetch. They're only ever printed and compared.
 import url
 
+// A file, or a range of its bytes.
+pub data Resource { address: Text, range: Text? = none }
+
+pub Resource is Shown {
+  fn text(self) -> Text {
+    if @range is some(range) { "{@address}, bytes {range}" } else { @address }
+  }
+}
+
+pub fn Resource.against(self, base: Str) -> Resource {
+  Resource { address: resolve(base, @address), range: @range }
+}
+
 // `number` and `time` hold the width that they're padded to.
 type Part = literal(Text) | number(u8) | time(u8)
 

@@ -1,5 +1,4 @@
 // Lists the segments that play at one moment, according to each manifest in turn.
-import ./address
 import ./fraction { Fraction }
 import ./manifest { Level, Manifest }
 import ./xml_time
@@ -26,16 +25,16 @@ pub fn Lookup.new(take when: When) -> Lookup { Lookup { when } }
 // Describes each file that a player needs for the moment. That's none if the level has a hole.
 fn needed_files(level: Level, moment: Fraction) -> List<Text> {
   var files = if level.addresses is :whole_file(file) {
-    ["whole file: {address.resolve(level.base, file)}"]
+    ["whole file: {file.against(level.base)}"]
   } else {
     level.segments_at(moment).map(segment => {
-      file = address.resolve(level.base, level.address_of(segment))
+      file = level.address_of(segment).against(level.base)
       "{level.clock.time_of(segment.start)} to {level.clock.time_of(segment.end)}: {file}"
     })
   }
 
   if not files.is_empty() and level.initialization is some(file) {
-    files.insert(0, "init: {address.resolve(level.base, file)}")
+    files.insert(0, "init: {file.against(level.base)}")
   }
 
   files

@@ -1,8 +1,8 @@
 // What one manifest schedules, with everything that it inherits or implies filled in. Times are
 // seconds from the start of the presentation, and dates are seconds since 1970.
-import ./address { Template }
+import ./address { Resource, Template }
 import ./fraction { Fraction }
-import ./timeline { MediaClock, Run, Segment }
+import ./timeline { MediaClock, Position, Run, Segment }
 
 pub data Manifest {
   is_live: Bool,
@@ -49,7 +49,7 @@ pub data Level {
   kind: Text,  // such as video or audio
   set: Size,   // A player may switch between the levels of one AdaptationSet.
   base: Text,
-  initialization: Text?,
+  initialization: Resource?,
   addresses: Addresses,
   clock: MediaClock,
   runs: List<Run>,
@@ -57,7 +57,13 @@ pub data Level {
 }
 
 // A `whole_file` lasts as long as its Period. Any index is inside the media, so it has no runs.
-pub type Addresses = template(Template) | whole_file(Text)
+pub type Addresses = template(Template) | list(ResourceList) | whole_file(Resource)
+
+pub data ResourceList { first_number: Position, resources: List<Resource> }
+
+pub fn ResourceList.at(self, number: i128) -> read Resource {
+  @resources[Int(number - @first_number)]
+}
 
 pub fn Level.is_by_time(self) -> Bool { @addresses is :template(media) and media.is_by_time() }
 
@@ -82,9 +88,10 @@ pub fn Level.segments_at(self, moment: Fraction) -> List<Segment> {
 }
 
 // The segment's address, before it's resolved against `base`.
-pub fn Level.address_of(self, segment: Segment) -> Text {
+pub fn Level.address_of(self, segment: Segment) -> Resource {
   match @addresses {
-    :template(media) => media.fill(segment.number, segment.start)
+    :template(media) => Resource { address: media.fill(segment.number, segment.start) }
+    :list(list) => list.at(segment.number)
     :whole_file(file) => file
   }
 }

@@ -1,8 +1,8 @@
 // Reads a Period's Representations, each with what it inherits from the elements around it.
-import ./address { Template }
+import ./address { Resource, Template }
 import ./attributes { Invalid }
 import ./fraction { Fraction }
-import ./manifest { Addresses, Level }
+import ./manifest { Addresses, Level, ResourceList }
 import ./timeline { Bounds, Entry, MediaClock, Run }
 import ./xml { Element }
 
@@ -71,7 +71,7 @@ fn read_entries(segments: Scope, clock: MediaClock) -> List<Entry>? {
   none
 }
 
-fn read_runs(entries: [Entry], segments: Scope, clock: MediaClock, end: Fraction?) -> List<Run> {
+fn read_bounds(segments: Scope, clock: MediaClock, end: Fraction?) -> Bounds {
   var bounds = Bounds {
     first_number: segments.unsigned("startNumber") else 1,
     last_number: segments.unsigned("endNumber"),
@@ -84,9 +84,61 @@ fn read_runs(entries: [Entry], segments: Scope, clock: MediaClock, end: Fraction
     }
   }
 
+  bounds
+}
+
+fn expand(entries: [Entry], bounds: Bounds) -> List<Run> {
   timeline.expand(entries, bounds) catch e {
     fail Invalid { line: e.line, message: e.flaw.message }
   }
+}
+
+fn read_templated(
+  segments: Scope,
+  take media: Template,
+  clock: MediaClock,
+  bounds: Bounds,
+) -> (Addresses, List<Run>) {
+  entries = read_entries(segments, clock)
+    else return (
+      :whole_file(Resource { address: media.fill(bounds.first_number, clock.offset) }),
+      [],
+    )
+
+  (:template(media), expand(entries, bounds))
+}
+
+fn read_resource(element: Element, address_name: Str, range_name: Str) -> Resource {
+  Resource {
+    address: element.attribute(address_name) else "",
+    range: element.attribute(range_name),
+  }
+}
+
+// A segment needs both an address and a time, so the shorter of the two lists decides.
+fn read_listed(segments: Scope, clock: MediaClock, bounds: Bounds) -> (Addresses, List<Run>) {
+  first_number = bounds.first_number
+  owner = segments.elements.first_where(element => element.child("SegmentURL") is not none)
+    else return (:list(ResourceList { first_number, resources: [] }), [])
+
+  resources = owner.children.filter_map(child => {
+    if child.name == "SegmentURL" { read_resource(child, "media", "mediaRange") } else { none }
+  })
+
+  entries = read_entries(segments, clock) else {
+    [file] = resources else fail attributes.missing(owner, "duration or SegmentTimeline")
+    return (:whole_file(file), [])
+  }
+
+  if entries.find_where(entry => entry.number is not none) is some(index) {
+    fail Invalid { line: entries[index].line, message: "S@n isn't supported in a SegmentList" }
+  }
+
+  last_number = min(first_number + resources.size - 1, bounds.last_number else timeline.limit)
+  (
+    :list(ResourceList { first_number, resources }),
+    expand(entries, Bounds { ..bounds, last_number }),
+  )
 }
 
 fn read_template(segments: Scope, name: Str, id: Str, bandwidth: u64?) -> Template? {
@@ -95,14 +147,14 @@ fn read_template(segments: Scope, name: Str, id: Str, bandwidth: u64?) -> Templa
   }
 }
 
-fn read_initialization(segments: Scope, id: Str, bandwidth: u64?) -> Text? {
+fn read_initialization(segments: Scope, id: Str, bandwidth: u64?) -> Resource? {
   if read_template(segments, "initialization", id, bandwidth) is some(template) {
-    return template.fill(0, 0)
+    return Resource { address: template.fill(0, 0) }
   }
 
   for element in segments.elements {
     child = element.child("Initialization") else continue
-    return "{try child.attribute("sourceURL")}"
+    return read_resource(child, "sourceURL", "range")
   }
 
   none
@@ -119,7 +171,7 @@ fn read_terms(scope: Scope, level: Level) -> Map<Text, Text> {
     "mimeType", "codecs", "bandwidth", "width", "height", "audioSamplingRate",
   ]))
 
-  if level.initialization is some(file) { terms["initialization"] = file }
+  if level.initialization is some(file) { terms["initialization"] = "{file}" }
   if scope.segments()?.text("media") is some(media) { terms["media"] = media }
 
   // A numbered segment may be counted in other ticks, as long as its times stay the same.
@@ -145,7 +197,7 @@ fn read_level(scope: Scope, set: Size, base: Str, start: Fraction, end: Fraction
     set,
     base: rebase(base, element),
     initialization: none,
-    addresses: :whole_file(""),
+    addresses: :whole_file(Resource { address: "" }),
     clock: MediaClock { period_start: start, offset: 0, timescale: 1 },
     runs: [],
     terms: Map(),
@@ -160,17 +212,16 @@ fn read_level(scope: Scope, set: Size, base: Str, start: Fraction, end: Fraction
   scheme = segments.elements[0]
   if scheme.name == "SegmentBase" { return level }
 
-  media =
-    read_template(segments, "media", id, bandwidth) else fail attributes.missing(scheme, "media")
-  if read_entries(segments, level.clock) is some(entries) {
-    level.addresses = :template(media)
-    level.runs = read_runs(entries, segments, level.clock, end)
+  bounds = read_bounds(segments, level.clock, end)
+  (addresses, runs) = if scheme.name == "SegmentList" {
+    read_listed(segments, level.clock, bounds)
   } else {
-    level.addresses =
-      :whole_file(media.fill(segments.unsigned("startNumber") else 1, level.clock.offset))
+    media =
+      read_template(segments, "media", id, bandwidth) else fail attributes.missing(scheme, "media")
+    read_templated(segments, media, level.clock, bounds)
   }
 
-  level
+  Level { ..level, addresses, runs }
 }
 
 pub fn read(root: Element, period: Element, start: Fraction, end: Fraction?) -> List<Level> {

@@ -8,13 +8,14 @@ fn levels(period: Str) -> List<Level> {
 
 // The level's first address, and then each run's times.
 fn outline(level: Level) -> Text {
-  first = match level.addresses {
-    :template(media) => media.fill(level.runs[0].number, level.runs[0].start)
-    :whole_file(file) => file
+  first = if level.addresses is :whole_file(file) {
+    file
+  } else {
+    level.address_of(level.runs[0].segment_at(level.runs[0].start) else panic("a run has a start"))
   }
 
   times = level.runs.map(run => " {level.clock.time_of(run.start)}-{level.clock.time_of(run.end)}")
-  "{level.kind} {address.resolve(level.base, first)}{times.join("")}"
+  "{level.kind} {first.against(level.base)}{times.join("")}"
 }
 
 test "each attribute of a template comes from the innermost element that has it" {
@@ -39,7 +40,7 @@ test "each attribute of a template comes from the innermost element that has it"
     "video https://cdn.example/video/b/9 10s-12s 12s-12.5s",
     "video https://cdn.example/other/8/100 10s-16s",
   ]
-  expect found[1].initialization == "b.init"
+  expect found[1].initialization == Resource { address: "b.init" }
 }
 
 test "a level with no list of segments is one file" {
@@ -80,4 +81,28 @@ test "a template that would give wrong times is refused" {
     <SegmentTemplate {template}><SegmentTimeline>{entries}</SegmentTimeline></SegmentTemplate>
     <AdaptationSet><Representation id='a'/></AdaptationSet>
     """) fails Invalid { line: 1, message }
+}
+
+test "a SegmentList has a segment for each address" {
+  found = levels("""
+    <AdaptationSet contentType='audio'>
+      <SegmentList duration='2' startNumber='7'><Initialization range='0-9'/></SegmentList>
+      <Representation id='a'>
+        <BaseURL>a.mp4</BaseURL>
+        <SegmentList><SegmentURL mediaRange='10-19'/><SegmentURL mediaRange='20-29'/></SegmentList>
+      </Representation>
+      <Representation id='b'><SegmentList>
+        <SegmentTimeline><S d='1'/><S d='3' r='5'/></SegmentTimeline>
+        <SegmentURL media='b1'/><SegmentURL media='b2'/>
+      </SegmentList></Representation>
+      <Representation id='empty'/>
+    </AdaptationSet>
+    """)
+
+  expect found[..2].map(outline) == [
+    "audio https://cdn.example/a.mp4, bytes 10-19 10s-14s",
+    "audio https://cdn.example/b1 10s-11s 11s-14s",
+  ]
+  expect found[0].initialization == Resource { address: "", range: "0-9" }
+  expect not found[2].has_media()
 }

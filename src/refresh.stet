@@ -56,6 +56,21 @@ fn Refresh.compare_terms(edit self, subject: Str, before: Level, after: Level) {
   }
 }
 
+// A template's addresses are among its terms, but a list has one for each number.
+fn Refresh.compare_lists(edit self, subject: Str, before: Level, after: Level) {
+  (:list(was), :list(now)) = (before.addresses, after.addresses) else return
+  end = min(was.first_number + was.resources.size, now.first_number + now.resources.size)
+  var number = max(was.first_number, now.first_number)
+  while number < end {
+    if was.at(number) != now.at(number) {
+      detail = "segment {number} is {now.at(number)}, but {was.at(number)} in {@name}"
+      return @report(:changed, subject, detail)
+    }
+
+    number += 1
+  }
+}
+
 // A Period may be extended, and an open one may be closed after its last segment.
 fn Refresh.compare_ends(edit self, before: Period, after: Period) {
   end = after.end else return
@@ -74,7 +89,11 @@ fn Refresh.compare_period(edit self, before: Period, after: Period) {
   @compare_ends(before, after)
   for level in before.levels {
     successor = after.levels.first_where(each => each.id == level.id)
-    if successor is some(next) { @compare_terms(after.title_of(next), level, next) }
+    if successor is some(next) {
+      @compare_terms(after.title_of(next), level, next)
+      @compare_lists(after.title_of(next), level, next)
+    }
+
     if level.has_media() and not (successor is some(next) and next.has_media()) {
       @withdraw(after, level, is_offered: successor is not none)
     }

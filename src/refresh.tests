@@ -98,3 +98,21 @@ test "with $Time$, a new offset moves every segment" {
       "moved: period p, video a: segments t=4 to t=6: starting at 3s, but at 4s in m1",
     ]
 }
+
+fn listed(first_number: Int, start: Int, files: Str) -> Text {
+  urls = files.words().map(file => "<SegmentURL media='{file}'/>").join("")
+  timeline = "<SegmentTimeline><S t='{start}' d='2' r='-1'/></SegmentTimeline>"
+  live(
+    period(
+      "<Representation id='a'><SegmentList startNumber='{first_number}'>{timeline}{urls}</SegmentList></Representation>"
+    )
+  )
+}
+
+test "a SegmentList is followed by number, and each number keeps its address" {
+  expect changes([listed(1, 0, "x y"), listed(2, 2, "y z")]) == []
+  expect changes([listed(1, 0, "x y"), listed(1, 0, "y z")])
+    == ["changed: period p, video a: segment 1 is y, but x in m1"]
+  expect changes([listed(1, 0, "x y"), listed(1, 0, "x")])
+    == ["missing: period p, video a: segment 2: starting at 2s in m1, and now gone"]
+}
