@@ -91,6 +91,20 @@ fn empty_ends(
   stretches.filter(((from, to)) => from.is_before(to))
 }
 
+// A live Period may be filled in later, or emptied as it leaves the window.
+fn absent_levels(manifest: Manifest, period: Period) -> Finding? {
+  if period.is_remote {
+    detail = "it links to a remote part, which isn't fetched"
+    return Finding { kind: :unchecked, subject: period.title(), detail }
+  }
+
+  if manifest.is_live or not period.levels.is_empty() or period.is_over_by(period.start) {
+    return none
+  }
+
+  Finding { kind: :gap, subject: period.title(), detail: "it has no Representations" }
+}
+
 // `is_window` is true of a live stream's manifests, including the static one that ends it.
 pub fn find(manifest: Manifest, is_window: Bool) -> List<Finding> {
   var findings = List<Finding>()
@@ -102,6 +116,7 @@ pub fn find(manifest: Manifest, is_window: Bool) -> List<Finding> {
       if discontinuity(subject, ended, period.start) is some(found) { findings.push(found) }
     }
 
+    if absent_levels(manifest, period) is some(found) { findings.push(found) }
     for level in period.levels {
       if level.addresses is :whole_file(_) { continue }
       inside = seams(level.runs)

@@ -15,12 +15,13 @@ test "one tick of gap or overlap is reported, far from time 0" {
 }
 
 test "Periods have to meet" {
+  file = "<Representation id='a'/>"
   expect gaps_in(
     on_demand(
-      period("", "duration='PT4S'")
-        + period("", "start='PT5S' duration='PT4S'")
-        + period("", "start='PT8S'")
-        + period("", "start='PT7S'")
+      period(file, "duration='PT4S'")
+        + period(file, "start='PT5S' duration='PT4S'")
+        + period(file, "start='PT8S'")
+        + period(file, "start='PT7S'")
     )
   )
     == [
@@ -66,4 +67,11 @@ test "the front of a live window and its growing end aren't gaps" {
   expect two_periods("t=6 d=2", "d=2 r=-1", "{published}08Z'") == []
   expect two_periods("t=8 d=2", "t=4 d=2", "{published}20Z' timeShiftBufferDepth='PT6S'") == []
   expect two_periods("t=8 d=2", "t=4 d=2", "{published}20Z' timeShiftBufferDepth='PT7S'").size == 1
+}
+
+test "a Period that's empty or remote doesn't pass for a sound one" {
+  expect gaps_in(on_demand(period(""))) == ["gap: period p: it has no Representations"]
+  expect gaps_in(live(period(""))) == []
+  expect gaps_in(live(period("", "id='ad' xmlns:x='http://www.w3.org/1999/xlink' x:href='ad.xml'")))
+    == ["unchecked: period ad: it links to a remote part, which isn't fetched"]
 }

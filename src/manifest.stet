@@ -28,6 +28,7 @@ pub data Period {
   end: Fraction?,         // where playback leaves it, or none while it's open
   stated_end: Fraction?,  // by its own duration, which the next Period may contradict
   levels: List<Level>,
+  is_remote: Bool,  // whether a player has to fetch some of it by xlink:href
 }
 
 pub fn Period.is_over_by(self, moment: Fraction) -> Bool {

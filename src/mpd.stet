@@ -69,6 +69,12 @@ fn place_periods(root: Element, is_live: Bool) -> List<Placed> {
   placed
 }
 
+fn is_remote(element: Element) -> Bool {
+  link = element.attribute("href", space: "http://www.w3.org/1999/xlink")
+  (link is not none and element.name is "Period" | "AdaptationSet" | "SegmentList")
+    or element.children.any(child => is_remote(child))
+}
+
 fn read_periods(root: Element, is_live: Bool) -> List<Period> {
   placed = place_periods(root, is_live)
   presentation_end = attributes.duration(root, "mediaPresentationDuration")
@@ -88,6 +94,7 @@ fn read_periods(root: Element, is_live: Bool) -> List<Period> {
       end,
       stated_end: each.stated_end,
       levels,
+      is_remote: is_remote(each.element),
     })
   }
 
