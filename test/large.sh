@@ -1,0 +1,46 @@
+#!/bin/sh
+# Audits a long capture, and manifests that stand for more segments than memory could hold.
+set -eu
+
+# Each refresh has a two-hour window. The audio alternates lengths, so it can't use repeat counts.
+mkdir live
+awk -v refreshes="${REFRESHES:-200}" 'BEGIN {
+  for (first = 0; first < refreshes; first++) {
+    file = "live/" first ".mpd"
+    print "<MPD type=\"dynamic\"><Period id=\"p\"><AdaptationSet contentType=\"video\">" > file
+    printf "<SegmentTemplate timescale=\"90000\" startNumber=\"%d\" media=\"$Number$\">", first > file
+    printf "<SegmentTimeline><S t=\"%.0f\" d=\"180000\" r=\"3599\"/>", first * 180000 > file
+    print "</SegmentTimeline></SegmentTemplate>" > file
+    for (level = 0; level < 6; level++) print "<Representation id=\"v" level "\"/>" > file
+    print "</AdaptationSet><AdaptationSet contentType=\"audio\">" > file
+    print "<SegmentTemplate timescale=\"48000\" media=\"$Time$\"><SegmentTimeline>" > file
+    for (n = first; n < first + 3600; n++) {
+      odd = n % 2
+      printf "<S t=\"%.0f\" d=\"%d\"/>\n", n * 96000 + odd * 256, odd ? 95744 : 96256 > file
+    }
+    print "</SegmentTimeline></SegmentTemplate>" > file
+    print "<Representation id=\"a0\"/><Representation id=\"a1\"/></AdaptationSet></Period></MPD>" > file
+    close(file)
+  }
+}'
+
+test "$("$PROGRAM" audit live)" = "0 problems in ${REFRESHES:-200} manifests"
+"$PROGRAM" at 7201 live | grep -qF '7200s to 7202s: 3600 (in 1.mpd to '
+
+mkdir huge
+for start in 0 1; do
+  cat > "huge/$start.mpd" <<END
+<MPD type="dynamic"><Period id="p"><AdaptationSet contentType="video">
+  <SegmentTemplate media="\$Number\$"/>
+  <Representation id="a"><SegmentTemplate><SegmentTimeline>
+    <S t="$start" d="2" r="999999999999999"/>
+  </SegmentTimeline></SegmentTemplate></Representation>
+</AdaptationSet></Period></MPD>
+END
+done
+
+code=0
+"$PROGRAM" audit huge > out || code=$?
+test "$code" = 1
+grep -qF 'segments 1 to 1000000000000000: starting at 1s, but at 0s in 0.mpd' out
+"$PROGRAM" at 1999999999999999.5 huge | grep -qF ': 1000000000000000 (in 1.mpd)'
