@@ -15,6 +15,40 @@ fn shared_tick(clock: MediaClock, ticks: Position, other_rate: Timescale) -> Key
   (ticks - clock.offset) * other_rate
 }
 
+// Two levels of a Period have the same shared tick exactly when they have the same time.
+pub proof fn shared_ticks_are_exact(
+  a: MediaClock,
+  a_tick: Position,
+  b: MediaClock,
+  b_tick: Position,
+) {
+  require a.period_start == b.period_start
+
+  claim (shared_tick(a, a_tick, b.timescale) == shared_tick(b, b_tick, a.timescale))
+    == a.time_of(a_tick).equals(b.time_of(b_tick))
+
+  same_origin(
+    a.period_start.top(),
+    a.period_start.bottom(),
+    a_tick - a.offset,
+    a.timescale,
+    b_tick - b.offset,
+    b.timescale,
+  )
+}
+
+// Two times that are counted from one origin, top / bottom, are equal when their offsets are.
+proof fn same_origin(top: Int, bottom: Int, a: Int, a_rate: Int, b: Int, b_rate: Int) {
+  require bottom > 0
+  claim ((top * a_rate + a * bottom) * (bottom * b_rate)
+      == (top * b_rate + b * bottom) * (bottom * a_rate))
+    == (a * b_rate == b * a_rate)
+
+  prove (top * a_rate + a * bottom) * (bottom * b_rate)
+      - (top * b_rate + b * bottom) * (bottom * a_rate)
+    == (a * b_rate - b * a_rate) * (bottom * bottom)
+}
+
 fn shared_spans(level: Level, other_rate: Timescale) -> List<Span<Extent>> {
   var layout = List<Span<Extent>>()
   for run in level.runs {

@@ -84,6 +84,24 @@ pub fn Level.last_start(self) -> Fraction? {
 
 // There's more than one where the timeline overlaps itself.
 pub fn Level.segments_at(self, moment: Fraction) -> List<Segment> {
+  // Each of them plays at the moment, by exact times.
+  claim every segment in result {
+    not moment.is_before(@clock.time_of(segment.start))
+      and moment.is_before(@clock.time_of(segment.end))
+  }
+
+  // Every run that plays at the moment has its segment among them.
+  claim every run in @runs {
+    if not moment.is_before(@clock.time_of(run.start))
+        and moment.is_before(@clock.time_of(run.end)) {
+      any segment in result {
+        segment.start == run.start + (segment.number - run.number) * run.length
+          and segment.end == segment.start + run.length
+          and run.start <= segment.start < run.end
+      }
+    }
+  }
+
   tick = @clock.tick_at(moment) else return []
   @runs.filter_map(run => run.segment_at(tick))
 }

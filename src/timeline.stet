@@ -27,8 +27,50 @@ pub fn MediaClock.seconds(self, ticks: Length) -> Fraction { Fraction(ticks, @ti
 
 // Returns the last tick that isn't after `moment`, or none if that's outside 64 bits.
 pub fn MediaClock.tick_at(self, moment: Fraction) -> Position? {
-  elapsed = moment.minus(@period_start).times(@timescale).floor()
-  Position.of(try elapsed.add(Integer.from_i128(@offset)).to_i128())
+  claim if result is some(tick) {
+    every other: Position { (other <= tick) == not moment.is_before(@time_of(other)) }
+  }
+
+  claim if result is none {
+    every other: Position { moment.is_before(@time_of(other)) }
+      or every other: Position { not moment.is_before(@time_of(other)) }
+  }
+
+  elapsed = moment.minus(@period_start).times(@timescale)
+  whole = elapsed.floor()
+  prove every other: Position {
+    (other <= whole.value() + @offset) == not moment.is_before(@time_of(other))
+  } by {
+    floor_compares(elapsed.top(), elapsed.bottom(), whole.value(), other - @offset)
+    cross_multiply(
+      moment.top(),
+      moment.bottom(),
+      @period_start.top(),
+      @period_start.bottom(),
+      @timescale,
+      other - @offset,
+    )
+  }
+
+  Position.of(try whole.add(Integer.from_i128(@offset)).to_i128())
+}
+
+proof fn floor_compares(top: Int, bottom: Int, floor: Int, whole: Int) {
+  require bottom > 0, floor * bottom <= top < (floor + 1) * bottom
+  claim (whole <= floor) == (whole * bottom <= top)
+}
+
+// Comparing top / bottom with a tick's time is comparing the ticks that have elapsed with the tick.
+proof fn cross_multiply(
+  top: Int,
+  bottom: Int,
+  start_top: Int,
+  start_bottom: Int,
+  rate: Int,
+  ticks: Int,
+) {
+  claim top * (start_bottom * rate) - (start_top * rate + ticks * start_bottom) * bottom
+    == (top * start_bottom - start_top * bottom) * rate - ticks * (bottom * start_bottom)
 }
 
 // Returns the first tick that isn't before `moment`, or none if that's outside 64 bits.
