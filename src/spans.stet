@@ -11,11 +11,22 @@ pub type Step = i128 where 1 <= it <= max_key
 // the next one's.
 pub data Span<T> { from: Key, to: Key, step: Step, label: T } where from < to
 
-pub fn Span.has(self, key: i128) -> Bool { @from <= key < @to and (key - @from) % @step == 0 }
+pub spec fn Span.has(self, key: Int) -> Bool { @from <= key < @to and (key - @from) % @step == 0 }
+
+// Whether the spans are in order and have no overlaps.
+pub spec fn is_ordered<T>(spans: [Span<T>]) -> Bool {
+  every j in 0..spans.size {
+    every i in 0..j { spans[i].to <= spans[j].from }
+  }
+}
 
 // Returns the key of the segment that covers `point`.
 pub fn Span.key_at(self, point: Key) -> Key {
   require @from <= point < @to
+  claim @has(result) and result <= point < result + @step
+  claim every key: Key {
+    if @has(key) and key > point - @step { result <= key }
+  }
 
   point - (point - @from) % @step
 }
@@ -23,6 +34,11 @@ pub fn Span.key_at(self, point: Key) -> Key {
 // Returns the first key that isn't below `point`, or `to` if there's none.
 pub fn Span.key_from(self, point: Key) -> Key {
   require @from <= point
+  claim result == @to or @has(result)
+  claim min(point, @to) <= result <= @to
+  claim every key: Key {
+    if @has(key) and key >= point { result <= key }
+  }
 
   past = (point - @from) % @step
   min(if past == 0 { point } else { point - past + @step }, @to)
@@ -31,6 +47,8 @@ pub fn Span.key_from(self, point: Key) -> Key {
 // Adds a span to a list that's in order and has no overlaps. Where a timeline steps back, the new
 // span replaces everything from there on.
 pub fn append<T: Owned>(edit spans: List<Span<T>>, take span: Span<T>) {
+  claim if is_ordered(old spans) { is_ordered(spans) }
+
   while spans.last() is some(last) and last.from >= span.from { _ = spans.pop() }
   if edit spans.last() is some(last) { last.to = min(last.to, span.from) }
   spans.push(span)
@@ -39,10 +57,71 @@ pub fn append<T: Owned>(edit spans: List<Span<T>>, take span: Span<T>) {
 // A stretch of a span's segments, and the first span of the other list that they touch, if any.
 pub data Meeting { from: Key, to: Key, other: Size? }
 
+// Each of the span's segments whose key `other` covers is in a meeting with it.
+pub spec fn meets_shared_keys<T>(
+  meetings: [Meeting],
+  span: Span<T>,
+  other: Span<T>,
+  index: Int,
+) -> Bool {
+  every key: Key {
+    if span.has(key) and other.from <= key < other.to {
+      any meeting in meetings {
+        meeting.other is some(at) and at == index and meeting.from <= key < meeting.to
+      }
+    }
+  }
+}
+
+// A stretch that meets nothing touches nothing.
+pub spec fn is_honest<T>(meeting: Meeting, others: [Span<T>]) -> Bool {
+  meeting.other is not none
+    or every other in others { other.to <= meeting.from or meeting.to <= other.from }
+}
+
 // Divides `span` into meetings with `others`, which are in order and have no overlaps.
 pub fn meet<T>(span: Span<T>, others: [Span<T>]) -> List<Meeting> {
+  claim every meeting in result {
+    span.has(meeting.from) and meeting.from < meeting.to <= span.to
+  }
+
+  claim every meeting in result {
+    if meeting.other is some(index) {
+      index < others.size and max(meeting.from, others[index].from) < others[index].to
+    }
+  }
+
+  claim if is_ordered(others) {
+    every index in 0..others.size { meets_shared_keys(result, span, others[index], index) }
+  }
+
+  claim if is_ordered(others) {
+    every meeting in result { is_honest(meeting, others) }
+  }
+
   var meetings = List<Meeting>(), from = span.from
   for index in others.partition_point(other => other.to <= span.from)..others.size {
+    invariant from == span.to or span.has(from)
+    invariant if is_ordered(others) {
+      every j in 0..index { others[j].to <= from or from == span.to }
+    }
+
+    invariant if is_ordered(others) {
+      every j in index..others.size {
+        every key: Key {
+          if span.has(key) and key < from { key < others[j].from }
+        }
+      }
+    }
+
+    invariant if is_ordered(others) {
+      every j in 0..index { meets_shared_keys(meetings, span, others[j], j) }
+    }
+
+    invariant if is_ordered(others) {
+      every meeting in meetings { is_honest(meeting, others) }
+    }
+
     other = others[index]
     if other.from >= span.to or from == span.to { break }
     if other.to <= from { continue }
