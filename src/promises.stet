@@ -1,5 +1,7 @@
 // What a manifest promised about one level's segments, and which of those promises a later one
 // breaks.
+part proofs/promises
+
 import ./fraction { Fraction }
 import ./manifest { Level }
 import ./spans { Key, Meeting, Span }
@@ -15,6 +17,8 @@ pub type Listing = List<Span<Promise>>
 
 // Keys a level's segments by what their addresses depend on.
 pub fn listing(level: Level, name: Str, index: Size) -> Listing {
+  claim spans.is_ordered(result)
+
   edition = Frozen.of(Edition { name, index, clock: level.clock })
   is_by_time = level.is_by_time()
   var listed = Listing()
@@ -38,9 +42,36 @@ pub fn listing(level: Level, name: Str, index: Size) -> Listing {
 
 pub data Timing { start: Fraction, duration: Fraction }
 
-pub fn timing(span: Span<Promise>, key: Key) -> Timing {
+pub spec fn whole_steps(distance: Int, step: Int) -> Int {
+  require step > 0
+
+  distance.floor_div(step)
+}
+
+// A segment's exact start is `start_top / start_bottom` seconds.
+pub spec fn start_top(span: Span<Promise>, key: Int) -> Int {
   Promise { edition, run, first_key } = span.label
-  ticks = run.start + (key - first_key) / span.step * run.length
+  MediaClock { period_start, offset, timescale } = edition.clock
+  ticks = run.start + whole_steps(key - first_key, span.step) * run.length
+  period_start.top() * timescale + (ticks - offset) * period_start.bottom()
+}
+
+pub spec fn start_bottom(span: Span<Promise>) -> Int {
+  span.label.edition.clock.period_start.bottom() * span.label.edition.clock.timescale
+}
+
+// Whether both spans have a segment with this key, and it starts at different times in them.
+pub spec fn has_moved(before: Span<Promise>, after: Span<Promise>, key: Int) -> Bool {
+  before.has(key)
+    and after.has(key)
+    and start_top(before, key) * start_bottom(after) != start_top(after, key) * start_bottom(before)
+}
+
+pub fn timing(span: Span<Promise>, key: Key) -> Timing {
+  claim result.start.top() == start_top(span, key) and result.start.bottom() == start_bottom(span)
+
+  Promise { edition, run, first_key } = span.label
+  ticks = run.start + (key - first_key).floor_div(span.step) * run.length
   Timing { start: edition.clock.time_of(ticks), duration: edition.clock.seconds(run.length) }
 }
 
@@ -55,26 +86,81 @@ pub type Outcome = changed(Size) | gone
 // What became of the segments from one key up to another.
 pub data Fate { from: Key, to: Key, outcome: Outcome }
 
+// How a span's segments compare with those that they meet. If they're `stretched`, the first starts
+// on time, and the rest may not.
+type Verdict = kept | shifted | stretched
+
+// Judges the segments from the key `from` on, by the first of them.
+fn judge(before: Span<Promise>, after: Span<Promise>, from: Key) -> Verdict {
+  proved require before.has(from) and from < after.to and after.from < from + before.step
+  claim if result is :kept {
+    every key: Key { not has_moved(before, after, key) }
+  }
+
+  counterpart = after.key_at(max(from, after.from))
+  was = timing(before, from)
+  now = timing(after, counterpart)
+  if not was.start.equals(now.start) { return :shifted }
+  if not was.duration.equals(now.duration) or before.step != after.step { return :stretched }
+
+  prove every key: Key { not has_moved(before, after, key) } by {
+    if before.has(key) and after.has(key) { stays_in_step(before, after, from, counterpart, key) }
+  }
+
+  :kept
+}
+
+// Whether every segment that both spans have, at different times, is among the changed.
+spec fn covers_moves(found: [Fate], before: Span<Promise>, after: Span<Promise>) -> Bool {
+  every key: Key {
+    if has_moved(before, after, key) {
+      any fate in found { fate.outcome is :changed(_) and fate.from <= key < fate.to }
+    }
+  }
+}
+
 // Returns the segments of `before` that a new listing doesn't keep as they were.
 pub fn fates(before: Span<Promise>, listed: [Span<Promise>]) -> List<Fate> {
+  // No segment moves unnoticed.
+  claim if spans.is_ordered(listed) {
+    every after in listed { covers_moves(result, before, after) }
+  }
+
+  // No segment that's still listed is called gone.
+  claim if spans.is_ordered(listed) {
+    every fate in result {
+      fate.outcome is not :gone
+        or every after in listed { after.to <= fate.from or fate.to <= after.from }
+    }
+  }
+
   var found = List<Fate>()
-  for Meeting { from, to, other } in spans.meet(before, listed) {
+  meetings = spans.meet(before, listed)
+  for done, Meeting { from, to, other } in meetings {
+    invariant every meeting in meetings[..done] {
+      if meeting.other is some(index) {
+        every key: Key {
+          if meeting.from <= key < meeting.to and has_moved(before, listed[index], key) {
+            any fate in found { fate.outcome is :changed(_) and fate.from <= key < fate.to }
+          }
+        }
+      }
+    }
+
     index = other else {
       found.push(Fate { from, to, outcome: :gone })
       continue
     }
 
-    after = listed[index]
-    was = timing(before, from)
-    now = timing(after, after.key_at(max(from, after.from)))
-    if not was.start.equals(now.start) {
-      found.push(Fate { from, to, outcome: :changed(index) })
-    } else if not was.duration.equals(now.duration) or before.step != after.step {
-      // The first segment still starts on time, so it's described apart from those that follow.
-      second = min(from + before.step, to)
-      found.push(Fate { from, to: second, outcome: :changed(index) })
-      if second < to {
-        found.push(Fate { from: second, to, outcome: :changed(index) })
+    match judge(before, listed[index], from) {
+      :kept => {}
+      :shifted => found.push(Fate { from, to, outcome: :changed(index) })
+      :stretched => {
+        second = min(from + before.step, to)
+        found.push(Fate { from, to: second, outcome: :changed(index) })
+        if second < to {
+          found.push(Fate { from: second, to, outcome: :changed(index) })
+        }
       }
     }
   }
@@ -89,7 +175,21 @@ pub fn is_missing(
   listed: [Span<Promise>],
   is_window: Bool,
 ) -> Bool {
-  require listed.size > 0
+  require listed.size > 0 and before.from <= key < before.to
+
+  // Nothing that has left the front of a live window is missing.
+  claim if is_window and key < listed[0].from { not result }
+  claim if is_window
+      and timing(before, key).start.is_before(timing(listed[0], listed[0].from).start) {
+    not result
+  }
+
+  // Any other segment that was listed is.
+  claim if before.label.run.extent is :listed and not result {
+    is_window
+      and (key < listed[0].from
+        or timing(before, key).start.is_before(timing(listed[0], listed[0].from).start))
+  }
 
   front = listed[0]
   is_forecast = before.label.run.extent is not :listed

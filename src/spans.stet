@@ -87,7 +87,9 @@ pub fn meet<T>(span: Span<T>, others: [Span<T>]) -> List<Meeting> {
 
   claim every meeting in result {
     if meeting.other is some(index) {
-      index < others.size and max(meeting.from, others[index].from) < others[index].to
+      index < others.size
+        and meeting.from < others[index].to
+        and others[index].from < meeting.from + span.step
     }
   }
 

@@ -1,0 +1,69 @@
+// Why comparing one segment of two spans is enough to vouch for all that they share.
+part of promises
+
+// Two spans with the same step and length, which agree at one key, agree at every key.
+proof fn stays_in_step(a: Span<Promise>, b: Span<Promise>, a_key: Int, b_key: Int, key: Int) {
+  require a.step == b.step and -a.step < a_key - b_key < a.step
+  require a.has(a_key) and b.has(b_key) and a.has(key) and b.has(key)
+  require start_top(a, a_key) * start_bottom(b) == start_top(b, b_key) * start_bottom(a)
+  require a.label.run.length * b.label.edition.clock.timescale
+    == b.label.run.length * a.label.edition.clock.timescale
+  claim start_top(a, key) * start_bottom(b) == start_top(b, key) * start_bottom(a)
+
+  spec count = (key - a.from) / a.step - (a_key - a.from) / a.step
+  spec b_count = (key - b.from) / b.step - (b_key - b.from) / b.step
+  prove key == a_key + count * a.step
+  prove key == b_key + b_count * b.step
+  same_count(a.step, count, b_count)
+  advance(a, a_key, count)
+  advance(b, b_key, count)
+  add_to_both(
+    start_top(a, a_key),
+    a.label.edition.clock.period_start.bottom(),
+    a.label.run.length,
+    a.label.edition.clock.timescale,
+    start_top(b, b_key),
+    b.label.edition.clock.period_start.bottom(),
+    b.label.run.length,
+    b.label.edition.clock.timescale,
+    count,
+  )
+}
+
+proof fn same_count(step: Int, a: Int, b: Int) {
+  require -step < a * step - b * step < step
+  claim a == b
+}
+
+proof fn skip_steps(offset: Int, step: Int, count: Int) {
+  require step > 0
+  claim whole_steps(offset + count * step, step) == whole_steps(offset, step) + count
+}
+
+proof fn advance(span: Span<Promise>, key: Int, count: Int) {
+  claim start_top(span, key + count * span.step)
+    == start_top(span, key)
+      + count * span.label.run.length * span.label.edition.clock.period_start.bottom()
+
+  skip_steps(key - span.label.first_key, span.step, count)
+}
+
+// Equal times stay equal when each gains `count` equal lengths.
+proof fn add_to_both(
+  a: Int,
+  a_bottom: Int,
+  a_length: Int,
+  a_rate: Int,
+  b: Int,
+  b_bottom: Int,
+  b_length: Int,
+  b_rate: Int,
+  count: Int,
+) {
+  require a * (b_bottom * b_rate) == b * (a_bottom * a_rate)
+  require a_length * b_rate == b_length * a_rate
+  claim (a + count * a_length * a_bottom) * (b_bottom * b_rate)
+    == (b + count * b_length * b_bottom) * (a_bottom * a_rate)
+
+  multiply_both_sides(a_length * b_rate, b_length * a_rate, count * a_bottom * b_bottom)
+}
