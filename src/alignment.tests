@@ -67,3 +67,42 @@ test "a mismatch that slides with the window is reported once" {
   refreshes = [0, 2, 4].map(t => level("a", "t={t} d=2 r=1") + level("b", "t={t + 1} d=2 r=1"))
   expect mismatches(refreshes).size == 1
 }
+
+type Few = Int where 0 <= it <= 3
+data Cut { extra_length: Few, repeats: Few }
+
+// Returns the start and end of each segment, in twelfths of a second.
+fn slots(first: Few, cuts: [Cut], rate: Int) -> List<(Int, Int)> {
+  var found = List<(Int, Int)>(), start: Int = first
+  for cut in cuts {
+    for _ in 0..=cut.repeats {
+      end = start + 1 + cut.extra_length
+      found.push((start * 12 / rate, end * 12 / rate))
+      start = end
+    }
+  }
+
+  found
+}
+
+fn cut_level(id: Str, first: Few, cuts: [Cut], rate: Int) -> Text {
+  entries = cuts.map(cut => "d={1 + cut.extra_length} r={cut.repeats}").join(",")
+  level(
+    id,
+    if cuts.is_empty() { "" } else { "t={first} {entries}" },
+    "{by_number} timescale='{rate}'",
+  )
+}
+
+test "levels are cut differently exactly when two of their segments overlap and differ" (
+  a: (Few, List<Cut>, Few),
+  b: (Few, List<Cut>, Few),
+) {
+  theirs = slots(b.0, b.1, 1 + b.2)
+  expected = slots(a.0, a.1, 1 + a.2).any(slot => {
+    theirs.any(other => other != slot and other.0 < slot.1 and slot.0 < other.1)
+  })
+
+  found = mismatches([cut_level("a", a.0, a.1, 1 + a.2) + cut_level("b", b.0, b.1, 1 + b.2)])
+  expect found.any(line => line.contains("cut differently")) == expected
+}

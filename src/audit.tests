@@ -1,5 +1,6 @@
+import ./lookup { Lookup, When }
 import ./mpd
-import ./samples { by_time, level, live, on_demand, period }
+import ./samples { by_number, by_time, level, live, on_demand, period }
 
 // Audits the documents as m1, m2 and so on.
 fn report(documents: [Text]) -> List<Text> {
@@ -30,4 +31,67 @@ test "a pause in the capture is noted, and isn't a problem" {
   _ = audit.add("m1", mpd.read(live(period(level("a", "d=2", by_time)))))
   findings = audit.add("m2", mpd.read(live(period(level("a", "t=8 d=2", by_time)))))
   expect findings.map(found => found.kind) == [:note] and audit.problems == 0
+}
+
+// Values that are small enough to collide, or as large as DASH allows.
+table Amount | text: Str {
+  zero       | "0"
+  one        | "1"
+  two        | "2"
+  five       | "5"
+  max_32     | "4294967295"
+  near_max   | "18446744073709551610"
+}
+
+table Repeats | text: Str {
+  once        | "0"
+  thrice      | "2"
+  open        | "-1"
+}
+
+data OddEntry { t: Amount?, d: Amount, r: Repeats }
+
+data OddLevel {
+  entries: List<OddEntry>,
+  is_by_time: Bool,
+  rate: Amount,
+  first: Amount,
+  offset: Amount,
+}
+
+data OddManifest { is_live: Bool, a: OddLevel, b: OddLevel?, start: Amount, next: Amount? }
+
+fn OddLevel.xml(self, id: Str) -> Text {
+  entries = @entries.first_items(3).map(entry => {
+    length = if entry.d is :zero { "3" } else { entry.d.text }
+    "{entry.t.map(t => "t={t.text}") else ""} d={length} r={entry.r.text}"
+  })
+
+  rate = if @rate is :zero | :near_max { "1" } else { @rate.text }
+  clock = "timescale='{rate}' presentationTimeOffset='{@offset.text}'"
+  level(
+    id,
+    entries.join(","),
+    "{if @is_by_time { by_time } else { by_number }} startNumber='{@first.text}' {clock}",
+  )
+}
+
+fn OddManifest.xml(self) -> Text {
+  levels = @a.xml("a") + (@b.map(b => b.xml("b")) else "")
+  var periods = period(levels, "id='p' start='PT{@start.text}S'")
+  if @next is some(start) { periods += period(levels, "id='q' start='PT{start.text}S'") }
+  if @is_live { live(periods) } else { on_demand(periods) }
+}
+
+test "odd manifests cause no panic, and a repeated one has nothing new" (
+  manifests: List<OddManifest>,
+  moment: Amount,
+) {
+  var audit = Audit(), lookup = Lookup(When.parse(moment.text) else panic("it's a number"))
+  for odd in manifests.first_items(4) {
+    manifest = mpd.read(odd.xml()) catch _ { continue }
+    lookup.add("m", manifest)
+    _ = audit.add("m", manifest)
+    expect audit.add("again", manifest) == []
+  }
 }

@@ -20,6 +20,15 @@ fn seams(runs: [Run]) -> List<Seam> {
     }
   }
 
+  // Without a seam, a player has something to play at every tick from the first to the last.
+  claim if result.is_empty() and runs.size > 0 {
+    every tick: Position {
+      if runs[0].start <= tick < runs[runs.size - 1].end {
+        runs.any(run => run.start <= tick < run.end)
+      }
+    }
+  }
+
   var found = List<Seam>()
   for i in 1..runs.size {
     seam = Seam { ended: runs[i - 1].end, resumed: runs[i].start }
