@@ -119,7 +119,9 @@ fn Ledger.replace(edit self, take listed: Listing, is_window: Bool) -> List<Stre
       }
 
       remembered.push(Span { ..before, from, to })
-      if source.index == @previous?.index and promises.is_missing(before, from, listed, is_window) {
+      if source.index != @previous?.index { continue }
+      if promises.is_superseded(from, source, listed[0].label.edition) { continue }
+      if promises.is_missing(before, from, listed, is_window) {
         detail = "starting at {promises.timing(before, from).start} in {source.name}, and now gone"
         add_stretch(edit stretches, Stretch(before, from, to, :missing, detail))
       }

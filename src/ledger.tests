@@ -116,3 +116,12 @@ test "windows that share no segment still have to follow on" {
   expect follow([numbered(1, "d=2"), numbered(5, "t=8 d=2")])
     == ["m2 note no manifest shows 2s to 8s"]
 }
+
+test "with $Time$, an encoder that restarts hasn't lost the segments before it" {
+  expect follow([
+    timed("t=1000 d=20 r=2"),
+    timed("t=1020 d=20 r=1, t=0 d=20"),
+    timed("t=1040 d=20, t=0 d=20 r=1"),
+    timed("t=1040 d=20, t=0 d=20"),
+  ]) == ["m4 missing segment t=20: starting at 2s in m3, and now gone"]
+}

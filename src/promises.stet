@@ -8,7 +8,17 @@ import ./spans { Key, Meeting, Span }
 import ./timeline { MediaClock, Position, Run }
 
 // One manifest's listing of the level. `index` counts the manifests.
-pub data Edition { name: Text, index: Size, clock: MediaClock }
+// `restarts` has each key at which the timeline steps back over a whole segment.
+pub data Edition { name: Text, index: Size, clock: MediaClock, restarts: List<Key> }
+
+fn restarts(runs: [Run]) -> List<Key> {
+  var keys = List<Key>()
+  for i in 1..runs.size {
+    if runs[i].start <= runs[i - 1].end - runs[i - 1].length { keys.push(runs[i].start) }
+  }
+
+  keys
+}
 
 // `first_key` is the key of the run's first segment, which a span may have lost since.
 pub data Promise { edition: Frozen<Edition>, run: Run, first_key: Key }
@@ -19,8 +29,14 @@ pub type Listing = List<Span<Promise>>
 pub fn listing(level: Level, name: Str, index: Size) -> Listing {
   claim spans.is_ordered(result)
 
-  edition = Frozen.of(Edition { name, index, clock: level.clock })
   is_by_time = level.is_by_time()
+  edition = Frozen.of(Edition {
+    name,
+    index,
+    clock: level.clock,
+    restarts: if is_by_time { restarts(level.runs) } else { [] },
+  })
+
   var listed = Listing()
   for run in level.runs {
     (from, to, step) = if is_by_time {
@@ -166,6 +182,12 @@ pub fn fates(before: Span<Promise>, listed: [Span<Promise>]) -> List<Fate> {
   }
 
   found
+}
+
+// Whether a segment is only out of a listing because its timeline has just stepped back over it.
+// That's reported as an overlap.
+pub fn is_superseded(key: Key, before: Edition, after: Edition) -> Bool {
+  after.restarts.any(restart => restart <= key and not before.restarts.has(restart))
 }
 
 // Whether the segments from `key`, which a new listing doesn't have, ought to be there.
