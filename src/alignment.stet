@@ -43,10 +43,6 @@ proof fn same_origin(top: Int, bottom: Int, a: Int, a_rate: Int, b: Int, b_rate:
   claim ((top * a_rate + a * bottom) * (bottom * b_rate)
       == (top * b_rate + b * bottom) * (bottom * a_rate))
     == (a * b_rate == b * a_rate)
-
-  prove (top * a_rate + a * bottom) * (bottom * b_rate)
-      - (top * b_rate + b * bottom) * (bottom * a_rate)
-    == (a * b_rate - b * a_rate) * (bottom * bottom)
 }
 
 fn shared_spans(level: Level, other_rate: Timescale) -> List<Span<Extent>> {

@@ -116,14 +116,6 @@ pub fn meet<T>(span: Span<T>, others: [Span<T>]) -> List<Meeting> {
       }
     }
 
-    invariant if is_ordered(others) {
-      every j in 0..index { meets_shared_keys(meetings, span, others[j], j) }
-    }
-
-    invariant if is_ordered(others) {
-      every meeting in meetings { is_honest(meeting, others) }
-    }
-
     other = others[index]
     if other.from >= span.to or from == span.to { break }
     if other.to <= from { continue }

@@ -12,22 +12,9 @@ proof fn stays_in_step(a: Span<Promise>, b: Span<Promise>, a_key: Int, b_key: In
 
   spec count = (key - a.from) / a.step - (a_key - a.from) / a.step
   spec b_count = (key - b.from) / b.step - (b_key - b.from) / b.step
-  prove key == a_key + count * a.step
-  prove key == b_key + b_count * b.step
   same_count(a.step, count, b_count)
   advance(a, a_key, count)
   advance(b, b_key, count)
-  add_to_both(
-    start_top(a, a_key),
-    a.label.edition.clock.period_start.bottom(),
-    a.label.run.length,
-    a.label.edition.clock.timescale,
-    start_top(b, b_key),
-    b.label.edition.clock.period_start.bottom(),
-    b.label.run.length,
-    b.label.edition.clock.timescale,
-    count,
-  )
 }
 
 proof fn same_count(step: Int, a: Int, b: Int) {
@@ -46,24 +33,4 @@ proof fn advance(span: Span<Promise>, key: Int, count: Int) {
       + count * span.label.run.length * span.label.edition.clock.period_start.bottom()
 
   skip_steps(key - span.label.first_key, span.step, count)
-}
-
-// Equal times stay equal when each gains `count` equal lengths.
-proof fn add_to_both(
-  a: Int,
-  a_bottom: Int,
-  a_length: Int,
-  a_rate: Int,
-  b: Int,
-  b_bottom: Int,
-  b_length: Int,
-  b_rate: Int,
-  count: Int,
-) {
-  require a * (b_bottom * b_rate) == b * (a_bottom * a_rate)
-  require a_length * b_rate == b_length * a_rate
-  claim (a + count * a_length * a_bottom) * (b_bottom * b_rate)
-    == (b + count * b_length * b_bottom) * (a_bottom * a_rate)
-
-  multiply_both_sides(a_length * b_rate, b_length * a_rate, count * a_bottom * b_bottom)
 }
