@@ -7,6 +7,8 @@ SPEC.md is a brief, so these were decided without the owner.
   by `publishTime`. Sorting by that would hide a cache that served an old manifest.
 - **When are two segments the same one?** When they have the same Period, Representation and number.
   If the template has `$Time$` and no `$Number$`, numbers mean nothing, so the media time is used.
+  Such a segment gets a new address when it moves, so it's reported as moved if a new segment covers
+  some of its time, and otherwise as missing.
 - **Is a tiny gap worth reporting?** Yes. The brief forbids rounding, so there's no tolerance.
 
 ## Rules that must always hold
@@ -18,3 +20,30 @@ SPEC.md is a brief, so these were decided without the owner.
 5. The segments listed for a moment are the ones that play at that moment.
 6. A manifest that couldn't be read never passes for a clean one.
 7. No media is opened, and nothing is fetched or written.
+
+## Other rules
+- A folder's manifests are its files with `.mpd` in their names or `.xml` at the end, unless they're
+  hidden. Subfolders aren't searched. All the paths on one command line are one stream.
+- A segment is compared with the latest manifest that listed it, however long ago that was.
+- Segments are read from a SegmentTemplate or a SegmentList. A level with a SegmentBase is one file
+  that lasts as long as its Period, since its index is inside the media.
+- A repeat count has no limit, but times and numbers have to fit DASH's 64 bits.
+- A fixed `duration`, or a last entry with a negative `r`, is a forecast that lasts until the
+  Period's end, or forever. It may be cut short without anything going missing, but mustn't move.
+  `at` uses a forecast even for a moment outside the manifest's live window.
+- Once a manifest has been dynamic, the later ones may drop their oldest segments, even if they're
+  static. If the numbers start again, segments from before the new first one's time aren't missing.
+- In a live manifest, a level that starts late in its Period only has a gap if the Period before
+  still plays, and one that ends early only if the next has begun.
+- A segment may overhang its Period. Where Periods overlap, the later one plays.
+- Where a `$Time$` timeline steps back, that's an overlap. The later entries then replace the earlier
+  ones from that time on, when levels and manifests are compared.
+- Levels are compared within each AdaptationSet, whatever its `segmentAlignment` says.
+- A refresh may change a BaseURL or extend a Period. It may not shorten a Period, add or drop a
+  level, or change a level's type, codecs, bandwidth, size, sampling rate or addresses.
+- The first BaseURL of several is used. An address stays relative if the manifest gives no host.
+- A date with no zone is in UTC. A first Period with no `start` starts at 0. In a live manifest, a
+  later one whose start can't be worked out is ignored until it has one.
+- A manifest is refused if it's live and has several Periods but not an id for each, if a duration
+  counts months or years, or if it uses `S@k`, `S@p`, `$SubNumber$`, or `S@n` in a SegmentList.
+- `eptDelta`, `availabilityTimeOffset`, events and MPD patches aren't read.

@@ -24,7 +24,7 @@ awk -v refreshes="${REFRESHES:-200}" 'BEGIN {
   }
 }'
 
-test "$("$PROGRAM" audit live)" = "0 problems in ${REFRESHES:-200} manifests"
+test "$("$PROGRAM" audit live | tr -d ,)" = "0 problems in ${REFRESHES:-200} manifests"
 "$PROGRAM" at 7201 live | grep -qF '7200s to 7202s: 3600 (in 1.mpd to '
 
 mkdir huge

@@ -37,3 +37,19 @@ expect_text err 'no such file or folder'
 
 expect_exit 0 "$PROGRAM" --help
 expect_text out usage
+
+# The example in README.md.
+stall=$(dirname "$0")/../examples/stall
+cat > expected <<'END'
+2.mpd: gap: period main, audio en: nothing for 8/375s (~0.021333), from 6s to 2258/375s (~6.021333)
+3.mpd: misaligned: period main, video 720p and 360p: cut differently from 4s to 8s: 720p has 4s to 6s, where 360p has 4s to 6.1s
+3.mpd: resized: period main, video 360p: segment 3: 2.1s long, but 2s in 2.mpd
+3.mpd: moved: period main, video 360p: segment 4: starting at 6.1s, but at 6s in 2.mpd
+4 problems in 3 manifests
+END
+expect_exit 1 "$PROGRAM" audit "$stall"
+diff expected out
+
+expect_exit 1 "$PROGRAM" at 2027-01-07T12:00:06.01Z "$stall"
+expect_text out '4s to 6.1s: https://cdn.example/live/360p/0003.m4s (in 3.mpd)'
+expect_text out 'no manifest lists a segment at that moment'
