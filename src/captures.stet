@@ -46,6 +46,10 @@ fn complain(message: Str) {
 // Calls `visit` with each manifest's name and contents. Any that can't be read is reported on
 // standard error and skipped, since one bad capture shouldn't hide the rest. Returns how many were.
 pub fn each_manifest<E>(operands: [Operand], visit: fn(Str, Manifest) fails E) -> Size {
+  claim if succeeds {
+    (result > 0) == (list failed _ or io.read failed _ or mpd.read failed _)
+  }
+
   var failures: Size = 0
   for operand in operands {
     captures = list(operand.path, operand.name, operands.size == 1) catch e {

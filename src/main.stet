@@ -1,10 +1,12 @@
 // continuity audit PATH...
 // continuity at MOMENT PATH...
 import cli
+import io
 import printf
 import ./audit { Audit }
 import ./captures { Operand }
 import ./lookup { Lookup, When }
+import ./mpd
 
 // Audits successive MPEG-DASH manifests. Each path is a manifest, or a folder of them.
 type Command =
@@ -20,6 +22,8 @@ type Paths = List<cli.File> where it.size > 0
 // A report that's missing a manifest can't be trusted, so that outranks anything that it found.
 fn exit_code(unreadable: Size, is_clean: Bool) -> u8 {
   claim (result == 0) == (unreadable == 0 and is_clean)
+  claim (result == 1) == (unreadable == 0 and not is_clean)
+  claim (result == 2) == (unreadable > 0)
 
   if unreadable > 0 { 2 } else if is_clean { 0 } else { 1 }
 }
@@ -56,6 +60,14 @@ fn list_segments(moment: Str, paths: Paths) -> u8 {
 }
 
 fn main() -> u8 {
+  // Whatever the command, it exits with 2 if a folder or a manifest couldn't be read.
+  claim if captures.list failed _ or io.read failed _ or mpd.read failed _ { result == 2 }
+
+  // Nothing is written, fetched or run.
+  claim never uses files except [files.read]
+  claim never uses network
+  claim never uses programs
+
   command = cli.read<Command>("continuity") catch e { return cli.report(e) }
   match command {
     :audit(paths) => run_audit(paths)

@@ -75,3 +75,22 @@ test "a manifest can't add lines to the report" with scenarios {
     expect run_command("at 1 odd.mpd").stdout.lines().size == 2
   })
 }
+
+test "one capture that can't be read spoils a clean audit, wherever it is" with scenarios {
+  name = each("1.mpd", "9a.mpd", "11.mpd")
+  (suffix, contents) = each(("", "<html/>"), ("", window("d=0")), ("/inside", window("d=2")))
+  with_captures(() => {
+    write_file("live/{name}{suffix}", contents)
+    result = run_command("audit live")
+    expect result.exit_code == 2 and result.stderr.contains(name)
+    expect result.stdout == "0 problems in 2 manifests, and 1 more that couldn't be read\n"
+  })
+}
+
+test "a bad command line exits with 2" with scenarios {
+  line = each("", "audit", "at 1", "check live")
+  with_captures(() => {
+    result = run_command(line)
+    expect result.exit_code == 2 and result.stdout == ""
+  })
+}
