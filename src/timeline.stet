@@ -156,10 +156,81 @@ fn Entry.count(
   (count_to_reach(start, end, @length), :until_period_end)
 }
 
+spec fn Run.next_number(self) -> Int { @number + (@end - @start) / @length }
+
+// Without a `t` or an `n`, an entry carries on from the run before it.
+spec fn Entry.first_tick(self, previous: Run?) -> Int { @start else previous?.end else 0 }
+
+spec fn Entry.first_number(self, previous: Run?, bounds: Bounds) -> Int {
+  if @number is some(number) { return number }
+  if previous is some(run) { run.next_number() } else { bounds.first_number }
+}
+
+// Whether the run has as many segments as the entry asks for, or stops at the last number.
+spec fn Entry.ends_with(self, run: Run, next: Entry?, bounds: Bounds) -> Bool {
+  if bounds.last_number is some(last) and run.next_number() > last + 1 { return false }
+  is_cut = bounds.last_number is some(last) and run.next_number() == last + 1
+
+  if @repeats >= 0 {
+    end = run.start + (@repeats + 1) * @length
+    return run.extent is :listed and (run.end == end or (is_cut and run.end < end))
+  }
+
+  last_start = run.end - @length
+  if next is some(following) {
+    end = following.start else return false
+    return run.extent is :listed
+      and (last_start < end or last_start == run.start)
+      and (end <= run.end or is_cut)
+  }
+
+  if bounds.period_end is some(end) {
+    if end <= run.end { return last_start < end and run.extent is :until_period_end }
+  } else if run.end + @length > limit or run.next_number() == limit {
+    return run.extent is :endless
+  }
+
+  is_cut and run.extent is :listed
+}
+
+spec fn Entry.describes(self, run: Run, previous: Run?, next: Entry?, bounds: Bounds) -> Bool {
+  run.start == @first_tick(previous)
+    and run.number == @first_number(previous, bounds)
+    and run.length == @length
+    and (run.end - run.start) % @length == 0
+    and @ends_with(run, next, bounds)
+}
+
+// Whether the entry is past the last number, or would repeat until an end that has already come.
+spec fn Entry.is_out_of_bounds(self, previous: Run?, next: Entry?, bounds: Bounds) -> Bool {
+  if bounds.last_number is some(last) and @first_number(previous, bounds) > last { return true }
+  @repeats < 0 and next is none and bounds.period_end is some(end) and end <= @first_tick(previous)
+}
+
 // Gives each entry its times and numbers. Numbers always rise, but times may jump either way.
 pub fn expand(entries: [Entry], bounds: Bounds) -> List<Run> {
+  // Each run is the one that its entry describes.
+  claim if succeeds {
+    result.size <= entries.size and every i, run in result {
+      entries[i].describes(run, result.get(i - 1), entries.get(i + 1), bounds)
+    }
+  }
+
+  // Entries are only left out from the first that has no segments.
+  claim if succeeds and entries.get(result.size) is some(entry) {
+    entry.is_out_of_bounds(result.last(), entries.get(result.size + 1), bounds)
+  }
+
   var runs = List<Run>(), next_start: Position = 0, next_number = bounds.first_number
   for index, entry in entries {
+    invariant runs.size == index
+    invariant next_start == (runs.last()?.end else 0)
+    invariant next_number
+      == if runs.last() is some(run) { run.next_number() } else { bounds.first_number }
+    invariant every i, run in runs {
+      entries[i].describes(run, runs.get(i - 1), entries.get(i + 1), bounds)
+    }
+
     start = entry.start else next_start
     number = entry.number else next_number
     if index > 0 and number < next_number {

@@ -69,3 +69,57 @@ test "a clock places ticks after its Period's start" {
   expect "{clock.time_of(945)}" == "12s" and "{clock.time_of(885)}" == "10s"
   expect clock.next_tick(Fraction(12)) == 945 and clock.next_tick(Fraction(12_001, 1000)) == 946
 }
+
+type Tick = Int where 0 <= it <= 30
+type Repeats = Int where -2 <= it <= 3
+data SmallEntry { t: Tick?, skipped_numbers: Tick?, extra_length: Tick, r: Repeats }
+type SmallEntries = List<SmallEntry> where it.size <= 5
+
+test "sound entries become the segments that a player counts out one by one" (
+  drawn: SmallEntries,
+  first_number: Tick,
+  last_number: Tick?,
+  period_end: Tick,
+) {
+  var entries = List<Entry>(), expected = List<Segment>(), tick = 0, number: Int = first_number
+  for index, each in drawn {
+    length = 1 + each.extra_length % 4
+    next = drawn.get(index + 1)
+    repeats = if next is not none and next?.t is none { each.r.abs() } else { each.r }
+    tick = each.t else tick
+    number += each.skipped_numbers else 0
+    entries.push(Entry {
+      start: each.t.map(t => Position(t)),
+      number: each.skipped_numbers.map(_ => Position(number)),
+      length,
+      repeats,
+    })
+
+    var count = 0
+    loop {
+      is_done = if repeats >= 0 {
+        count > repeats
+      } else if next?.t is some(until) {
+        count > 0 and tick >= until
+      } else {
+        tick >= period_end
+      }
+
+      if is_done { break }
+      expected.push(Segment { number, start: tick, end: tick + length })
+      (count, number, tick) = (count + 1, number + 1, tick + length)
+    }
+  }
+
+  if last_number is some(last) { expected.retain(segment => segment.number <= last) }
+
+  bounds = Bounds { first_number, last_number: last_number.map(n => Position(n)), period_end }
+  var segments = List<Segment>()
+  for run in expand(entries, bounds) {
+    for start in Int(run.start)..Int(run.end) by Int(run.length) {
+      segments.push(run.segment_at(start) else panic("it's inside the run"))
+    }
+  }
+
+  expect segments == expected
+}
