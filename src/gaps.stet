@@ -41,6 +41,11 @@ fn seams(runs: [Run]) -> List<Seam> {
 // Describes playback that reaches `ended`, and has to go on from `resumed`.
 pub fn discontinuity(subject: Str, ended: Fraction, resumed: Fraction) -> Finding? {
   claim (result is none) == ended.equals(resumed)
+  claim if result is some(found) {
+    found.subject == subject
+      and (found.kind is :gap) == ended.is_before(resumed)
+      and (found.kind is :overlap) == resumed.is_before(ended)
+  }
 
   if ended.equals(resumed) { return none }
   if ended.is_before(resumed) {
@@ -83,6 +88,29 @@ fn empty_ends(
   level: Level,
   is_window: Bool,
 ) -> List<(Fraction, Fraction)> {
+  require index < manifest.periods.size
+
+  // None of the level's segments plays in any of them.
+  claim every (from, to) in result {
+    every run in level.runs {
+      level.clock.compare(run.start, to) >= 0 or level.clock.compare(run.end, from) <= 0
+    }
+  }
+
+  // On demand, no late start is let off. Nor is an early end, once the manifest is static.
+  spec opening = manifest.periods[index].start
+  spec closing = manifest.periods[index].end
+  claim if not is_window and level.start() is some(first) and opening.is_before(first) {
+    result.has((opening, first))
+  }
+
+  claim if not manifest.is_live
+      and closing is some(due)
+      and level.end() is some(last)
+      and last.is_before(due) {
+    result.has((last, due))
+  }
+
   period = manifest.periods[index]
   start = level.start() else period.end else return []
   is_front_due = not (is_window and is_window_front(manifest, index, level, start))
@@ -114,8 +142,41 @@ fn absent_levels(manifest: Manifest, period: Period) -> Finding? {
   Finding { kind: :gap, subject: period.title(), detail: "it has no Representations" }
 }
 
+fn Seam.finding(self, period: Period, level: Level) -> Finding? {
+  claim (result is none) == (@ended == @resumed)
+  claim if result is some(found) {
+    found.kind == if @ended < @resumed { :gap } else { :overlap }
+  }
+
+  ended = level.clock.time_of(@ended)
+  proof timeline.keeps_order(level.clock, @ended, @resumed, ended)
+  discontinuity(period.title_of(level), ended, level.clock.time_of(@resumed))
+}
+
+// Whether each place where the level's timeline doesn't carry on has its gap or overlap.
+spec fn reports_seams(findings: [Finding], period: Period, level: Level) -> Bool {
+  every i in 1..level.runs.size {
+    seam = Seam { ended: level.runs[i - 1].end, resumed: level.runs[i].start }
+    seam.ended == seam.resumed
+      or (seam.finding(period, level) is some(found) and findings.has(found))
+  }
+}
+
+fn inner_gaps(period: Period, level: Level) -> List<Finding> {
+  claim reports_seams(result, period, level)
+  claim if every i in 1..level.runs.size { level.runs[i - 1].end == level.runs[i].start } {
+    result.is_empty()
+  }
+
+  seams(level.runs).filter_map(seam => seam.finding(period, level))
+}
+
 // `is_window` is true of a live stream's manifests, including the static one that ends it.
 pub fn find(manifest: Manifest, is_window: Bool) -> List<Finding> {
+  claim every period in manifest.periods {
+    every level in period.levels { reports_seams(result, period, level) }
+  }
+
   var findings = List<Finding>()
   for index, period in manifest.periods {
     if manifest.periods.get(index - 1) is some(before) {
@@ -127,13 +188,10 @@ pub fn find(manifest: Manifest, is_window: Bool) -> List<Finding> {
 
     if absent_levels(manifest, period) is some(found) { findings.push(found) }
     for level in period.levels {
+      findings.append(inner_gaps(period, level))
       if level.addresses is :whole_file(_) { continue }
-      inside = seams(level.runs)
-        .map(seam => (level.clock.time_of(seam.ended), level.clock.time_of(seam.resumed)))
-      for (ended, resumed) in inside + empty_ends(manifest, index, level, is_window) {
-        if discontinuity(period.title_of(level), ended, resumed) is some(found) {
-          findings.push(found)
-        }
+      for (from, to) in empty_ends(manifest, index, level, is_window) {
+        if discontinuity(period.title_of(level), from, to) is some(found) { findings.push(found) }
       }
     }
   }

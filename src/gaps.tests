@@ -1,5 +1,7 @@
 import ./mpd
-import ./samples { by_number, level, live, on_demand, period, steady_level }
+import ./samples {
+  adaptation_set, as_static, by_number, level, live, on_demand, period, steady_level, window_at,
+}
 
 fn gaps_in(document: Str) -> List<Text> {
   manifest = mpd.read(document)
@@ -74,4 +76,108 @@ test "a Period that's empty or remote doesn't pass for a sound one" {
   expect gaps_in(live(period(""))) == []
   expect gaps_in(live(period("", "id='ad' xmlns:x='http://www.w3.org/1999/xlink' x:href='ad.xml'")))
     == ["unchecked: period ad: it links to a remote part, which isn't fetched"]
+}
+
+// The rest compares `find` with a model that lists every segment, in whole seconds.
+type Few = Int where 0 <= it <= 3
+type Jump = Int where -3 <= it <= 3
+type Second = Int where 0 <= it <= 30
+
+data Cut { jump: Jump, extra_length: Few, repeats: Few }
+data Track { cuts: List<Cut>, extra_rate: Few } where cuts.size <= 3
+data Part { extra_length: Second, video: [Track; 2], audio: Track? }
+type Parts = List<Part> where 1 <= it.size <= 3
+type Mode = on_demand | live | just_ended
+
+// The start and end of each segment, if the Period starts at `origin`.
+fn Track.slots(self, origin: Int) -> List<(Int, Int)> {
+  var slots = List<(Int, Int)>(), time = origin
+  for cut in @cuts {
+    time += cut.jump
+    for _ in 0..=cut.repeats {
+      slots.push((time, time + 1 + cut.extra_length))
+      time += 1 + cut.extra_length
+    }
+  }
+
+  slots
+}
+
+fn Track.xml(self, id: Str) -> Text {
+  rate = 1 + @extra_rate
+  var entries = List<Text>(), time = 10
+  for cut in @cuts {
+    time += cut.jump
+    entries.push("t={time * rate} d={(1 + cut.extra_length) * rate} r={cut.repeats}")
+    time += (1 + cut.extra_length) * (1 + cut.repeats)
+  }
+
+  clock = "timescale='{rate}' presentationTimeOffset='{10 * rate}'"
+  level(id, entries.join(","), "{by_number} {clock}")
+}
+
+fn Part.length(self) -> Int { 1 + @extra_length % 12 }
+
+// Each track, with its kind and id.
+fn Part.tracks(self) -> List<(Text, Text, Track)> {
+  var tracks: List<(Text, Text, Track)> = [("video", "a", @video[0]), ("video", "b", @video[1])]
+  if @audio is some(track) { tracks.push(("audio", "c", track)) }
+  tracks
+}
+
+fn Part.plays(self, kind: Str) -> Bool {
+  if kind == "video" { return @video.all(track => not track.cuts.is_empty()) }
+  @audio is some(track) and not track.cuts.is_empty()
+}
+
+fn Part.xml(self, index: Int) -> Text {
+  sets = @tracks().map(((kind, id, track)) => adaptation_set(kind, track.xml(id)))
+  "<Period id='{index}' duration='PT{@length()}S'>{sets.join("")}</Period>"
+}
+
+fn seam_line(subject: Str, from: Int, to: Int) -> Text {
+  (kind, verb) = if from < to { ("gap", "nothing for") } else { ("overlap", "goes back") }
+  "{kind}: {subject}: {verb} {(to - from).abs()}s, from {from}s to {to}s"
+}
+
+test "the gaps and overlaps are just those that the model has" (
+  parts: Parts,
+  mode: Mode,
+  edge: Second?,
+  depth: Second,
+) {
+  var expected = List<Text>(), start = 0
+  for index, part in parts {
+    end = start + part.length()
+    for (kind, id, track) in part.tracks() {
+      subject = "period {index}, {kind} {id}"
+      slots = track.slots(start)
+      for i in 1..slots.size {
+        (ended, resumed) = (slots[i - 1].1, slots[i].0)
+        if ended != resumed { expected.push(seam_line(subject, ended, resumed)) }
+      }
+
+      first = slots.map(slot => slot.0).min() else end
+      last = slots.map(slot => slot.1).max() else end
+      has_expired = edge is some(now) and first <= now - depth
+      is_entered =
+        mode is :on_demand or (index > 0 and parts[index - 1].plays(kind) and not has_expired)
+      is_left = mode is not :live
+        or (parts.get(index + 1) is some(next) and next.plays(kind) and (edge else end) >= end)
+
+      if start < first and is_entered and (is_left or not slots.is_empty()) {
+        expected.push(seam_line(subject, start, first))
+      }
+
+      if last < end and is_left { expected.push(seam_line(subject, last, end)) }
+    }
+
+    start = end
+  }
+
+  var periods = ""
+  for index, part in parts { periods += part.xml(index) }
+  document = live(periods, edge.map(now => window_at(now, depth)) else "")
+  manifest = mpd.read(if mode is :live { document } else { as_static(document) })
+  expect find(manifest, mode is not :on_demand).map(found => "{found}") == expected
 }

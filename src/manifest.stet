@@ -71,10 +71,38 @@ pub fn Level.is_by_time(self) -> Bool { @addresses is :template(media) and media
 pub fn Level.has_media(self) -> Bool { @addresses is :whole_file(_) or not @runs.is_empty() }
 
 // When the earliest segment starts, or none if there are no runs.
-pub fn Level.start(self) -> Fraction? { @clock.time_of((try @runs.min_by(run => run.start)).start) }
+pub fn Level.start(self) -> Fraction? {
+  claim (result is none) == @runs.is_empty()
+  claim if result is some(start) {
+    (any run in @runs { @clock.compare(run.start, start) == 0 })
+      and every run in @runs { @clock.compare(run.start, start) >= 0 }
+  }
+
+  first = try @runs.min_by(run => run.start)
+  time = @clock.time_of(first.start)
+  prove every run in @runs { @clock.compare(run.start, time) >= 0 } by {
+    timeline.keeps_order(@clock, first.start, run.start, time)
+  }
+
+  time
+}
 
 // When the latest segment ends.
-pub fn Level.end(self) -> Fraction? { @clock.time_of((try @runs.max_by(run => run.end)).end) }
+pub fn Level.end(self) -> Fraction? {
+  claim (result is none) == @runs.is_empty()
+  claim if result is some(end) {
+    (any run in @runs { @clock.compare(run.end, end) == 0 })
+      and every run in @runs { @clock.compare(run.end, end) <= 0 }
+  }
+
+  last = try @runs.max_by(run => run.end)
+  time = @clock.time_of(last.end)
+  prove every run in @runs { @clock.compare(run.end, time) <= 0 } by {
+    timeline.keeps_order(@clock, last.end, run.end, time)
+  }
+
+  time
+}
 
 // When the latest segment that's certain starts. Of a forecast, only the first is.
 pub fn Level.last_start(self) -> Fraction? {

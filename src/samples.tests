@@ -9,9 +9,22 @@ pub fn live(periods: Str, attributes: Str = "") -> Text {
 
 pub fn on_demand(periods: Str) -> Text { "<MPD>{periods}</MPD>" }
 
+// Turns a live manifest into the one that ends its stream.
+pub fn as_static(document: Str) -> Text { document.replace("type='dynamic'", "type='static'") }
+
+// The attributes of a live manifest that's published `edge` seconds in, and keeps the last `depth`.
+pub fn window_at(edge: Int, depth: Int) -> Text {
+  "availabilityStartTime='{Moment.epoch()}' publishTime='{Moment.from_seconds(edge)}' "
+    + "timeShiftBufferDepth='PT{depth}S'"
+}
+
+pub fn adaptation_set(kind: Str, levels: Str) -> Text {
+  "<AdaptationSet contentType='{kind}'>{levels}</AdaptationSet>"
+}
+
 // A Period with one set of video levels.
 pub fn period(levels: Str, attributes: Str = "id='p'") -> Text {
-  "<Period {attributes}><AdaptationSet contentType='video'>{levels}</AdaptationSet></Period>"
+  "<Period {attributes}>{adaptation_set("video", levels)}</Period>"
 }
 
 // `entries` has the attributes of each S element, with commas between elements.

@@ -23,6 +23,12 @@ pub fn MediaClock.time_of(self, ticks: Position) -> Fraction {
   @period_start.plus(Fraction(ticks - @offset, @timescale))
 }
 
+// Negative if the tick is before `moment`, positive if it's after, and 0 if it's exactly then.
+pub spec fn MediaClock.compare(self, ticks: Int, moment: Fraction) -> Int {
+  (@period_start.top() * @timescale + (ticks - @offset) * @period_start.bottom()) * moment.bottom()
+    - moment.top() * (@period_start.bottom() * @timescale)
+}
+
 pub fn MediaClock.seconds(self, ticks: Length) -> Fraction { Fraction(ticks, @timescale) }
 
 // Returns the last tick that isn't after `moment`, or none if that's outside 64 bits.
@@ -53,6 +59,16 @@ pub fn MediaClock.tick_at(self, moment: Fraction) -> Position? {
   }
 
   Position.of(try whole.add(Integer.from_i128(@offset)).to_i128())
+}
+
+// Times are in the same order as their ticks.
+pub proof fn keeps_order(clock: MediaClock, ticks: Int, other: Int, moment: Fraction) {
+  require clock.compare(ticks, moment) == 0
+  claim (clock.compare(other, moment) < 0) == (other < ticks)
+  claim (clock.compare(other, moment) > 0) == (other > ticks)
+
+  prove clock.compare(other, moment) - clock.compare(ticks, moment)
+    == (other - ticks) * (clock.period_start.bottom() * moment.bottom())
 }
 
 proof fn floor_compares(top: Int, bottom: Int, floor: Int, whole: Int) {
