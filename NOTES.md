@@ -35,6 +35,8 @@ SPEC.md is a brief, so these were decided without the owner.
   static. If the numbers start again, segments from before the new first one's time aren't missing.
 - In a live manifest, a level that starts late in its Period only has a gap if the Period before
   still plays, and one that ends early only if the next has begun.
+- A gap or an overlap that goes and comes back isn't reported again. If several read the same, as in
+  a timeline that loops, there's a line for each that one manifest has at once.
 - A segment may overhang its Period. Where Periods overlap, the later one plays.
 - Where a `$Time$` timeline steps back, that's an overlap. The later entries then replace the earlier
   ones from that time on, when levels and manifests are compared.

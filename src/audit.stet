@@ -5,22 +5,65 @@ import ./gaps
 import ./history { History }
 import ./manifest { Manifest }
 
+// How many there are of each finding.
+type Tally = Map<Finding, Size>
+
+fn copies(tally: Tally, finding: Finding) -> Size { tally.get(finding) else 0 }
+
 pub type Audit {
   pub readonly manifests: Size = 0,
   pub readonly problems: Size = 0,
   was_live: Bool = false,
-  known_gaps: Set<Finding> = Set(),  // A gap stays in every refresh until it leaves the window.
+  reported_gaps: Tally = Map(),
   alignment: Alignment = Alignment(),
   history: History = History(),
 }
 
 pub fn Audit.new() -> Audit { Audit {} }
 
+// A gap stays in every refresh until it leaves the window, so this keeps only the new ones. They're
+// counted, since a timeline that loops has several overlaps that read the same.
+fn new_gaps(edit reported: Tally, found: [Finding]) -> List<Finding> {
+  // In all, each is reported as many times as any one manifest has had it.
+  claim every gap: Finding {
+    copies(reported, gap) == copies(old reported, gap) + result.count_of(gap)
+  }
+
+  claim every gap: Finding {
+    copies(reported, gap) == max(copies(old reported, gap), found.count_of(gap))
+  }
+
+  var seen = Tally(), fresh = List<Finding>()
+  for done, finding in found {
+    invariant every gap: Finding { copies(seen, gap) == found[..done].count_of(gap) }
+
+    count = copies(seen, finding) + 1
+    seen[finding] = count
+    if count > copies(reported, finding) {
+      reported[finding] = count
+      fresh.push(finding)
+    }
+  }
+
+  fresh
+}
+
 // Returns what's new in the next manifest.
 pub fn Audit.add(edit self, name: Str, manifest: Manifest) -> List<Finding> {
+  // A gap or an overlap is only left out if an earlier call returned it.
+  claim every gap in gaps.find(manifest, @was_live) {
+    result.has(gap) or copies(old @reported_gaps, gap) > 0
+  }
+
+  claim every gap: Finding {
+    result.has(gap) or copies(@reported_gaps, gap) == copies(old @reported_gaps, gap)
+  }
+
+  claim @was_live == (old @was_live or manifest.is_live)
+  claim @problems == old @problems + result.count(found => found.kind is not :note)
+
   @was_live = @was_live or manifest.is_live
-  var findings = gaps.find(manifest, @was_live).filter(found => not @known_gaps.has(found))
-  @known_gaps.extend(findings)
+  var findings = new_gaps(edit @reported_gaps, gaps.find(manifest, @was_live))
   findings.append(@alignment.add(manifest))
   findings.append(@history.add(name, manifest, @was_live))
 

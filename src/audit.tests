@@ -19,6 +19,36 @@ test "a gap is reported once, however many refreshes it stays for" {
   expect report(documents) == ["m2: gap: period p, video a: nothing for 1s, from 2s to 3s"]
 }
 
+test "a timeline that goes back in the same way twice has two overlaps" {
+  documents = [2, 3, 3].map(laps => live(period(level("a", "t=0 d=2,".repeat(laps)))))
+  overlap = "overlap: period p, video a: goes back 2s, from 2s to 0s"
+  expect report(documents) == ["m1: {overlap}", "m2: {overlap}"]
+}
+
+// Each manifest has two levels, and each of those may have a gap after its first or second segment.
+test "each gap is reported under the first manifest that has it" (manifests: List<[[Bool; 2]; 2]>) {
+  var audit = Audit(), seen = Set<Text>(), problems = 0
+  for manifest in manifests {
+    var levels = "", expected = List<Text>()
+    for id, has_gap in manifest {
+      lengths = has_gap.map(is_short => if is_short { 1 } else { 2 })
+      levels += level("{id}", "d={lengths[0]}, t=2 d={lengths[1]}, t=4 d=2")
+      for place in 0..2 {
+        line =
+          "gap: period p, video {id}: nothing for 1s, from {2 * place + 1}s to {2 * place + 2}s"
+        if not has_gap[place] or seen.has(line) { continue }
+        seen.add(line)
+        expected.push(line)
+      }
+    }
+
+    findings = audit.add("m", mpd.read(live(period(levels))))
+    problems += findings.size
+    expect findings.filter(found => found.kind is :gap).map(found => "{found}") == expected
+    expect audit.problems == problems
+  }
+}
+
 test "the static manifest that ends a live stream needn't bring back its front" {
   periods = period(level("a", "t=4 d=2"))
   expect report([live(periods), on_demand(periods)]) == []
