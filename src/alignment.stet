@@ -3,7 +3,7 @@
 import ./finding { Finding }
 import ./fraction { Fraction }
 import ./manifest { Level, Manifest, Period }
-import ./spans { Key, Span }
+import ./spans { Key, Meeting, Span }
 import ./timeline { Extent, MediaClock, Position, Timescale }
 
 // A finding, and the time that it covers.
@@ -46,6 +46,8 @@ proof fn same_origin(top: Int, bottom: Int, a: Int, a_rate: Int, b: Int, b_rate:
 }
 
 fn shared_spans(level: Level, other_rate: Timescale) -> List<Span<Extent>> {
+  claim spans.is_ordered(result)
+
   var layout = List<Span<Extent>>()
   for run in level.runs {
     from = shared_tick(level.clock, run.start, other_rate)
@@ -58,28 +60,122 @@ fn shared_spans(level: Level, other_rate: Timescale) -> List<Span<Extent>> {
 
 // A stretch in which two levels differ, in shared ticks, and each one's first segment there.
 data Difference { from: Key, to: Key, is_endless: Bool, ours: (Key, Key), theirs: (Key, Key) }
+  where from < to
+
+// Whether one of the spans has a segment with this start and end.
+spec fn has_segment(layout: [Span<Extent>], from: Int, to: Int) -> Bool {
+  any span in layout { span.has(from) and from + span.step == to }
+}
+
+spec fn covers(found: [Difference], key: Int) -> Bool {
+  any each in found { each.from <= key < each.to }
+}
+
+spec fn is_accounted_for(
+  found: [Difference],
+  span: Span<Extent>,
+  key: Int,
+  theirs: [Span<Extent>],
+) -> Bool {
+  (every other in theirs { not span.touches(key, other) })
+    or has_segment(theirs, key, key + span.step)
+    or covers(found, key)
+}
+
+// Whether each level has its segment, and the two overlap without being the same.
+spec fn is_real(
+  a: (Key, Key),
+  ours: [Span<Extent>],
+  b: (Key, Key),
+  theirs: [Span<Extent>],
+) -> Bool {
+  has_segment(ours, a.0, a.1) and has_segment(theirs, b.0, b.1) and clash(a, b)
+}
+
+spec fn clash(a: (Key, Key), b: (Key, Key)) -> Bool { a.0 < b.1 and b.0 < a.1 and a != b }
+
+// Compares the segments of a meeting with those of the span that they meet, by the first of them.
+fn compare(span: Span<Extent>, other: Span<Extent>, meeting: Meeting) -> Difference? {
+  proved require span.has(meeting.from)
+    and meeting.from < other.to
+    and other.from < meeting.from + span.step
+  claim if result is none { other.has(meeting.from) and other.step == span.step }
+  claim if result is none {
+    every key: Key {
+      if span.has(key) and meeting.from <= key < other.to { other.has(key) }
+    }
+  }
+
+  claim if result is some(found) {
+    found.from == meeting.from
+      and found.to == meeting.to
+      and span.has(found.ours.0)
+      and found.ours.0 + span.step == found.ours.1
+      and other.has(found.theirs.0)
+      and found.theirs.0 + other.step == found.theirs.1
+      and clash(found.ours, found.theirs)
+  }
+
+  key = other.key_at(max(meeting.from, other.from))
+  if key == meeting.from and other.step == span.step { return none }
+
+  Difference {
+    from: meeting.from,
+    to: meeting.to,
+    is_endless: span.label is :endless and other.label is :endless,
+    ours: (meeting.from, meeting.from + span.step),
+    theirs: (key, key + other.step),
+  }
+}
+
+fn add_difference(edit found: List<Difference>, next: Difference) {
+  claim every key: Key {
+    covers(found, key) == (covers(old found, key) or next.from <= key < next.to)
+  }
+
+  claim every each in found {
+    (each.ours == next.ours and each.theirs == next.theirs)
+      or any was in old found { each.ours == was.ours and each.theirs == was.theirs }
+  }
+
+  if edit found.last() is some(last) and last.to == next.from {
+    last.to = next.to
+    last.is_endless = next.is_endless
+  } else {
+    found.push(next)
+  }
+}
 
 fn differences(ours: [Span<Extent>], theirs: [Span<Extent>]) -> List<Difference> {
-  var found = List<Difference>()
-  for span in ours {
-    for meeting in spans.meet(span, theirs) {
-      other = theirs[meeting.other else continue]
-      key = other.key_at(max(meeting.from, other.from))
-      if key == meeting.from and other.step == span.step { continue }
+  proved require spans.is_ordered(theirs)
 
-      is_endless = span.label is :endless and other.label is :endless
-      if edit found.last() is some(last) and last.to == meeting.from {
-        last.to = meeting.to
-        last.is_endless = is_endless
-      } else {
-        found.push(Difference {
-          from: meeting.from,
-          to: meeting.to,
-          is_endless,
-          ours: (meeting.from, meeting.from + span.step),
-          theirs: (key, key + other.step),
-        })
+  // Each of our segments is clear of theirs, has a twin among them or is in a difference.
+  claim every span in ours {
+    every key: Key { is_accounted_for(result, span, key, theirs) }
+  }
+
+  claim every each in result { is_real(each.ours, ours, each.theirs, theirs) }
+
+  var found = List<Difference>()
+  for at, span in ours {
+    invariant every earlier in ours[..at] {
+      every key: Key { is_accounted_for(found, earlier, key, theirs) }
+    }
+
+    meetings = spans.meet(span, theirs)
+    for done, meeting in meetings {
+      invariant every earlier in ours[..at] {
+        every key: Key { is_accounted_for(found, earlier, key, theirs) }
       }
+
+      invariant every each in meetings[..done] {
+        every key: Key {
+          if each.from <= key < each.to { is_accounted_for(found, span, key, theirs) }
+        }
+      }
+
+      other = theirs[meeting.other else continue]
+      if compare(span, other, meeting) is some(next) { add_difference(edit found, next) }
     }
   }
 
@@ -146,28 +242,56 @@ fn set_mismatches(period: Period, set: [Level], is_last_period: Bool) -> List<Mi
   found
 }
 
+fn find(manifest: Manifest) -> List<Mismatch> {
+  var found = List<Mismatch>()
+  for index, period in manifest.periods {
+    for set in period.levels.chunks_by(level => level.set) {
+      found.append(set_mismatches(period, set, index == manifest.periods.size - 1))
+    }
+  }
+
+  found
+}
+
 // The previous manifest's mismatches, by subject and in order of time.
 pub type Alignment { known: Map<Text, List<Mismatch>> }
 
 pub fn Alignment.new() -> Alignment { Alignment { known: Map() } }
 
+// Whether the previous manifest had a mismatch of the same levels, at a time that touches this
+// one's.
+spec fn Alignment.has_seen(self, mismatch: Mismatch) -> Bool {
+  @known.get(mismatch.finding.subject) is some(known) and any each in known {
+    not each.to.precedes(mismatch.from) and not mismatch.to.precedes(each.from)
+  }
+}
+
 // A mismatch slides and grows with the window, so it's the same one if the two touch.
 fn Alignment.continues(self, mismatch: Mismatch) -> Bool {
+  claim if result { @has_seen(mismatch) }
+
   known = @known.get(mismatch.finding.subject) else return false
   next = known.get(known.partition_point(each => each.to.is_before(mismatch.from)))
-  next is some(each) and not mismatch.to.is_before(each.from)
+  next is some(each)
+    and not each.to.is_before(mismatch.from)
+    and not mismatch.to.is_before(each.from)
 }
 
 // Returns the mismatches that begin in the next manifest.
 pub fn Alignment.add(edit self, manifest: Manifest) -> List<Finding> {
+  // A mismatch is only held back if it carries on from one in the previous manifest.
+  claim every mismatch in find(manifest) {
+    result.has(mismatch.finding) or (old self).has_seen(mismatch)
+  }
+
+  claim every subject, known in @known {
+    every each in known { each.finding.subject == subject and find(manifest).has(each) }
+  }
+
   var findings = List<Finding>(), current = Map<Text, List<Mismatch>>()
-  for index, period in manifest.periods {
-    for set in period.levels.chunks_by(level => level.set) {
-      for mismatch in set_mismatches(period, set, index == manifest.periods.size - 1) {
-        if not @continues(mismatch) { findings.push(mismatch.finding) }
-        current.get_or_insert(mismatch.finding.subject, []).push(mismatch)
-      }
-    }
+  for mismatch in find(manifest) {
+    if not @continues(mismatch) { findings.push(mismatch.finding) }
+    current.get_or_insert(mismatch.finding.subject, []).push(mismatch)
   }
 
   @known = current

@@ -1,5 +1,5 @@
 import ./mpd
-import ./samples { by_number, level, live, period, steady_level }
+import ./samples { by_number, by_time, level, live, period, steady_level }
 
 // Each item has the levels of one manifest.
 fn mismatches(refreshes: [Text], attributes: Str = "id='p'") -> List<Text> {
@@ -105,4 +105,87 @@ test "levels are cut differently exactly when two of their segments overlap and 
 
   found = mismatches([cut_level("a", a.0, a.1, 1 + a.2) + cut_level("b", b.0, b.1, 1 + b.2)])
   expect found.any(line => line.contains("cut differently")) == expected
+}
+
+// The rest follows a live window in whole seconds. Each 4 s of a level is cut in one of these ways.
+table Block | first_length: Int {
+  even      | 2
+  also_even | 2
+  early     | 1
+  late      | 3
+}
+
+// How far a refresh moves the window, and how many segments further each end of each level is.
+data Slide { advance: Few, a_front: Few, b_front: Few, a_edge: Few, b_edge: Few }
+
+fn stream_slots(blocks: [Block], from: Int, to: Int) -> List<(Int, Int)> {
+  List.filled_by(to - from, offset => {
+    position = from + offset
+    start = position / 2 * 4
+    middle = start + blocks[position / 2 % blocks.size].first_length
+    if position % 2 == 0 { (start, middle) } else { (middle, start + 4) }
+  })
+}
+
+fn slot_level(id: Str, listed: [(Int, Int)], rate: Int) -> Text {
+  entries = listed.map(((start, end)) => "t={start * rate} d={(end - start) * rate}")
+  level(id, entries.join(","), "{by_time} timescale='{rate}'")
+}
+
+fn differing_stretches(ours: [(Int, Int)], theirs: [(Int, Int)]) -> List<(Int, Int)> {
+  var stretches = List<(Int, Int)>()
+  for slot in ours {
+    if not theirs.any(other => other != slot and other.0 < slot.1 and slot.0 < other.1) { continue }
+    if edit stretches.last() is some(last) and last.1 == slot.0 {
+      last.1 = slot.1
+    } else {
+      stretches.push(slot)
+    }
+  }
+
+  stretches
+}
+
+test "as the window slides, each stretch and each lag is reported where it begins" (
+  a: [Block; 5],
+  b: [Block; 5],
+  slides: List<Slide>,
+) {
+  var alignment = Alignment(), first = 0, known = List<(Int, Int)>(), laggard = ""
+  for slide in slides.first_items(8) {
+    first += 2 * slide.advance
+    ours = stream_slots(a, first + slide.a_front, first + 5 + slide.a_edge)
+    theirs = stream_slots(b, first + slide.b_front, first + 5 + slide.b_edge)
+
+    stretches = differing_stretches(ours, theirs)
+    var expected = stretches
+      .filter(((from, to)) => not known.any(each => each.0 <= to and from <= each.1))
+      .map(((from, to)) => "a and b: cut differently from {from}s to {to}s:")
+    known = stretches
+
+    was_behind = replace(edit laggard, "")
+    (our_last, their_last) = (ours[ours.size - 1], theirs[theirs.size - 1])
+    for (id, end, lead) in [("a", our_last.1, their_last.0), ("b", their_last.1, our_last.0)] {
+      if end > lead { continue }
+      laggard = id
+      if was_behind != id { expected.push("{id}: ends at {end}s,") }
+    }
+
+    found =
+      alignment.add(mpd.read(live(period(slot_level("a", ours, 3) + slot_level("b", theirs, 7)))))
+    expect found.size == expected.size
+    for index, each in found {
+      expect "{each}".starts_with("misaligned: period p, video {expected[index]}")
+    }
+  }
+}
+
+test "a level that's one file isn't compared" {
+  expect mismatches([level("a", "d=2 r=1") + "<Representation id='b'/>"]) == []
+}
+
+test "the same ticks at another rate or offset aren't the same timeline" {
+  clock = each("timescale='2'", "presentationTimeOffset='1'")
+  found = mismatches([level("a", "d=4 r=1") + level("b", "d=4 r=1", "{by_number} {clock}")])
+  expect found.any(line => line.starts_with("period p, video a and b: cut differently"))
 }

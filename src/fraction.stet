@@ -14,6 +14,10 @@ pub spec fn Fraction.has_value(self, top: Int, bottom: Int) -> Bool {
   @top() * bottom == top * @bottom()
 }
 
+pub spec fn Fraction.precedes(self, other: Fraction) -> Bool {
+  @top() * other.bottom() < other.top() * @bottom()
+}
+
 pub fn Fraction.new(numerator: i128, denominator: i128 = 1) -> Fraction {
   require denominator > 0
   claim result.top() == numerator and result.bottom() == denominator
@@ -51,7 +55,7 @@ pub fn Fraction.floor(self) -> Integer {
 }
 
 pub fn Fraction.is_before(self, other: Fraction) -> Bool {
-  claim result == (@top() * other.bottom() < other.top() * @bottom())
+  claim result == @precedes(other)
 
   @numerator.mul(other.denominator).compare(other.numerator.mul(@denominator)) < 0
 }

@@ -13,6 +13,16 @@ pub data Span<T> { from: Key, to: Key, step: Step, label: T } where from < to
 
 pub spec fn Span.has(self, key: Int) -> Bool { @from <= key < @to and (key - @from) % @step == 0 }
 
+// Whether the span has a segment with this key, and `other` covers some of it.
+pub spec fn Span.touches(self, key: Int, other: Span<T>) -> Bool {
+  @has(key) and key < other.to and other.from < min(key + @step, @to)
+}
+
+pub proof fn keys_are_a_step_apart<T>(span: Span<T>, key: Int, later: Int) {
+  require span.has(key) and span.has(later) and key < later
+  claim key + span.step <= later
+}
+
 // Whether the spans are in order and have no overlaps.
 pub spec fn is_ordered<T>(spans: [Span<T>]) -> Bool {
   every j in 0..spans.size {
@@ -93,6 +103,27 @@ pub fn meet<T>(span: Span<T>, others: [Span<T>]) -> List<Meeting> {
     }
   }
 
+  // The meetings are in order, split no segment and leave none out.
+  claim every j in 0..result.size {
+    every i in 0..j { result[i].to <= result[j].from }
+  }
+
+  claim every meeting in result { meeting.to == span.to or span.has(meeting.to) }
+  claim every key: Key {
+    if span.from <= key < span.to {
+      any meeting in result { meeting.from <= key < meeting.to }
+    }
+  }
+
+  // A meeting has no segment that's past the span that it meets.
+  claim every meeting in result {
+    if meeting.other is some(index) and others.get(index) is some(other) {
+      every key: Key {
+        if span.has(key) and key < meeting.to { key < other.to }
+      }
+    }
+  }
+
   claim if is_ordered(others) {
     every index in 0..others.size { meets_shared_keys(result, span, others[index], index) }
   }
@@ -104,6 +135,13 @@ pub fn meet<T>(span: Span<T>, others: [Span<T>]) -> List<Meeting> {
   var meetings = List<Meeting>(), from = span.from
   for index in others.partition_point(other => other.to <= span.from)..others.size {
     invariant from == span.to or span.has(from)
+    invariant every meeting in meetings { meeting.to <= from }
+    invariant every key: Key {
+      if span.from <= key < from {
+        any meeting in meetings { meeting.from <= key < meeting.to }
+      }
+    }
+
     invariant if is_ordered(others) {
       every j in 0..index { others[j].to <= from or from == span.to }
     }
