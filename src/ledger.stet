@@ -10,6 +10,7 @@ data Window { name: Text, index: Size, from: Key, to: Key }
 // It has the latest promise for every segment that was ever listed, in order of key. So a segment
 // that leaves the window and comes back at another time is still noticed.
 pub type Ledger { is_by_time: Bool, promised: Listing = [], previous: Window? = none }
+  claim spans.is_ordered(@promised)
 
 pub fn Ledger.new(is_by_time: Bool) -> Ledger { Ledger { is_by_time } }
 
@@ -98,9 +99,85 @@ fn Ledger.jump(self, subject: Str, listed: Listing, previous: Window) -> Finding
   Finding { kind: :note, subject, detail: "no manifest shows {ended} to {resumed}" }
 }
 
+// Whether the segment of `before` with this key is among the promises, with the same times.
+pub spec fn remembers(promised: [Span<Promise>], before: Span<Promise>, key: Int) -> Bool {
+  any span in promised {
+    span.has(key) and span.step == before.step and span.label == before.label
+  }
+}
+
+// Adds what `listed` breaks of one promise to `stretches`, and returns the parts that it leaves
+// out.
+fn review(
+  before: Span<Promise>,
+  listed: Listing,
+  previous: Size?,
+  is_window: Bool,
+  edit stretches: List<Stretch>,
+) -> Listing {
+  require listed.size > 0
+  proved require spans.is_ordered(listed)
+
+  claim spans.is_ordered(result)
+  claim every span in result {
+    before.from <= span.from and span.to <= before.to and spans.is_apart(span, listed)
+  }
+
+  claim every key: Key {
+    if before.is_clear_of(key, listed) { remembers(result, before, key) }
+  }
+
+  source = before.label.edition
+  var left_out = Listing()
+  fates = promises.fates(before, listed)
+  for done, Fate { from, to, outcome } in fates {
+    invariant every span in left_out {
+      every later in fates[done..] { span.to <= later.from }
+    }
+
+    invariant every fate in fates[..done] {
+      every key: Key {
+        if fate.outcome is :gone and fate.from <= key < fate.to and before.has(key) {
+          remembers(left_out, before, key)
+        }
+      }
+    }
+
+    if outcome is :changed(index) {
+      add_stretch(edit stretches, change(before, from, to, listed, index))
+      continue
+    }
+
+    left_out.push(before.part(from, to))
+    if source.index != previous { continue }
+    if promises.is_superseded(from, source, listed[0].label.edition) { continue }
+    if promises.is_missing(before, from, listed, is_window) {
+      detail = "starting at {promises.timing(before, from).start} in {source.name}, and now gone"
+      add_stretch(edit stretches, Stretch(before, from, to, :missing, detail))
+    }
+  }
+
+  left_out
+}
+
+// Whether `promised` has all of `listed`, and each earlier segment that `listed` didn't reach.
+pub spec fn carries_over(
+  promised: [Span<Promise>],
+  earlier: [Span<Promise>],
+  listed: [Span<Promise>],
+) -> Bool {
+  (every span in listed { promised.has(span) }) and every before in earlier {
+    every key: Key {
+      if before.is_clear_of(key, listed) { remembers(promised, before, key) }
+    }
+  }
+}
+
 // Replaces the promises that `listed` reaches, and returns those that it breaks.
 fn Ledger.replace(edit self, take listed: Listing, is_window: Bool) -> List<Stretch> {
   require listed.size > 0
+  proved require spans.is_ordered(listed)
+  claim carries_over(@promised, old @promised, old listed)
 
   // A live window may drop anything that's before it, so there's no need to look at that.
   untouched = if is_window {
@@ -110,32 +187,38 @@ fn Ledger.replace(edit self, take listed: Listing, is_window: Bool) -> List<Stre
   }
 
   var stretches = List<Stretch>(), remembered = Listing()
-  for before in @promised.split_off(untouched) {
-    source = before.label.edition
-    for Fate { from, to, outcome } in promises.fates(before, listed) {
-      if outcome is :changed(index) {
-        add_stretch(edit stretches, change(before, from, to, listed, index))
-        continue
-      }
+  reached = @promised.split_off(untouched)
+  for done, before in reached {
+    invariant spans.is_ordered(remembered)
+    invariant every span in remembered { spans.is_apart(span, listed) }
+    invariant every span in remembered {
+      every later in reached[done..] { span.to <= later.from }
+    }
 
-      remembered.push(Span { ..before, from, to })
-      if source.index != @previous?.index { continue }
-      if promises.is_superseded(from, source, listed[0].label.edition) { continue }
-      if promises.is_missing(before, from, listed, is_window) {
-        detail = "starting at {promises.timing(before, from).start} in {source.name}, and now gone"
-        add_stretch(edit stretches, Stretch(before, from, to, :missing, detail))
+    invariant every span in remembered {
+      every older in @promised { older.to <= span.from }
+    }
+
+    invariant every each in reached[..done] {
+      every key: Key {
+        if each.is_clear_of(key, listed) { remembers(remembered, each, key) }
       }
     }
+
+    remembered.append(review(before, listed, @previous?.index, is_window, edit stretches))
   }
 
-  remembered.append(listed)
-  remembered.sort_by(span => span.from)
-  @promised.append(remembered)
+  @promised.append(spans.merge(remembered, listed))
   stretches
 }
 
 // Compares the level's next listing with what was promised, and then remembers it.
 pub fn Ledger.add(edit self, subject: Str, take listed: Listing, is_window: Bool) -> List<Finding> {
+  proved require spans.is_ordered(listed)
+
+  // No promise is forgotten until a newer one takes its place.
+  claim carries_over(@promised, old @promised, old listed)
+
   if listed.is_empty() { return [] }
 
   var findings = List<Finding>(), stretches = List<Stretch>()

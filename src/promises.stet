@@ -150,6 +150,19 @@ pub fn fates(before: Span<Promise>, listed: [Span<Promise>]) -> List<Fate> {
     }
   }
 
+  // The fates are in order and split no segment.
+  claim every fate in result { before.has(fate.from) and fate.from < fate.to <= before.to }
+  claim every j in 0..result.size {
+    every i in 0..j { result[i].to <= result[j].from }
+  }
+
+  // Every segment that the listing doesn't touch is gone.
+  claim every key: Key {
+    if before.is_clear_of(key, listed) {
+      any fate in result { fate.outcome is :gone and fate.from <= key < fate.to }
+    }
+  }
+
   var found = List<Fate>()
   meetings = spans.meet(before, listed)
   for done, Meeting { from, to, other } in meetings {
@@ -161,6 +174,15 @@ pub fn fates(before: Span<Promise>, listed: [Span<Promise>]) -> List<Fate> {
           }
         }
       }
+    }
+
+    invariant every fate in found {
+      every later in meetings[done..] { fate.to <= later.from }
+    }
+
+    invariant every meeting in meetings[..done] {
+      meeting.other is not none
+        or found.has(Fate { from: meeting.from, to: meeting.to, outcome: :gone })
     }
 
     index = other else {

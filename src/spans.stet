@@ -18,6 +18,11 @@ pub spec fn Span.touches(self, key: Int, other: Span<T>) -> Bool {
   @has(key) and key < other.to and other.from < min(key + @step, @to)
 }
 
+// Whether the span has a segment with this key, and none of `others` comes within its step.
+pub spec fn Span.is_clear_of(self, key: Int, others: [Span<T>]) -> Bool {
+  @has(key) and every other in others { other.to <= key or key + @step <= other.from }
+}
+
 pub proof fn keys_are_a_step_apart<T>(span: Span<T>, key: Int, later: Int) {
   require span.has(key) and span.has(later) and key < later
   claim key + span.step <= later
@@ -62,6 +67,43 @@ pub fn append<T: Owned>(edit spans: List<Span<T>>, take span: Span<T>) {
   while spans.last() is some(last) and last.from >= span.from { _ = spans.pop() }
   if edit spans.last() is some(last) { last.to = min(last.to, span.from) }
   spans.push(span)
+}
+
+// Returns the segments from one key up to another.
+pub fn Span.part<T: Copy + Equal>(self, from: Key, to: Key) -> Span<T> {
+  proved require @has(from) and from < to <= @to
+  claim identical(result, Span { ..self, from, to })
+  claim every key: Key { result.has(key) == (@has(key) and from <= key < to) }
+
+  Span { ..self, from, to }
+}
+
+pub spec fn is_apart<T>(span: Span<T>, others: [Span<T>]) -> Bool {
+  every other in others { other.to <= span.from or span.to <= other.from }
+}
+
+// Puts two lists that have no key in common into one order.
+pub fn merge<T: Owned>(take spans: List<Span<T>>, take others: List<Span<T>>) -> List<Span<T>> {
+  proved require is_ordered(spans) and is_ordered(others)
+  proved require every span in spans { is_apart(span, others) }
+  claim is_ordered(result) and is_permutation(result, old spans + old others)
+
+  var all = spans
+  all.append(others)
+  prove every j in 0..all.size {
+    every i in 0..all.size {
+      i == j or all[i].to <= all[j].from or all[j].to <= all[i].from
+    }
+  }
+
+  all.sort_by(span => span.from)
+  prove every j in 0..all.size {
+    every i in 0..all.size {
+      i == j or all[i].to <= all[j].from or all[j].to <= all[i].from
+    }
+  }
+
+  all
 }
 
 // A stretch of a span's segments, and the first span of the other list that they touch, if any.
