@@ -16,13 +16,62 @@ pub fn Ledger.new(is_by_time: Bool) -> Ledger { Ledger { is_by_time } }
 
 // Neighboring segments that share a finding. `detail` describes the first of them, and `last`
 // is none if they never end.
-data Stretch { kind: Kind, first: Key, last: Key?, to: Key, detail: Text }
+type Stretch { kind: Kind, first: Key, last: Key?, to: Key, detail: Text }
+  claim @first < @to and @first <= (@last else @first)
+
+// Whether it reports a change to a range of segments that has this key.
+spec fn Stretch.flags(self, key: Int) -> Bool {
+  (@kind is :moved | :resized | :changed)
+    and @first <= key < @to
+    and (if @last is some(last) { key <= last } else { true })
+}
 
 fn Stretch.new(span: Span<Promise>, from: Key, to: Key, kind: Kind, take detail: Text) -> Stretch {
-  Stretch { kind, first: from, last: span.key_at(to - 1), to, detail }
+  proved require span.has(from) and from < to <= span.to
+  claim result.kind == kind and result.first == from and result.to == to
+  claim result.last is some(last) and every key: Key {
+    if span.has(key) and key < to { key <= last }
+  }
+
+  last = span.key_at(to - 1)
+  prove every key: Key {
+    if span.has(key) and key < to { key <= last }
+  } by {
+    if last < key { spans.keys_are_a_step_apart(span, last, key) }
+  }
+
+  Stretch { kind, first: from, last, to, detail }
+}
+
+spec fn is_flagged(stretches: [Stretch], key: Int) -> Bool {
+  any stretch in stretches { stretch.flags(key) }
+}
+
+// Whether each segment of `before` that starts at another time in `listed` is flagged.
+spec fn flags_moves(stretches: [Stretch], before: Span<Promise>, listed: [Span<Promise>]) -> Bool {
+  every after in listed {
+    every key: Key {
+      if promises.has_moved(before, after, key) { is_flagged(stretches, key) }
+    }
+  }
+}
+
+// Whether nothing before the key `front` is called missing.
+spec fn spares(stretches: [Stretch], front: Int) -> Bool {
+  every stretch in stretches { stretch.kind is not :missing or front <= stretch.first }
 }
 
 fn add_stretch(edit stretches: List<Stretch>, take next: Stretch) {
+  claim every key: Key {
+    if is_flagged(old stretches, key) or next.flags(key) { is_flagged(stretches, key) }
+  }
+
+  claim every front: Key {
+    if spares(old stretches, front) and (next.kind is not :missing or front <= next.first) {
+      spares(stretches, front)
+    }
+  }
+
   if edit stretches.last() is some(last) and last.kind == next.kind and last.to == next.first {
     last.last = next.last
     last.to = next.to
@@ -31,18 +80,26 @@ fn add_stretch(edit stretches: List<Stretch>, take next: Stretch) {
   }
 }
 
-fn Ledger.describe(self, stretch: Stretch) -> Text {
-  prefix = if @is_by_time { "t=" } else { "" }
-  segments = match stretch.last {
-    none => "segments {prefix}{stretch.first} onward"
-    some(last) if last == stretch.first => "segment {prefix}{last}"
-    some(last) => "segments {prefix}{stretch.first} to {prefix}{last}"
+fn Stretch.finding(self, subject: Str, is_by_time: Bool) -> Finding {
+  claim result.kind == @kind and result.subject == subject
+
+  prefix = if is_by_time { "t=" } else { "" }
+  segments = match @last {
+    none => "segments {prefix}{@first} onward"
+    some(last) if last == @first => "segment {prefix}{last}"
+    some(last) => "segments {prefix}{@first} to {prefix}{last}"
   }
 
-  "{segments}: {stretch.detail}"
+  Finding { kind: @kind, subject, detail: "{segments}: {@detail}" }
 }
 
 fn change(before: Span<Promise>, from: Key, to: Key, listed: Listing, index: Size) -> Stretch {
+  proved require before.has(from) and from < to <= before.to
+  claim result.kind is not :missing
+  claim every key: Key {
+    if before.has(key) and from <= key < to { result.flags(key) }
+  }
+
   was = promises.timing(before, from)
   now = promises.closest_timing(listed, index, from)
   source = before.label.edition.name
@@ -66,6 +123,8 @@ fn change(before: Span<Promise>, from: Key, to: Key, listed: Listing, index: Siz
 
 // Returns the segments that no manifest had, and that fall inside the previous one's window.
 fn Ledger.insertions(self, listed: Listing, previous: Window) -> List<Stretch> {
+  claim every front: Key { spares(result, front) }
+
   var stretches = List<Stretch>()
   for span in listed {
     for Meeting { from, to, other } in spans.meet(span, @promised) {
@@ -80,6 +139,8 @@ fn Ledger.insertions(self, listed: Listing, previous: Window) -> List<Stretch> {
 
 // Checks how a listing follows on, if it shares no segment with the ones before it.
 fn Ledger.jump(self, subject: Str, listed: Listing, previous: Window) -> Finding? {
+  claim if result is some(found) { found.kind is not :missing }
+
   front = try listed.first()
   if not @is_by_time and (try listed.last()).to <= previous.from {
     detail = "numbers start at {front.from}, but at {previous.from} in {previous.name}"
@@ -127,6 +188,13 @@ fn review(
     if before.is_clear_of(key, listed) { remembers(result, before, key) }
   }
 
+  claim flags_moves(stretches, before, listed)
+  claim every key: Key {
+    if is_flagged(old stretches, key) { is_flagged(stretches, key) }
+  }
+
+  claim if is_window and spares(old stretches, listed[0].from) { spares(stretches, listed[0].from) }
+
   source = before.label.edition
   var left_out = Listing()
   fates = promises.fates(before, listed)
@@ -139,6 +207,14 @@ fn review(
       every key: Key {
         if fate.outcome is :gone and fate.from <= key < fate.to and before.has(key) {
           remembers(left_out, before, key)
+        }
+      }
+    }
+
+    invariant every fate in fates[..done] {
+      every key: Key {
+        if fate.outcome is :changed(_) and fate.from <= key < fate.to and before.has(key) {
+          is_flagged(stretches, key)
         }
       }
     }
@@ -178,6 +254,8 @@ fn Ledger.replace(edit self, take listed: Listing, is_window: Bool) -> List<Stre
   require listed.size > 0
   proved require spans.is_ordered(listed)
   claim carries_over(@promised, old @promised, old listed)
+  claim every before in old @promised { flags_moves(result, before, old listed) }
+  claim if is_window { spares(result, (old listed)[0].from) }
 
   // A live window may drop anything that's before it, so there's no need to look at that.
   untouched = if is_window {
@@ -205,11 +283,38 @@ fn Ledger.replace(edit self, take listed: Listing, is_window: Bool) -> List<Stre
       }
     }
 
+    invariant every each in reached[..done] { flags_moves(stretches, each, listed) }
+
     remembered.append(review(before, listed, @previous?.index, is_window, edit stretches))
   }
 
   @promised.append(spans.merge(remembered, listed))
   stretches
+}
+
+// Whether one of the findings reports a change to a range of segments that has this key.
+spec fn reports_key(findings: [Finding], subject: Str, is_by_time: Bool, key: Int) -> Bool {
+  any stretch: Stretch {
+    stretch.flags(key) and findings.has(stretch.finding(subject, is_by_time))
+  }
+}
+
+// Whether the findings have every remembered segment that starts at another time in `listed`.
+pub spec fn Ledger.has_reported(
+  self,
+  findings: [Finding],
+  subject: Str,
+  listed: [Span<Promise>],
+) -> Bool {
+  every before in @promised {
+    every after in listed {
+      every key: Key {
+        if promises.has_moved(before, after, key) {
+          reports_key(findings, subject, @is_by_time, key)
+        }
+      }
+    }
+  }
 }
 
 // Compares the level's next listing with what was promised, and then remembers it.
@@ -218,6 +323,18 @@ pub fn Ledger.add(edit self, subject: Str, take listed: Listing, is_window: Bool
 
   // No promise is forgotten until a newer one takes its place.
   claim carries_over(@promised, old @promised, old listed)
+
+  // Every segment that has moved since it was last listed is in a finding.
+  claim (old self).has_reported(result, subject, old listed)
+
+  // In a live window, any range of missing segments begins at or after the window's front.
+  claim every found in result {
+    if is_window and found.kind is :missing {
+      (old listed).first() is some(front) and any stretch: Stretch {
+        found == stretch.finding(subject, @is_by_time) and front.from <= stretch.first
+      }
+    }
+  }
 
   if listed.is_empty() { return [] }
 
@@ -231,5 +348,5 @@ pub fn Ledger.add(edit self, subject: Str, take listed: Listing, is_window: Bool
   window = Window { name, index, from: listed[0].from, to: listed[listed.size - 1].to }
   stretches.append(@replace(listed, is_window))
   @previous = window
-  findings + stretches.map(each => Finding { kind: each.kind, subject, detail: @describe(each) })
+  findings + stretches.map(each => each.finding(subject, @is_by_time))
 }
