@@ -59,6 +59,17 @@ pub fn Audit.add(edit self, name: Str, manifest: Manifest) -> List<Finding> {
     result.has(gap) or copies(@reported_gaps, gap) == copies(old @reported_gaps, gap)
   }
 
+  // Nothing that the other checks find is left out.
+  claim any Alignment.add(manifest: checked) returned found {
+    identical(checked, manifest) and every each in found { result.has(each) }
+  }
+
+  claim any History.add(manifest: checked, is_window: is_window) returned found {
+    identical(checked, manifest)
+      and is_window == @was_live
+      and every each in found { result.has(each) }
+  }
+
   claim @was_live == (old @was_live or manifest.is_live)
   claim @problems == old @problems + result.count(found => found.kind is not :note)
 

@@ -9,7 +9,7 @@ data Window { name: Text, index: Size, from: Key, to: Key }
 
 // It has the latest promise for every segment that was ever listed, in order of key. So a segment
 // that leaves the window and comes back at another time is still noticed.
-pub type Ledger { is_by_time: Bool, promised: Listing = [], previous: Window? = none }
+pub type Ledger { is_by_time: Bool, pub readonly promised: Listing = [], previous: Window? = none }
   claim spans.is_ordered(@promised)
 
 pub fn Ledger.new(is_by_time: Bool) -> Ledger { Ledger { is_by_time } }

@@ -12,6 +12,13 @@ pub data Manifest {
   periods: List<Period>,
 }
 
+// Whether the Periods have different ids, and so do the levels of each.
+pub spec fn Manifest.has_unique_ids(self) -> Bool {
+  every j, period in @periods {
+    period.has_unique_ids() and every i in 0..j { @periods[i].id != period.id }
+  }
+}
+
 // How far the presentation had got when the manifest was published.
 pub fn Manifest.live_edge(self) -> Fraction? { (try @published).minus(try @available_from) }
 
@@ -29,6 +36,12 @@ pub data Period {
   stated_end: Fraction?,  // by its own duration, which the next Period may contradict
   levels: List<Level>,
   is_remote: Bool,  // whether a player has to fetch some of it by xlink:href
+}
+
+pub spec fn Period.has_unique_ids(self) -> Bool {
+  every j, level in @levels {
+    every i in 0..j { @levels[i].id != level.id }
+  }
 }
 
 pub fn Period.is_over_by(self, moment: Fraction) -> Bool {

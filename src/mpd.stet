@@ -9,6 +9,8 @@ import ./xml { Element, Xml }
 const element_depth = 7
 
 pub fn read(document: [u8]) -> Manifest {
+  claim if succeeds { result.has_unique_ids() }
+
   root = Xml.parse(document, element_depth) catch e {
     fail Invalid { line: e.line, message: "bad XML: {e.message}" }
   }
@@ -36,11 +38,19 @@ pub fn read(document: [u8]) -> Manifest {
 data Placed { element: read Element, id: Text, start: Fraction, stated_end: Fraction? }
 
 fn place_periods(root: Element, is_live: Bool) -> List<Placed> {
+  claim if succeeds {
+    every j, each in result {
+      every i in 0..j { result[i].id != each.id }
+    }
+  }
+
   count = root.children.count(child => child.name == "Period")
   if count == 0 { fail attributes.missing(root, "Period") }
 
   var placed = List<Placed>(), ids = Set<Text>(), next_start: Fraction? = Fraction(0)
   for element in root.children {
+    invariant every each in placed { ids.has(each.id) }
+
     if element.name != "Period" { continue }
 
     // As a live window slides, only an id can tell one of several Periods from the others.
@@ -76,10 +86,18 @@ fn is_remote(element: Element) -> Bool {
 }
 
 fn read_periods(root: Element, is_live: Bool) -> List<Period> {
+  claim if succeeds {
+    every j, each in result {
+      each.has_unique_ids() and every i in 0..j { result[i].id != each.id }
+    }
+  }
+
   placed = place_periods(root, is_live)
   presentation_end = attributes.duration(root, "mediaPresentationDuration")
   var periods = List<Period>()
   for index, each in placed {
+    invariant periods.size == index and every i, period in periods { period.id == placed[i].id }
+
     cutoff = placed.get(index + 1)?.start else presentation_end
     end = if (each.stated_end, cutoff) is (some(stated), some(cut)) {
       some(stated.earlier(cut))

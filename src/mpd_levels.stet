@@ -225,12 +225,22 @@ fn read_level(scope: Scope, set: Size, base: Str, start: Fraction, end: Fraction
 }
 
 pub fn read(root: Element, period: Element, start: Fraction, end: Fraction?) -> List<Level> {
+  claim if succeeds {
+    every j, level in result {
+      every i in 0..j { result[i].id != level.id }
+    }
+  }
+
   period_base = rebase(rebase("", root), period)
   var levels = List<Level>(), sets_by_id = Map<Text, Size>(), set_count: Size = 0
   for set in period.children {
+    invariant every each in levels { sets_by_id.has(each.id) }
+
     if set.name != "AdaptationSet" { continue }
     set_count += 1
     for element in set.children {
+      invariant every each in levels { sets_by_id.has(each.id) }
+
       if element.name != "Representation" { continue }
       scope = Scope { elements: [element, set, period] }
       var level = read_level(scope, set_count, rebase(period_base, set), start, end)

@@ -25,9 +25,35 @@ pub data Promise { edition: Frozen<Edition>, run: Run, first_key: Key }
 
 pub type Listing = List<Span<Promise>>
 
+spec fn first_key_of(run: Run, is_by_time: Bool) -> Int {
+  if is_by_time { run.start } else { run.number }
+}
+
+spec fn end_key(run: Run, is_by_time: Bool) -> Int {
+  if is_by_time { run.end } else { run.next_number() }
+}
+
+spec fn stands_for(span: Span<Promise>, run: Run, clock: MediaClock, is_by_time: Bool) -> Bool {
+  span.from == first_key_of(run, is_by_time)
+    and span.to == end_key(run, is_by_time)
+    and span.step == (if is_by_time { run.length } else { 1 })
+    and span.label.first_key == span.from
+    and span.label.run == run
+    and identical(span.label.edition.clock, clock)
+}
+
 // Keys a level's segments by what their addresses depend on.
 pub fn listing(level: Level, name: Str, index: Size) -> Listing {
   claim spans.is_ordered(result)
+
+  // Unless the keys step back, each run has a span with all of its segments, on the level's clock.
+  spec by_time = level.is_by_time()
+  claim if every i in 1..level.runs.size {
+    end_key(level.runs[i - 1], by_time) <= first_key_of(level.runs[i], by_time)
+  } {
+    result.size == level.runs.size
+      and every i, span in result { stands_for(span, level.runs[i], level.clock, by_time) }
+  }
 
   is_by_time = level.is_by_time()
   edition = Frozen.of(Edition {
@@ -38,7 +64,14 @@ pub fn listing(level: Level, name: Str, index: Size) -> Listing {
   })
 
   var listed = Listing()
-  for run in level.runs {
+  for done, run in level.runs {
+    invariant if every i in 1..level.runs.size {
+      end_key(level.runs[i - 1], by_time) <= first_key_of(level.runs[i], by_time)
+    } {
+      listed.size == done
+        and every i, span in listed { stands_for(span, level.runs[i], level.clock, by_time) }
+    }
+
     (from, to, step) = if is_by_time {
       (i128(run.start), i128(run.end), i128(run.length))
     } else {

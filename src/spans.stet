@@ -63,6 +63,9 @@ pub fn Span.key_from(self, point: Key) -> Key {
 // span replaces everything from there on.
 pub fn append<T: Owned>(edit spans: List<Span<T>>, take span: Span<T>) {
   claim if is_ordered(old spans) { is_ordered(spans) }
+  claim if ((old spans).last()?.to else (old span).from) <= (old span).from {
+    identical(spans, old spans + [old span])
+  }
 
   while spans.last() is some(last) and last.from >= span.from { _ = spans.pop() }
   if edit spans.last() is some(last) { last.to = min(last.to, span.from) }

@@ -172,7 +172,7 @@ fn Entry.count(
   (count_to_reach(start, end, @length), :until_period_end)
 }
 
-spec fn Run.next_number(self) -> Int { @number + (@end - @start) / @length }
+pub spec fn Run.next_number(self) -> Int { @number + (@end - @start) / @length }
 
 // Without a `t` or an `n`, an entry carries on from the run before it.
 spec fn Entry.first_tick(self, previous: Run?) -> Int { @start else previous?.end else 0 }
