@@ -1,5 +1,6 @@
 // Compares the audit with a model that lists every segment, on a stream that's tampered with. The
 // model counts in sixths of a second, and each manifest is written at a clock rate of its own.
+import ./audit { Audit }
 import ./mpd
 import ./samples { by_number, by_time, level, live, period }
 
@@ -31,7 +32,7 @@ fn Capture.slots(self) -> List<Slot> {
 }
 
 // Writes the slots with repeat counts wherever they fit.
-fn document(slots: [Slot], factor: Int, media: Str) -> Text {
+fn slot_level(id: Str, slots: [Slot], factor: Int, media: Str) -> Text {
   entries = slots
     .chunks_by(slot => (slot.length, slot.start - slot.number * slot.length))
     .map(run => {
@@ -39,7 +40,11 @@ fn document(slots: [Slot], factor: Int, media: Str) -> Text {
     })
 
   template = "{media} startNumber='{slots[0].number}' timescale='{6 * factor}'"
-  live(period(level("a", entries.join(","), template)))
+  level(id, entries.join(","), template)
+}
+
+fn document(slots: [Slot], factor: Int, media: Str) -> Text {
+  live(period(slot_level("a", slots, factor, media)))
 }
 
 // Returns whether a finding of one of these kinds names the key, as in "segments 3 to 5: …".
@@ -88,5 +93,102 @@ test "by time, a segment is reported unless it's kept or has left the front" (
     is_kept = after.any(each => each.start == slot.start and each.length == slot.length)
     has_left = slot.start + slot.length <= after[0].start
     expect names(findings, ["moved", "resized", "missing"], slot.start) == not (is_kept or has_left)
+  }
+}
+
+// The rest audits two Periods of two levels each, whose ids are the same in both. Any of them may
+// be absent for a while, and start earlier or later by its entries, its offset or its Period.
+table Nudge  | ticks: Int {
+  still      | 0
+  also_still | 0
+  earlier    | -1
+  later      | 1
+}
+
+data Take { capture: Capture, is_reversed: Bool, offset: Nudge }
+data Act { start: Nudge, levels: [Take?; 2] }
+
+// `from` and `to` are the keys that a segment covers, and `start` is from the presentation's start.
+data Known { from: Int, to: Int, start: Int, length: Int }
+
+fn Take.slots(self) -> List<Slot> {
+  var slots = @capture.slots()
+  for edit slot in slots {
+    slot.start += 10
+    if @is_reversed
+        and @capture.tampering is :shift(at, amount)
+        and slot.number >= @capture.first + at {
+      slot.start -= 2 * (1 + amount)
+    }
+  }
+
+  slots
+}
+
+fn Take.segments(self, period_start: Int, is_by_time: Bool) -> List<Known> {
+  slots = @slots()
+  List.filled_by(slots.size, index => {
+    Slot { number, start, length } = slots[index]
+    end = min(start + length, slots.get(index + 1)?.start else (start + length))
+    (from, to) = if is_by_time { (start, end) } else { (number, number + 1) }
+    Known { from, to, start: 6 * period_start + start - 10 - @offset.ticks, length }
+  })
+}
+
+fn Take.xml(self, id: Int, is_by_time: Bool) -> Text {
+  factor = if is_by_time { 1 } else { 1 + @capture.rate }
+  offset = "presentationTimeOffset='{(10 + @offset.ticks) * factor}'"
+  slot_level("{id}", @slots(), factor, "{if is_by_time { by_time } else { by_number }} {offset}")
+}
+
+// Checks one level's findings against all that was promised of it, and updates that.
+fn check_level(findings: [Finding], edit promised: List<Known>, listed: [Known]) {
+  for before in promised {
+    is_reported = names(findings, ["moved", "resized", "changed"], before.from)
+    if listed.first_where(each => each.from == before.from) is some(after) {
+      expect is_reported == (after.start != before.start or after.length != before.length)
+    } else if not listed.any(each => each.overlaps(before)) {
+      expect not is_reported
+    } else if not listed.any(each => each.start == before.start) {
+      expect is_reported
+    }
+
+    if before.from < listed[0].from { expect not names(findings, ["missing"], before.from) }
+  }
+
+  promised.retain(before => not listed.any(each => each.overlaps(before)))
+  promised.extend(listed)
+}
+
+fn Known.overlaps(self, other: Known) -> Bool { @from < other.to and other.from < @to }
+
+test "each level of each Period is compared with its own latest promises" (
+  manifests: List<[Act?; 2]>,
+  is_by_time: Bool,
+) {
+  var audit = Audit(), promised = Map<Text, List<Known>>()
+  for acts in manifests.first_items(8) {
+    var periods = "", listings = List<(Text, List<Known>)>()
+    for index, each in acts {
+      act = each else continue
+      start = 1 + 100 * index + act.start.ticks
+      var levels = ""
+      for id, offered in act.levels {
+        drawn = offered else continue
+        levels += drawn.xml(id, is_by_time)
+        listings.push(("period {index}, video {id}", drawn.segments(start, is_by_time)))
+      }
+
+      periods += period(levels, "id='{index}' start='PT{start}S'")
+    }
+
+    if periods.is_empty() { continue }
+    findings = audit.add("m", mpd.read(live(periods)))
+    for (subject, listed) in listings {
+      own = findings.filter(
+        found => found.subject == subject and found.detail.starts_with("segment")
+      )
+      check_level(own, edit promised.get_or_insert(subject, []), listed)
+    }
   }
 }

@@ -65,6 +65,17 @@ test "with $Time$, a moved segment is matched with the closest one" {
   ]
 }
 
+test "with $Time$, a segment that keeps its time under a new address isn't kept" {
+  expect follow([
+    level("a", "t=9 d=12 r=1", "{by_time} presentationTimeOffset='9'"),
+    level("a", "t=10 d=12", "{by_time} presentationTimeOffset='10'"),
+  ])
+    == [
+      "m2 changed presentationTimeOffset is 10, but 9 in m1",
+      "m2 changed segments t=9 to t=21: counted in other ticks than in m1",
+    ]
+}
+
 test "with $Time$, an overlap at either end of the window moves nothing" {
   expect follow([timed("d=21"), timed("d=21, t=20 d=20"), timed("t=20 d=20 r=1")]) == []
 }

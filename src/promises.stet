@@ -149,7 +149,7 @@ fn judge(before: Span<Promise>, after: Span<Promise>, from: Key) -> Verdict {
   counterpart = after.key_at(max(from, after.from))
   was = timing(before, from)
   now = timing(after, counterpart)
-  if not was.start.equals(now.start) { return :shifted }
+  if counterpart != from or not was.start.equals(now.start) { return :shifted }
   if not was.duration.equals(now.duration) or before.step != after.step { return :stretched }
 
   prove every key: Key { not has_moved(before, after, key) } by {
