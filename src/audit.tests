@@ -56,6 +56,14 @@ test "the static manifest that ends a live stream needn't bring back its front" 
     == ["m1: gap: period p, video a: nothing for 4s, from 0s to 4s"]
 }
 
+test "a Period that has been emptied at the front is no gap when the stream ends" {
+  (full, empty) = (level("a", "d=2"), "")
+  periods = [empty, full, empty, full]
+  var xml = ""
+  for index, levels in periods { xml += period(levels, "id='{index}' duration='PT2S'") }
+  expect report([live(xml), on_demand(xml)]) == ["m2: gap: period 2: it has no Representations"]
+}
+
 test "a pause in the capture is noted, and isn't a problem" {
   var audit = Audit()
   _ = audit.add("m1", mpd.read(live(period(level("a", "d=2", by_time)))))

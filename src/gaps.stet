@@ -129,13 +129,19 @@ fn empty_ends(
 }
 
 // A live Period may be filled in later, or emptied as it leaves the window.
-fn absent_levels(manifest: Manifest, period: Period) -> Finding? {
+fn absent_levels(manifest: Manifest, index: Size, is_window: Bool) -> Finding? {
+  period = manifest.periods[index]
   if period.is_remote {
     detail = "it links to a remote part, which isn't fetched"
     return Finding { kind: :unchecked, subject: period.title(), detail }
   }
 
   if manifest.is_live or not period.levels.is_empty() or period.is_over_by(period.start) {
+    return none
+  }
+
+  has_expired = period.end is some(end) and manifest.has_expired(end)
+  if is_window and (has_expired or not manifest.periods[..index].any(each => each.has_media())) {
     return none
   }
 
@@ -186,7 +192,7 @@ pub fn find(manifest: Manifest, is_window: Bool) -> List<Finding> {
       if discontinuity(subject, ended, period.start) is some(found) { findings.push(found) }
     }
 
-    if absent_levels(manifest, period) is some(found) { findings.push(found) }
+    if absent_levels(manifest, index, is_window) is some(found) { findings.push(found) }
     for level in period.levels {
       findings.append(inner_gaps(period, level))
       if level.addresses is :whole_file(_) { continue }

@@ -52,6 +52,8 @@ pub fn Period.has(self, moment: Fraction) -> Bool {
   not moment.is_before(@start) and not @is_over_by(moment)
 }
 
+pub fn Period.has_media(self) -> Bool { @levels.any(level => level.has_media()) }
+
 pub fn Period.title(self) -> Text { "period {@id}" }
 
 // How a report names one of the Period's levels.

@@ -1,5 +1,6 @@
 // Compares the Periods and levels of two successive manifests. ledger.stet compares the segments.
 import ./finding { Finding, Kind }
+import ./fraction { Fraction }
 import ./manifest { Level, Manifest, Period }
 
 // `name` is the earlier manifest's.
@@ -9,24 +10,50 @@ fn Refresh.report(edit self, kind: Kind, take subject: Text, take detail: Text) 
   @findings.push(Finding { kind, subject, detail })
 }
 
+// Whether all of the Period is before `moment`. An open one is judged by its segments.
+spec fn is_behind(period: Period, moment: Fraction) -> Bool {
+  if period.end is some(end) { return not moment.precedes(end) }
+  period.start.precedes(moment) and every level in period.levels {
+    if level.last_start() is some(last) { last.precedes(moment) }
+  }
+}
+
+// Whether the Period is before everything that the manifest still plays, and before its last
+// Period.
+spec fn has_left_front(period: Period, manifest: Manifest) -> Bool {
+  manifest.periods.last() is some(last)
+    and is_behind(period, last.start)
+    and every each in manifest.periods { not each.has_media() or is_behind(period, each.start) }
+}
+
 // Whether a Period that's no longer listed has left the front of a live window.
 fn Refresh.has_aged_out(self, period: Period) -> Bool {
+  claim if @is_window and has_left_front(period, @after) { result }
+  claim if not @is_window { not result }
+
   if not @is_window { return false }
   if period.end is some(end) and @after.has_expired(end) { return true }
 
-  front = @after.periods.first_where(each => each.levels.any(level => level.has_media()))
+  front = @after.periods.first_where(each => each.has_media())
     else @after.periods.last()
     else return false
 
+  if period.is_over_by(front.start) { return true }
   period.start.is_before(front.start) and period.levels.all(level => {
     last = level.last_start() else return true
     last.is_before(front.start) or period.is_over_by(last)
   })
 }
 
+spec fn adds_nothing_missing(earlier: [Finding], findings: [Finding]) -> Bool {
+  every found in findings { found.kind is not :missing or earlier.has(found) }
+}
+
 // `level` had media, and in `period` it's now absent or empty. In a live window its segments may
 // have aged out, so they aren't called missing.
 fn Refresh.withdraw(edit self, period: Period, level: Level, is_offered: Bool) {
+  claim if @is_window { adds_nothing_missing(old @findings, @findings) }
+
   if @is_window {
     if level.end() is some(end) and @after.has_expired(end) { return }
 
@@ -86,6 +113,8 @@ fn Refresh.compare_ends(edit self, before: Period, after: Period) {
 }
 
 fn Refresh.compare_period(edit self, before: Period, after: Period) {
+  claim if @is_window { adds_nothing_missing(old @findings, @findings) }
+
   @compare_ends(before, after)
   for level in before.levels {
     successor = after.levels.first_where(each => each.id == level.id)
@@ -135,6 +164,15 @@ fn Refresh.compare_periods(edit self, before: [Period]) {
 }
 
 pub fn compare(name: Str, before: Manifest, after: Manifest, is_window: Bool) -> List<Finding> {
+  // In a live window, no level is called missing, and no Period that has left the front.
+  claim every found in result {
+    if is_window and found.kind is :missing {
+      any period in before.periods {
+        found.subject == period.title() and not has_left_front(period, after)
+      }
+    }
+  }
+
   var refresh = Refresh { name, after, is_window }
   if (before.published, after.published) is (some(was), some(now)) and now.is_before(was) {
     refresh.report(:changed, "presentation", "publishTime is {was.minus(now)} older than in {name}")

@@ -1,6 +1,6 @@
 import ./history { History }
 import ./mpd
-import ./samples { by_number, by_time, level, live, on_demand, period, steady_level }
+import ./samples { by_number, by_time, level, live, on_demand, period, steady_level, window_at }
 
 // What the last of these manifests changes.
 fn changes(documents: [Text]) -> List<Text> {
@@ -54,6 +54,46 @@ test "a Period may leave the front of a live window, and nowhere else" {
     == ["missing: period p: starting at 0s in m1, and now gone"]
   expect changes([on_demand(p + q), on_demand(q)])
     == ["missing: period p: starting at 0s in m1, and now gone"]
+}
+
+test "a Period or a level may go from anywhere once the manifest says that it has expired" {
+  (p, q, r) = (part("p", 0), part("q", 10), part("r", 20))
+  expect changes([live(p + q + r), live(p + r, window_at(25, 5))]) == []
+  expect changes([live(p + q + r), live(p + r, window_at(25, 6))])
+    == ["missing: period q: starting at 10s in m1, and now gone"]
+
+  emptied = part("p", 0, level("a", ""))
+  expect changes([live(p), live(emptied, window_at(15, 5))]) == []
+  expect changes([live(p), live(emptied, window_at(15, 6))])
+    == ["changed: period p, video a: has no segments, unlike in m1"]
+}
+
+test "a Period that goes is missing just when it's on demand, last or after one that still plays" {
+  is_live = each(true, false)
+  var before = "", after = "", expected = List<Text>(), is_front = is_live
+  states = List.filled_by(4, _ => each("kept", "emptied", "gone"))
+  for index, state in states {
+    before += part("{index}", 10 * index)
+    match state {
+      "kept" => {
+        after += part("{index}", 10 * index)
+        is_front = false
+      }
+      "emptied" => after += part("{index}", 10 * index, level("a", ""))
+      else => if not is_front or states[index..].all(later => later == "gone") {
+        expected.push("missing: period {index}: starting at {10 * index}s in m1, and now gone")
+      }
+    }
+  }
+
+  if after.is_empty() { return }
+  documents =
+    [before, after].map(periods => if is_live { live(periods) } else { on_demand(periods) })
+  expect changes(documents).filter(line => line.ends_with("now gone")) == expected
+}
+
+test "a Period of no length may leave the front too" {
+  expect changes([live(part("cue", 10, level("a", "")) + part("q", 10)), live(part("q", 10))]) == []
 }
 
 test "a Period may not be added to the past, or cut short" {
