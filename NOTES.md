@@ -33,6 +33,8 @@ SPEC.md is a brief, so these were decided without the owner.
   `at` uses a forecast even for a moment outside the manifest's live window.
 - Once a manifest has been dynamic, the later ones may drop their oldest segments, even if they're
   static. If the numbers start again, segments from before the new first one's time aren't missing.
+- A live level may be emptied once the manifest's window has passed it, or once its Period isn't the
+  last and no earlier one still plays. Otherwise that's reported as a change.
 - In a live manifest, a level that starts late in its Period only has a gap if the Period before
   still plays, and one that ends early only if the next has begun.
 - A gap or an overlap that goes and comes back isn't reported again. If several read the same, as in

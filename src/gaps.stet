@@ -60,24 +60,18 @@ pub fn discontinuity(subject: Str, ended: Fraction, resumed: Fraction) -> Findin
   }
 }
 
-// Whether the Period has levels of this kind, and all of them list segments.
-fn plays(period: Period, kind: Str) -> Bool {
-  period.levels.any(level => level.kind == kind)
-    and period.levels.all(level => level.kind != kind or not level.runs.is_empty())
-}
-
 // A late first segment is only a gap if playback can arrive there from the Period before. Otherwise
 // it's just the front of the live window.
 fn is_window_front(manifest: Manifest, index: Size, level: Level, start: Fraction) -> Bool {
   before = manifest.periods.get(index - 1) else return true
-  not plays(before, level.kind) or manifest.has_expired(start)
+  not before.plays(level.kind) or manifest.has_expired(start)
 }
 
 // A live timeline may still grow, until the stream has moved on to the next Period.
 fn may_grow(manifest: Manifest, index: Size, level: Level) -> Bool {
   if not manifest.is_live { return false }
   next = manifest.periods.get(index + 1) else return true
-  not plays(next, level.kind) or (manifest.live_edge() is some(edge) and edge.is_before(next.start))
+  not next.plays(level.kind) or (manifest.live_edge() is some(edge) and edge.is_before(next.start))
 }
 
 // Returns the stretches at either end of the Period that a level leaves empty. Segments may

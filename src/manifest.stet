@@ -54,6 +54,12 @@ pub fn Period.has(self, moment: Fraction) -> Bool {
 
 pub fn Period.has_media(self) -> Bool { @levels.any(level => level.has_media()) }
 
+// Whether it has levels of this kind, and all of them list segments.
+pub fn Period.plays(self, kind: Str) -> Bool {
+  @levels.any(level => level.kind == kind)
+    and @levels.all(level => level.kind != kind or not level.runs.is_empty())
+}
+
 pub fn Period.title(self) -> Text { "period {@id}" }
 
 // How a report names one of the Period's levels.

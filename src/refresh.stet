@@ -49,15 +49,28 @@ spec fn adds_nothing_missing(earlier: [Finding], findings: [Finding]) -> Bool {
   every found in findings { found.kind is not :missing or earlier.has(found) }
 }
 
-// `level` had media, and in `period` it's now absent or empty. In a live window its segments may
-// have aged out, so they aren't called missing.
-fn Refresh.withdraw(edit self, period: Period, level: Level, is_offered: Bool) {
+// `level` had media, and in the Period at `index` it's now absent or empty. In a live window its
+// segments may have aged out, so they aren't called missing.
+fn Refresh.withdraw(edit self, index: Size, level: Level, is_offered: Bool) {
+  require index < @after.periods.size
   claim if @is_window { adds_nothing_missing(old @findings, @findings) }
 
-  if @is_window {
-    if level.end() is some(end) and @after.has_expired(end) { return }
+  // A level or a Period that's emptied at the front of a live window isn't reported at all.
+  spec periods = (old @after).periods
+  spec is_at_front = index < periods.size - 1 and every each in periods[..index] {
+    every other in each.levels { other.runs.is_empty() }
+  }
 
-    is_past = @after.periods.last()?.id != period.id
+  claim if @is_window and is_at_front and (is_offered or not periods[index].has_media()) {
+    @findings == old @findings
+  }
+
+  period = @after.periods[index]
+  if @is_window {
+    if level.end() is some(end) and @after.has_expired(end.earlier(period.end else end)) { return }
+
+    is_past = index < @after.periods.size - 1
+      and not @after.periods[..index].any(each => each.plays(level.kind))
     has_peers = period.levels.any(each => each.kind == level.kind and each.has_media())
     if is_past and (is_offered or not has_peers) { return }
   }
@@ -112,9 +125,10 @@ fn Refresh.compare_ends(edit self, before: Period, after: Period) {
   }
 }
 
-fn Refresh.compare_period(edit self, before: Period, after: Period) {
+fn Refresh.compare_period(edit self, before: Period, index: Size) {
   claim if @is_window { adds_nothing_missing(old @findings, @findings) }
 
+  after = @after.periods[index]
   @compare_ends(before, after)
   for level in before.levels {
     successor = after.levels.first_where(each => each.id == level.id)
@@ -124,7 +138,7 @@ fn Refresh.compare_period(edit self, before: Period, after: Period) {
     }
 
     if level.has_media() and not (successor is some(next) and next.has_media()) {
-      @withdraw(after, level, is_offered: successor is not none)
+      @withdraw(index, level, is_offered: successor is not none)
     }
   }
 
@@ -148,7 +162,7 @@ fn Refresh.compare_periods(edit self, before: [Period]) {
   new_positions = positions(after)
   for period in before {
     if new_positions.get(period.id) is some(index) {
-      @compare_period(period, after[index])
+      @compare_period(period, index)
     } else if not @has_aged_out(period) {
       @report(:missing, period.title(), "starting at {period.start} in {@name}, and now gone")
     }

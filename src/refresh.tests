@@ -120,6 +120,14 @@ test "a level may not come or go, unless its segments have aged out" {
   expect changes([live(period(a + b) + q), live(period(each("", level("a", "") + b)) + q)]) == []
 }
 
+test "a level that's emptied behind a Period that still plays hasn't aged out" {
+  (p, announced) = (part("p", 0), part("r", 20, level("a", "")))
+  expect changes([
+    live(p + part("q", 10) + announced),
+    live(p + part("q", 10, level("a", "")) + announced),
+  ]) == ["changed: period q, video a: has no segments, unlike in m1"]
+}
+
 test "a level has to keep its terms" {
   before = level("a", "d=2").replace("id='a'", "id='a' codecs='avc1'")
   expect changes([live(period(before)), live(period(level("a", "d=2", "media='new/$Number$'")))])
