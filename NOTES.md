@@ -32,7 +32,8 @@ SPEC.md is a brief, so these were decided without the owner.
   Period's end, or forever. It may be cut short without anything going missing, but mustn't move.
   `at` uses a forecast even for a moment outside the manifest's live window.
 - Once a manifest has been dynamic, the later ones may drop their oldest segments, even if they're
-  static. If the numbers start again, segments from before the new first one's time aren't missing.
+  static. If the numbers start again, segments from before the new first one's time aren't missing,
+  and nor are the later repeats of the same entry.
 - A live level may be emptied once the manifest's window has passed it, or once its Period isn't the
   last and no earlier one still plays. Otherwise that's reported as a change.
 - In a live manifest, a level that starts late in its Period only has a gap if the Period before

@@ -147,8 +147,13 @@ fn Ledger.jump(self, subject: Str, listed: Listing, previous: Window) -> Finding
     return Finding { kind: :changed, subject, detail }
   }
 
-  last = try @promised.last()
-  if front.from < last.to { return none }
+  next = @promised.partition_point(span => span.to <= front.from)
+  last = try @promised.get(next - 1)
+
+  // After a restart, the ledger still has the higher keys from before it.
+  if @promised.get(next) is some(later) and (later.from <= front.from or last.to != previous.to) {
+    return none
+  }
 
   ended = promises.end_time(last, last.to)
   resumed = promises.timing(front, front.from).start

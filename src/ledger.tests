@@ -136,3 +136,15 @@ test "with $Time$, an encoder that restarts hasn't lost the segments before it" 
     timed("t=1040 d=20, t=0 d=20"),
   ]) == ["m4 missing segment t=20: starting at 2s in m3, and now gone"]
 }
+
+test "nor has one that restarts from the same time again" {
+  expect follow([timed("t=1040 d=20, t=0 d=20 r=2"), timed("t=40 d=20, t=0 d=20")]) == []
+}
+
+test "windows have to follow on after a restart too" {
+  expect follow([numbered(50, "t=100 d=2"), numbered(1, "t=102 d=2"), numbered(2, "t=105 d=2")])
+    == [
+      "m2 changed numbers start at 1, but at 50 in m1",
+      "m3 gap nothing for 1s, from 104s to 105s",
+    ]
+}

@@ -7,17 +7,20 @@ import ./manifest { Level }
 import ./spans { Key, Meeting, Span }
 import ./timeline { MediaClock, Position, Run }
 
-// One manifest's listing of the level. `index` counts the manifests.
-// `restarts` has each key at which the timeline steps back over a whole segment.
-pub data Edition { name: Text, index: Size, clock: MediaClock, restarts: List<Key> }
+// A place where a timeline steps back over a whole segment.
+pub data Restart { ended: Key, resumed: Key }
 
-fn restarts(runs: [Run]) -> List<Key> {
-  var keys = List<Key>()
+// One manifest's listing of the level. `index` counts the manifests.
+pub data Edition { name: Text, index: Size, clock: MediaClock, restarts: List<Restart> }
+
+fn restarts(runs: [Run]) -> List<Restart> {
+  var found = List<Restart>()
   for i in 1..runs.size {
-    if runs[i].start <= runs[i - 1].end - runs[i - 1].length { keys.push(runs[i].start) }
+    (ended, resumed) = (runs[i - 1].end, runs[i].start)
+    if resumed <= ended - runs[i - 1].length { found.push(Restart { ended, resumed }) }
   }
 
-  keys
+  found
 }
 
 // `first_key` is the key of the run's first segment, which a span may have lost since.
@@ -242,7 +245,7 @@ pub fn fates(before: Span<Promise>, listed: [Span<Promise>]) -> List<Fate> {
 // Whether a segment is only out of a listing because its timeline has just stepped back over it.
 // That's reported as an overlap.
 pub fn is_superseded(key: Key, before: Edition, after: Edition) -> Bool {
-  after.restarts.any(restart => restart <= key and not before.restarts.has(restart))
+  after.restarts.any(restart => restart.resumed <= key and not before.restarts.has(restart))
 }
 
 // Whether the segments from `key`, which a new listing doesn't have, ought to be there.
