@@ -131,7 +131,7 @@ fn Refresh.compare_period(edit self, before: Period, index: Size) {
   after = @after.periods[index]
   @compare_ends(before, after)
   for level in before.levels {
-    successor = after.levels.first_where(each => each.id == level.id)
+    successor: read Level? = after.levels.first_where(each => each.id == level.id)
     if successor is some(next) {
       @compare_terms(after.title_of(next), level, next)
       @compare_lists(after.title_of(next), level, next)
