@@ -57,3 +57,54 @@ test "a date is counted from availabilityStartTime" {
   expect look_up("2027-01-07T12:00:01Z", [live(periods)]).report()
     == ["no manifest has an availabilityStartTime to place that date"]
 }
+
+test "where Periods overlap the later one plays, even if it isn't the next" {
+  periods = [("p", 0), ("q", 20), ("r", 10)].map(
+    ((id, start)) => period(level("a", "d=20"), "id='{id}' start='PT{start}S'")
+  )
+  expect look_up("15", [live(periods.join(""))]).report()
+    == ["period r, video a", "  10s to 30s: a/1 (in m1)"]
+}
+
+type Small = Int where 0 <= it <= 6
+data Cut { t: Small, extra_length: Small, repeats: Small }
+data Part { start: Small, duration: Small?, offset: Small, extra_rate: Small, cuts: [Cut; 2] }
+type Parts = List<Part> where 1 <= it.size <= 3
+
+test "each half second has the segments that a model lists for it" (parts: Parts) {
+  var periods = ""
+  for id, part in parts {
+    entries = part.cuts.map(cut => "t={cut.t} d={1 + cut.extra_length} r={cut.repeats}").join(",")
+    clock = "timescale='{1 + part.extra_rate}' presentationTimeOffset='{part.offset}'"
+    duration = part.duration.map(seconds => "duration='PT{seconds}S'") else ""
+    periods += period(
+      level("{id}", entries, "{by_number} {clock}"),
+      "id='{id}' start='PT{part.start}S' {duration}",
+    )
+  }
+
+  manifest = mpd.read(live(periods))
+  for halves in 0..20 {
+    var expected = List<Text>(), number = 0
+    if parts.find_last_where(part => 2 * part.start <= halves) is some(id) {
+      Part { start, duration, offset, extra_rate, cuts } = parts[id]
+      is_over = duration is some(seconds) and halves >= 2 * (start + seconds)
+      half_ticks = (halves - 2 * start) * (1 + extra_rate) + 2 * offset
+      for cut in cuts {
+        for repeat in 0..=cut.repeats {
+          number += 1
+          from = cut.t + repeat * (1 + cut.extra_length)
+          to = from + 1 + cut.extra_length
+          if not is_over and 2 * from <= half_ticks < 2 * to {
+            expected.push("{id}/{number} (in m)")
+          }
+        }
+      }
+    }
+
+    var lookup = Lookup(:elapsed(Fraction(halves, 2)))
+    lookup.add("m", manifest)
+    expect lookup.report().filter_map(line => "{try line.cut_text(": ").1}") == expected
+    expect lookup.is_playable() == not expected.is_empty()
+  }
+}

@@ -85,6 +85,13 @@ fn is_remote(element: Element) -> Bool {
     or element.children.any(child => is_remote(child))
 }
 
+// For each Period, the earliest start from it on. Any later Period cuts short the ones before it.
+fn earliest_starts(placed: [Placed]) -> List<Fraction> {
+  var starts = placed.map(each => each.start)
+  for i in reverse 1..starts.size { starts[i - 1] = starts[i - 1].earlier(starts[i]) }
+  starts
+}
+
 fn read_periods(root: Element, is_live: Bool) -> List<Period> {
   claim if succeeds {
     every j, each in result {
@@ -94,11 +101,12 @@ fn read_periods(root: Element, is_live: Bool) -> List<Period> {
 
   placed = place_periods(root, is_live)
   presentation_end = attributes.duration(root, "mediaPresentationDuration")
+  cutoffs = earliest_starts(placed)
   var periods = List<Period>()
   for index, each in placed {
     invariant periods.size == index and every i, period in periods { period.id == placed[i].id }
 
-    cutoff = placed.get(index + 1)?.start else presentation_end
+    cutoff = cutoffs.get(index + 1) else presentation_end
     end = if (each.stated_end, cutoff) is (some(stated), some(cut)) {
       some(stated.earlier(cut))
     } else {
