@@ -106,3 +106,38 @@ test "a SegmentList has a segment for each address" {
   expect found[0].initialization == Resource { address: "", range: "0-9" }
   expect not found[2].has_media()
 }
+
+fn only_level(segments: Str) -> Level {
+  levels("<AdaptationSet><Representation id='a'>{segments}</Representation></AdaptationSet>")[0]
+}
+
+test "endNumber cuts short a template or a list" {
+  segments = each(
+    "<SegmentTemplate media='$Number$' duration='1' startNumber='7' endNumber='8'/>",
+    "<SegmentList duration='1' endNumber='2'>{"<SegmentURL media='7'/>".repeat(3)}</SegmentList>",
+  )
+
+  expect outline(only_level(segments)) == "media https://cdn.example/7 10s-12s"
+}
+
+test "a SegmentList is refused if its segments' times or numbers are unclear" {
+  url = "<SegmentURL media='x'/>"
+  expect outline(only_level("<SegmentList>{url}</SegmentList>")) == "media https://cdn.example/x"
+  expect only_level("<SegmentList>{url}{url}</SegmentList>") fails Invalid {
+    line: 1,
+    message: "SegmentList has no duration or SegmentTimeline",
+  }
+
+  numbered = "<SegmentTimeline><S n='5' d='1'/></SegmentTimeline>"
+  expect only_level("<SegmentList>{numbered}{url}</SegmentList>") fails Invalid {
+    line: 1,
+    message: "S@n isn't supported in a SegmentList",
+  }
+}
+
+test "a level with no id is refused, since it couldn't be followed" {
+  expect levels("<AdaptationSet><Representation/></AdaptationSet>") fails Invalid {
+    line: 1,
+    message: "Representation has no id",
+  }
+}

@@ -3,6 +3,7 @@ fn shown(seconds: Fraction?) -> Text {
 }
 
 expect shown(parse_duration("PT0S")) == "0s"
+expect shown(parse_duration("P2D")) == "172800s"
 expect shown(parse_duration("P1DT2H3M4.5S")) == "93784.5s"
 expect shown(parse_duration("P0Y0M0DT0H3M30.000S")) == "210s"
 expect shown(parse_duration("PT10.010000000000002S")) == "10.010000000000002s"
