@@ -164,10 +164,6 @@ fn differences(ours: [Span<Extent>], theirs: [Span<Extent>]) -> List<Difference>
 
     meetings = spans.meet(span, theirs)
     for done, meeting in meetings {
-      invariant every earlier in ours[..at] {
-        every key: Key { is_accounted_for(found, earlier, key, theirs) }
-      }
-
       invariant every each in meetings[..done] {
         every key: Key {
           if each.from <= key < each.to { is_accounted_for(found, span, key, theirs) }

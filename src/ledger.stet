@@ -33,14 +33,7 @@ fn Stretch.new(span: Span<Promise>, from: Key, to: Key, kind: Kind, take detail:
     if span.has(key) and key < to { key <= last }
   }
 
-  last = span.key_at(to - 1)
-  prove every key: Key {
-    if span.has(key) and key < to { key <= last }
-  } by {
-    if last < key { spans.keys_are_a_step_apart(span, last, key) }
-  }
-
-  Stretch { kind, first: from, last, to, detail }
+  Stretch { kind, first: from, last: span.key_at(to - 1), to, detail }
 }
 
 spec fn is_flagged(stretches: [Stretch], key: Int) -> Bool {
@@ -272,8 +265,6 @@ fn Ledger.replace(edit self, take listed: Listing, is_window: Bool) -> List<Stre
   var stretches = List<Stretch>(), remembered = Listing()
   reached = @promised.split_off(untouched)
   for done, before in reached {
-    invariant spans.is_ordered(remembered)
-    invariant every span in remembered { spans.is_apart(span, listed) }
     invariant every span in remembered {
       every later in reached[done..] { span.to <= later.from }
     }
@@ -287,8 +278,6 @@ fn Ledger.replace(edit self, take listed: Listing, is_window: Bool) -> List<Stre
         if each.is_clear_of(key, listed) { remembers(remembered, each, key) }
       }
     }
-
-    invariant every each in reached[..done] { flags_moves(stretches, each, listed) }
 
     remembered.append(review(before, listed, @previous?.index, is_window, edit stretches))
   }

@@ -99,13 +99,7 @@ pub fn Level.start(self) -> Fraction? {
       and every run in @runs { @clock.compare(run.start, start) >= 0 }
   }
 
-  first = try @runs.min_by(run => run.start)
-  time = @clock.time_of(first.start)
-  prove every run in @runs { @clock.compare(run.start, time) >= 0 } by {
-    timeline.keeps_order(@clock, first.start, run.start, time)
-  }
-
-  time
+  @clock.time_of((try @runs.min_by(run => run.start)).start)
 }
 
 // When the latest segment ends.
@@ -116,13 +110,7 @@ pub fn Level.end(self) -> Fraction? {
       and every run in @runs { @clock.compare(run.end, end) <= 0 }
   }
 
-  last = try @runs.max_by(run => run.end)
-  time = @clock.time_of(last.end)
-  prove every run in @runs { @clock.compare(run.end, time) <= 0 } by {
-    timeline.keeps_order(@clock, last.end, run.end, time)
-  }
-
-  time
+  @clock.time_of((try @runs.max_by(run => run.end)).end)
 }
 
 // When the latest segment that's certain starts. Of a forecast, only the first is.

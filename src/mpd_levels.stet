@@ -239,8 +239,6 @@ pub fn read(root: Element, period: Element, start: Fraction, end: Fraction?) -> 
     if set.name != "AdaptationSet" { continue }
     set_count += 1
     for element in set.children {
-      invariant every each in levels { sets_by_id.has(each.id) }
-
       if element.name != "Representation" { continue }
       scope = Scope { elements: [element, set, period] }
       var level = read_level(scope, set_count, rebase(period_base, set), start, end)

@@ -23,11 +23,6 @@ pub spec fn Span.is_clear_of(self, key: Int, others: [Span<T>]) -> Bool {
   @has(key) and every other in others { other.to <= key or key + @step <= other.from }
 }
 
-pub proof fn keys_are_a_step_apart<T>(span: Span<T>, key: Int, later: Int) {
-  require span.has(key) and span.has(later) and key < later
-  claim key + span.step <= later
-}
-
 // Whether the spans are in order and have no overlaps.
 pub spec fn is_ordered<T>(spans: [Span<T>]) -> Bool {
   every j in 0..spans.size {
@@ -93,19 +88,7 @@ pub fn merge<T: Owned>(take spans: List<Span<T>>, take others: List<Span<T>>) ->
 
   var all = spans
   all.append(others)
-  prove every j in 0..all.size {
-    every i in 0..all.size {
-      i == j or all[i].to <= all[j].from or all[j].to <= all[i].from
-    }
-  }
-
   all.sort_by(span => span.from)
-  prove every j in 0..all.size {
-    every i in 0..all.size {
-      i == j or all[i].to <= all[j].from or all[j].to <= all[i].from
-    }
-  }
-
   all
 }
 

@@ -48,6 +48,8 @@ pub fn MediaClock.tick_at(self, moment: Fraction) -> Position? {
     (other <= whole.value() + @offset) == not moment.is_before(@time_of(other))
   } by {
     floor_compares(elapsed.top(), elapsed.bottom(), whole.value(), other - @offset)
+
+    // This turns a comparison of ticks into one of times.
     cross_multiply(
       moment.top(),
       moment.bottom(),
@@ -66,9 +68,6 @@ pub proof fn keeps_order(clock: MediaClock, ticks: Int, other: Int, moment: Frac
   require clock.compare(ticks, moment) == 0
   claim (clock.compare(other, moment) < 0) == (other < ticks)
   claim (clock.compare(other, moment) > 0) == (other > ticks)
-
-  prove clock.compare(other, moment) - clock.compare(ticks, moment)
-    == (other - ticks) * (clock.period_start.bottom() * moment.bottom())
 }
 
 proof fn floor_compares(top: Int, bottom: Int, floor: Int, whole: Int) {
