@@ -66,6 +66,29 @@ test "where Periods overlap the later one plays, even if it isn't the next" {
     == ["period r, video a", "  10s to 30s: a/1 (in m1)"]
 }
 
+test "a Period that was still open isn't needed for a moment in a later one" {
+  first = period(each(level("a", "d=2"), steady_level("a", "duration='2'")))
+  second = period(level("a", "d=2"), "id='q' start='PT2S'")
+  lookup = look_up("3", [live(first), live(each(first, "") + second)])
+  expect lookup.report() == ["period q, video a", "  2s to 4s: a/1 (in m2)"]
+  expect lookup.is_playable()
+}
+
+test "a segment that was promised is still shown once another Period has taken its place" {
+  first = each(
+    period(level("a", "d=2 r=1")),
+    period(steady_level("a", "duration='2'"), "id='p' duration='PT4S'"),
+  )
+
+  second = period(level("a", "d=2"), "id='q' start='PT2S'")
+  expect look_up("3", [live(first), live(first + second)]).report() == [
+    "period p, video a",
+    "  2s to 4s: a/2 (in m1)",
+    "period q, video a",
+    "  2s to 4s: a/1 (in m2)",
+  ]
+}
+
 type Small = Int where 0 <= it <= 6
 data Cut { t: Small, extra_length: Small, repeats: Small }
 data Part { start: Small, duration: Small?, offset: Small, extra_rate: Small, cuts: [Cut; 2] }
