@@ -1,6 +1,8 @@
 // Plays the part of a sound live packager, in whole seconds, and expects a clean audit however its
 // Periods, levels and segments leave the front of the window.
 import ./audit { Audit }
+import ./fraction { Fraction }
+import ./lookup { Lookup }
 import ./mpd
 import ./samples {
   adaptation_set, as_static, by_number, by_time, level, live, steady_level, window_at,
@@ -120,4 +122,36 @@ test "a healthy live stream of many Periods has no problems" (
   }
 
   expect audit.problems == 0
+}
+
+test "any moment of a healthy stream needs one segment of each level of its own Period" (
+  shows: Shows,
+  packager: Packager,
+  position: u8,
+) {
+  total = shows.sum(show => show.length)
+  if total == 0 { return }
+  second = Int(position) % total
+
+  var expected = List<Text>(), start = 0
+  for id, show in shows {
+    if start <= second < start + show.length {
+      var tracks: List<(Str, Int)> = [
+        ("video 0", 1 + show.extra_video_length),
+        ("video 1", 1 + show.extra_video_length),
+      ]
+      if show.extra_audio_length is some(extra) { tracks.push(("audio 2", 1 + extra)) }
+      for (name, length) in tracks {
+        from = second - (second - start) % length
+        expected.extend(["period {id}, {name}", "  {from}s to {from + length}s"])
+      }
+    }
+
+    start += show.length
+  }
+
+  var lookup = Lookup(:elapsed(Fraction(second)))
+  for edge in 1..=total { lookup.add("m", mpd.read(packager.manifest(shows, edge))) }
+  expect lookup.report().map(line => "{line.cut(':').0}") == expected
+  expect lookup.is_playable()
 }
