@@ -34,6 +34,8 @@ SPEC.md is a brief, so these were decided without the owner.
 - A fixed `duration`, or a last entry with a negative `r`, is a forecast that lasts until the
   Period's end, or forever. It may be cut short without anything going missing, but mustn't move.
   `at` uses a forecast even for a moment outside the manifest's live window.
+- `at` leaves out a level once a later manifest shows that its Period doesn't have the moment,
+  unless that takes back a segment or an end that was promised.
 - Once a manifest has been dynamic, the later ones may drop their oldest segments, even if they're
   static. If the numbers start again, segments from before the new first one's time aren't missing,
   and nor are the later repeats of the same entry.

@@ -89,6 +89,16 @@ test "a segment that was promised is still shown once another Period has taken i
   ]
 }
 
+test "a Period that moves or is renamed keeps its answer, and a canceled one has none" {
+  first = live(period(each(level("a", "d=2 r=1"), steady_level("a", "duration='2'"))))
+  second = live(period(level("a", ""), each("id='p' start='PT9S'", "id='q'")))
+  expect look_up("3", [first, second]).report()[1] == "  2s to 4s: a/2 (in m1)"
+
+  announced = period(level("a", "d=2")) + period(level("a", ""), "id='ad' start='PT2S'")
+  expect look_up("3", [live(announced), live(period(level("a", "d=2 r=1")))]).report()
+    == ["period p, video a", "  2s to 4s: a/2 (in m2)"]
+}
+
 type Small = Int where 0 <= it <= 6
 data Cut { t: Small, extra_length: Small, repeats: Small }
 data Part { start: Small, duration: Small?, offset: Small, extra_rate: Small, cuts: [Cut; 2] }
