@@ -1,6 +1,6 @@
 import ./lookup { Lookup, When }
 import ./mpd
-import ./samples { by_number, by_time, level, live, on_demand, period }
+import ./samples { by_number, by_time, level, live, on_demand, period, window_at }
 
 // Audits the documents as m1, m2 and so on.
 fn report(documents: [Text]) -> List<Text> {
@@ -62,6 +62,22 @@ test "a Period that has been emptied at the front is no gap when the stream ends
   var xml = ""
   for index, levels in periods { xml += period(levels, "id='{index}' duration='PT2S'") }
   expect report([live(xml), on_demand(xml)]) == ["m2: gap: period 2: it has no Representations"]
+}
+
+test "a Period that's only announced doesn't excuse a loss in the one that's playing" {
+  (entries, window) = each(("", ""), ("d=5", window_at(6, 30)))
+  (a, b) = (level("a", "d=2 r=2"), level("b", "d=2 r=2"))
+  announced = period(level("a", entries), "id='q' start='PT100S'")
+  first = live(period(a + b) + announced, window)
+
+  expect report([first, live(period(a + level("b", "")) + announced, window)]) == [
+    "m2: misaligned: period p, video b: has no segments, but a has a segment at 4s",
+    "m2: changed: period p, video b: has no segments, unlike in m1",
+  ]
+  expect report([first, live(period("") + announced, window)])
+    == ["a", "b"].map(id => "m2: changed: period p, video {id}: isn't offered, unlike in m1")
+  expect report([first, live(announced, window)])
+    == ["m2: changed: period p: isn't offered, unlike in m1, and no later Period has begun"]
 }
 
 test "a pause in the capture is noted, and isn't a problem" {
