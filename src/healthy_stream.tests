@@ -155,3 +155,31 @@ test "any moment of a healthy stream needs one segment of each level of its own 
   expect lookup.report().map(line => "{line.cut(':').0}") == expected
   expect lookup.is_playable()
 }
+
+type Loss = segments | level | set | period
+
+test "whatever the Period at the live edge loses is reported" (
+  shows: Shows,
+  packager: Packager,
+  loss: Loss,
+) {
+  for edge in 1..shows.sum(show => show.length) {
+    var manifest = mpd.read(packager.manifest(shows, edge)), audit = Audit()
+    index = manifest.periods.find_where(period => {
+      period.has(Fraction(edge - 1)) and period.has(Fraction(edge))
+    }) else continue
+
+    _ = audit.add("m1", manifest)
+    subject = manifest.periods[index].title()
+    match loss {
+      :segments => manifest.periods[index].levels[0].runs.clear()
+      :level => _ = manifest.periods[index].levels.remove(0)
+      :set => manifest.periods[index].levels.retain(each => each.kind != "video")
+      :period => _ = manifest.periods.remove(index)
+    }
+
+    expect audit.add("m2", manifest).any(found => {
+      (found.kind is :missing | :changed) and found.subject.starts_with(subject)
+    })
+  }
+}
