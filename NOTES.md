@@ -39,8 +39,9 @@ SPEC.md is a brief, so these were decided without the owner.
 - Once a manifest has been dynamic, the later ones may drop their oldest segments, even if they're
   static. If the numbers start again, segments from before the new first one's time aren't missing,
   and nor are the later repeats of the same entry.
-- A live level may be emptied once the manifest's window has passed it, or once its Period isn't the
-  last and no earlier one still plays. Otherwise that's reported as a change.
+- A live level may be emptied, or its Period dropped, once the manifest's window has passed it, or
+  once a later Period has begun and no earlier one still plays. Otherwise that's reported. A Period
+  hasn't begun if it has no media, or if `publishTime` puts the live edge short of it.
 - In a live manifest, a level that starts late in its Period only has a gap if the Period before
   still plays, and one that ends early only if the next has begun.
 - A gap or an overlap that goes and comes back isn't reported again. If several read the same, as in

@@ -203,10 +203,11 @@ fn boundary_mismatches(period: Period, a: Level, b: Level) -> List<Mismatch> {
   })
 }
 
-// Reports a level that ends a whole segment or more before `leader`. An empty level
-// only counts in the last Period, since in an earlier one its segments may have left the window.
-fn lag(period: Period, level: Level, leader: Level, is_last_period: Bool) -> Mismatch? {
-  if level.runs.is_empty() and not is_last_period { return none }
+// Reports a level that ends a whole segment or more before `leader`. An empty level only counts
+// until the stream has moved on from its Period, since after that its segments may have left the
+// window.
+fn lag(period: Period, level: Level, leader: Level, is_current: Bool) -> Mismatch? {
+  if level.runs.is_empty() and not is_current { return none }
   lead = try leader.last_start()
   end = level.end()
   if end is some(time) and (lead.is_before(time) or period.is_over_by(time)) { return none }
@@ -217,7 +218,7 @@ fn lag(period: Period, level: Level, leader: Level, is_last_period: Bool) -> Mis
   Mismatch { from: period.start, to: lead.later(period.start), finding }
 }
 
-fn set_mismatches(period: Period, set: [Level], is_last_period: Bool) -> List<Mismatch> {
+fn set_mismatches(period: Period, set: [Level], is_current: Bool) -> List<Mismatch> {
   // Levels usually share one timeline, and then the first stands for them all.
   var distinct = List<read Level>()
   for level in set {
@@ -229,8 +230,7 @@ fn set_mismatches(period: Period, set: [Level], is_last_period: Bool) -> List<Mi
   var found = List<Mismatch>()
   for index, level in distinct {
     for other in distinct[index + 1..] { found.append(boundary_mismatches(period, level, other)) }
-    if distinct.filter_map(leader => lag(period, level, leader, is_last_period)).first()
-        is some(late) {
+    if distinct.filter_map(leader => lag(period, level, leader, is_current)).first() is some(late) {
       found.push(late)
     }
   }
@@ -241,8 +241,9 @@ fn set_mismatches(period: Period, set: [Level], is_last_period: Bool) -> List<Mi
 fn find(manifest: Manifest) -> List<Mismatch> {
   var found = List<Mismatch>()
   for index, period in manifest.periods {
+    is_current = not manifest.has_moved_on(period, manifest.periods[index + 1..])
     for set in period.levels.chunks_by(level => level.set) {
-      found.append(set_mismatches(period, set, index == manifest.periods.size - 1))
+      found.append(set_mismatches(period, set, is_current))
     }
   }
 

@@ -29,6 +29,18 @@ pub fn Manifest.has_expired(self, moment: Fraction) -> Bool {
   not edge.minus(depth).is_before(moment)
 }
 
+// Whether the stream has left `period` for one of the `later` ones. A Period has only been
+// announced if it has nothing to play, or if the live edge hasn't got there from `period`.
+pub fn Manifest.has_moved_on(self, period: Period, later: [Period]) -> Bool {
+  later.any(
+    next => (next.has_media() or next.is_remote) and not @has_edge_in(period.start, next.start)
+  )
+}
+
+fn Manifest.has_edge_in(self, from: Fraction, to: Fraction) -> Bool {
+  @is_live and @live_edge() is some(edge) and not edge.is_before(from) and edge.is_before(to)
+}
+
 pub data Period {
   id: Text,
   start: Fraction,

@@ -49,15 +49,27 @@ spec fn adds_nothing_missing(earlier: [Finding], findings: [Finding]) -> Bool {
   every found in findings { found.kind is not :missing or earlier.has(found) }
 }
 
+// Whether the new manifest says that its window has moved past all of a level's media.
+fn Refresh.has_expired(self, period: Period, level: Level) -> Bool {
+  end = level.end() else period.end else return false
+  @after.has_expired(end.earlier(period.end else end))
+}
+
 // `level` had media, and in the Period at `index` it's now absent or empty. In a live window its
 // segments may have aged out, so they aren't called missing.
 fn Refresh.withdraw(edit self, index: Size, level: Level, is_offered: Bool) {
   require index < @after.periods.size
   claim if @is_window { adds_nothing_missing(old @findings, @findings) }
 
-  // A level or a Period that's emptied at the front of a live window isn't reported at all.
+  // A level or a Period that's emptied at the front of a live window isn't reported at all, once a
+  // later Period has media, and the live edge isn't known to be short of it.
   spec periods = (old @after).periods
-  spec is_at_front = index < periods.size - 1 and every each in periods[..index] {
+  spec edge = (old @after).live_edge()
+  spec has_successor = any each in periods[index + 1..] {
+    each.has_media() and not (edge is some(now) and now.precedes(each.start))
+  }
+
+  spec is_at_front = has_successor and every each in periods[..index] {
     every other in each.levels { other.runs.is_empty() }
   }
 
@@ -67,9 +79,9 @@ fn Refresh.withdraw(edit self, index: Size, level: Level, is_offered: Bool) {
 
   period = @after.periods[index]
   if @is_window {
-    if level.end() is some(end) and @after.has_expired(end.earlier(period.end else end)) { return }
+    if @has_expired(period, level) { return }
 
-    is_past = index < @after.periods.size - 1
+    is_past = @after.has_moved_on(period, @after.periods[index + 1..])
       and not @after.periods[..index].any(each => each.plays(level.kind))
     has_peers = period.levels.any(each => each.kind == level.kind and each.has_media())
     if is_past and (is_offered or not has_peers) { return }
@@ -165,6 +177,10 @@ fn Refresh.compare_periods(edit self, before: [Period]) {
       @compare_period(period, index)
     } else if not @has_aged_out(period) {
       @report(:missing, period.title(), "starting at {period.start} in {@name}, and now gone")
+    } else if period.levels.any(level => level.has_media() and not @has_expired(period, level))
+        and not @after.has_moved_on(period, after) {
+      detail = "isn't offered, unlike in {@name}, and no later Period has begun"
+      @report(:changed, period.title(), detail)
     }
   }
 

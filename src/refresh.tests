@@ -128,6 +128,13 @@ test "a level that's emptied behind a Period that still plays hasn't aged out" {
   ]) == ["changed: period q, video a: has no segments, unlike in m1"]
 }
 
+test "a Period may go before the next has begun, if all of its media has expired" {
+  (p, announced) = (part("p", 0), part("r", 100, level("a", "")))
+  expect changes([live(p), live(announced, window_at(15, 5))]) == []
+  expect changes([live(p), live(announced, window_at(15, 6))])
+    == ["changed: period p: isn't offered, unlike in m1, and no later Period has begun"]
+}
+
 test "a level has to keep its terms" {
   before = level("a", "d=2").replace("id='a'", "id='a' codecs='avc1'")
   expect changes([live(period(before)), live(period(level("a", "d=2", "media='new/$Number$'")))])
