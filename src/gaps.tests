@@ -71,6 +71,35 @@ test "the front of a live window and its growing end aren't gaps" {
   expect two_periods("t=8 d=2", "t=4 d=2", "{published}20Z' timeShiftBufferDepth='PT7S'").size == 1
 }
 
+test "live, a hole beside a cue or an ad that's one file is a gap" {
+  (between, start) = each(
+    (period("", "id='cue' start='PT10S'"), 10),
+    (period("<Representation id='a'/>", "id='ad' start='PT10S'"), 20),
+  )
+
+  last = period(level("a", "t=2 d=2"), "id='q' start='PT{start}S'")
+  expect gaps_in(live(period(level("a", "d=6")) + between + last)) == [
+    "gap: period p, video a: nothing for 4s, from 6s to 10s",
+    "gap: period q, video a: nothing for 2s, from {start}s to {start + 2}s",
+  ]
+}
+
+test "live, so is a Period that the stream has passed and never filled" {
+  periods = period(level("a", "d=10"))
+    + period("", "id='ad' start='PT10S'")
+    + period(level("a", "d=2"), "id='q' start='PT20S'")
+
+  expect gaps_in(live(periods)) == ["gap: period ad: it has no Representations"]
+  expect gaps_in(live(periods, each(window_at(19, 30), window_at(25, 5)))) == []
+}
+
+test "on demand, the Periods have to last as long as the presentation" {
+  document =
+    live(period(level("a", "d=10"), "id='p' duration='PT10S'"), "mediaPresentationDuration='PT1M'")
+  expect gaps_in(as_static(document)) == ["gap: after period p: nothing for 50s, from 10s to 60s"]
+  expect gaps_in(document) == []
+}
+
 test "a Period that's empty or remote doesn't pass for a sound one" {
   expect gaps_in(on_demand(period(""))) == ["gap: period p: it has no Representations"]
   expect gaps_in(live(period(""))) == []
