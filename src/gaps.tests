@@ -210,3 +210,62 @@ test "the gaps and overlaps are just those that the model has" (
   manifest = mpd.read(if mode is :live { document } else { as_static(document) })
   expect find(manifest, mode is not :on_demand).map(found => "{found}") == expected
 }
+
+// What a Period holds, and whether that includes any video or any media.
+table Fill | has_video: Bool | has_media: Bool {
+  full     | true            | true
+  late     | true            | true
+  short    | true            | true
+  file     | true            | true
+  audio    | false           | true
+  unlisted | false           | false
+  bare     | false           | false
+  cue      | false           | false
+}
+
+table Fill.sets(self) -> Text {
+  :full         => adaptation_set("video", level("a", "d=4"))
+  :late         => adaptation_set("video", level("a", "t=1 d=3"))
+  :short        => adaptation_set("video", level("a", "d=3"))
+  :file         => adaptation_set("video", "<Representation id='a'/>")
+  :audio        => adaptation_set("audio", level("a", "d=4"))
+  :unlisted     => adaptation_set("video", level("a", ""))
+  :bare or :cue => ""
+}
+
+test "a hole is a gap just when a player can get to it and has to get past it" (
+  first: Fill,
+  rest: List<Fill>,
+  is_live: Bool,
+  spare: Few,
+) {
+  var fills = copy rest.first_items(5), periods = "", expected = List<Text>(), start = 0
+  fills.insert(0, first)
+  for id, fill in fills {
+    end = start + if fill is :cue { 0 } else { 4 }
+    periods += "<Period id='{id}' duration='PT{end - start}S'>{fill.sets()}</Period>"
+
+    (earlier, later) = (fills[..id], fills[id + 1..])
+    is_entered = not is_live or earlier.any(each => each.has_video)
+    is_left = not is_live or later.any(each => each.has_video)
+    is_inside =
+      not is_live or (earlier.any(each => each.has_media) and later.any(each => each.has_media))
+    subject = "period {id}, video a"
+    match fill {
+      :late if is_entered => expected.push(seam_line(subject, start, start + 1))
+      :short if is_left => expected.push(seam_line(subject, end - 1, end))
+      :unlisted if is_entered and is_left => expected.push(seam_line(subject, start, end))
+      :bare if is_inside => expected.push("gap: period {id}: it has no Representations")
+      else => {}
+    }
+
+    start = end
+  }
+
+  if spare > 0 and not is_live {
+    expected.push(seam_line("after period {fills.size - 1}", start, start + spare))
+  }
+
+  document = live(periods, "mediaPresentationDuration='PT{start + spare}S'")
+  expect gaps_in(if is_live { document } else { as_static(document) }) == expected
+}
