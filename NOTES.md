@@ -42,8 +42,9 @@ SPEC.md is a brief, so these were decided without the owner.
 - A live level may be emptied, or its Period dropped, once the manifest's window has passed it, or
   once a later Period has begun and no earlier one still plays. Otherwise that's reported. A Period
   hasn't begun if it has no media, or if `publishTime` puts the live edge short of it.
-- In a live manifest, a level that starts late in its Period only has a gap if the Period before
-  still plays, and one that ends early only if the next has begun.
+- In a live manifest, a level that starts late in its Period only has a gap if an earlier Period
+  still plays its kind of media, and one that ends early only if a later one has begun to. A Period
+  with no levels is a gap once both are true of any media.
 - A gap or an overlap that goes and comes back isn't reported again. If several read the same, as in
   a timeline that loops, there's a line for each that one manifest has at once.
 - A segment may overhang its Period. Where Periods overlap, the later one plays.

@@ -61,7 +61,7 @@ test "a Period that has been emptied at the front is no gap when the stream ends
   periods = [empty, full, empty, full]
   var xml = ""
   for index, levels in periods { xml += period(levels, "id='{index}' duration='PT2S'") }
-  expect report([live(xml), on_demand(xml)]) == ["m2: gap: period 2: it has no Representations"]
+  expect report([live(xml), on_demand(xml)]) == ["m1: gap: period 2: it has no Representations"]
 }
 
 test "a Period that's only announced doesn't excuse a loss in the one that's playing" {

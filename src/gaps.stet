@@ -60,18 +60,23 @@ pub fn discontinuity(subject: Str, ended: Fraction, resumed: Fraction) -> Findin
   }
 }
 
-// A late first segment is only a gap if playback can arrive there from the Period before. Otherwise
+// A late first segment is only a gap if playback can arrive there from an earlier Period. Otherwise
 // it's just the front of the live window.
 fn is_window_front(manifest: Manifest, index: Size, level: Level, start: Fraction) -> Bool {
-  before = manifest.periods.get(index - 1) else return true
-  not before.plays(level.kind) or manifest.has_expired(start)
+  manifest.has_expired(start)
+    or manifest.periods[..index].last_where(each => each.plays(level.kind)) is none
 }
 
-// A live timeline may still grow, until the stream has moved on to the next Period.
+// Whether the manifest says that its live edge hasn't got to the Period yet.
+fn is_ahead(manifest: Manifest, period: Period) -> Bool {
+  manifest.live_edge() is some(edge) and edge.is_before(period.start)
+}
+
+// A live timeline may still grow, until the stream has moved on to a later Period.
 fn may_grow(manifest: Manifest, index: Size, level: Level) -> Bool {
   if not manifest.is_live { return false }
-  next = manifest.periods.get(index + 1) else return true
-  not next.plays(level.kind) or (manifest.live_edge() is some(edge) and edge.is_before(next.start))
+  next = manifest.periods[index + 1..].first_where(each => each.plays(level.kind)) else return true
+  is_ahead(manifest, next)
 }
 
 // Returns the stretches at either end of the Period that a level leaves empty. Segments may
@@ -130,8 +135,10 @@ fn absent_levels(manifest: Manifest, index: Size, is_window: Bool) -> Finding? {
     return Finding { kind: :unchecked, subject: period.title(), detail }
   }
 
-  if manifest.is_live or not period.levels.is_empty() or period.is_over_by(period.start) {
-    return none
+  if not period.levels.is_empty() or period.is_over_by(period.start) { return none }
+  if manifest.is_live {
+    next = try manifest.periods[index + 1..].first_where(each => each.has_media())
+    if is_ahead(manifest, next) { return none }
   }
 
   has_expired = period.end is some(end) and manifest.has_expired(end)
@@ -140,6 +147,14 @@ fn absent_levels(manifest: Manifest, index: Size, is_window: Bool) -> Finding? {
   }
 
   Finding { kind: :gap, subject: period.title(), detail: "it has no Representations" }
+}
+
+// While a stream is live, another Period may yet fill the rest of the presentation.
+fn unfilled_end(manifest: Manifest) -> Finding? {
+  last = try manifest.periods.last()
+  (ended, due) = (try last.stated_end, try manifest.end)
+  if manifest.is_live or not ended.is_before(due) { return none }
+  discontinuity("after {last.title()}", ended, due)
 }
 
 fn Seam.finding(self, period: Period, level: Level) -> Finding? {
@@ -196,5 +211,6 @@ pub fn find(manifest: Manifest, is_window: Bool) -> List<Finding> {
     }
   }
 
+  if unfilled_end(manifest) is some(found) { findings.push(found) }
   findings
 }

@@ -190,9 +190,12 @@ test "the gaps and overlaps are just those that the model has" (
       last = slots.map(slot => slot.1).max() else end
       has_expired = edge is some(now) and first <= now - depth
       is_entered =
-        mode is :on_demand or (index > 0 and parts[index - 1].plays(kind) and not has_expired)
-      is_left = mode is not :live
-        or (parts.get(index + 1) is some(next) and next.plays(kind) and (edge else end) >= end)
+        mode is :on_demand or (parts[..index].any(each => each.plays(kind)) and not has_expired)
+      var is_left = mode is not :live, next_start = end
+      for next in parts[index + 1..] {
+        if next.plays(kind) and (edge else next_start) >= next_start { is_left = true }
+        next_start += next.length()
+      }
 
       if start < first and is_entered and (is_left or not slots.is_empty()) {
         expected.push(seam_line(subject, start, first))

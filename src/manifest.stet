@@ -9,6 +9,7 @@ pub data Manifest {
   available_from: Fraction?,  // the date of time 0
   published: Fraction?,       // a date
   window_depth: Fraction?,
+  end: Fraction?,  // by the presentation's own duration
   periods: List<Period>,
 }
 
@@ -66,10 +67,10 @@ pub fn Period.has(self, moment: Fraction) -> Bool {
 
 pub fn Period.has_media(self) -> Bool { @levels.any(level => level.has_media()) }
 
-// Whether it has levels of this kind, and all of them list segments.
+// Whether it has levels of this kind, and all of them have media.
 pub fn Period.plays(self, kind: Str) -> Bool {
   @levels.any(level => level.kind == kind)
-    and @levels.all(level => level.kind != kind or not level.runs.is_empty())
+    and @levels.all(level => level.kind != kind or level.has_media())
 }
 
 pub fn Period.title(self) -> Text { "period {@id}" }

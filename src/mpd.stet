@@ -25,12 +25,14 @@ pub fn read(document: [u8]) -> Manifest {
     else => fail Invalid { line: root.line, message: "MPD@type isn't static or dynamic" }
   }
 
+  end = attributes.duration(root, "mediaPresentationDuration")
   Manifest {
     is_live,
     available_from: attributes.date(root, "availabilityStartTime"),
     published: attributes.date(root, "publishTime"),
     window_depth: attributes.duration(root, "timeShiftBufferDepth"),
-    periods: read_periods(root, is_live),
+    end,
+    periods: read_periods(root, is_live, end),
   }
 }
 
@@ -92,7 +94,7 @@ fn earliest_starts(placed: [Placed]) -> List<Fraction> {
   starts
 }
 
-fn read_periods(root: Element, is_live: Bool) -> List<Period> {
+fn read_periods(root: Element, is_live: Bool, presentation_end: Fraction?) -> List<Period> {
   claim if succeeds {
     every j, each in result {
       each.has_unique_ids() and every i in 0..j { result[i].id != each.id }
@@ -100,7 +102,6 @@ fn read_periods(root: Element, is_live: Bool) -> List<Period> {
   }
 
   placed = place_periods(root, is_live)
-  presentation_end = attributes.duration(root, "mediaPresentationDuration")
   cutoffs = earliest_starts(placed)
   var periods = List<Period>()
   for index, each in placed {

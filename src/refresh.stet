@@ -69,9 +69,7 @@ fn Refresh.withdraw(edit self, index: Size, level: Level, is_offered: Bool) {
     each.has_media() and not (edge is some(now) and now.precedes(each.start))
   }
 
-  spec is_at_front = has_successor and every each in periods[..index] {
-    every other in each.levels { other.runs.is_empty() }
-  }
+  spec is_at_front = has_successor and every each in periods[..index] { not each.has_media() }
 
   claim if @is_window and is_at_front and (is_offered or not periods[index].has_media()) {
     @findings == old @findings
