@@ -148,3 +148,15 @@ test "windows have to follow on after a restart too" {
       "m3 gap nothing for 1s, from 104s to 105s",
     ]
 }
+
+test "when numbers start again, only the part of an entry that's before the window is old" {
+  expect follow([numbered(50, "t=100 d=2 r=4"), numbered(1, "t=104 d=2")]) == [
+    "m2 changed numbers start at 1, but at 50 in m1",
+    "m2 missing segments 52 to 54: starting at 104s in m1, and now gone",
+  ]
+}
+
+test "the newest segments aren't old just because time has stepped back" {
+  expect follow([numbered(1, "t=100 d=2, t=0 d=2 r=2"), numbered(1, "t=100 d=2, t=0 d=2")])
+    == ["m2 missing segments 3 to 4: starting at 2s in m1, and now gone"]
+}
