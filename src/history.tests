@@ -96,6 +96,34 @@ test "by time, a segment is reported unless it's kept or has left the front" (
   }
 }
 
+// An encoder that restarts begins its numbers again, or its times from this position on.
+type Reset = numbers | times(Few)
+
+test "after a restart, what's gone is missing unless it came before the window's front" (
+  reset: Reset,
+  extra: Few,
+  dropped: Few,
+  kept: Few,
+) {
+  before = List.filled_by(3 + extra, index => {
+    is_reset = reset is :times(at) and index >= at
+    Slot { number: 50 + index, start: 12 * index + if is_reset { 0 } else { 600 }, length: 12 }
+  })
+
+  front = dropped % before.size
+  var after = copy before[front..].first_items(1 + kept)
+  if reset is :numbers {
+    for edit slot in after { slot.number -= 49 }
+  }
+
+  var history = History()
+  _ = history.add("m1", mpd.read(document(before, 1, by_number)), true)
+  findings = history.add("m2", mpd.read(document(after, 2, by_number)), true)
+  for index, slot in before {
+    expect names(findings, ["missing"], slot.number) == (index >= front and not after.has(slot))
+  }
+}
+
 // The rest audits two Periods of two levels each, whose ids are the same in both. Any of them may
 // be absent for a while, and start earlier or later by its entries, its offset or its Period.
 table Nudge  | ticks: Int {
