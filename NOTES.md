@@ -37,8 +37,7 @@ SPEC.md is a brief, so these were decided without the owner.
 - `at` leaves out a level once a later manifest shows that its Period doesn't have the moment,
   unless that takes back a segment or an end that was promised.
 - Once a manifest has been dynamic, the later ones may drop their oldest segments, even if they're
-  static. If the numbers start again, segments from before the new first one's time aren't missing,
-  and nor are the later repeats of the same entry.
+  static. If the numbers start again, segments from before the new first one's time aren't missing.
 - A live level may be emptied, or its Period dropped, once the manifest's window has passed it, or
   once a later Period has begun and no earlier one still plays. Otherwise that's reported. A Period
   hasn't begun if it has no media, or if `publishTime` puts the live edge short of it.

@@ -1,5 +1,6 @@
 // Follows one level's segments from each manifest to the next.
 import ./finding { Finding, Kind }
+import ./fraction { Fraction }
 import ./gaps
 import ./promises { Edition, Fate, Listing, Promise }
 import ./spans { Key, Meeting, Span }
@@ -158,6 +159,18 @@ fn Ledger.jump(self, subject: Str, listed: Listing, previous: Window) -> Finding
   Finding { kind: :note, subject, detail: "no manifest shows {ended} to {resumed}" }
 }
 
+// Keys say which segments come before a window's front, as long as the previous window had the same
+// segment under the front's key. If not, they may have started again, and this returns its time.
+fn Ledger.restart_time(self, front: Span<Promise>) -> Fraction? {
+  start = promises.timing(front, front.from).start
+  carries_on = @promised.get(@promised.partition_point(span => span.to <= front.from)) is some(span)
+    and span.from <= front.from
+    and span.label.edition.index == @previous?.index
+    and promises.timing(span, front.from).start.equals(start)
+
+  if carries_on { none } else { start }
+}
+
 // Whether the segment of `before` with this key is among the promises, with the same times.
 pub spec fn remembers(promised: [Span<Promise>], before: Span<Promise>, key: Int) -> Bool {
   any span in promised {
@@ -166,12 +179,13 @@ pub spec fn remembers(promised: [Span<Promise>], before: Span<Promise>, key: Int
 }
 
 // Adds what `listed` breaks of one promise to `stretches`, and returns the parts that it leaves
-// out.
+// out. Whatever starts before `restart_time` has left the window's front, whatever its key.
 fn review(
   before: Span<Promise>,
   listed: Listing,
   previous: Size?,
   is_window: Bool,
+  restart_time: Fraction?,
   edit stretches: List<Stretch>,
 ) -> Listing {
   require listed.size > 0
@@ -225,9 +239,15 @@ fn review(
     left_out.push(before.part(from, to))
     if source.index != previous { continue }
     if promises.is_superseded(from, source, listed[0].label.edition) { continue }
-    if promises.is_missing(before, from, listed, is_window) {
-      detail = "starting at {promises.timing(before, from).start} in {source.name}, and now gone"
-      add_stretch(edit stretches, Stretch(before, from, to, :missing, detail))
+    first = if restart_time is some(time) {
+      promises.first_key_since(before, from, to, time)
+    } else {
+      from
+    }
+
+    if first < to and promises.is_missing(before, first, listed, is_window) {
+      detail = "starting at {promises.timing(before, first).start} in {source.name}, and now gone"
+      add_stretch(edit stretches, Stretch(before, first, to, :missing, detail))
     }
   }
 
@@ -262,6 +282,7 @@ fn Ledger.replace(edit self, take listed: Listing, is_window: Bool) -> List<Stre
     0
   }
 
+  restart_time = if is_window { @restart_time(listed[0]) } else { none }
   var stretches = List<Stretch>(), remembered = Listing()
   reached = @promised.split_off(untouched)
   for done, before in reached {
@@ -279,7 +300,9 @@ fn Ledger.replace(edit self, take listed: Listing, is_window: Bool) -> List<Stre
       }
     }
 
-    remembered.append(review(before, listed, @previous?.index, is_window, edit stretches))
+    remembered.append(
+      review(before, listed, @previous?.index, is_window, restart_time, edit stretches)
+    )
   }
 
   @promised.append(spans.merge(remembered, listed))

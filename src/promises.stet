@@ -248,6 +248,28 @@ pub fn is_superseded(key: Key, before: Edition, after: Edition) -> Bool {
   after.restarts.any(restart => restart.resumed <= key and not before.restarts.has(restart))
 }
 
+// Returns the first key of these that starts at `time` or later, or `to` if none does.
+pub fn first_key_since(span: Span<Promise>, from: Key, to: Key, time: Fraction) -> Key {
+  proved require span.has(from) and from < to <= span.to
+  claim from <= result <= to
+  claim result == to or (span.has(result) and not timing(span, result).start.is_before(time))
+
+  var low = from, high = to
+  while low < high {
+    invariant from <= low <= high <= to and (low == high or span.has(low))
+    invariant high == to or (span.has(high) and not timing(span, high).start.is_before(time))
+
+    middle = span.key_at(low + (high - low) / 2)
+    if timing(span, middle).start.is_before(time) {
+      low = min(middle + span.step, high)
+    } else {
+      high = middle
+    }
+  }
+
+  high
+}
+
 // Whether the segments from `key`, which a new listing doesn't have, ought to be there.
 pub fn is_missing(
   before: Span<Promise>,
@@ -255,30 +277,17 @@ pub fn is_missing(
   listed: [Span<Promise>],
   is_window: Bool,
 ) -> Bool {
-  require listed.size > 0 and before.from <= key < before.to
+  require listed.size > 0
 
   // Nothing that has left the front of a live window is missing.
   claim if is_window and key < listed[0].from { not result }
-  claim if is_window
-      and timing(before, key).start.is_before(timing(listed[0], listed[0].from).start) {
-    not result
-  }
 
   // Any other segment that was listed is.
-  claim if before.label.run.extent is :listed and not result {
-    is_window
-      and (key < listed[0].from
-        or timing(before, key).start.is_before(timing(listed[0], listed[0].from).start))
-  }
+  claim if before.label.run.extent is :listed and not result { is_window and key < listed[0].from }
 
-  front = listed[0]
   is_forecast = before.label.run.extent is not :listed
   if is_forecast and key >= listed[listed.size - 1].from { return false }
-
-  // It's older by its time too, in case the numbers have started again.
-  is_older =
-    key < front.from or timing(before, key).start.is_before(timing(front, front.from).start)
-  not (is_window and is_older)
+  not (is_window and key < listed[0].from)
 }
 
 // Returns the timing of the segment whose key is closest to `key`, in or just after the span at
