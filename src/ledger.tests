@@ -160,3 +160,11 @@ test "the newest segments aren't old just because time has stepped back" {
   expect follow([numbered(1, "t=100 d=2, t=0 d=2 r=2"), numbered(1, "t=100 d=2, t=0 d=2")])
     == ["m2 missing segments 3 to 4: starting at 2s in m1, and now gone"]
 }
+
+test "with $Time$, a segment that moves is reported after time has stepped back over it" {
+  before = timed(each("t=1000 d=20 r=2", "t=1000 d=20 r=2, t=0 d=20"))
+  expect follow([before, timed("t=1000 d=21, d=19, d=20, t=0 d=20")]) == [
+    "m2 resized segment t=1000: 2.1s long, but 2s in m1",
+    "m2 moved segment t=1020: starting at 102.1s, but at 102s in m1",
+  ]
+}
