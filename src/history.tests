@@ -96,6 +96,40 @@ test "by time, a segment is reported unless it's kept or has left the front" (
   }
 }
 
+// Each lap starts well before the one before it. A manifest has one lap or more, from the first.
+fn lap_slots(laps: [Capture]) -> List<Slot> {
+  var slots = List<Slot>()
+  for index, lap in laps {
+    slots.append(lap.slots().map(slot => Slot { ..slot, start: slot.start + 1000 * (2 - index) }))
+  }
+
+  slots
+}
+
+test "by time, a change is reported in every lap of a timeline that steps back" (
+  laps: [(Capture, Capture); 3],
+  counts: (Few, Few),
+) {
+  before = lap_slots(laps[..=counts.0 % 3].map(lap => lap.0))
+  after = lap_slots(laps[..=max(counts.0 % 3, counts.1 % 3)].map(lap => lap.1))
+  var history = History()
+  _ = history.add("m1", mpd.read(document(before, 1, by_time)), true)
+  findings = history.add("m2", mpd.read(document(after, 1, by_time)), true)
+
+  for slot in before {
+    is_changed = after.any(each => {
+      each.start < slot.start + slot.length
+        and slot.start < each.start + each.length
+        and (each.start, each.length) != (slot.start, slot.length)
+    })
+
+    expect names(findings, ["moved", "resized"], slot.start) == is_changed
+    if slot.start + slot.length <= after[0].start and slot.start >= 2000 {
+      expect not names(findings, ["missing"], slot.start)
+    }
+  }
+}
+
 // An encoder that restarts begins its numbers again, or its times from this position on.
 type Reset = numbers | times(Few)
 
