@@ -47,8 +47,8 @@ SPEC.md is a brief, so these were decided without the owner.
 - A gap or an overlap that goes and comes back isn't reported again. If several read the same, as in
   a timeline that loops, there's a line for each that one manifest has at once.
 - A segment may overhang its Period. Where Periods overlap, the later one plays.
-- Where a `$Time$` timeline steps back, that's an overlap. The later entries then replace the
-  earlier ones from that time on, when levels and manifests are compared.
+- Where a `$Time$` timeline steps back, that's an overlap. The earlier segments from that time on
+  are never called missing, and are followed until the later ones reach them.
 - Levels are compared within each AdaptationSet, whatever its `segmentAlignment` says.
 - A refresh may change a BaseURL or extend a Period. It may not shorten a Period, add or drop a
   level, or change a level's type, codecs, bandwidth, size, sampling rate or addresses.

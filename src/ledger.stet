@@ -361,8 +361,8 @@ pub fn Ledger.add(edit self, subject: Str, take listed: Listing, is_window: Bool
     stretches = @insertions(listed, previous)
   }
 
-  Edition { name, index, .. } = listed[0].label.edition.value
-  window = Window { name, index, from: listed[0].from, to: listed[listed.size - 1].to }
+  Edition { name, index, end, .. } = listed[0].label.edition.value
+  window = Window { name, index, from: listed[0].from, to: end }
   stretches.append(@replace(listed, is_window))
   @previous = window
   findings + stretches.map(each => each.finding(subject, @is_by_time))

@@ -10,14 +10,18 @@ import ./timeline { MediaClock, Position, Run }
 // A place where a timeline steps back over a whole segment.
 pub data Restart { ended: Key, resumed: Key }
 
-// One manifest's listing of the level. `index` counts the manifests.
-pub data Edition { name: Text, index: Size, clock: MediaClock, restarts: List<Restart> }
+// One manifest's listing of the level. `index` counts the manifests. `end` is the key where its
+// last entry ends, so any segment from there on is from before a restart.
+pub data Edition { name: Text, index: Size, clock: MediaClock, restarts: List<Restart>, end: Key }
+
+fn steps_back(run: Run, next: Run) -> Bool { next.start <= run.end - run.length }
 
 fn restarts(runs: [Run]) -> List<Restart> {
   var found = List<Restart>()
   for i in 1..runs.size {
-    (ended, resumed) = (runs[i - 1].end, runs[i].start)
-    if resumed <= ended - runs[i - 1].length { found.push(Restart { ended, resumed }) }
+    if steps_back(runs[i - 1], runs[i]) {
+      found.push(Restart { ended: runs[i - 1].end, resumed: runs[i].start })
+    }
   }
 
   found
@@ -45,6 +49,32 @@ spec fn stands_for(span: Span<Promise>, run: Run, clock: MediaClock, is_by_time:
     and identical(span.label.edition.clock, clock)
 }
 
+fn span_of(run: Run, edition: Frozen<Edition>, is_by_time: Bool) -> Span<Promise> {
+  (from, to, step) = keys_of(run, is_by_time)
+  Span { from, to, step, label: Promise { edition, run, first_key: from } }
+}
+
+// Returns the first key, the end and the step.
+fn keys_of(run: Run, is_by_time: Bool) -> (i128, i128, i128) {
+  if is_by_time { return (run.start, run.end, run.length) }
+  (run.number, run.number + run.count(), 1)
+}
+
+// Returns the segments that a $Time$ timeline has stepped back over, and hasn't reached again.
+fn stranded(runs: [Run], edition: Frozen<Edition>) -> Listing {
+  var found = Listing(), highest: Position = 0, reached = timeline.limit
+  for i in reverse 1..runs.size {
+    highest = max(highest, runs[i].end)
+    if steps_back(runs[i - 1], runs[i]) { reached = highest }
+
+    span = span_of(runs[i - 1], edition, is_by_time: true)
+    from = span.key_from(max(reached, span.from))
+    if from < span.to { found.push(span.part(from, span.to)) }
+  }
+
+  found.sorted_by(span => span.from)
+}
+
 // Keys a level's segments by what their addresses depend on.
 pub fn listing(level: Level, name: Str, index: Size) -> Listing {
   claim spans.is_ordered(result)
@@ -64,6 +94,7 @@ pub fn listing(level: Level, name: Str, index: Size) -> Listing {
     index,
     clock: level.clock,
     restarts: if is_by_time { restarts(level.runs) } else { [] },
+    end: level.runs.last().map(run => keys_of(run, is_by_time).1) else 0,
   })
 
   var listed = Listing()
@@ -75,20 +106,11 @@ pub fn listing(level: Level, name: Str, index: Size) -> Listing {
         and every i, span in listed { stands_for(span, level.runs[i], level.clock, by_time) }
     }
 
-    (from, to, step) = if is_by_time {
-      (i128(run.start), i128(run.end), i128(run.length))
-    } else {
-      (i128(run.number), run.number + run.count(), i128(1))
-    }
-
-    spans.append(edit listed, Span {
-      from,
-      to,
-      step,
-      label: Promise { edition, run, first_key: from },
-    })
+    spans.append(edit listed, span_of(run, edition, is_by_time))
   }
 
+  if edition.restarts.is_empty() { return listed }
+  for span in stranded(level.runs, edition) { spans.append(edit listed, span) }
   listed
 }
 
@@ -242,10 +264,11 @@ pub fn fates(before: Span<Promise>, listed: [Span<Promise>]) -> List<Fate> {
   found
 }
 
-// Whether a segment is only out of a listing because its timeline has just stepped back over it.
-// That's reported as an overlap.
+// Whether the timeline has stepped back over a segment, now or earlier. That's reported as an
+// overlap, and the segment may then leave the window's front though it has a higher key.
 pub fn is_superseded(key: Key, before: Edition, after: Edition) -> Bool {
-  after.restarts.any(restart => restart.resumed <= key and not before.restarts.has(restart))
+  key >= before.end
+    or after.restarts.any(restart => restart.resumed <= key and not before.restarts.has(restart))
 }
 
 // Returns the first key of these that starts at `time` or later, or `to` if none does.
@@ -286,7 +309,7 @@ pub fn is_missing(
   claim if before.label.run.extent is :listed and not result { is_window and key < listed[0].from }
 
   is_forecast = before.label.run.extent is not :listed
-  if is_forecast and key >= listed[listed.size - 1].from { return false }
+  if is_forecast and key >= listed[0].label.edition.end { return false }
   not (is_window and key < listed[0].from)
 }
 
