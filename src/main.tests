@@ -94,3 +94,22 @@ test "a bad command line exits with 2" with scenarios {
     expect result.exit_code == 2 and result.stdout == ""
   })
 }
+
+// A set whose only level has the id 1.
+fn track(attributes: Str, entries: Str) -> Text {
+  "<AdaptationSet {attributes}>{level("1", entries)}</AdaptationSet>"
+}
+
+fn tracks(sets: [Text]) -> Text { live("<Period id='p'>{sets.join("")}</Period>") }
+
+test "sets that reuse a Representation id aren't mistaken for each other" with scenarios {
+  (en, fr) = ("contentType='audio' lang='en'", "contentType='audio' lang='fr'")
+  with_captures(() => {
+    write_file("1.mpd", tracks([track(en, "d=2 r=1"), track(fr, "d=3 r=1")]))
+    write_file("2.mpd", tracks([track(fr, "d=3 r=1"), track(en, "d=2 r=1")]))
+    expect run_command("audit 1.mpd 2.mpd").stdout == "0 problems in 2 manifests\n"
+
+    write_file("2.mpd", tracks([track(fr, "d=2 r=1"), track(en, "d=3 r=1")]))
+    expect run_command("audit 1.mpd 2.mpd").stdout.count("moved") == 2
+  })
+}
