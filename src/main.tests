@@ -113,3 +113,34 @@ test "sets that reuse a Representation id aren't mistaken for each other" with s
     expect run_command("audit 1.mpd 2.mpd").stdout.count("moved") == 2
   })
 }
+
+const labels = [
+  "contentType='video'",
+  "contentType='audio' lang='en'",
+  "contentType='text' lang='en'",
+  "contentType='audio' id='8'",
+  "contentType='audio' id='9'",
+]
+
+type Label = Int where 0 <= it < 5
+
+// Each manifest has the set that's `kept`, and any others, in any order. Every set has a segment of
+// its own length, and the kept one's moves in the last manifest.
+test "a level is followed wherever its set goes, and whichever sets come and go" (
+  orders: [List<Label>; 3],
+  kept: Label,
+) with scenarios {
+  with_captures(() => {
+    for index, order in orders {
+      var chosen = Set.of(order)
+      chosen.add(kept)
+      write_file("{index}.mpd", tracks(chosen.map(label => {
+        track(labels[label], "t={if index == 2 and label == kept { 100 } else { 0 }} d={1 + label}")
+      })))
+    }
+
+    lines =
+      run_command("audit 0.mpd 1.mpd 2.mpd").stdout.lines().filter(line => line.contains("segment"))
+    expect lines.size == 1 and lines[0].ends_with("starting at 100s, but at 0s in 1.mpd")
+  })
+}
