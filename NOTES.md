@@ -11,8 +11,9 @@ SPEC.md is a brief, so these were decided without the owner.
   some of its time, and otherwise as missing.
 - **Is a tiny gap worth reporting?** Yes. The brief forbids rounding, so there's no tolerance.
 - **What if two AdaptationSets use the same Representation id?** DASH forbids it, but it's accepted,
-  and the later one is named after its set. If a refresh drops or reorders those sets, one level is
-  mistaken for the other, and gets findings that aren't real.
+  and the levels are told apart by their sets' ids, or else by kind and language. Sets that match in
+  those too can only go by their order, so reordering them gives findings that aren't real. The
+  alternative is to refuse such a manifest.
 
 ## Rules that must always hold
 1. Times are compared without rounding, whatever their clock rates. One tick is a difference, and

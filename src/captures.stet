@@ -2,6 +2,7 @@
 import io
 import printf
 import ./attributes { Invalid }
+import ./level_names { LevelNames }
 import ./manifest { Manifest }
 import ./mpd
 
@@ -50,7 +51,7 @@ pub fn each_manifest<E>(operands: [Operand], visit: fn(Str, Manifest) fails E) -
     (result > 0) == (list failed _ or io.read failed _ or mpd.read failed _)
   }
 
-  var failures: Size = 0
+  var failures: Size = 0, names = LevelNames()
   for operand in operands {
     captures = list(operand.path, operand.name, operands.size == 1) catch e {
       complain(match e {
@@ -63,7 +64,7 @@ pub fn each_manifest<E>(operands: [Operand], visit: fn(Str, Manifest) fails E) -
     }
 
     for capture in captures {
-      manifest = mpd.read(io.read(capture.path)) catch e {
+      manifest = mpd.read(io.read(capture.path), names) catch e {
         complain(match e {
           Invalid(invalid) => "{capture.name}:{invalid.line}: {invalid.message}"
           io.Error(error) => error.unquoted()
@@ -73,6 +74,7 @@ pub fn each_manifest<E>(operands: [Operand], visit: fn(Str, Manifest) fails E) -
         continue
       }
 
+      names.remember(manifest)
       visit(capture.name, manifest)
     }
   }

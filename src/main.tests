@@ -144,3 +144,14 @@ test "a level is followed wherever its set goes, and whichever sets come and go"
     expect lines.size == 1 and lines[0].ends_with("starting at 100s, but at 0s in 1.mpd")
   })
 }
+
+test "a level whose id is its own is followed into a set with another label" with scenarios {
+  with_captures(() => {
+    write_file("1.mpd", tracks([track("id='8'", "d=2")]))
+    write_file("2.mpd", tracks([track("id='9'", "t=1 d=2")]))
+    expect run_command("audit 1.mpd 2.mpd").stdout.lines() == [
+      "2.mpd: moved: period p, media 1: segment 1: starting at 1s, but at 0s in 1.mpd",
+      "1 problem in 2 manifests",
+    ]
+  })
+}

@@ -78,9 +78,13 @@ pub fn Period.title(self) -> Text { "period {@id}" }
 // How a report names one of the Period's levels.
 pub fn Period.title_of(self, level: Level) -> Text { "{@title()}, {level.kind} {level.id}" }
 
+// A Representation's own id, and a label that tells its AdaptationSet from the Period's others.
+pub data Origin { set: Text, id: Text }
+
 // A quality level, which DASH calls a Representation.
 pub data Level {
-  id: Text,    // unique in its Period
+  id: Text,  // unique in its Period
+  origin: Origin,
   kind: Text,  // such as video or audio
   set: Size,   // A player may switch between the levels of one AdaptationSet.
   base: Text,

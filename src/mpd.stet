@@ -1,6 +1,7 @@
 // Reads an MPD document into a Manifest.
 import ./attributes { Invalid }
 import ./fraction { Fraction }
+import ./level_names { LevelNames }
 import ./manifest { Manifest, Period }
 import ./mpd_levels
 import ./xml { Element, Xml }
@@ -8,7 +9,8 @@ import ./xml { Element, Xml }
 // MPD, Period, AdaptationSet, Representation, SegmentTemplate, SegmentTimeline and S.
 const element_depth = 7
 
-pub fn read(document: [u8]) -> Manifest {
+// `names` has those that the stream's earlier manifests gave their levels.
+pub fn read(document: [u8], names: LevelNames = LevelNames()) -> Manifest {
   claim if succeeds { result.has_unique_ids() }
 
   root = Xml.parse(document, element_depth) catch e {
@@ -32,7 +34,7 @@ pub fn read(document: [u8]) -> Manifest {
     published: attributes.date(root, "publishTime"),
     window_depth: attributes.duration(root, "timeShiftBufferDepth"),
     end,
-    periods: read_periods(root, is_live, end),
+    periods: read_periods(root, is_live, end, names),
   }
 }
 
@@ -94,7 +96,12 @@ fn earliest_starts(placed: [Placed]) -> List<Fraction> {
   starts
 }
 
-fn read_periods(root: Element, is_live: Bool, presentation_end: Fraction?) -> List<Period> {
+fn read_periods(
+  root: Element,
+  is_live: Bool,
+  presentation_end: Fraction?,
+  names: LevelNames,
+) -> List<Period> {
   claim if succeeds {
     every j, each in result {
       each.has_unique_ids() and every i in 0..j { result[i].id != each.id }
@@ -114,7 +121,7 @@ fn read_periods(root: Element, is_live: Bool, presentation_end: Fraction?) -> Li
       each.stated_end else cutoff
     }
 
-    levels = mpd_levels.read(root, each.element, each.start, end)
+    levels = mpd_levels.read(root, each.element, each.id, each.start, end, names)
     periods.push(Period {
       id: each.id,
       start: each.start,

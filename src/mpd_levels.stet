@@ -2,7 +2,8 @@
 import ./address { Resource, Template }
 import ./attributes { Invalid }
 import ./fraction { Fraction }
-import ./manifest { Addresses, Level, ResourceList }
+import ./level_names { LevelNames }
+import ./manifest { Addresses, Level, Origin, ResourceList }
 import ./timeline { Bounds, Entry, MediaClock, Run }
 import ./xml { Element }
 
@@ -188,12 +189,24 @@ fn rebase(base: Str, element: Element) -> Text {
   address.resolve(base, element.child("BaseURL")?.text else "")
 }
 
-fn read_level(scope: Scope, set: Size, base: Str, start: Fraction, end: Fraction?) -> Level {
+fn Scope.kind(self) -> Str {
+  @text("contentType") else (@text("mimeType") else "media").cut('/').0
+}
+
+fn read_level(
+  scope: Scope,
+  set: Size,
+  set_label: Str,
+  base: Str,
+  start: Fraction,
+  end: Fraction?,
+) -> Level {
   element = scope.elements[0]
   id = element.attribute("id") else fail attributes.missing(element, "id")
   var level = Level {
     id,
-    kind: scope.text("contentType") else (scope.text("mimeType") else "media").cut('/').0,
+    origin: Origin { set: set_label, id },
+    kind: scope.kind(),
     set,
     base: rebase(base, element),
     initialization: none,
@@ -224,38 +237,72 @@ fn read_level(scope: Scope, set: Size, base: Str, start: Fraction, end: Fraction
   Level { ..level, addresses, runs }
 }
 
-pub fn read(root: Element, period: Element, start: Fraction, end: Fraction?) -> List<Level> {
+// Labels a set by its id, or else by what it holds. Only sets that look alike go by their order.
+fn label_set(set: Element, kind: Str, edit counts: Map<Text, Int>) -> Text {
+  label = set.attribute("id").map(id => "{id}")
+    else set.attribute("lang").map(language => "{kind} {language}")
+    else "{kind}"
+
+  counts.increment(label)
+  if counts[label] == 1 { label } else { "{label} #{counts[label]}" }
+}
+
+// Returns each level with its line. Their ids may not be unique yet.
+fn read_sets(
+  root: Element,
+  period: Element,
+  start: Fraction,
+  end: Fraction?,
+) -> List<(Int, Level)> {
+  period_base = rebase(rebase("", root), period)
+  var levels = List<(Int, Level)>(), labels = Map<Text, Int>()
+  for position, set in period.children {
+    if set.name != "AdaptationSet" { continue }
+    first = set.child("Representation") else continue
+    label = label_set(set, Scope { elements: [first, set, period] }.kind(), edit labels)
+    for element in set.children {
+      if element.name != "Representation" { continue }
+      scope = Scope { elements: [element, set, period] }
+      var level = read_level(scope, position, label, rebase(period_base, set), start, end)
+      level.terms = read_terms(scope, level)
+      levels.push((element.line, level))
+    }
+  }
+
+  levels
+}
+
+pub fn read(
+  root: Element,
+  period: Element,
+  period_id: Str,
+  start: Fraction,
+  end: Fraction?,
+  names: LevelNames,
+) -> List<Level> {
   claim if succeeds {
     every j, level in result {
       every i in 0..j { result[i].id != level.id }
     }
   }
 
-  period_base = rebase(rebase("", root), period)
-  var levels = List<Level>(), sets_by_id = Map<Text, Size>(), set_count: Size = 0
-  for set in period.children {
-    invariant every each in levels { sets_by_id.has(each.id) }
+  found = read_sets(root, period, start, end)
+  var sets_by_id = Map<Text, List<Text>>()
+  for (_, level) in found {
+    sets_by_id.get_or_insert(level.id, []).push(level.origin.set)
+  }
 
-    if set.name != "AdaptationSet" { continue }
-    set_count += 1
-    for element in set.children {
-      if element.name != "Representation" { continue }
-      scope = Scope { elements: [element, set, period] }
-      var level = read_level(scope, set_count, rebase(period_base, set), start, end)
-      level.terms = read_terms(scope, level)
+  var levels = List<Level>(), ids = Set<Text>()
+  for (line, level) in take found {
+    invariant every each in levels { ids.has(each.id) }
 
-      // Ids should be unique in a Period, but some packagers start again in each set.
-      if sets_by_id.get(level.id) is some(other) and other != set_count {
-        level.id += " (set {set.attribute("id") else "#{set_count}"})"
-      }
-
-      if sets_by_id.has(level.id) {
-        fail Invalid { line: element.line, message: "two Representations have the id {level.id}" }
-      }
-
-      sets_by_id[level.id] = set_count
-      levels.push(level)
+    id = names.name(period_id, level.origin, sets_by_id[level.id])
+    if ids.has(id) {
+      fail Invalid { line, message: "two Representations have the id {id}" }
     }
+
+    ids.add(id)
+    levels.push(Level { ..level, id })
   }
 
   levels

@@ -58,7 +58,7 @@ test "a level with no list of segments is one file" {
 
 test "an id that two sets use is told apart, and one that a set repeats is refused" {
   set = "<AdaptationSet><Representation id='1'/></AdaptationSet>"
-  expect levels(set + set).map(level => level.id) == ["1", "1 (set #2)"]
+  expect levels(set + set).map(level => level.id) == ["1", "1 (set media #2)"]
   expect levels(
     "<AdaptationSet>{"<Representation id='1'/>".repeat(2)}</AdaptationSet>"
   ) fails Invalid { line: 1, message: "two Representations have the id 1" }
