@@ -171,3 +171,35 @@ test "a SegmentList is followed by number, and each number keeps its address" {
   expect changes([listed(1, 0, "x y"), listed(1, 0, "x")])
     == ["missing: period p, video a: segment 2: starting at 2s in m1, and now gone"]
 }
+
+fn one_level(segments: Str) -> Text {
+  live(period("<Representation id='a'>{segments}</Representation>"))
+}
+
+test "a file's offset is compared as a time, and not as ticks" {
+  files = [(1000, 1000), (100, 100), (1000, 100)].map(((offset, rate)) => {
+    one_level("<SegmentBase presentationTimeOffset='{offset}' timescale='{rate}'/>")
+  })
+
+  expect changes([files[0], files[2]])
+    == ["changed: period p, video a: presentationTimeOffset is 10s, but 1s in m1"]
+  expect changes([files[0], files[1]]) == []
+}
+
+test "a level may not change its addresses, however they're made" {
+  both = "media='$Number$-$Time$'"
+  expect changes([
+    live(period(level("a", "d=2 r=1", both))),
+    live(period(level("a", "d=20 r=1", "{both} timescale='10'"))),
+  ]) == ["changed: period p, video a: timescale is 10, but 1 in m1"]
+
+  expect changes(
+    ["x", "y"].map(file => one_level("<SegmentList><SegmentURL media='{file}'/></SegmentList>"))
+  ) == ["changed: period p, video a: file is y, but x in m1"]
+}
+
+test "a level may not change its type" {
+  video = live(part("p", 0))
+  expect changes([video, video.replace("video", "audio")])
+    == ["changed: period p, audio a: type is audio, but video in m1"]
+}
