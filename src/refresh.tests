@@ -203,3 +203,44 @@ test "a level may not change its type" {
   expect changes([video, video.replace("video", "audio")])
     == ["changed: period p, audio a: type is audio, but video in m1"]
 }
+
+type Addressing = number | time | number_and_time | list_of_one | base
+type OneOrTwo = Int where 1 <= it <= 2
+
+// A level whose segments play at the same times, whatever its rate and its offset in seconds.
+data Offer { is_audio: Bool, name: OneOrTwo, rate: OneOrTwo, offset: OneOrTwo }
+
+fn Offer.xml(self, addressing: Addressing) -> Text {
+  clock = "timescale='{@rate}' presentationTimeOffset='{@offset * @rate}'"
+  timeline = "<SegmentTimeline><S t='{@offset * @rate}' d='{5 * @rate}' r='1'/></SegmentTimeline>"
+  segments = match addressing {
+    :number => "<SegmentTemplate {clock} media='{@name}/$Number$'>{timeline}</SegmentTemplate>"
+    :time => "<SegmentTemplate {clock} media='{@name}/$Time$'>{timeline}</SegmentTemplate>"
+    :number_and_time =>
+      "<SegmentTemplate {clock} media='{@name}/$Number$-$Time$'>{timeline}</SegmentTemplate>"
+    :list_of_one => "<SegmentList {clock}><SegmentURL media='{@name}'/></SegmentList>"
+    :base => "<SegmentBase {clock}/>"
+  }
+
+  one_level(segments).replace("video", if @is_audio { "audio" } else { "video" })
+}
+
+// The files that a player fetches, and how far into one it starts.
+fn Offer.fetches(self, addressing: Addressing) -> Text {
+  match addressing {
+    :number => "{@name}"
+    :time | :number_and_time => "{@name}/{@offset * @rate}, {@name}/{(@offset + 5) * @rate}"
+    :list_of_one => "{@name} from {@offset}s"
+    :base => "from {@offset}s"
+  }
+}
+
+test "a level has changed just when a player would get something else from it" (
+  addressing: Addressing,
+  before: Offer,
+  after: Offer,
+) {
+  is_same =
+    before.is_audio == after.is_audio and before.fetches(addressing) == after.fetches(addressing)
+  expect changes([before.xml(addressing), after.xml(addressing)]).is_empty() == is_same
+}
