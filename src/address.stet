@@ -61,9 +61,11 @@ pub fn Template.parse(pattern: Str, level_id: Str, bandwidth: u64?) -> Template 
   Template { parts }
 }
 
+pub fn Template.has_time(self) -> Bool { @parts.any(part => part is :time(_)) }
+
 // Whether a segment's address depends on its time, and not on its number.
 pub fn Template.is_by_time(self) -> Bool {
-  @parts.any(part => part is :time(_)) and not @parts.any(part => part is :number(_))
+  @has_time() and not @parts.any(part => part is :number(_))
 }
 
 pub fn Template.fill(self, number: i128, time: i128) -> Text {

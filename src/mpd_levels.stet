@@ -172,13 +172,22 @@ fn read_terms(scope: Scope, level: Level) -> Map<Text, Text> {
     "mimeType", "codecs", "bandwidth", "width", "height", "audioSamplingRate",
   ]))
 
+  terms["type"] = level.kind
   if level.initialization is some(file) { terms["initialization"] = "{file}" }
   if scope.segments()?.text("media") is some(media) { terms["media"] = media }
 
-  // A numbered segment may be counted in other ticks, as long as its times stay the same.
-  if level.is_by_time() { terms["timescale"] = "{level.clock.timescale}" }
-  if level.is_by_time() or level.addresses is :whole_file(_) {
-    terms["presentationTimeOffset"] = "{level.clock.offset}"
+  // A level may be counted in other ticks, as long as its times and its addresses stay the same.
+  MediaClock { offset, timescale, .. } = level.clock
+  match level.addresses {
+    :template(media) => if media.has_time() {
+      terms["timescale"] = "{timescale}"
+      terms["presentationTimeOffset"] = "{offset}"
+    }
+    :whole_file(file) => {
+      if file != Resource { address: "" } { terms["file"] = "{file}" }
+      terms["presentationTimeOffset"] = "{Fraction(offset, timescale)}"
+    }
+    :list(_) => {}
   }
 
   terms
