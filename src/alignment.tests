@@ -189,3 +189,13 @@ test "the same ticks at another rate or offset aren't the same timeline" {
   found = mismatches([level("a", "d=4 r=1") + level("b", "d=4 r=1", "{by_number} {clock}")])
   expect found.any(line => line.starts_with("period p, video a and b: cut differently"))
 }
+
+test "levels may overhang the Period's start by different amounts" {
+  offset = "{by_number} presentationTimeOffset='10'"
+  expect mismatches([level("a", "t=9 d=3, d=2", offset) + level("b", "t=8 d=4, d=2", offset)]) == []
+}
+
+test "levels that fall behind together are each reported" {
+  expect mismatches([level("a", "d=2 r=2") + level("b", "d=2") + level("c", "d=2")])
+    == ["b", "c"].map(id => "period p, video {id}: ends at 2s, but a has a segment at 4s")
+}
