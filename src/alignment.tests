@@ -199,3 +199,35 @@ test "levels that fall behind together are each reported" {
   expect mismatches([level("a", "d=2 r=2") + level("b", "d=2") + level("c", "d=2")])
     == ["b", "c"].map(id => "period p, video {id}: ends at 2s, but a has a segment at 4s")
 }
+
+test "levels are cut differently only where that shows inside their Period" (
+  levels: [(Few, List<Cut>); 2],
+  offset: Few,
+  extra_length: Few,
+) {
+  length = 1 + extra_length
+  trimmed = levels.map(((first, cuts)) => {
+    slots(first, cuts, 12)
+      .map(((from, to)) => (max(from - offset, 0), min(to - offset, length)))
+      .filter(((from, to)) => from < to)
+  })
+
+  xml = cut_level("a", levels[0].0, levels[0].1, 1) + cut_level("b", levels[1].0, levels[1].1, 1)
+  found = mismatches(
+    [xml.replace("timescale=", "presentationTimeOffset='{offset}' timescale=")],
+    "duration='PT{length}S'",
+  )
+
+  expect found.any(line => line.contains("cut differently"))
+    == not differing_stretches(trimmed[0], trimmed[1]).is_empty()
+}
+
+test "every level with fewer segments than another is named" (counts: [Few; 4]) {
+  var levels = "", expected = List<Text>()
+  for id, count in counts {
+    levels += level("{id}", "d=2,".repeat(count))
+    if counts.any(other => other > count) { expected.push("period p, video {id}") }
+  }
+
+  expect mismatches([levels]).map(line => "{line.cut(':').0}") == expected
+}
