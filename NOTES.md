@@ -50,7 +50,8 @@ SPEC.md is a brief, so these were decided without the owner.
 - A segment may overhang its Period. Where Periods overlap, the later one plays.
 - Where a `$Time$` timeline steps back, that's an overlap. The earlier segments from that time on
   are never called missing, and are followed until the later ones reach them.
-- Levels are compared within each AdaptationSet, whatever its `segmentAlignment` says.
+- Levels are compared within each AdaptationSet, whatever its `segmentAlignment` says, and only
+  inside their Period. Of levels with the same timeline, only the first is named as cut differently.
 - A refresh may change a BaseURL or extend a Period. It may not shorten a Period, add or drop a
   level, or change a level's type, codecs, bandwidth, size, sampling rate or addresses.
 - The first BaseURL of several is used. An address stays relative if the manifest gives no host.

@@ -45,6 +45,7 @@ proof fn same_origin(top: Int, bottom: Int, a: Int, a_rate: Int, b: Int, b_rate:
     == (a * b_rate == b * a_rate)
 }
 
+// Lays out a level from its Period's start, since a player trims whatever is before that.
 fn shared_spans(level: Level, other_rate: Timescale) -> List<Span<Extent>> {
   claim spans.is_ordered(result)
 
@@ -52,7 +53,13 @@ fn shared_spans(level: Level, other_rate: Timescale) -> List<Span<Extent>> {
   for run in level.runs {
     from = shared_tick(level.clock, run.start, other_rate)
     to = shared_tick(level.clock, run.end, other_rate)
-    spans.append(edit layout, Span { from, to, step: run.length * other_rate, label: run.extent })
+    span = Span { from, to, step: run.length * other_rate, label: run.extent }
+    whole_from = span.key_from(max(from, 0))
+    if from < 0 and 0 < whole_from {
+      spans.append(edit layout, Span { ..span, from: 0, to: whole_from, step: whole_from })
+    }
+
+    if whole_from < to { spans.append(edit layout, Span { ..span, from: whole_from }) }
   }
 
   layout
@@ -190,7 +197,8 @@ fn boundary_mismatches(period: Period, a: Level, b: Level) -> List<Mismatch> {
     our_end = shared_time(a, b, each.ours.1)
     their_end = shared_time(a, b, each.theirs.1)
 
-    // Both are trimmed at the Period's end, so it doesn't matter how far each overhangs it.
+    // Both are trimmed at the Period's end, so it doesn't matter how they differ after it.
+    if period.is_over_by(shared_time(a, b, max(each.ours.0, each.theirs.0))) { return none }
     if each.ours.0 == each.theirs.0 and period.is_over_by(our_end.earlier(their_end)) {
       return none
     }
@@ -230,6 +238,10 @@ fn set_mismatches(period: Period, set: [Level], is_current: Bool) -> List<Mismat
   var found = List<Mismatch>()
   for index, level in distinct {
     for other in distinct[index + 1..] { found.append(boundary_mismatches(period, level, other)) }
+  }
+
+  for level in set {
+    if level.addresses is :whole_file(_) { continue }
     if distinct.filter_map(leader => lag(period, level, leader, is_current)).first() is some(late) {
       found.push(late)
     }
