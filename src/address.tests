@@ -25,3 +25,7 @@ expect resolve("dash/", "v/1.m4s?t=12:00") == "dash/v/1.m4s?t=12:00"
 expect resolve("dash/main.mpd?to=a/b", "1.m4s") == "dash/1.m4s"
 expect resolve("dash/", "/1.m4s") == "/1.m4s"
 expect resolve("dash/a.vtt", "") == "dash/a.vtt"
+expect resolve("..", "1.m4s") == "../1.m4s"
+expect resolve("dash/a.mp4", "?part=1") == "dash/a.mp4?part=1"
+expect resolve("dash/#a/b", "1.m4s") == "dash/1.m4s"
+expect resolve("https://cdn.example/v/", "v_1:2.m4s") == "https://cdn.example/v/v_1:2.m4s"

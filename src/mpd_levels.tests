@@ -141,3 +141,14 @@ test "a level with no id is refused, since it couldn't be followed" {
     message: "Representation has no id",
   }
 }
+
+test "an inner Initialization element overrides an outer template" {
+  found = levels("""
+    <SegmentTemplate media='$Number$' duration='1' initialization='outer'/>
+    <AdaptationSet><Representation id='a'>
+      <SegmentTemplate><Initialization sourceURL='inner'/></SegmentTemplate>
+    </Representation></AdaptationSet>
+    """)
+
+  expect found[0].initialization == Resource { address: "inner" }
+}
