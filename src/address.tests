@@ -29,3 +29,22 @@ expect resolve("..", "1.m4s") == "../1.m4s"
 expect resolve("dash/a.mp4", "?part=1") == "dash/a.mp4?part=1"
 expect resolve("dash/#a/b", "1.m4s") == "dash/1.m4s"
 expect resolve("https://cdn.example/v/", "v_1:2.m4s") == "https://cdn.example/v/v_1:2.m4s"
+
+test "a resolved address leads where its two parts would, wherever the manifest came from" {
+  base = each("", "/", "a/", "/a/", "../", "//other.example/", "https://other.example/a/")
+    + each("", "b", ".", "..", "b.mp4?to=c/d", "#e/f")
+  reference = each(
+    "1.m4s",
+    "v/1.m4s",
+    "../1.m4s",
+    "/1.m4s",
+    "?n=1",
+    "#t=1",
+    "//third.example/1",
+    "http://x/1",
+  )
+
+  home = "https://cdn.example/one/two/three/main.mpd"
+  expected = url.resolve(url.resolve(home, base) else panic("it's valid"), reference)
+  expect expected is not none and url.resolve(home, resolve(base, reference)) == expected
+}

@@ -152,3 +152,17 @@ test "an inner Initialization element overrides an outer template" {
 
   expect found[0].initialization == Resource { address: "inner" }
 }
+
+test "the innermost initialization counts, whichever way each is written" {
+  var templates = List<Text>(), expected: Resource? = none
+  for name in ["period", "set", "level"] {
+    (attribute, child) =
+      each(("", ""), ("initialization='{name}'", ""), ("", "<Initialization sourceURL='{name}'/>"))
+    templates.push("<SegmentTemplate media='m' {attribute}>{child}</SegmentTemplate>")
+    if attribute != "" or child != "" { expected = Resource { address: name } }
+  }
+
+  level = "<Representation id='a'>{templates[2]}</Representation>"
+  found = levels("{templates[0]}<AdaptationSet>{templates[1]}{level}</AdaptationSet>")
+  expect found[0].initialization == expected
+}
