@@ -78,11 +78,12 @@ pub fn Template.fill(self, number: i128, time: i128) -> Text {
     .join("")
 }
 
-const path_marks = ascii_set("/?#")
+const scheme_bytes = ascii_set_where(c => c.is_letter() or c.is_digit() or c is '+' | '-' | '.')
 
 fn has_scheme(address: Str) -> Bool {
-  (before, after) = address.cut(':')
-  after is not none and before.find_in(path_marks) is none
+  address.get(0) is some(first)
+    and first.is_letter()
+    and address.get(address.skip(0, scheme_bytes)) == ':'
 }
 
 // Resolves `reference` against a BaseURL. A saved manifest doesn't say where it came from, so
@@ -94,10 +95,15 @@ pub fn resolve(base: Str, reference: Str) -> Text {
     return resolve("https:{base}", reference).trim_prefix("https:")
   }
 
+  document = base.cut('#').0
+  path = document.cut('?').0
+  if reference.starts_with("#") { return "{document}{reference}" }
+  if reference.starts_with("?") { return "{path}{reference}" }
+
+  file = path.cut_last('/').1 else path
+  if file is "." | ".." { return resolve("{path}/", reference) }
+
   absolute = url.resolve_as_written(base, reference) else url.resolve(base, reference)
   if absolute is some(address) { return address }
-  if reference.starts_with("/") { return reference }
-
-  (folder, file) = base.cut('?').0.cut_last('/')
-  if file is none { reference } else { "{folder}/{reference}" }
+  if reference.starts_with("/") { reference } else { "{path.trim_suffix(file)}{reference}" }
 }

@@ -149,11 +149,12 @@ fn read_template(segments: Scope, name: Str, id: Str, bandwidth: u64?) -> Templa
 }
 
 fn read_initialization(segments: Scope, id: Str, bandwidth: u64?) -> Resource? {
-  if read_template(segments, "initialization", id, bandwidth) is some(template) {
-    return Resource { address: template.fill(0, 0) }
-  }
-
   for element in segments.elements {
+    if read_template(Scope { elements: [element] }, "initialization", id, bandwidth)
+        is some(template) {
+      return Resource { address: template.fill(0, 0) }
+    }
+
     child = element.child("Initialization") else continue
     return read_resource(child, "sourceURL", "range")
   }
