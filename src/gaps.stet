@@ -211,6 +211,10 @@ pub fn find(manifest: Manifest, is_window: Bool) -> List<Finding> {
     }
   }
 
+  prove every period in manifest.periods {
+    every level in period.levels { reports_seams(findings, period, level) }
+  }
+
   if unfilled_end(manifest) is some(found) { findings.push(found) }
   findings
 }
