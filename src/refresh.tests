@@ -244,3 +244,13 @@ test "a level has changed just when a player would get something else from it" (
     before.is_audio == after.is_audio and before.fetches(addressing) == after.fetches(addressing)
   expect changes([before.xml(addressing), after.xml(addressing)]).is_empty() == is_same
 }
+
+fn steady_list(count: Int) -> Text {
+  urls = List.filled_by(count, index => "<SegmentURL media='{index}'/>").join("")
+  "<Representation id='a'><SegmentList duration='2'>{urls}</SegmentList></Representation>"
+}
+
+test "a SegmentList that fills its Period may not lose its last segments" {
+  expect changes([3, 1].map(count => live(period(steady_list(count), "id='p' duration='PT6S'"))))
+    == ["missing: period p, video a: segments 2 to 3: starting at 2s in m1, and now gone"]
+}
