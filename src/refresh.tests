@@ -254,3 +254,13 @@ test "a SegmentList that fills its Period may not lose its last segments" {
   expect changes([3, 1].map(count => live(period(steady_list(count), "id='p' duration='PT6S'"))))
     == ["missing: period p, video a: segments 2 to 3: starting at 2s in m1, and now gone"]
 }
+
+test "a list is missing segments just when it has fewer inside its Period than it had" {
+  (before, after) = (each(1..=4), each(1..=4))
+  length = each(1..=9)
+  found = changes([before, after].map(count => {
+    live(period(steady_list(count), "id='p' duration='PT{length}S'"))
+  }))
+
+  expect found.any(line => line.starts_with("missing")) == (after < before and 2 * after < length)
+}
