@@ -136,10 +136,11 @@ fn read_listed(segments: Scope, clock: MediaClock, bounds: Bounds) -> (Addresses
   }
 
   last_number = min(first_number + resources.size - 1, bounds.last_number else timeline.limit)
-  (
-    :list(ResourceList { first_number, resources }),
-    expand(entries, Bounds { ..bounds, last_number }),
-  )
+
+  // Each address is a promise, even if a fixed duration gives its time.
+  runs =
+    expand(entries, Bounds { ..bounds, last_number }).map(run => Run { ..run, extent: :listed })
+  (:list(ResourceList { first_number, resources }), runs)
 }
 
 fn read_template(segments: Scope, name: Str, id: Str, bandwidth: u64?) -> Template? {
