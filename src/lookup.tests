@@ -1,5 +1,5 @@
 import ./mpd
-import ./samples { by_number, by_time, level, live, on_demand, period, steady_level }
+import ./samples { by_number, by_time, level, live, on_demand, period, steady_level, window_at }
 
 fn look_up(when: Str, documents: [Text]) -> Lookup {
   var lookup = Lookup(When.parse(when) else panic("the test's moment is valid"))
@@ -87,6 +87,14 @@ test "a segment that was promised is still shown once another Period has taken i
     "period q, video a",
     "  2s to 4s: a/1 (in m2)",
   ]
+}
+
+test "so is a forecast's segment, if it was out when its manifest was published" {
+  first = period(steady_level("a", "duration='2'"))
+  second = period(level("a", "d=2"), "id='q' start='PT2S'")
+  edge = each(0..=6)
+  lookup = look_up("3", [live(first, window_at(edge, 30)), live(first + second)])
+  expect lookup.report().has("  2s to 4s: a/2 (in m1)") == (edge >= 4)
 }
 
 test "a Period that moves or is renamed keeps its answer, and a canceled one has none" {

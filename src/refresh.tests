@@ -264,3 +264,14 @@ test "a list is missing segments just when it has fewer inside its Period than i
 
   expect found.any(line => line.starts_with("missing")) == (after < before and 2 * after < length)
 }
+
+test "a forecast may not take back the segments that were out when it was published" {
+  steady = steady_level("a", "duration='2'")
+  expect changes([
+    live(part("p", 0, steady), window_at(100, 300)),
+    live(part("p", 0, steady) + part("q", 10, steady), window_at(102, 300)),
+  ]) == ["changed: period p: ending at 10s, before segments that m1 listed"]
+
+  expect changes(["-1", "3"].map(r => live(period(level("a", "d=2 r={r}")), window_at(100, 300))))
+    == ["changed: period p, video a: ending at 8s, but a segment at 98s was out in m1"]
+}
