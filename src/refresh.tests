@@ -275,3 +275,29 @@ test "a forecast may not take back the segments that were out when it was publis
   expect changes(["-1", "3"].map(r => live(period(level("a", "d=2 r={r}")), window_at(100, 300))))
     == ["changed: period p, video a: ending at 8s, but a segment at 98s was out in m1"]
 }
+
+type Ending = next_period | duration | presentation | end_number | timeline
+
+// A level of 2s segments that `ending` stops at this second.
+fn ended_at(end: Int, ending: Ending) -> Text {
+  (steady, count) = (steady_level("a", "duration='2'"), end.ceil_div(2))
+  match ending {
+    :next_period => live(period(steady) + part("q", end))
+    :duration => live(period(steady, "id='p' duration='PT{end}S'"))
+    :presentation => live(period(steady), "mediaPresentationDuration='PT{end}S'")
+    :end_number => live(period(steady_level("a", "duration='2' endNumber='{count}'")))
+    :timeline => live(period(level("a", "d=2 r={count - 1}")))
+  }
+}
+
+type Second = Int where 1 <= it <= 9
+
+test "however a forecast ends, that's reported just when a player could have had a later segment" (
+  edge: Second,
+  end: Second,
+  ending: Ending,
+) {
+  forecast = live(period(steady_level("a", "duration='2'")), window_at(edge, 30))
+  is_taken_back = [0, 2, 4, 6].any(start => start + 2 <= edge and start >= end)
+  expect changes([forecast, ended_at(end, ending)]).size == if is_taken_back { 1 } else { 0 }
+}
