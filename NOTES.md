@@ -33,8 +33,9 @@ SPEC.md is a brief, so these were decided without the owner.
   that lasts as long as its Period, since its index is inside the media.
 - A repeat count has no limit, but times and numbers have to fit DASH's 64 bits.
 - A fixed `duration`, or a last entry with a negative `r`, is a forecast that lasts until the
-  Period's end, or forever. It may be cut short without anything going missing, but mustn't move.
-  `at` uses a forecast even for a moment outside the manifest's live window.
+  Period's end, or forever. It mustn't move. It may be cut short, but that's a change if it loses a
+  segment that had ended by its manifest's `publishTime`. `at` uses a forecast even for a moment
+  outside the manifest's live window.
 - `at` leaves out a level once a later manifest shows that its Period doesn't have the moment,
   unless that takes back a segment or an end that was promised.
 - Once a manifest has been dynamic, the later ones may drop their oldest segments, even if they're

@@ -43,8 +43,8 @@ fn Candidate.is_ruled_out(self, manifest: Manifest, moment: Fraction) -> Bool {
     and manifest.periods.any(period => period.id != @period and period.has(moment))
 }
 
-fn reach(period: Period, level: Level, moment: Fraction) -> Fraction {
-  if period.end is none { level.last_start() else period.start } else { moment }
+fn reach(manifest: Manifest, period: Period, level: Level, moment: Fraction) -> Fraction {
+  if period.end is none { manifest.last_promised(level) else period.start } else { moment }
 }
 
 pub type Lookup {
@@ -99,7 +99,7 @@ pub fn Lookup.add(edit self, name: Str, manifest: Manifest) {
 
       for file in needed_files(level, moment) {
         candidate.add(file, index)
-        candidate.reach = candidate.reach.later(reach(period, level, moment))
+        candidate.reach = candidate.reach.later(reach(manifest, period, level, moment))
       }
     }
   }

@@ -42,6 +42,21 @@ fn Manifest.has_edge_in(self, from: Fraction, to: Fraction) -> Bool {
   @is_live and @live_edge() is some(edge) and not edge.is_before(from) and edge.is_before(to)
 }
 
+// When the latest segment of a level's forecast starts, of those that had ended by the live edge.
+pub fn Manifest.last_aired(self, level: Level) -> Fraction? {
+  run = try level.runs.last()
+  if not @is_live or run.extent is :listed { return none }
+
+  edge = try level.clock.tick_at(try @live_edge())
+  segment = try run.segment_at(try Position.of(min(edge, run.end) - run.length))
+  level.clock.time_of(segment.start)
+}
+
+// When the latest segment starts that a refresh may not take back.
+pub fn Manifest.last_promised(self, level: Level) -> Fraction? {
+  @last_aired(level) else level.last_start()
+}
+
 pub data Period {
   id: Text,
   start: Fraction,

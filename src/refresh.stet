@@ -4,7 +4,13 @@ import ./fraction { Fraction }
 import ./manifest { Level, Manifest, Period }
 
 // `name` is the earlier manifest's.
-data Refresh { name: Str, after: read Manifest, is_window: Bool, findings: List<Finding> = [] }
+data Refresh {
+  name: Str,
+  before: read Manifest,
+  after: read Manifest,
+  is_window: Bool,
+  findings: List<Finding> = [],
+}
 
 fn Refresh.report(edit self, kind: Kind, take subject: Text, take detail: Text) {
   @findings.push(Finding { kind, subject, detail })
@@ -129,10 +135,20 @@ fn Refresh.compare_ends(edit self, before: Period, after: Period) {
       @report(:changed, after.title(), "ending at {end}, but at {promised} in {@name}")
     }
   } else if before.levels.any(
-    level => level.last_start() is some(last) and after.is_over_by(last)
+    level => @before.last_promised(level) is some(last) and after.is_over_by(last)
   ) {
     @report(:changed, after.title(), "ending at {end}, before segments that {@name} listed")
   }
+}
+
+// The ledger lets a forecast be cut short, but players may already have had some of its segments.
+fn Refresh.compare_forecasts(edit self, period: Period, before: Level, after: Level) {
+  aired = @before.last_aired(before) else return
+  end = after.end() else return
+  if aired.is_before(end) or period.is_over_by(aired) { return }
+
+  detail = "ending at {end}, but a segment at {aired} was out in {@name}"
+  @report(:changed, period.title_of(after), detail)
 }
 
 fn Refresh.compare_period(edit self, before: Period, index: Size) {
@@ -145,6 +161,7 @@ fn Refresh.compare_period(edit self, before: Period, index: Size) {
     if successor is some(next) {
       @compare_terms(after.title_of(next), level, next)
       @compare_lists(after.title_of(next), level, next)
+      @compare_forecasts(after, level, next)
     }
 
     if level.has_media() and not (successor is some(next) and next.has_media()) {
@@ -167,7 +184,8 @@ fn positions(periods: [Period]) -> Map<Text, Size> {
   by_id
 }
 
-fn Refresh.compare_periods(edit self, before: [Period]) {
+fn Refresh.compare_periods(edit self) {
+  before = @before.periods[..]
   after = @after.periods[..]
   new_positions = positions(after)
   for period in before {
@@ -201,7 +219,7 @@ pub fn compare(name: Str, before: Manifest, after: Manifest, is_window: Bool) ->
     }
   }
 
-  var refresh = Refresh { name, after, is_window }
+  var refresh = Refresh { name, before, after, is_window }
   if (before.published, after.published) is (some(was), some(now)) and now.is_before(was) {
     refresh.report(:changed, "presentation", "publishTime is {was.minus(now)} older than in {name}")
   }
@@ -210,6 +228,6 @@ pub fn compare(name: Str, before: Manifest, after: Manifest, is_window: Bool) ->
     refresh.report(:changed, "presentation", "is dynamic, but static in {name}")
   }
 
-  refresh.compare_periods(before.periods)
+  refresh.compare_periods()
   refresh.findings
 }
