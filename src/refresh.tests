@@ -301,3 +301,9 @@ test "however a forecast ends, that's reported just when a player could have had
   is_taken_back = [0, 2, 4, 6].any(start => start + 2 <= edge and start >= end)
   expect changes([forecast, ended_at(end, ending)]).size == if is_taken_back { 1 } else { 0 }
 }
+
+test "a Period may not be cut short as it leaves the front" {
+  first = period(level("a", "d=2 r=4"), "id='p' duration='PT10S'")
+  expect changes([live(first), live(part("q", 9))])
+    == ["changed: period p: ending at 9s, but at 10s in m1"]
+}
