@@ -307,3 +307,19 @@ test "a Period may not be cut short as it leaves the front" {
   expect changes([live(first), live(part("q", 9))])
     == ["changed: period p: ending at 9s, but at 10s in m1"]
 }
+
+test "whether a Period is cut short doesn't depend on whether it's still listed" (
+  duration: Second?,
+  is_steady: Bool,
+  edge: Second,
+  next: Second,
+) {
+  first = period(
+    if is_steady { steady_level("a", "duration='2'") } else { level("a", "d=2 r=1") },
+    "id='p' {duration.map(seconds => "duration='PT{seconds}S'") else ""}",
+  )
+
+  before = live(first, window_at(edge, 30))
+  expect changes([before, live(part("q", next))]).is_empty()
+    == changes([before, live(first + part("q", next))]).is_empty()
+}
