@@ -29,7 +29,7 @@ fn Candidate.add(edit self, file: Str, index: Size) {
 // When the manifest has the level's Period end, or the next one start.
 fn Candidate.end_in(self, manifest: Manifest) -> Fraction? {
   if manifest.periods.first_where(period => period.id == @period) is some(own) { return own.end }
-  manifest.periods.first_where(period => @start.is_before(period.start))?.start
+  manifest.next_start_after(@start)
 }
 
 // An open Period covers every later moment, until a manifest shows that it doesn't have this one.

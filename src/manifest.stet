@@ -42,6 +42,11 @@ fn Manifest.has_edge_in(self, from: Fraction, to: Fraction) -> Bool {
   @is_live and @live_edge() is some(edge) and not edge.is_before(from) and edge.is_before(to)
 }
 
+// Where a Period from `start` would have to end, if the manifest still listed it.
+pub fn Manifest.next_start_after(self, start: Fraction) -> Fraction? {
+  @periods.first_where(period => start.is_before(period.start))?.start
+}
+
 // When the latest segment of a level's forecast starts, of those that had ended by the live edge.
 pub fn Manifest.last_aired(self, level: Level) -> Fraction? {
   run = try level.runs.last()

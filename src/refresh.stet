@@ -128,16 +128,15 @@ fn Refresh.compare_lists(edit self, subject: Str, before: Level, after: Level) {
 }
 
 // A Period may be extended, and an open one may be closed after its last segment.
-fn Refresh.compare_ends(edit self, before: Period, after: Period) {
-  end = after.end else return
+fn Refresh.compare_ends(edit self, before: Period, end: Fraction) {
   if before.end is some(promised) {
     if end.is_before(promised) {
-      @report(:changed, after.title(), "ending at {end}, but at {promised} in {@name}")
+      @report(:changed, before.title(), "ending at {end}, but at {promised} in {@name}")
     }
   } else if before.levels.any(
-    level => @before.last_promised(level) is some(last) and after.is_over_by(last)
+    level => @before.last_promised(level) is some(last) and not last.is_before(end)
   ) {
-    @report(:changed, after.title(), "ending at {end}, before segments that {@name} listed")
+    @report(:changed, before.title(), "ending at {end}, before segments that {@name} listed")
   }
 }
 
@@ -155,7 +154,7 @@ fn Refresh.compare_period(edit self, before: Period, index: Size) {
   claim if @is_window { adds_nothing_missing(old @findings, @findings) }
 
   after = @after.periods[index]
-  @compare_ends(before, after)
+  if after.end is some(end) { @compare_ends(before, end) }
   for level in before.levels {
     successor: read Level? = after.levels.first_where(each => each.id == level.id)
     if successor is some(next) {
@@ -197,6 +196,8 @@ fn Refresh.compare_periods(edit self) {
         and not @after.has_moved_on(period, after) {
       detail = "isn't offered, unlike in {@name}, and no later Period has begun"
       @report(:changed, period.title(), detail)
+    } else if @after.next_start_after(period.start) is some(end) {
+      @compare_ends(period, end)
     }
   }
 
