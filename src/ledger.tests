@@ -168,3 +168,9 @@ test "with $Time$, a segment that moves is reported after time has stepped back 
     "m2 moved segment t=1020: starting at 102.1s, but at 102s in m1",
   ]
 }
+
+test "a new eptDelta moves every segment of a fixed duration" {
+  expect follow(
+    [0, -5].map(delta => steady_level("a", "duration='20' timescale='10' eptDelta='{delta}'"))
+  ) == ["m2 moved segments 1 onward: starting at -0.5s, but at 0s in m1"]
+}
