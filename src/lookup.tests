@@ -149,3 +149,33 @@ test "each half second has the segments that a model lists for it" (parts: Parts
     expect lookup.is_playable() == not expected.is_empty()
   }
 }
+
+type Delta = Int where -6 <= it <= 6
+
+test "a fixed duration counts from eptDelta, which changes no address and no timeline" (
+  delta: Delta,
+  offset: Small,
+  length: Small,
+  has_timeline: Bool,
+) {
+  template = "media='$Number$-$Time$' presentationTimeOffset='{offset}' eptDelta='{delta}'"
+  xml = if has_timeline {
+    level("a", "t={offset} d=2 r=-1", template)
+  } else {
+    "<SegmentTemplate {template} duration='2'/><Representation id='a'/>"
+  }
+
+  first = if has_timeline { 0 } else { delta }
+  for second in 0..=6 {
+    var expected = List<Text>()
+    for index in 0..7 {
+      start = first + 2 * index
+      if start <= second < min(start + 2, length) {
+        expected.push("  {start}s to {start + 2}s: {index + 1}-{offset + 2 * index} (in m1)")
+      }
+    }
+
+    lines = look_up("{second}", [on_demand(period(xml, "duration='PT{length}S'"))]).report()
+    expect lines.filter(line => line.contains(":")) == expected
+  }
+}
