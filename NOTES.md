@@ -60,4 +60,5 @@ SPEC.md is a brief, so these were decided without the owner.
   later one whose start can't be worked out is ignored until it has one.
 - A manifest is refused if it's live and has several Periods but not an id for each, if a duration
   counts months or years, or if it uses `S@k`, `S@p`, `$SubNumber$`, or `S@n` in a SegmentList.
-- `eptDelta`, `availabilityTimeOffset`, events and MPD patches aren't read.
+- `eptDelta` shifts the segments of a fixed `duration`, but not the `$Time$` in their addresses.
+- `availabilityTimeOffset`, events and MPD patches aren't read.

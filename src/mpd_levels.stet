@@ -51,25 +51,41 @@ fn read_entry(element: Element) -> Entry {
   }
 }
 
-// Returns the innermost timeline, or a fixed duration as a timeline of one entry. Returns none if
-// there's neither, which means a single segment.
-fn read_entries(segments: Scope, clock: MediaClock) -> List<Entry>? {
-  for element in segments.elements {
-    if element.child("SegmentTimeline") is some(list) {
-      var entries = List<Entry>()
-      for child in list.children {
-        if child.name == "S" { entries.push(read_entry(child)) }
-      }
+// Returns the innermost element that has a timeline or a fixed duration.
+fn Scope.timing(self) -> read Element? {
+  @elements.first_where(element => {
+    element.child("SegmentTimeline") is not none or element.attribute("duration") is not none
+  })
+}
 
-      return entries
-    }
+fn Scope.offset(self) -> u64 { @unsigned("presentationTimeOffset") else 0 }
 
-    if attributes.length(element, "duration") is some(length) {
-      return [Entry { line: element.line, start: clock.offset, length, repeats: -1 }]
-    }
+// eptDelta shifts the segments of a fixed duration, but not the ticks in their addresses.
+fn read_clock(segments: Scope, period_start: Fraction) -> MediaClock {
+  is_fixed = segments.timing() is some(element) and element.child("SegmentTimeline") is none
+  delta = attributes.signed(segments.owner("eptDelta"), "eptDelta") else 0
+  MediaClock {
+    period_start,
+    offset: i128(segments.offset()) - if is_fixed { delta } else { 0 },
+    timescale: attributes.timescale(segments.owner("timescale"), "timescale") else 1,
+  }
+}
+
+// Returns the timeline, or a fixed duration as a timeline of one entry. Returns none if there's
+// neither, which means a single segment.
+fn read_entries(segments: Scope) -> List<Entry>? {
+  element = try segments.timing()
+  list = element.child("SegmentTimeline") else {
+    length = try attributes.length(element, "duration")
+    return [Entry { line: element.line, start: segments.offset(), length, repeats: -1 }]
   }
 
-  none
+  var entries = List<Entry>()
+  for child in list.children {
+    if child.name == "S" { entries.push(read_entry(child)) }
+  }
+
+  entries
 }
 
 fn read_bounds(segments: Scope, clock: MediaClock, end: Fraction?) -> Bounds {
@@ -79,7 +95,8 @@ fn read_bounds(segments: Scope, clock: MediaClock, end: Fraction?) -> Bounds {
   }
 
   if end is some(moment) {
-    bounds.period_end = clock.next_tick(moment.later(clock.period_start)) else fail Invalid {
+    earliest = clock.period_start.later(clock.time_of(0))
+    bounds.period_end = clock.next_tick(moment.later(earliest)) else fail Invalid {
       line: segments.elements[0].line,
       message: "the Period's end doesn't fit in 64 bits at this timescale",
     }
@@ -94,15 +111,10 @@ fn expand(entries: [Entry], bounds: Bounds) -> List<Run> {
   }
 }
 
-fn read_templated(
-  segments: Scope,
-  take media: Template,
-  clock: MediaClock,
-  bounds: Bounds,
-) -> (Addresses, List<Run>) {
-  entries = read_entries(segments, clock)
+fn read_templated(segments: Scope, take media: Template, bounds: Bounds) -> (Addresses, List<Run>) {
+  entries = read_entries(segments)
     else return (
-      :whole_file(Resource { address: media.fill(bounds.first_number, clock.offset) }),
+      :whole_file(Resource { address: media.fill(bounds.first_number, segments.offset()) }),
       [],
     )
 
@@ -117,7 +129,7 @@ fn read_resource(element: Element, address_name: Str, range_name: Str) -> Resour
 }
 
 // A segment needs both an address and a time, so the shorter of the two lists decides.
-fn read_listed(segments: Scope, clock: MediaClock, bounds: Bounds) -> (Addresses, List<Run>) {
+fn read_listed(segments: Scope, bounds: Bounds) -> (Addresses, List<Run>) {
   first_number = bounds.first_number
   owner = segments.elements.first_where(element => element.child("SegmentURL") is not none)
     else return (:list(ResourceList { first_number, resources: [] }), [])
@@ -126,7 +138,7 @@ fn read_listed(segments: Scope, clock: MediaClock, bounds: Bounds) -> (Addresses
     if child.name == "SegmentURL" { read_resource(child, "media", "mediaRange") } else { none }
   })
 
-  entries = read_entries(segments, clock) else {
+  entries = read_entries(segments) else {
     [file] = resources else fail attributes.missing(owner, "duration or SegmentTimeline")
     return (:whole_file(file), [])
   }
@@ -183,7 +195,7 @@ fn read_terms(scope: Scope, level: Level) -> Map<Text, Text> {
   match level.addresses {
     :template(media) => if media.has_time() {
       terms["timescale"] = "{timescale}"
-      terms["presentationTimeOffset"] = "{offset}"
+      terms["presentationTimeOffset"] = "{scope.segments()?.offset() else 0}"
     }
     :whole_file(file) => {
       if file != Resource { address: "" } { terms["file"] = "{file}" }
@@ -230,19 +242,18 @@ fn read_level(
   segments = scope.segments() else return level
   bandwidth = scope.unsigned("bandwidth")
   level.initialization = read_initialization(segments, id, bandwidth)
-  level.clock.offset = segments.unsigned("presentationTimeOffset") else 0
-  level.clock.timescale = attributes.timescale(segments.owner("timescale"), "timescale") else 1
+  level.clock = read_clock(segments, start)
 
   scheme = segments.elements[0]
   if scheme.name == "SegmentBase" { return level }
 
   bounds = read_bounds(segments, level.clock, end)
   (addresses, runs) = if scheme.name == "SegmentList" {
-    read_listed(segments, level.clock, bounds)
+    read_listed(segments, bounds)
   } else {
     media =
       read_template(segments, "media", id, bandwidth) else fail attributes.missing(scheme, "media")
-    read_templated(segments, media, level.clock, bounds)
+    read_templated(segments, media, bounds)
   }
 
   Level { ..level, addresses, runs }

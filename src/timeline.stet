@@ -7,12 +7,13 @@ import ./fraction { Fraction }
 pub const limit: i128 = 0x1_0000_0000_0000_0000
 
 pub type Position = i128 where 0 <= it <= limit
+pub type Offset = i128 where -limit <= it <= 2 * limit  // a Position, less a signed eptDelta
 pub type Length = i128 where 1 <= it <= limit
 pub type Timescale = Int where 1 <= it <= 0xffff_ffff
 
 // Converts between a level's ticks and seconds from the start of the presentation. The tick
 // `offset` is at the start of the Period.
-pub data MediaClock { period_start: Fraction, offset: Position, timescale: Timescale }
+pub data MediaClock { period_start: Fraction, offset: Offset, timescale: Timescale }
 
 pub fn MediaClock.time_of(self, ticks: Position) -> Fraction {
   // It's exactly period_start + (ticks - offset) / timescale.
