@@ -1,6 +1,6 @@
 import ./lookup { Lookup, When }
 import ./mpd
-import ./samples { by_number, by_time, level, live, on_demand, period, window_at }
+import ./samples { by_number, by_time, level, live, on_demand, period, steady_level, window_at }
 
 // Audits the documents as m1, m2 and so on.
 fn report(documents: [Text]) -> List<Text> {
@@ -148,4 +148,11 @@ test "odd manifests cause no panic, and a repeated one has nothing new" (
     _ = audit.add("m", manifest)
     expect audit.add("again", manifest) == []
   }
+}
+
+test "a live level with no segments may leave out its timeline" {
+  (bare, next) = (steady_level("a", ""), period(level("a", "d=2"), "id='q' start='PT2S'"))
+  expect report([live(period(level("a", "d=2")) + next), live(period(bare) + next)]) == []
+  expect report([live(period(bare + level("b", "d=2")))])
+    == ["m1: misaligned: period p, video a: has no segments, but b has a segment at 0s"]
 }
