@@ -156,3 +156,17 @@ test "a live level with no segments may leave out its timeline" {
   expect report([live(period(bare + level("b", "d=2")))])
     == ["m1: misaligned: period p, video a: has no segments, but b has a segment at 0s"]
 }
+
+test "a live stream's report is the same with empty timelines as with none" (
+  manifests: [[Bool; 3]; 3],
+  is_by_time: Bool,
+) {
+  media = if is_by_time { by_time } else { by_number }
+  documents = manifests.map(is_filled => {
+    levels = List.filled_by(3, id => level("{id}", if is_filled[id] { "d=2" } else { "" }, media))
+    live(period(levels[0] + levels[1]) + period(levels[2], "id='q' start='PT2S'"))
+  })
+
+  expect report(documents.map(each => each.replace("<SegmentTimeline></SegmentTimeline>", "")))
+    == report(documents)
+}
