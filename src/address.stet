@@ -61,6 +61,9 @@ pub fn Template.parse(pattern: Str, level_id: Str, bandwidth: u64?) -> Template 
   Template { parts }
 }
 
+// Whether each segment gets an address of its own.
+pub fn Template.is_series(self) -> Bool { @parts.any(part => part is not :literal(_)) }
+
 pub fn Template.has_time(self) -> Bool { @parts.any(part => part is :time(_)) }
 
 // Whether a segment's address depends on its time, and not on its number.

@@ -121,7 +121,8 @@ fn read_periods(
       each.stated_end else cutoff
     }
 
-    levels = mpd_levels.read(root, each.element, each.id, each.start, end, names)
+    schedule = mpd_levels.Schedule { start: each.start, end, is_live }
+    levels = mpd_levels.read(root, each.element, each.id, schedule, names)
     periods.push(Period {
       id: each.id,
       start: each.start,

@@ -7,6 +7,9 @@ import ./manifest { Addresses, Level, Origin, ResourceList }
 import ./timeline { Bounds, Entry, MediaClock, Run }
 import ./xml { Element }
 
+// When a Period plays, and whether its manifest is live.
+pub data Schedule { start: Fraction, end: Fraction?, is_live: Bool }
+
 // Elements that inherit from each other, with the innermost first.
 data Scope { elements: List<read Element> } where elements.size > 0
 
@@ -111,14 +114,17 @@ fn expand(entries: [Entry], bounds: Bounds) -> List<Run> {
   }
 }
 
-fn read_templated(segments: Scope, take media: Template, bounds: Bounds) -> (Addresses, List<Run>) {
-  entries = read_entries(segments)
-    else return (
-      :whole_file(Resource { address: media.fill(bounds.first_number, segments.offset()) }),
-      [],
-    )
+fn read_templated(
+  segments: Scope,
+  take media: Template,
+  bounds: Bounds,
+  is_live: Bool,
+) -> (Addresses, List<Run>) {
+  if read_entries(segments) is some(entries) { return (:template(media), expand(entries, bounds)) }
 
-  (:template(media), expand(entries, bounds))
+  // A live level may leave out its timeline while it has no segments.
+  if is_live and media.is_series() { return (:template(media), []) }
+  (:whole_file(Resource { address: media.fill(bounds.first_number, segments.offset()) }), [])
 }
 
 fn read_resource(element: Element, address_name: Str, range_name: Str) -> Resource {
@@ -216,14 +222,7 @@ fn Scope.kind(self) -> Str {
   @text("contentType") else (@text("mimeType") else "media").cut('/').0
 }
 
-fn read_level(
-  scope: Scope,
-  set: Size,
-  set_label: Str,
-  base: Str,
-  start: Fraction,
-  end: Fraction?,
-) -> Level {
+fn read_level(scope: Scope, set: Size, set_label: Str, base: Str, schedule: Schedule) -> Level {
   element = scope.elements[0]
   id = element.attribute("id") else fail attributes.missing(element, "id")
   var level = Level {
@@ -234,7 +233,7 @@ fn read_level(
     base: rebase(base, element),
     initialization: none,
     addresses: :whole_file(Resource { address: "" }),
-    clock: MediaClock { period_start: start, offset: 0, timescale: 1 },
+    clock: MediaClock { period_start: schedule.start, offset: 0, timescale: 1 },
     runs: [],
     terms: Map(),
   }
@@ -242,18 +241,18 @@ fn read_level(
   segments = scope.segments() else return level
   bandwidth = scope.unsigned("bandwidth")
   level.initialization = read_initialization(segments, id, bandwidth)
-  level.clock = read_clock(segments, start)
+  level.clock = read_clock(segments, schedule.start)
 
   scheme = segments.elements[0]
   if scheme.name == "SegmentBase" { return level }
 
-  bounds = read_bounds(segments, level.clock, end)
+  bounds = read_bounds(segments, level.clock, schedule.end)
   (addresses, runs) = if scheme.name == "SegmentList" {
     read_listed(segments, bounds)
   } else {
     media =
       read_template(segments, "media", id, bandwidth) else fail attributes.missing(scheme, "media")
-    read_templated(segments, media, bounds)
+    read_templated(segments, media, bounds, schedule.is_live)
   }
 
   Level { ..level, addresses, runs }
@@ -270,12 +269,7 @@ fn label_set(set: Element, kind: Str, edit counts: Map<Text, Int>) -> Text {
 }
 
 // Returns each level with its line. Their ids may not be unique yet.
-fn read_sets(
-  root: Element,
-  period: Element,
-  start: Fraction,
-  end: Fraction?,
-) -> List<(Int, Level)> {
+fn read_sets(root: Element, period: Element, schedule: Schedule) -> List<(Int, Level)> {
   period_base = rebase(rebase("", root), period)
   var levels = List<(Int, Level)>(), labels = Map<Text, Int>()
   for position, set in period.children {
@@ -285,7 +279,7 @@ fn read_sets(
     for element in set.children {
       if element.name != "Representation" { continue }
       scope = Scope { elements: [element, set, period] }
-      var level = read_level(scope, position, label, rebase(period_base, set), start, end)
+      var level = read_level(scope, position, label, rebase(period_base, set), schedule)
       level.terms = read_terms(scope, level)
       levels.push((element.line, level))
     }
@@ -298,8 +292,7 @@ pub fn read(
   root: Element,
   period: Element,
   period_id: Str,
-  start: Fraction,
-  end: Fraction?,
+  schedule: Schedule,
   names: LevelNames,
 ) -> List<Level> {
   claim if succeeds {
@@ -308,7 +301,7 @@ pub fn read(
     }
   }
 
-  found = read_sets(root, period, start, end)
+  found = read_sets(root, period, schedule)
   var sets_by_id = Map<Text, List<Text>>()
   for (_, level) in found {
     sets_by_id.get_or_insert(level.id, []).push(level.origin.set)
