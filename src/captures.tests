@@ -11,3 +11,4 @@ test "names are in the order that a person would number them" {
 
 expect ["a.mpd", "A.MPD", "a.xml", "a.mpd?token=1"].all(name => is_manifest_name(name))
 expect not ["1.m4s", "notes.txt", "._a.mpd"].any(name => is_manifest_name(name))
+expect not is_manifest_name("live.mpd_1.m4s")
