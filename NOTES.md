@@ -27,7 +27,8 @@ SPEC.md is a brief, so these were decided without the owner.
 
 ## Other rules
 - A folder's manifests are its files with `.mpd` in their names or `.xml` at the end, unless they're
-  hidden. Subfolders aren't searched. All the paths on one command line are one stream.
+  hidden or have a common media extension, such as `.m4s`. Subfolders aren't searched. All the paths
+  on one command line are one stream.
 - A segment is compared with the latest manifest that listed it, however long ago that was.
 - Segments are read from a SegmentTemplate or a SegmentList. A level with a SegmentBase is one file
   that lasts as long as its Period, since its index is inside the media.

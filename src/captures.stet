@@ -6,9 +6,16 @@ import ./level_names { LevelNames }
 import ./manifest { Manifest }
 import ./mpd
 
+const media_extensions = [
+  "aac", "cmfa", "cmft", "cmfv", "jpeg", "jpg", "m4a", "m4f", "m4i", "m4s", "m4v", "mp4", "png",
+  "ts", "ttml", "vtt", "webm",
+]
+
 // wget saves later copies as main.mpd.1, and keeps a query in the name.
 fn is_manifest_name(name: Str) -> Bool {
   lower = name.lower_ascii()
+  words = lower.cut('?').0.split('.').filter(part => part.to_u64() is none)
+  if words.last() is some(extension) and media_extensions.has(extension) { return false }
   not name.starts_with(".") and (lower.contains(".mpd") or lower.ends_with(".xml"))
 }
 
