@@ -121,7 +121,7 @@ fn read_periods(
       each.stated_end else cutoff
     }
 
-    schedule = mpd_levels.Schedule { start: each.start, end, is_live }
+    schedule = mpd_levels.Schedule { start: each.start, end: copy end, is_live }
     levels = mpd_levels.read(root, each.element, each.id, schedule, names)
     periods.push(Period {
       id: each.id,
