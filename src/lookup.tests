@@ -179,3 +179,15 @@ test "a fixed duration counts from eptDelta, which changes no address and no tim
     expect lines.filter(line => line.contains(":")) == expected
   }
 }
+
+test "a moment isn't playable if some of its Period is remote" {
+  remote = "<AdaptationSet xmlns:x='http://www.w3.org/1999/xlink' x:href='audio'/></Period>"
+  lookup = look_up("1", [live(period(level("a", "d=2")).replace("</Period>", remote))])
+  expect lookup.report() == [
+    "period p, video a",
+    "  0s to 2s: a/1 (in m1)",
+    "period p, remote part",
+    "  no manifest lists a segment at that moment",
+  ]
+  expect not lookup.is_playable()
+}
