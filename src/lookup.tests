@@ -191,3 +191,25 @@ test "a moment isn't playable if some of its Period is remote" {
   ]
   expect not lookup.is_playable()
 }
+
+test "a moment is playable just when the last manifest to have its Period has all of it" (
+  is_remote: [[Bool; 2]; 3],
+  is_in_second: Bool,
+) {
+  link = "xmlns:x='http://www.w3.org/1999/xlink' x:href='ad'"
+  documents = is_remote.map(periods => {
+    live(
+      List
+        .filled_by(2, id => {
+          period(
+            level("a", "d=2"),
+            "id='{id}' duration='PT2S' {if periods[id] { link } else { "" }}",
+          )
+        })
+        .join("")
+    )
+  })
+
+  id = if is_in_second { 1 } else { 0 }
+  expect look_up("{2 * id}", documents).is_playable() == not is_remote[2][id]
+}
