@@ -40,7 +40,8 @@ SPEC.md is a brief, so these were decided without the owner.
   segment that had ended by its manifest's `publishTime`. `at` uses a forecast even for a moment
   outside the manifest's live window.
 - `at` leaves out a level once a later manifest shows that its Period doesn't have the moment,
-  unless that takes back a segment or an end that was promised.
+  unless that takes back a segment or an end that was promised. It shows a Period's remote part as a
+  level with no segment.
 - Once a manifest has been dynamic, the later ones may drop their oldest segments, even if they're
   static. If the numbers start again, segments from before the new first one's time aren't missing.
 - A live level may be emptied, or its Period dropped, once the manifest's window has passed it, or

@@ -17,6 +17,10 @@ data Sighting { file: Text, first: Size, last: Size }
 // the latest time at which that Period was certain to be playing.
 data Candidate { period: Text, start: Fraction, reach: Fraction, sightings: List<Sighting> = [] }
 
+fn Candidate.new(period: Period) -> Candidate {
+  Candidate { period: period.id, start: period.start, reach: period.start }
+}
+
 fn Candidate.add(edit self, file: Str, index: Size) {
   if edit @sightings.last_where(each => each.file == file and each.last >= index - 1)
       is some(seen) {
@@ -81,6 +85,16 @@ fn Lookup.moment(self) -> Fraction? {
   }
 }
 
+// It's shown like a level with no segment, until a manifest has the whole Period.
+fn Lookup.follow_remote_part(edit self, period: Period) {
+  title = "{period.title()}, remote part"
+  if period.is_remote {
+    @by_level[title] = Candidate(period)
+  } else {
+    @by_level.retain((each, _) => each != title)
+  }
+}
+
 pub fn Lookup.add(edit self, name: Str, manifest: Manifest) {
   index = @names.size
   @names.push(name)
@@ -91,17 +105,14 @@ pub fn Lookup.add(edit self, name: Str, manifest: Manifest) {
   for period in manifest.periods {
     if not period.has(moment) { continue }
     for level in period.levels {
-      edit candidate = @by_level.get_or_insert(period.title_of(level), Candidate {
-        period: period.id,
-        start: period.start,
-        reach: period.start,
-      })
-
+      edit candidate = @by_level.get_or_insert(period.title_of(level), Candidate(period))
       for file in needed_files(level, moment) {
         candidate.add(file, index)
         candidate.reach = candidate.reach.later(reach(manifest, period, level, moment))
       }
     }
+
+    @follow_remote_part(period)
   }
 }
 
