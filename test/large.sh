@@ -44,3 +44,28 @@ code=0
 test "$code" = 1
 grep -qF 'segments 1 to 1000000000000000: starting at 1s, but at 0s in 0.mpd' out
 "$PROGRAM" at 1999999999999999.5 huge | grep -qF ': 1000000000000000 (in 1.mpd)'
+
+# Writes a timeline that lists every second segment twice, given its identifier, its first tick and
+# its number of pairs.
+stutter() {
+  awk -v identifier="$1" -v first="$2" -v pairs="$3" 'BEGIN {
+    print "<MPD type=\"dynamic\"><Period id=\"p\"><AdaptationSet><Representation id=\"a\">"
+    print "<SegmentTemplate media=\"$" identifier "$\"><SegmentTimeline>"
+    for (t = first; t < first + 4 * pairs; t += 4) {
+      printf "<S t=\"%d\" d=\"2\" r=\"1\"/><S t=\"%d\" d=\"2\"/>\n", t, t + 2
+    }
+    print "</SegmentTimeline></SegmentTemplate></Representation></AdaptationSet></Period></MPD>"
+  }'
+}
+
+# Each of these takes well under a second, unless the time grows faster than the timeline.
+audit_stutter() {
+  stutter "$1" 0 20000 > before.mpd
+  stutter "$@" > after.mpd
+  code=0
+  timeout 20 "$PROGRAM" audit before.mpd after.mpd > out || code=$?
+  test "$code" = 1 || { echo "$*: exit code $code"; exit 1; }
+}
+
+audit_stutter Time 0 10000
+grep -qF 'missing: period p, media a: segments t=40000 to t=79998' out
