@@ -69,3 +69,11 @@ audit_stutter() {
 
 audit_stutter Time 0 10000
 grep -qF 'missing: period p, media a: segments t=40000 to t=79998' out
+
+# The refresh is the same, slides, moves by a tick or skips ahead, and may lose half its length.
+for identifier in Number Time; do
+  for first in 0 4000 1 100000; do
+    audit_stutter "$identifier" "$first" 20000
+    audit_stutter "$identifier" "$first" 10000
+  done
+done
