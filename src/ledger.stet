@@ -2,11 +2,22 @@
 import ./finding { Finding, Kind }
 import ./fraction { Fraction }
 import ./gaps
-import ./promises { Edition, Fate, Listing, Promise }
+import ./promises { Edition, Fate, Listing, Promise, Restart }
 import ./spans { Key, Meeting, Span }
 
 // The range of keys that a manifest listed, and that manifest's name and position.
-data Window { name: Text, index: Size, from: Key, to: Key }
+data Window { name: Text, index: Size, from: Key, to: Key, restarts: Set<Restart> }
+
+// Returns the key from which the timeline has stepped back over the window's segments, in `next` or
+// earlier. That's reported as an overlap, and they may then leave the front despite their keys.
+fn Window.superseded_from(self, next: Edition) -> Key {
+  var first = @to
+  for restart in next.restarts {
+    if not @restarts.has(restart) { first = min(first, restart.resumed) }
+  }
+
+  first
+}
 
 // It has the latest promise for every segment that was ever listed, in order of key. So a segment
 // that leaves the window and comes back at another time is still noticed.
@@ -180,12 +191,14 @@ pub spec fn remembers(promised: [Span<Promise>], before: Span<Promise>, key: Int
 
 // Adds what `listed` breaks of one promise to `stretches`, and returns the parts that it leaves
 // out. Whatever starts before `restart_time` has left the window's front, whatever its key.
+// Nothing is missing from the key `superseded` on.
 fn review(
   before: Span<Promise>,
   listed: Listing,
   previous: Size?,
   is_window: Bool,
   restart_time: Fraction?,
+  superseded: Key,
   edit stretches: List<Stretch>,
 ) -> Listing {
   require listed.size > 0
@@ -237,8 +250,7 @@ fn review(
     }
 
     left_out.push(before.part(from, to))
-    if source.index != previous { continue }
-    if promises.is_superseded(from, source, listed[0].label.edition) { continue }
+    if source.index != previous or from >= superseded { continue }
     first = if restart_time is some(time) {
       promises.first_key_since(before, from, to, time)
     } else {
@@ -283,6 +295,7 @@ fn Ledger.replace(edit self, take listed: Listing, is_window: Bool) -> List<Stre
   }
 
   restart_time = if is_window { @restart_time(listed[0]) } else { none }
+  superseded = @previous?.superseded_from(listed[0].label.edition) else 0
   var stretches = List<Stretch>(), remembered = Listing()
   reached = @promised.split_off(untouched)
   for done, before in reached {
@@ -301,7 +314,7 @@ fn Ledger.replace(edit self, take listed: Listing, is_window: Bool) -> List<Stre
     }
 
     remembered.append(
-      review(before, listed, @previous?.index, is_window, restart_time, edit stretches)
+      review(before, listed, @previous?.index, is_window, restart_time, superseded, edit stretches)
     )
   }
 
@@ -361,8 +374,8 @@ pub fn Ledger.add(edit self, subject: Str, take listed: Listing, is_window: Bool
     stretches = @insertions(listed, previous)
   }
 
-  Edition { name, index, end, .. } = listed[0].label.edition.value
-  window = Window { name, index, from: listed[0].from, to: end }
+  Edition { name, index, end, restarts, .. } = listed[0].label.edition.value
+  window = Window { name, index, from: listed[0].from, to: end, restarts: Set.of(restarts) }
   stretches.append(@replace(listed, is_window))
   @previous = window
   findings + stretches.map(each => each.finding(subject, @is_by_time))

@@ -264,13 +264,6 @@ pub fn fates(before: Span<Promise>, listed: [Span<Promise>]) -> List<Fate> {
   found
 }
 
-// Whether the timeline has stepped back over a segment, now or earlier. That's reported as an
-// overlap, and the segment may then leave the window's front though it has a higher key.
-pub fn is_superseded(key: Key, before: Edition, after: Edition) -> Bool {
-  key >= before.end
-    or after.restarts.any(restart => restart.resumed <= key and not before.restarts.has(restart))
-}
-
 // Returns the first key of these that starts at `time` or later, or `to` if none does.
 pub fn first_key_since(span: Span<Promise>, from: Key, to: Key, time: Fraction) -> Key {
   proved require span.has(from) and from < to <= span.to
