@@ -100,6 +100,8 @@ fn Refresh.withdraw(edit self, index: Size, level: Level, is_offered: Bool) {
 }
 
 fn Refresh.compare_terms(edit self, subject: Str, before: Level, after: Level) {
+  claim adds_nothing_missing(old @findings, @findings)
+
   for term in Set.of(before.terms.keys() + after.terms.keys()) {
     (was, now) = (before.terms.get(term), after.terms.get(term))
     if was != now {
@@ -114,6 +116,8 @@ fn Refresh.compare_terms(edit self, subject: Str, before: Level, after: Level) {
 
 // A template's addresses are among its terms, but a list has one for each number.
 fn Refresh.compare_lists(edit self, subject: Str, before: Level, after: Level) {
+  claim adds_nothing_missing(old @findings, @findings)
+
   (:list(was), :list(now)) = (before.addresses, after.addresses) else return
   end = min(was.first_number + was.resources.size, now.first_number + now.resources.size)
   var number = max(was.first_number, now.first_number)
@@ -129,6 +133,8 @@ fn Refresh.compare_lists(edit self, subject: Str, before: Level, after: Level) {
 
 // A Period may be extended, and an open one may be closed after its last segment.
 fn Refresh.compare_ends(edit self, before: Period, end: Fraction) {
+  claim adds_nothing_missing(old @findings, @findings)
+
   if before.end is some(promised) {
     if end.is_before(promised) {
       @report(:changed, before.title(), "ending at {end}, but at {promised} in {@name}")
@@ -142,6 +148,8 @@ fn Refresh.compare_ends(edit self, before: Period, end: Fraction) {
 
 // The ledger lets a forecast be cut short, but players may already have had some of its segments.
 fn Refresh.compare_forecasts(edit self, period: Period, before: Level, after: Level) {
+  claim adds_nothing_missing(old @findings, @findings)
+
   aired = @before.last_aired(before) else return
   end = after.end() else return
   if aired.is_before(end) or period.is_over_by(aired) { return }
