@@ -170,3 +170,20 @@ test "a live stream's report is the same with empty timelines as with none" (
   expect report(documents.map(each => each.replace("<SegmentTimeline></SegmentTimeline>", "")))
     == report(documents)
 }
+
+const sample: [u8] = embed "../examples/stall/2.mpd"
+
+// stet doesn't damage a test's samples itself if they reach foreign code.
+test "a whole manifest with one byte damaged is refused or audited, and never panics" (
+  position: u16,
+  byte: u8,
+) {
+  var damaged = copy sample
+  damaged[Int(position) % damaged.size] = byte
+  manifest = mpd.read(damaged) catch _ { return }
+
+  var audit = Audit()
+  _ = audit.add("sound", mpd.read(sample))
+  _ = audit.add("damaged", manifest)
+  expect audit.add("again", manifest) == []
+}
