@@ -174,3 +174,9 @@ test "a new eptDelta moves every segment of a fixed duration" {
     [0, -5].map(delta => steady_level("a", "duration='20' timescale='10' eptDelta='{delta}'"))
   ) == ["m2 moved segments 1 onward: starting at -0.5s, but at 0s in m1"]
 }
+
+test "with $Time$, an old lap may leave as the new one reaches it, or after two restarts" {
+  expect follow([timed("t=40 d=20, t=0 d=20 r=1"), timed("t=0 d=20 r=1")]) == []
+  expect follow([timed("t=100 d=20 r=1"), timed("t=120 d=20, t=0 d=20, t=500 d=20, t=400 d=20")])
+    == []
+}

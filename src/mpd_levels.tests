@@ -166,3 +166,10 @@ test "the innermost initialization counts, whichever way each is written" {
   found = levels("{templates[0]}<AdaptationSet>{templates[1]}{level}</AdaptationSet>")
   expect found[0].initialization == expected
 }
+
+test "a template with no timeline is one file, unless it's live and numbers its segments" {
+  (kind, media) = (each("static", "dynamic"), each("1", "$Number$"))
+  set = "<AdaptationSet><SegmentTemplate media='{media}'/><Representation id='a'/></AdaptationSet>"
+  manifest = mpd.read("<MPD type='{kind}'><Period>{set}</Period></MPD>")
+  expect manifest.periods[0].has_media() == (kind == "static" or media == "1")
+}

@@ -323,3 +323,16 @@ test "whether a Period is cut short doesn't depend on whether it's still listed"
   expect changes([before, live(part("q", next))]).is_empty()
     == changes([before, live(first + part("q", next))]).is_empty()
 }
+
+test "all of a forecast is out once the edge has passed its Period, and a static one has no edge" {
+  documents = ["", "endNumber='2'"].map(last => {
+    live(
+      period(steady_level("a", "duration='2' {last}"), "id='p' duration='PT6S'"),
+      window_at(20, 30),
+    )
+  })
+
+  expect changes(documents)
+    == ["changed: period p, video a: ending at 4s, but a segment at 4s was out in m1"]
+  expect changes(documents.map(each => samples.as_static(each))) == []
+}
