@@ -14,6 +14,18 @@ SPEC.md is a brief, so these were decided without the owner.
   and the levels are told apart by their sets' ids, or else by kind and language. Sets that match in
   those too can only go by their order, so reordering them gives findings that aren't real. The
   alternative is to refuse such a manifest.
+- **Is a Period with a new id a new Period?** Yes, even with the same addresses, since ads repeat.
+  So one that's renamed and moved past the start of its last segment passes for the window's front.
+  The alternative is to follow segments by address, and call each repeated ad a move.
+- **Is time that no manifest shows a gap?** Only between consecutive numbers of a level. Otherwise
+  it may have come and gone between captures, so it's a note within a Period, and isn't reported
+  between two Periods that no manifest lists together, or before the first Period.
+- **Should levels be compared before a timeline's step back?** They aren't, since it's unclear which
+  laps belong together, and a level's lag still goes by its highest time. The overlap is reported.
+- **Does a SegmentList with a fixed `duration` move when `startNumber` slides?** Yes, since its first
+  address plays at the Period's start. The alternative is to work out times from the numbers.
+- **Should MPD patches be applied?** They aren't. A folder's `.mpp` files are passed over in
+  silence, and a patch that's named like a manifest is refused.
 
 ## Rules that must always hold
 1. Times are compared without rounding, whatever their clock rates. One tick is a difference, and
@@ -65,4 +77,4 @@ SPEC.md is a brief, so these were decided without the owner.
 - A manifest is refused if it's live and has several Periods but not an id for each, if a duration
   counts months or years, or if it uses `S@k`, `S@p`, `$SubNumber$`, or `S@n` in a SegmentList.
 - `eptDelta` shifts the segments of a fixed `duration`, but not the `$Time$` in their addresses.
-- `availabilityTimeOffset`, events and MPD patches aren't read.
+- `availabilityTimeOffset` and events aren't read.
