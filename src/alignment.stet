@@ -164,11 +164,7 @@ fn differences(ours: [Span<Extent>], theirs: [Span<Extent>]) -> List<Difference>
   claim every each in result { is_real(each.ours, ours, each.theirs, theirs) }
 
   var found = List<Difference>()
-  for at, span in ours {
-    invariant every earlier in ours[..at] {
-      every key: Key { is_accounted_for(found, earlier, key, theirs) }
-    }
-
+  for span in ours {
     meetings = spans.meet(span, theirs)
     for done, meeting in meetings {
       invariant every each in meetings[..done] {

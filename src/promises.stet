@@ -273,6 +273,8 @@ pub fn first_key_since(span: Span<Promise>, from: Key, to: Key, time: Fraction) 
   var low = from, high = to
   while low < high {
     invariant from <= low <= high <= to and (low == high or span.has(low))
+
+    // `high` is always an answer, though there may be an earlier one.
     invariant high == to or (span.has(high) and not timing(span, high).start.is_before(time))
 
     middle = span.key_at(low + (high - low) / 2)
