@@ -1,31 +1,7 @@
 # Notes
 
 ## Open questions
-SPEC.md is a brief, so these were decided without the owner.
-
-- **In what order did the manifests arrive?** By file name, with numbers compared by value, and not
-  by `publishTime`. Sorting by that would hide a cache that served an old manifest.
-- **When are two segments the same one?** When they have the same Period, Representation and number.
-  If the template has `$Time$` and no `$Number$`, numbers mean nothing, so the media time is used.
-  Such a segment gets a new address when it moves, so it's reported as moved if a new segment covers
-  some of its time, and otherwise as missing.
-- **Is a tiny gap worth reporting?** Yes. The brief forbids rounding, so there's no tolerance.
-- **What if two AdaptationSets use the same Representation id?** DASH forbids it, but it's accepted,
-  and the levels are told apart by their sets' ids, or else by kind and language. Sets that match in
-  those too can only go by their order, so reordering them gives findings that aren't real. The
-  alternative is to refuse such a manifest.
-- **Is a Period with a new id a new Period?** Yes, even with the same addresses, since ads repeat.
-  So one that's renamed and moved past the start of its last segment passes for the window's front.
-  The alternative is to follow segments by address, and call each repeated ad a move.
-- **Is time that no manifest shows a gap?** Only between consecutive numbers of a level. Otherwise
-  it may have come and gone between captures, so it's a note within a Period, and isn't reported
-  between two Periods that no manifest lists together, or before the first Period.
-- **Should levels be compared before a timeline's step back?** They aren't, since it's unclear which
-  laps belong together, and a level's lag still goes by its highest time. The overlap is reported.
-- **Does a SegmentList with a fixed `duration` move when `startNumber` slides?** Yes, since its first
-  address plays at the Period's start. The alternative is to work out times from the numbers.
-- **Should MPD patches be applied?** They aren't. A folder's `.mpp` files are passed over in
-  silence, and a patch that's named like a manifest is refused.
+None.
 
 ## Rules that must always hold
 1. Times are compared without rounding, whatever their clock rates. One tick is a difference, and
@@ -38,6 +14,16 @@ SPEC.md is a brief, so these were decided without the owner.
 7. No media is opened, and nothing is fetched or written.
 
 ## Other rules
+The owner has settled these, along with the limits in README.md:
+- Manifests go by file name and not by `publishTime`, which would hide a cache that served an old one.
+- Two segments are the same one if they have the same Period, Representation and number. If the
+  template has `$Time$` and no `$Number$`, the media time takes the number's place.
+- There's no tolerance, so even a tiny gap is reported.
+- AdaptationSets may share a Representation id, though DASH forbids it. Their levels are told apart
+  by the sets' ids, or else by kind and language.
+- Time before the first Period isn't reported.
+
+The rest:
 - A folder's manifests are its files with `.mpd` in their names or `.xml` at the end, unless they're
   hidden or have a common media extension, such as `.m4s`. Subfolders aren't searched. All the paths
   on one command line are one stream.
@@ -69,6 +55,7 @@ SPEC.md is a brief, so these were decided without the owner.
   are never called missing, and are followed until the later ones reach them.
 - Levels are compared within each AdaptationSet, whatever its `segmentAlignment` says, and only
   inside their Period. Of levels with the same timeline, only the first is named as cut differently.
+  After a step back, a level's lag still goes by its highest time.
 - A refresh may change a BaseURL or extend a Period. It may not shorten a Period, add or drop a
   level, or change a level's type, codecs, bandwidth, size, sampling rate or addresses.
 - The first BaseURL of several is used. An address stays relative if the manifest gives no host.
