@@ -155,3 +155,15 @@ test "a level whose id is its own is followed into a set with another label" wit
     ]
   })
 }
+
+test "a patch spoils a clean audit" with scenarios {
+  with_captures(() => {
+    write_file("c/1.mpd", window("t=10 d=2 r=14"))
+    write_file("c/2.mpp", "<Patch><replace sel='/MPD/Period/@start'>PT1S</replace></Patch>")
+    expect run_command("audit c") == CommandResult {
+      exit_code: 2,
+      stdout: "0 problems in 1 manifest, and 1 more that couldn't be read\n",
+      stderr: "continuity: 2.mpp: patches aren't applied\n",
+    }
+  })
+}
