@@ -167,3 +167,38 @@ test "a patch spoils a clean audit" with scenarios {
     }
   })
 }
+
+test "either command refuses a patch by its own name, and uses the manifests around it"
+    with scenarios {
+  command = each("audit", "at 3")
+  name = each("1.mpp", "9a.MPP", "main.mpp.1", "main.mpp?at=a.mp4", "9.mpp.xml", "11.mpd.mpp")
+  with_captures(() => {
+    clean = run_command("{command} live").stdout.trim_end()
+
+    // It's refused even if it reads as a manifest.
+    write_file("live/{name}", window("d=2 r=1"))
+    result = run_command("{command} live")
+    expect result.exit_code == 2 and result.stdout.starts_with(clean)
+    expect result.stderr == "continuity: {name}: patches aren't applied\n"
+
+    write_file("empty/{name}", window("d=2 r=1"))
+    for operand in ["empty", "empty/{name}"] {
+      beside = run_command("{command} {operand} live/10.mpd")
+      expect beside.exit_code == 2
+      expect beside.stderr == "continuity: empty/{name}: patches aren't applied\n"
+    }
+  })
+}
+
+test "hidden files, media and a folder's own name aren't taken for patches" with scenarios {
+  with_captures(() => {
+    for name in ["1.mpd", ".2.mpp", "live.mpp_1.m4s", "1.m4s?from=live.mpp"] {
+      write_file("c.mpp/{name}", window("d=2"))
+    }
+
+    for operand in ["c.mpp", "c.mpp/1.mpd"] {
+      expect run_command("audit {operand}")
+        == CommandResult { stdout: "0 problems in 1 manifest\n" }
+    }
+  })
+}
