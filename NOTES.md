@@ -10,7 +10,7 @@ None.
 3. A segment whose start time changes between manifests is always reported.
 4. No gap or overlap in a timeline goes unreported, and none is made up.
 5. The segments listed for a moment are the ones that play at that moment.
-6. A manifest that couldn't be read never passes for a clean one.
+6. A capture with a patch, or a manifest that couldn't be read, never passes for a clean one.
 7. No media is opened, and nothing is fetched or written.
 
 ## Other rules
@@ -27,6 +27,8 @@ The rest:
 - A folder's manifests are its files with `.mpd` in their names or `.xml` at the end, unless they're
   hidden or have a common media extension, such as `.m4s`. Subfolders aren't searched. All the paths
   on one command line are one stream.
+- `.mpp` in a name, in either case, makes it a patch even if `.mpd` is there too. A folder's hidden
+  files and media are never patches.
 - A segment is compared with the latest manifest that listed it, however long ago that was.
 - Segments are read from a SegmentTemplate or a SegmentList. A level with a SegmentBase is one file
   that lasts as long as its Period, since its index is inside the media.

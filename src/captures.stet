@@ -11,12 +11,19 @@ const media_extensions = [
   "ts", "ttml", "vtt", "webm",
 ]
 
-// wget saves later copies as main.mpd.1, and keeps a query in the name.
+// Only the file's own name counts, and not its folder's.
+fn is_patch_name(name: Str) -> Bool {
+  (name.cut_last('/').1 else name).lower_ascii().contains(".mpp")
+}
+
+// wget saves later copies as main.mpd.1, and keeps a query in the name. A patch counts too, so that
+// it's refused and not passed over.
 fn is_manifest_name(name: Str) -> Bool {
   lower = name.lower_ascii()
   words = lower.cut('?').0.split('.').filter(part => part.to_u64() is none)
   if words.last() is some(extension) and media_extensions.has(extension) { return false }
-  not name.starts_with(".") and (lower.contains(".mpd") or lower.ends_with(".xml"))
+  if name.starts_with(".") { return false }
+  lower.contains(".mpd") or lower.ends_with(".xml") or is_patch_name(name)
 }
 
 // Sorts 2.mpd before 10.mpd, and main.mpd before main-1.mpd.
@@ -45,6 +52,12 @@ fn list(path: Path, name: Str, is_only_operand: Bool) -> List<Capture> {
   })
 }
 
+data Patch {}
+
+fn refuse_patch(name: Str) {
+  if is_patch_name(name) { fail Patch {} }
+}
+
 pub data Operand { name: Text, path: Path }
 
 fn complain(message: Str) {
@@ -55,7 +68,8 @@ fn complain(message: Str) {
 // standard error and skipped, since one bad capture shouldn't hide the rest. Returns how many were.
 pub fn each_manifest<E>(operands: [Operand], visit: fn(Str, Manifest) fails E) -> Size {
   claim if succeeds {
-    (result > 0) == (list failed _ or io.read failed _ or mpd.read failed _)
+    (result > 0)
+      == (list failed _ or refuse_patch failed _ or io.read failed _ or mpd.read failed _)
   }
 
   var failures: Size = 0, names = LevelNames()
@@ -71,8 +85,12 @@ pub fn each_manifest<E>(operands: [Operand], visit: fn(Str, Manifest) fails E) -
     }
 
     for capture in captures {
-      manifest = mpd.read(io.read(capture.path), names) catch e {
+      manifest = {
+        refuse_patch(capture.name)
+        mpd.read(io.read(capture.path), names)
+      } catch e {
         complain(match e {
+          Patch(_) => "{capture.name}: patches aren't applied"
           Invalid(invalid) => "{capture.name}:{invalid.line}: {invalid.message}"
           io.Error(error) => error.unquoted()
         })

@@ -63,6 +63,9 @@ fn main() -> u8 {
   // Whatever the command, it exits with 2 if a folder or a manifest couldn't be read.
   claim if captures.list failed _ or io.read failed _ or mpd.read failed _ { result == 2 }
 
+  // So it does if it met a patch.
+  claim if captures.refuse_patch failed _ { result == 2 }
+
   // Nothing is written, fetched or run.
   claim never uses files except [files.read]
   claim never uses network
