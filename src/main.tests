@@ -1,6 +1,6 @@
 // These tests run the real main, and the real Go library, on a simulated machine.
 import server/scenarios { CommandResult, run_command, write_file }
-import ./samples { level, live, period }
+import ./samples { adaptation_set, as_static, by_number, by_time, level, live, period, window_at }
 
 fn window(entries: Str) -> Text { live(period(level("a", entries))) }
 
@@ -200,5 +200,25 @@ test "hidden files, media and a folder's own name aren't taken for patches" with
       expect run_command("audit {operand}")
         == CommandResult { stdout: "0 problems in 1 manifest\n" }
     }
+  })
+}
+
+test "the manifest that ends a live stream invents no file for a level with no segments"
+    with scenarios {
+  bare = "<Representation id='s'><SegmentTemplate media='s$Number$.vtt'/></Representation>"
+  sets = adaptation_set("video", level("v", "d=2 r=2")) + adaptation_set("text", bare)
+  periods = "<Period id='p'>{sets}</Period>"
+  with_captures(() => {
+    write_file("c/1.mpd", live(periods, window_at(6, 30)))
+    write_file("c/2.mpd", as_static(live(periods, "mediaPresentationDuration='PT6S'")))
+    expect run_command("audit c") == CommandResult { stdout: "0 problems in 2 manifests\n" }
+    expect run_command("at 1 c") == CommandResult {
+      exit_code: 1,
+      stdout: "period p, video v\n  0s to 2s: v/1 (in 1.mpd to 2.mpd)\n"
+        + "period p, text s\n  no manifest lists a segment at that moment\n",
+    }
+
+    // By itself, it's a stream that was never live.
+    expect run_command("at 1 c/2.mpd").stdout.contains("whole file: s1.vtt")
   })
 }
