@@ -222,3 +222,32 @@ test "the manifest that ends a live stream invents no file for a level with no s
     expect run_command("at 1 c/2.mpd").stdout.contains("whole file: s1.vtt")
   })
 }
+
+// Whether a manifest is dynamic, and which of its two levels have a segment.
+data Filling { is_live: Bool, is_filled: [Bool; 2] }
+
+test "from the first dynamic manifest on, an empty timeline and none at all read the same" (
+  manifests: [Filling; 3],
+  is_by_time: Bool,
+) with scenarios {
+  media = if is_by_time { by_time } else { by_number }
+  with_captures(() => {
+    var results = List<(CommandResult, CommandResult)>()
+    empty = "<SegmentTimeline></SegmentTimeline>"
+    for written in [empty, ""] {
+      for index, Filling { is_live, is_filled } in manifests {
+        levels =
+          List.filled_by(2, id => level("{id}", if is_filled[id] { "d=2" } else { "" }, media))
+        document = live(period(levels.join(""))).replace(empty, written)
+        write_file(
+          "c/{index}.mpd",
+          if is_live or index == 0 { document } else { as_static(document) },
+        )
+      }
+
+      results.push((run_command("audit c"), run_command("at 1 c/0.mpd c/1.mpd c/2.mpd")))
+    }
+
+    expect results[0] == results[1]
+  })
+}
