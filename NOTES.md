@@ -32,8 +32,8 @@ The rest:
 - A segment is compared with the latest manifest that listed it, however long ago that was.
 - Segments are read from a SegmentTemplate or a SegmentList. A level with a SegmentBase is one file
   that lasts as long as its Period, since its index is inside the media.
-- A template with no timeline or duration is one file too. But in a live manifest, one with
-  `$Number$` or `$Time$` has no segments.
+- A template with no timeline or duration is one file too. But from the first dynamic manifest on,
+  one with `$Number$` or `$Time$` has no segments.
 - A repeat count has no limit, but times and numbers have to fit DASH's 64 bits.
 - A fixed `duration`, or a last entry with a negative `r`, is a forecast that lasts until the
   Period's end, or forever. It mustn't move. It may be cut short, but that's a change if it loses a

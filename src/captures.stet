@@ -72,7 +72,7 @@ pub fn each_manifest<E>(operands: [Operand], visit: fn(Str, Manifest) fails E) -
       == (list failed _ or refuse_patch failed _ or io.read failed _ or mpd.read failed _)
   }
 
-  var failures: Size = 0, names = LevelNames()
+  var failures: Size = 0, names = LevelNames(), was_live = false
   for operand in operands {
     captures = list(operand.path, operand.name, operands.size == 1) catch e {
       complain(match e {
@@ -87,7 +87,7 @@ pub fn each_manifest<E>(operands: [Operand], visit: fn(Str, Manifest) fails E) -
     for capture in captures {
       manifest = {
         refuse_patch(capture.name)
-        mpd.read(io.read(capture.path), names)
+        mpd.read(io.read(capture.path), names, was_live)
       } catch e {
         complain(match e {
           Patch(_) => "{capture.name}: patches aren't applied"
@@ -100,6 +100,7 @@ pub fn each_manifest<E>(operands: [Operand], visit: fn(Str, Manifest) fails E) -
       }
 
       names.remember(manifest)
+      was_live = was_live or manifest.is_live
       visit(capture.name, manifest)
     }
   }

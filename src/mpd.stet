@@ -9,8 +9,9 @@ import ./xml { Element, Xml }
 // MPD, Period, AdaptationSet, Representation, SegmentTemplate, SegmentTimeline and S.
 const element_depth = 7
 
-// `names` has those that the stream's earlier manifests gave their levels.
-pub fn read(document: [u8], names: LevelNames = LevelNames()) -> Manifest {
+// `names` has those that the stream's earlier manifests gave their levels, and `was_live` is true
+// if any of them was dynamic.
+pub fn read(document: [u8], names: LevelNames = LevelNames(), was_live: Bool = false) -> Manifest {
   claim if succeeds { result.has_unique_ids() }
 
   root = Xml.parse(document, element_depth) catch e {
@@ -34,7 +35,7 @@ pub fn read(document: [u8], names: LevelNames = LevelNames()) -> Manifest {
     published: attributes.date(root, "publishTime"),
     window_depth: attributes.duration(root, "timeShiftBufferDepth"),
     end,
-    periods: read_periods(root, is_live, end, names),
+    periods: read_periods(root, is_live, was_live, end, names),
   }
 }
 
@@ -99,6 +100,7 @@ fn earliest_starts(placed: [Placed]) -> List<Fraction> {
 fn read_periods(
   root: Element,
   is_live: Bool,
+  was_live: Bool,
   presentation_end: Fraction?,
   names: LevelNames,
 ) -> List<Period> {
@@ -121,7 +123,12 @@ fn read_periods(
       each.stated_end else cutoff
     }
 
-    schedule = mpd_levels.Schedule { start: each.start, end: copy end, is_live }
+    schedule = mpd_levels.Schedule {
+      start: each.start,
+      end: copy end,
+      is_window: is_live or was_live,
+    }
+
     levels = mpd_levels.read(root, each.element, each.id, schedule, names)
     periods.push(Period {
       id: each.id,

@@ -7,8 +7,8 @@ import ./manifest { Addresses, Level, Origin, ResourceList }
 import ./timeline { Bounds, Entry, MediaClock, Run }
 import ./xml { Element }
 
-// When a Period plays, and whether its manifest is live.
-pub data Schedule { start: Fraction, end: Fraction?, is_live: Bool }
+// When a Period plays, and whether its stream has been live.
+pub data Schedule { start: Fraction, end: Fraction?, is_window: Bool }
 
 // Elements that inherit from each other, with the innermost first.
 data Scope { elements: List<read Element> } where elements.size > 0
@@ -118,12 +118,12 @@ fn read_templated(
   segments: Scope,
   take media: Template,
   bounds: Bounds,
-  is_live: Bool,
+  is_window: Bool,
 ) -> (Addresses, List<Run>) {
   if read_entries(segments) is some(entries) { return (:template(media), expand(entries, bounds)) }
 
-  // A live level may leave out its timeline while it has no segments.
-  if is_live and media.is_series() { return (:template(media), []) }
+  // A live level may leave out its timeline while it has no segments, even as the stream ends.
+  if is_window and media.is_series() { return (:template(media), []) }
   (:whole_file(Resource { address: media.fill(bounds.first_number, segments.offset()) }), [])
 }
 
@@ -252,7 +252,7 @@ fn read_level(scope: Scope, set: Size, set_label: Str, base: Str, schedule: Sche
   } else {
     media =
       read_template(segments, "media", id, bandwidth) else fail attributes.missing(scheme, "media")
-    read_templated(segments, media, bounds, schedule.is_live)
+    read_templated(segments, media, bounds, schedule.is_window)
   }
 
   Level { ..level, addresses, runs }
