@@ -187,3 +187,44 @@ test "a whole manifest with one byte damaged is refused or audited, and never pa
   _ = audit.add("damaged", manifest)
   expect audit.add("again", manifest) == []
 }
+
+// A live manifest with one Period of 2s segments and a 30s window, published at the second `edge`.
+fn published(edge: Int, id: Str, start: Int, entry: Str, template: Str = by_time) -> Text {
+  attributes = "id='{id}' start='PT{start}S'"
+  live(period(level("v", "d=2 {entry}", template), attributes), window_at(edge, 30))
+}
+
+test "an outage between two Periods is a gap if the window reaches back to it" {
+  expect report([published(40, "p", 0, "t=10 r=14"), published(48, "q", 46, "t=0")])
+    == ["m2: gap: between periods p and q: nothing for 6s, from 40s to 46s"]
+  expect report([
+    published(40, "p", 0, "t=10 r=14"),
+    published(140, "q", 100, "t=10 r=14"),
+    published(170, "r", 140, "t=0 r=14"),
+  ]) == ["m2: note: between periods p and q: no manifest shows 40s to 110s"]
+}
+
+test "so is an outage within a Period, if the manifest is newer than the one before" {
+  expect report([
+    published(40, "p", 0, "t=10 r=14"),
+    published(70, "p", 0, "t=46 r=11"),
+    published(100, "p", 0, "t=76 r=11").replace("01:40Z", "01:40.001Z"),
+  ])
+    == [
+      "m2: gap: period p, video v: nothing for 6s, from 40s to 46s",
+      "m3: note: period p, video v: no manifest shows 70s to 76s",
+    ]
+  expect report([published(40, "p", 0, "t=10 r=14"), published(40, "p", 0, "t=110 r=14")])
+    == ["m2: note: period p, video v: no manifest shows 40s to 110s"]
+}
+
+test "an outage is reported though the numbers start again" {
+  expect report([
+    published(40, "p", 0, "t=10 r=14", "{by_number} startNumber='6'"),
+    published(48, "p", 0, "t=46", by_number),
+  ])
+    == [
+      "m2: changed: period p, video v: numbers start at 1, but at 6 in m1",
+      "m2: gap: period p, video v: nothing for 6s, from 40s to 46s",
+    ]
+}
