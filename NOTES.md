@@ -50,6 +50,8 @@ The rest:
 - In a live manifest, a level that starts late in its Period only has a gap if an earlier Period
   still plays its kind of media, and one that ends early only if a later one has begun to. A Period
   with no levels is a gap once both are true of any media.
+- A live level that resumes after all of its earlier segments have ended has an outage, even if its
+  numbers repeat or start again. Between consecutive numbers it's a gap, whatever the window.
 - A gap or an overlap that goes and comes back isn't reported again. If several read the same, as in
   a timeline that loops, there's a line for each that one manifest has at once.
 - A segment may overhang its Period. Where Periods overlap, the later one plays.

@@ -208,7 +208,7 @@ test "so is an outage within a Period, if the manifest is newer than the one bef
   expect report([
     published(40, "p", 0, "t=10 r=14"),
     published(70, "p", 0, "t=46 r=11"),
-    published(100, "p", 0, "t=76 r=11").replace("01:40Z", "01:40.001Z"),
+    published(100, "p", 0, "t=76 r=11").replace("01:40.000Z", "01:40.001Z"),
   ])
     == [
       "m2: gap: period p, video v: nothing for 6s, from 40s to 46s",

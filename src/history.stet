@@ -29,6 +29,12 @@ pub type History {
 
 pub fn History.new() -> History { History {} }
 
+// The time from which the next manifest is trusted to list all that the stream has.
+pub fn History.window_start(self, next: Manifest) -> Fraction? {
+  (_, previous) = try @previous
+  next.window_start_after(previous)
+}
+
 // Segments are timed from availabilityStartTime, so they all move with it.
 fn History.follow_time_zero(edit self, name: Str, manifest: Manifest) -> Finding? {
   time = try manifest.available_from
@@ -91,6 +97,7 @@ fn follow_level(
   subject: Str,
   take listed: Listing,
   is_window: Bool,
+  window_start: Fraction?,
 ) -> List<Finding> {
   proved require spans.is_ordered(listed)
   claim is_followed(result, subject, old listed, (old ledgers).get(key), ledgers.get(key))
@@ -98,7 +105,7 @@ fn follow_level(
     other == key or identical(ledgers.get(other), (old ledgers).get(other))
   }
 
-  ledgers.get_or_insert(key, Ledger(key.is_by_time)).add(subject, listed, is_window)
+  ledgers.get_or_insert(key, Ledger(key.is_by_time)).add(subject, listed, is_window, window_start)
 }
 
 fn follow_levels(
@@ -107,6 +114,7 @@ fn follow_levels(
   name: Str,
   index: Size,
   is_window: Bool,
+  window_start: Fraction?,
 ) -> List<Finding> {
   claim if period.has_unique_ids() {
     follows(result, period, period.levels, name, index, old ledgers, ledgers)
@@ -129,7 +137,8 @@ fn follow_levels(
 
     key = LedgerKey(period, level)
     listed = promises.listing(level, name, index)
-    findings.append(follow_level(edit ledgers, key, period.title_of(level), listed, is_window))
+    subject = period.title_of(level)
+    findings.append(follow_level(edit ledgers, key, subject, listed, is_window, window_start))
   }
 
   findings
@@ -156,6 +165,7 @@ pub fn History.add(edit self, name: Str, manifest: Manifest, is_window: Bool) ->
     findings.append(refresh.compare(previous_name, previous, manifest, is_window))
   }
 
+  window_start = @window_start(manifest)
   for at, period in manifest.periods {
     invariant every key: LedgerKey {
       identical(@ledgers.get(key), (old @ledgers).get(key))
@@ -169,7 +179,7 @@ pub fn History.add(edit self, name: Str, manifest: Manifest, is_window: Bool) ->
     }
 
     if @follow_start(name, period) is some(found) { findings.push(found) }
-    findings.append(follow_levels(edit @ledgers, period, name, @count, is_window))
+    findings.append(follow_levels(edit @ledgers, period, name, @count, is_window, window_start))
   }
 
   @count += 1

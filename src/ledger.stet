@@ -5,8 +5,16 @@ import ./gaps
 import ./promises { Edition, Fate, Listing, Promise, Restart }
 import ./spans { Key, Meeting, Span }
 
-// The range of keys that a manifest listed, and that manifest's name and position.
-data Window { name: Text, index: Size, from: Key, to: Key, restarts: Set<Restart> }
+// The range of keys that a manifest listed, and that manifest's name and position. `reached` is
+// the latest time at which a segment ended, in that manifest or an earlier one.
+data Window {
+  name: Text,
+  index: Size,
+  from: Key,
+  to: Key,
+  restarts: Set<Restart>,
+  reached: Fraction,
+}
 
 // Returns the key from which the timeline has stepped back over the window's segments, in `next` or
 // earlier. That's reported as an overlap, and they may then leave the front despite their keys.
@@ -142,16 +150,14 @@ fn Ledger.insertions(self, listed: Listing, previous: Window) -> List<Stretch> {
   stretches
 }
 
-// Checks how a listing follows on, if it shares no segment with the ones before it.
-fn Ledger.jump(self, subject: Str, listed: Listing, previous: Window) -> Finding? {
-  claim if result is some(found) { found.kind is not :missing }
+fn Ledger.renumbering(self, subject: Str, listed: Listing, previous: Window) -> Finding? {
+  if @is_by_time or previous.from < (try listed.last()).to { return none }
+  detail = "numbers start at {listed[0].from}, but at {previous.from} in {previous.name}"
+  Finding { kind: :changed, subject, detail }
+}
 
-  front = try listed.first()
-  if not @is_by_time and (try listed.last()).to <= previous.from {
-    detail = "numbers start at {front.from}, but at {previous.from} in {previous.name}"
-    return Finding { kind: :changed, subject, detail }
-  }
-
+// The promise that a window's front comes after by its key, if that key is a new one.
+fn Ledger.predecessor(self, front: Span<Promise>, previous: Window) -> read Span<Promise>? {
   next = @promised.partition_point(span => span.to <= front.from)
   last = try @promised.get(next - 1)
 
@@ -160,14 +166,38 @@ fn Ledger.jump(self, subject: Str, listed: Listing, previous: Window) -> Finding
     return none
   }
 
-  ended = promises.end_time(last, last.to)
+  last
+}
+
+// Checks how a listing follows on from the ones before it.
+fn Ledger.jump(
+  self,
+  subject: Str,
+  front: Span<Promise>,
+  previous: Window,
+  is_window: Bool,
+  window_start: Fraction?,
+) -> Finding? {
+  claim if result is some(found) { found.kind is not :missing }
+
   resumed = promises.timing(front, front.from).start
-  if front.from == last.to or not ended.is_before(resumed) {
-    return gaps.discontinuity(subject, ended, resumed)
+  if @predecessor(front, previous) is some(last) {
+    ended = promises.end_time(last, last.to)
+    if front.from == last.to or not ended.is_before(resumed) {
+      return gaps.discontinuity(subject, ended, resumed)
+    }
+
+    if last.to == previous.to or not is_window {
+      return gaps.unseen(subject, ended, resumed, window_start)
+    }
   }
 
-  // Segments may have come and gone between the two captures.
-  Finding { kind: :note, subject, detail: "no manifest shows {ended} to {resumed}" }
+  // The keys may have started again, so only times can say where a live level left off.
+  if is_window {
+    gaps.unseen(subject, previous.reached, resumed, window_start)
+  } else {
+    none
+  }
 }
 
 // Keys say which segments come before a window's front, as long as the previous window had the same
@@ -348,7 +378,13 @@ pub spec fn Ledger.has_reported(
 }
 
 // Compares the level's next listing with what was promised, and then remembers it.
-pub fn Ledger.add(edit self, subject: Str, take listed: Listing, is_window: Bool) -> List<Finding> {
+pub fn Ledger.add(
+  edit self,
+  subject: Str,
+  take listed: Listing,
+  is_window: Bool,
+  window_start: Fraction?,
+) -> List<Finding> {
   proved require spans.is_ordered(listed)
 
   // No promise is forgotten until a newer one takes its place.
@@ -370,12 +406,27 @@ pub fn Ledger.add(edit self, subject: Str, take listed: Listing, is_window: Bool
 
   var findings = List<Finding>(), stretches = List<Stretch>()
   if @previous is some(previous) {
-    if @jump(subject, listed, previous) is some(found) { findings.push(found) }
+    if @renumbering(subject, listed, previous) is some(found) { findings.push(found) }
+    if @jump(subject, listed[0], previous, is_window, window_start) is some(found) {
+      findings.push(found)
+    }
+
     stretches = @insertions(listed, previous)
   }
 
-  Edition { name, index, end, restarts, .. } = listed[0].label.edition.value
-  window = Window { name, index, from: listed[0].from, to: end, restarts: Set.of(restarts) }
+  Edition { name, index, end, restarts, clock } = listed[0].label.edition.value
+  latest = listed.max_by(span => span.label.run.end) else panic("the listing isn't empty")
+  ended = clock.time_of(latest.label.run.end)
+  reached = @previous?.reached.later(ended) else ended
+  window = Window {
+    name,
+    index,
+    from: listed[0].from,
+    to: end,
+    restarts: Set.of(restarts),
+    reached,
+  }
+
   stretches.append(@replace(listed, is_window))
   @previous = window
   findings + stretches.map(each => each.finding(subject, @is_by_time))

@@ -180,3 +180,9 @@ test "with $Time$, an old lap may leave as the new one reaches it, or after two 
   expect follow([timed("t=100 d=20 r=1"), timed("t=120 d=20, t=0 d=20, t=500 d=20, t=400 d=20")])
     == []
 }
+
+test "a stale manifest doesn't set back where the level left off" {
+  (stale, fresh) = (timed("d=20"), timed("d=20 r=4"))
+  expect follow([fresh, stale, timed("t=60 d=20 r=1")]).filter(line => line.starts_with("m3")) == []
+  expect follow([fresh, stale, timed("t=120 d=20")]).has("m3 note no manifest shows 10s to 12s")
+}

@@ -23,11 +23,17 @@ pub spec fn Manifest.has_unique_ids(self) -> Bool {
 // How far the presentation had got when the manifest was published.
 pub fn Manifest.live_edge(self) -> Fraction? { (try @published).minus(try @available_from) }
 
+// How far back the manifest says that it lists everything.
+fn Manifest.window_start(self) -> Fraction? { (try @live_edge()).minus(try @window_depth) }
+
+// The same, if that can be trusted. A publishTime that hasn't moved on says nothing of the window.
+pub fn Manifest.window_start_after(self, previous: Manifest) -> Fraction? {
+  if (try previous.published).is_before(try @published) { @window_start() } else { none }
+}
+
 // Whether the manifest itself says that its window has moved past this moment.
 pub fn Manifest.has_expired(self, moment: Fraction) -> Bool {
-  edge = @live_edge() else return false
-  depth = @window_depth else return false
-  not edge.minus(depth).is_before(moment)
+  @window_start() is some(start) and not start.is_before(moment)
 }
 
 // Whether the stream has left `period` for one of the `later` ones. A Period has only been
