@@ -1,7 +1,11 @@
 # Notes
 
 ## Open questions
-None.
+- **Where has a stream left off, if its manifest showed media that was still to come?** At the end of
+  all that it showed, as the ticket on outages says. So a fixed `duration` or a whole file in an open
+  Period fills the time up to the next Period, and an outage there isn't seen. Nor is one before the
+  end of an announced Period's media, unless a level carries on. The alternative is to count media
+  only up to `publishTime`, which would report time for which `at` lists segments.
 
 ## Rules that must always hold
 1. Times are compared without rounding, whatever their clock rates. One tick is a difference, and
@@ -12,6 +16,7 @@ None.
 5. The segments listed for a moment are the ones that play at that moment.
 6. A capture with a patch, or a manifest that couldn't be read, never passes for a clean one.
 7. No media is opened, and nothing is fetched or written.
+8. When a live stream resumes later than it left off, the audit says so, as a gap or a note.
 
 ## Other rules
 The owner has settled these, along with the limits in README.md:
@@ -52,6 +57,13 @@ The rest:
   with no levels is a gap once both are true of any media.
 - A live level that resumes after all of its earlier segments have ended has an outage, even if its
   numbers repeat or start again. Between consecutive numbers it's a gap, whatever the window.
+- If a stream resumes in a Period that has had media, but no level's outage says so, as when the
+  levels are all new, it's reported once for the Period.
+- An outage of the whole stream is left out if a gap with the same times has been reported. One that
+  only shares some time with a gap is reported in full.
+- For an outage, a Period's earlier media stops at any sooner end that it's given while it's listed.
+  A forecast or a whole file also stops where the next Period starts, and stands until its Period
+  has other media, or if it's endless, until any Period has.
 - A gap or an overlap that goes and comes back isn't reported again. If several read the same, as in
   a timeline that loops, there's a line for each that one manifest has at once.
 - A segment may overhang its Period. Where Periods overlap, the later one plays.

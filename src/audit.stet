@@ -1,9 +1,11 @@
 // Runs every check on a series of manifests, and reports each problem where it first appears.
 import ./alignment { Alignment }
 import ./finding { Finding }
+import ./fraction { Fraction }
 import ./gaps
 import ./history { History }
 import ./manifest { Manifest }
+import ./outages { Coverage, Outage }
 
 // How many there are of each finding.
 type Tally = Map<Finding, Size>
@@ -17,6 +19,7 @@ pub type Audit {
   reported_gaps: Tally = Map(),
   alignment: Alignment = Alignment(),
   history: History = History(),
+  coverage: Coverage = Coverage(),
 }
 
 pub fn Audit.new() -> Audit { Audit {} }
@@ -48,6 +51,48 @@ fn new_gaps(edit reported: Tally, found: [Finding]) -> List<Finding> {
   fresh
 }
 
+// A gap between two manifests may also be one that a single manifest has, before or after.
+fn without_known_gaps(edit reported: Tally, found: [Finding]) -> List<Finding> {
+  claim every each in found {
+    result.has(each) or (each.kind is :gap and copies(old reported, each) > 0)
+  }
+
+  claim every gap: Finding {
+    result.has(gap) or copies(reported, gap) == copies(old reported, gap)
+  }
+
+  var fresh = List<Finding>()
+  for finding in found {
+    if finding.kind is :gap {
+      if copies(reported, finding) > 0 { continue }
+      reported[finding] = 1
+    }
+
+    fresh.push(finding)
+  }
+
+  fresh
+}
+
+// Describes an outage, unless it has been reported as a gap or is among the levels' `changes`.
+fn outage_finding(
+  outage: Outage,
+  window_start: Fraction?,
+  reported: Tally,
+  changes: [Finding],
+) -> Finding? {
+  Outage { ended, resumed, carried_on, .. } = outage
+  found = try gaps.unseen(outage.subject(), ended, resumed, window_start)
+  gap = try gaps.discontinuity(outage.subject(), ended, resumed)
+  is_in_levels = changes.any(each => {
+    has_same_times = each.detail == found.detail or each.detail == gap.detail
+    (each.kind is :gap | :note) and (has_same_times or carried_on.has(each.subject))
+  })
+
+  is_known = reported.any((each, count) => count > 0 and each.detail == gap.detail)
+  if is_in_levels or is_known { none } else { found }
+}
+
 // Returns what's new in the next manifest.
 pub fn Audit.add(edit self, name: Str, manifest: Manifest) -> List<Finding> {
   // A gap or an overlap is only left out if an earlier call returned it.
@@ -59,15 +104,15 @@ pub fn Audit.add(edit self, name: Str, manifest: Manifest) -> List<Finding> {
     result.has(gap) or copies(@reported_gaps, gap) == copies(old @reported_gaps, gap)
   }
 
-  // Nothing that the other checks find is left out.
+  // Nothing that the other checks find is left out, unless it's such a gap.
   claim any Alignment.add(manifest: checked) returned found {
     identical(checked, manifest) and every each in found { result.has(each) }
   }
 
   claim any History.add(manifest: checked, is_window: is_window) returned found {
-    identical(checked, manifest)
-      and is_window == @was_live
-      and every each in found { result.has(each) }
+    identical(checked, manifest) and is_window == @was_live and every each in found {
+      result.has(each) or (each.kind is :gap and copies(old @reported_gaps, each) > 0)
+    }
   }
 
   claim @was_live == (old @was_live or manifest.is_live)
@@ -76,7 +121,16 @@ pub fn Audit.add(edit self, name: Str, manifest: Manifest) -> List<Finding> {
   @was_live = @was_live or manifest.is_live
   var findings = new_gaps(edit @reported_gaps, gaps.find(manifest, @was_live))
   findings.append(@alignment.add(manifest))
-  findings.append(@history.add(name, manifest, @was_live))
+
+  window_start = @history.window_start(manifest)
+  var changes = @history.add(name, manifest, @was_live)
+  if @coverage.add(manifest) is some(outage)
+      and @was_live
+      and outage_finding(outage, window_start, @reported_gaps, changes) is some(found) {
+    changes.push(found)
+  }
+
+  findings.append(without_known_gaps(edit @reported_gaps, changes))
 
   @manifests += 1
   @problems += findings.count(found => found.kind.is_problem)

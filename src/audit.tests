@@ -1,6 +1,8 @@
 import ./lookup { Lookup, When }
 import ./mpd
-import ./samples { by_number, by_time, level, live, on_demand, period, steady_level, window_at }
+import ./samples {
+  as_static, by_number, by_time, level, live, on_demand, period, steady_level, window_at,
+}
 
 // Audits the documents as m1, m2 and so on.
 fn report(documents: [Text]) -> List<Text> {
@@ -227,4 +229,91 @@ test "an outage is reported though the numbers start again" {
       "m2: changed: period p, video v: numbers start at 1, but at 6 in m1",
       "m2: gap: period p, video v: nothing for 6s, from 40s to 46s",
     ]
+}
+
+test "an outage that a manifest also has as a gap is printed once, whichever comes first" {
+  closed = period("", "id='p' duration='PT40S'")
+  cue = period("", "id='cue' duration='PT0S'")
+  announced = period("", "id='q' start='PT46S'")
+  q = period(level("v", "d=2"), "id='q' start='PT46S'")
+  (second, third, depth) = each(
+    (closed + q, copy q, 30),
+    (closed + q, copy q, 2),
+    (closed + announced, copy q, 30),
+    (closed + announced, copy q, 2),
+    (closed + cue + q, copy q, 30),
+    (copy q, closed + q, 30),
+  )
+
+  lines = report([
+    published(40, "p", 0, "t=10 r=14"),
+    live(second, window_at(48, depth)),
+    live(third, window_at(49, depth)),
+  ]).filter(line => line.contains("40s to 46s"))
+
+  expect lines.size == 1 and lines[0].starts_with("m2: gap: between periods")
+}
+
+test "so is one within a level" {
+  expect report([
+    published(40, "p", 0, "t=10 r=14"),
+    published(48, "p", 0, "t=46"),
+    published(49, "p", 0, "t=20 r=9, t=46 d=2"),
+  ]) == ["m2: gap: period p, video v: nothing for 6s, from 40s to 46s"]
+}
+
+test "a stream has outages as it ends, but not if it was never live" {
+  (first, second) = (published(40, "p", 0, "t=0 r=19"), published(48, "q", 46, "t=0"))
+  expect report([first, as_static(second)]) == report([first, second])
+  expect report([as_static(first), as_static(second)])
+    == ["m2: missing: period p: starting at 0s in m1, and now gone"]
+}
+
+test "a forecast or a whole file lasts until its Period ends, and hides no later outage" {
+  filler = each(steady_level("v", "duration='2'"), "<Representation id='v'/>")
+  (duration, expected) = each(
+    ("", ""),
+    ("duration='PT41S'", "m2: gap: between periods p and q: nothing for 5s, from 41s to 46s"),
+    ("duration='PT99S'", "m2: changed: period p: ending at 46s, but at 99s in m1"),
+  )
+
+  lines = report([
+    live(period(filler, "id='p' {duration}"), window_at(40, 30)),
+    published(48, "q", 46, "t=0"),
+    published(52, "r", 50, "t=0"),
+  ])
+
+  expect lines.join("")
+    == "{expected}m3: gap: between periods q and r: nothing for 2s, from 48s to 50s"
+}
+
+test "nor does a forecast that's cut short, or whose Period is replaced" {
+  id = each("p", "other")
+  expect report([
+    published(30, "p", 0, "t=10 r=-1"),
+    published(40, id, 0, "t=10 r=14"),
+    published(48, "q", 46, "t=0"),
+  ]).has("m3: gap: between periods {id} and q: nothing for 6s, from 40s to 46s")
+}
+
+test "an outage is exact between clock rates" {
+  first = live(period(level("a", "d=90000", "{by_time} timescale='90000'")))
+  reports = [0, 1].map(tick => {
+    audio = level("a", "t={tick} d=48000", "{by_time} timescale='48000'")
+    report([first, live(period(audio, "id='q' start='PT1S'"))])
+  })
+
+  expect reports[0] == []
+  expect reports[1]
+    == ["m2: note: between periods p and q: no manifest shows 1s to 48001/48000s (~1.000021)"]
+}
+
+test "a level's skip outside its Period doesn't stand in for the stream's outage" {
+  documents = [("t=8 d=1", "a", "t=0 d=1"), ("t=12 d=1", "b", "t=2 d=1")].map(
+    ((stray, id, entry)) => {
+      live(period(level("a", stray, by_time)) + period(level(id, entry), "id='q' start='PT8S'"))
+    }
+  )
+
+  expect report(documents).has("m2: note: period q: no manifest shows 9s to 10s")
 }

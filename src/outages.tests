@@ -84,24 +84,35 @@ fn Capture.end(self, id: Int) -> Int {
   end
 }
 
+fn Capture.lists(self, id: Int, track: Int, second: Int) -> Bool {
+  Track { first, count } = (@acts[id] else return false).tracks[track]
+  first <= second - 8 * id + 2 < first + count
+}
+
 // The seconds of a Period in which any of its levels plays.
 fn Capture.seconds(self, id: Int) -> List<Int> {
-  act = @acts[id] else return []
-  var seconds = List<Int>()
-  for second in 8 * id..@end(id) {
-    tick = second - 8 * id + 2
-    if act.tracks.any(track => track.first <= tick < track.first + track.count) {
-      seconds.push(second)
-    }
-  }
-
-  seconds
+  List
+    .filled_by(@end(id) - 8 * id, offset => 8 * id + offset)
+    .filter(second => @lists(id, 0, second) or @lists(id, 1, second))
 }
+
+fn Capture.plays(self, id: Int, track: Int) -> Bool {
+  @seconds(id).any(second => @lists(id, track, second))
+}
+
+// Whether a line that ends as in "4s to 6s" includes this second.
+fn covers(line: Str, second: Int) -> Bool {
+  times = line.words().list().last_items(3).filter_map(word => word.trim_suffix("s").to_int())
+  times is [from, to] and from <= second < to
+}
+
+// Where one manifest had a Period's media end.
+data Reach { period: Int, end: Int, is_listed: Bool = true }
 
 test "whenever a stream resumes later than it left off, the audit reports the outage once" (
   drawn: [Capture; 4],
 ) {
-  var audit = Audit(), ends = Map<Int, Int>(), printed = List<Text>()
+  var audit = Audit(), shown = List<Reach>(), printed = List<Text>()
   captures = drawn.filter(capture => not capture.periods().is_empty())
   for index, capture in captures {
     manifest = mpd.read(live(capture.periods(), capture.declared.xml()))
@@ -111,36 +122,55 @@ test "whenever a stream resumes later than it left off, the audit reports the ou
     between = lines.filter(line => (line.cut(':').0 is "gap" | "note") and not own_gaps.has(line))
     in_levels = between.filter(line => line.contains("video"))
 
-    for id, act in capture.acts {
-      if act is not none and ends.has(id) { ends[id] = min(ends[id], capture.end(id)) }
+    // A Period's media may be cut short, for as long as the Period stays listed.
+    for edit each in shown {
+      each.is_listed = each.is_listed and capture.acts[each.period] is not none
+      if each.is_listed { each.end = min(each.end, capture.end(each.period)) }
     }
 
-    var expected = List<Text>()
-    last = ends.entry_list()
-      .filter(each => each.value > 8 * each.key)
-      .max_by(each => (each.value, each.key))
+    shown.retain(each => each.end > 8 * each.period)
+    var allowed = List<Text>()
     if [0, 1, 2, 3].find_where(id => not capture.seconds(id).is_empty()) is some(first)
-        and last is some(left)
-        and left.value < capture.seconds(first)[0] {
-      (ended, resumed) = (left.value, capture.seconds(first)[0])
-      is_said = printed.any(line => line.ends_with(gap_text(ended, resumed)))
-        or in_levels.any(line => ends.has(first) or line.ends_with(" {ended}s to {resumed}s"))
+        and shown.map(each => each.end).max() is some(ended)
+        and ended < capture.seconds(first)[0] {
+      resumed = capture.seconds(first)[0]
 
-      if not is_said {
-        subject = if left.key == first {
+      // Each of its seconds has been reported, unless it was listed as an overhang.
+      for second in ended..resumed {
+        expect (printed + between).any(line => covers(line, second))
+          or captures[..index].any(each => [0, 1].any(track => each.lists(first, track, second)))
+      }
+
+      carried_on = [0, 1].filter(track => {
+        capture.plays(first, track) and captures[..index].any(each => {
+          each.is_renamed == capture.is_renamed and each.plays(first, track)
+        })
+      })
+
+      is_said = printed.any(line => line.ends_with(gap_text(ended, resumed)))
+        or in_levels.any(line => {
+          line.ends_with(" {ended}s to {resumed}s")
+            or carried_on.any(track => line.contains("period {first}, video {track}"))
+        })
+
+      // If two Periods end last, either may be named.
+      for left in shown.filter(each => each.end == ended and not is_said) {
+        subject = if left.period == first {
           "period {first}"
         } else {
-          "between periods {left.key} and {first}"
+          "between periods {left.period} and {first}"
         }
 
-        expected.push(capture.declared.line(captures[index - 1].declared, subject, ended, resumed))
+        allowed.push(capture.declared.line(captures[index - 1].declared, subject, ended, resumed))
       }
     }
 
-    expect between.filter(line => not in_levels.has(line)) == expected
+    found = between.filter(line => not in_levels.has(line))
+    expect found.size == min(allowed.size, 1) and found.all(line => allowed.has(line))
+    printed.extend(between)
     for id in 0..4 {
       if capture.seconds(id).last() is some(second) {
-        ends[id] = max(ends.get(id) else 0, second + 1)
+        shown.push(Reach { period: id, end: second + 1 })
       }
     }
   }

@@ -1,0 +1,198 @@
+// Finds where a whole stream resumes later than it left off, whatever its Periods and levels are
+// called. ledger.stet does that for each level that carries on.
+import ./fraction { Fraction }
+import ./manifest { Level, Manifest, Period }
+import ./timeline { Extent, Position, Run }
+
+// Time that a level fills inside its Period. `end` is none if it goes on forever.
+data Media {
+  title: Text,  // the level's
+  period: Text,
+  period_start: Fraction,
+  start: Fraction,
+  end: Fraction?,
+  is_forecast: Bool,
+}
+
+fn Media.new(
+  period: Period,
+  level: Level,
+  start: Fraction,
+  take end: Fraction?,
+  is_forecast: Bool,
+) -> Media {
+  var media = Media {
+    title: period.title_of(level),
+    period: period.id,
+    period_start: period.start,
+    start: start.later(period.start),
+    end,
+    is_forecast,
+  }
+
+  media.cut(period.end)
+  media
+}
+
+fn Media.cut(edit self, cutoff: Fraction?) {
+  if cutoff is some(moment) and not @is_over_by(moment) { @end = moment }
+}
+
+fn Media.is_over_by(self, moment: Fraction) -> Bool {
+  @end is some(end) and not moment.is_before(end)
+}
+
+data Ticks { start: Position, end: Position, extent: Extent }
+
+// Joins the runs that follow on, since ticks cost much less to compare than times.
+fn unbroken(runs: [Run]) -> List<Ticks> {
+  var joined = List<Ticks>()
+  for Run { start, end, extent, .. } in runs {
+    if edit joined.last() is some(last) and last.end == start and last.extent == extent {
+      last.end = end
+    } else {
+      joined.push(Ticks { start, end, extent })
+    }
+  }
+
+  joined
+}
+
+fn media_of(period: Period, level: Level) -> List<Media> {
+  var found = unbroken(level.runs).map(ticks => {
+    start = level.clock.time_of(ticks.start)
+    end = if ticks.extent is :endless { none } else { some(level.clock.time_of(ticks.end)) }
+    Media(period, level, start, end, is_forecast: ticks.extent is not :listed)
+  })
+
+  if level.addresses is :whole_file(_) {
+    found.push(Media(period, level, period.start, none, is_forecast: true))
+  }
+
+  found.retain(media => not media.is_over_by(media.start))
+  found
+}
+
+fn first_to_start(media: [Media]) -> read Media {
+  require media.size > 0
+  claim media.has(result) and every each in media { not each.start.precedes(result.start) }
+
+  var first: Size = 0
+  for index, each in media {
+    if each.start.is_before(media[first].start) { first = index }
+  }
+
+  media[first]
+}
+
+spec fn all_end_by(media: [Media], moment: Fraction) -> Bool {
+  every each in media { each.end is some(end) and not moment.precedes(end) }
+}
+
+fn last_to_end(media: [Media]) -> read Media {
+  require media.size > 0
+  claim media.has(result)
+  claim if result.end is some(end) { all_end_by(media, end) }
+
+  var last: Size = 0
+  for index, each in media {
+    invariant if media[last].end is some(end) { all_end_by(media[..index], end) }
+
+    end = each.end else return each
+    if media[last].is_over_by(end) { last = index }
+  }
+
+  media[last]
+}
+
+// The stream left off in the Period `from`, and resumed in the Period `to`. `carried_on` has the
+// titles of that Period's levels that have media, and had some before.
+pub data Outage { from: Text, ended: Fraction, to: Text, resumed: Fraction, carried_on: Set<Text> }
+
+pub fn Outage.subject(self) -> Text {
+  if @from == @to { "period {@to}" } else { "between periods {@from} and {@to}" }
+}
+
+fn find(earlier: [Media], shown: [Media], played: Set<Text>) -> Outage? {
+  // There's an outage whenever all of the new media starts after all of the old has ended.
+  spec is_apart = every before in earlier {
+    every after in shown { before.end is some(end) and end.precedes(after.start) }
+  }
+
+  claim if earlier.size > 0 and shown.size > 0 and is_apart { result is not none }
+
+  // It takes some time, and none of the media plays in it.
+  claim if result is some(outage) {
+    outage.ended.precedes(outage.resumed)
+      and all_end_by(earlier, outage.ended)
+      and every after in shown { not after.start.precedes(outage.resumed) }
+  }
+
+  if earlier.is_empty() or shown.is_empty() { return none }
+  last = last_to_end(earlier)
+  first = first_to_start(shown)
+  ended = try last.end
+  if not ended.is_before(first.start) { return none }
+
+  titles = shown.filter(each => each.period == first.period).map(each => each.title)
+  carried_on = Set.of(titles.filter(title => played.has(title)))
+  Outage { from: last.period, ended, to: first.period, resumed: first.start, carried_on }
+}
+
+// How far the manifests so far have taken the stream.
+pub type Coverage {
+  played: Set<Text> = Set(),  // the titles of the levels that have had media
+  recent: List<Media> = [],   // what the next manifest may still cut short
+  past: List<Media> = [],     // the last media of the Periods that have left
+}
+
+pub fn Coverage.new() -> Coverage { Coverage {} }
+
+// A Period's media stops where the manifest now has it end. Once it has left, that's settled.
+fn Coverage.close_periods(edit self, manifest: Manifest) {
+  ends = Map.of(manifest.periods, period => (period.id, period.end))
+  open = replace(edit @recent, [])
+  for each in take open {
+    var media = each
+    if ends.get(media.period) is some(end) {
+      media.cut(end)
+    } else if media.is_forecast {
+      media.cut(manifest.next_start_after(media.period_start))
+    }
+
+    if media.is_over_by(media.period_start) { continue }
+    if ends.has(media.period) or media.end is none {
+      @recent.push(media)
+    } else {
+      @past.push(media)
+    }
+  }
+}
+
+// A forecast stands until its Period has other media, and an endless one until any Period has.
+fn Coverage.remember(edit self, take shown: List<Media>) {
+  if shown.is_empty() { return }
+  periods = Set.of(shown.map(media => media.period))
+  @played.extend(shown.map(media => media.title))
+  @recent.retain(
+    media => media.end is not none and not (media.is_forecast and periods.has(media.period))
+  )
+  @recent.append(shown)
+
+  // Only the last of each kind can matter again.
+  kinds = @recent.group_by(media => (media.period, media.is_forecast))
+  @recent = kinds.map((_, media) => copy last_to_end(media))
+  if @past.size > 1 { @past = [copy last_to_end(@past)] }
+}
+
+// Returns the outage that comes before the next manifest's media, if there's one.
+pub fn Coverage.add(edit self, manifest: Manifest) -> Outage? {
+  claim if result is some(outage) { outage.ended.precedes(outage.resumed) }
+
+  @close_periods(manifest)
+  shown =
+    manifest.periods.flat_map(period => period.levels.flat_map(level => media_of(period, level)))
+  outage = find(@past + @recent, shown, @played)
+  @remember(shown)
+  outage
+}
