@@ -10,7 +10,8 @@
 ## Rules that must always hold
 1. Times are compared without rounding, whatever their clock rates. One tick is a difference, and
    the same instant at two rates is not.
-2. Old segments that leave the front of a live window are never called missing.
+2. Old segments that leave the front of a live window are never called missing, even when the
+   numbers start again.
 3. A segment whose start time changes between manifests is always reported.
 4. No gap or overlap in a timeline goes unreported, and none is made up.
 5. The segments listed for a moment are the ones that play at that moment.

@@ -317,3 +317,10 @@ test "a level's skip outside its Period doesn't stand in for the stream's outage
 
   expect report(documents).has("m2: note: period q: no manifest shows 9s to 10s")
 }
+
+test "old segments aren't called missing when the numbers start again" {
+  expect report([(11, 0), (1, 10)].map(((number, start)) => {
+    segments = level("v", "t={start} d=2 r=4", "{by_number} startNumber='{number}'")
+    live(period(segments), window_at(start + 10, 10))
+  })) == ["m2: changed: period p, video v: numbers start at 1, but at 11 in m1"]
+}

@@ -37,7 +37,7 @@ pub fn Ledger.new(is_by_time: Bool) -> Ledger { Ledger { is_by_time } }
 // Neighboring segments that share a finding. `detail` describes the first of them, and `last`
 // is none if they never end.
 type Stretch { kind: Kind, first: Key, last: Key?, to: Key, detail: Text }
-  claim @first < @to and @first <= (@last else @first)
+  claim @first < @to and @first <= (@last else @first) < @to
 
 // Whether it reports a change to a range of segments that has this key.
 spec fn Stretch.flags(self, key: Int) -> Bool {
@@ -74,7 +74,19 @@ spec fn spares(stretches: [Stretch], front: Int) -> Bool {
   every stretch in stretches { stretch.kind is not :missing or front <= stretch.first }
 }
 
+spec fn Stretch.calls_missing(self, key: Int) -> Bool { @kind is :missing and @first <= key < @to }
+
+spec fn is_called_missing(stretches: [Stretch], key: Int) -> Bool {
+  any stretch in stretches { stretch.calls_missing(key) }
+}
+
 fn add_stretch(edit stretches: List<Stretch>, take next: Stretch) {
+  claim every key: Key {
+    if is_called_missing(stretches, key) {
+      is_called_missing(old stretches, key) or next.calls_missing(key)
+    }
+  }
+
   claim every key: Key {
     if is_flagged(old stretches, key) or next.flags(key) { is_flagged(stretches, key) }
   }
@@ -137,6 +149,7 @@ fn change(before: Span<Promise>, from: Key, to: Key, listed: Listing, index: Siz
 // Returns the segments that no manifest had, and that fall inside the previous one's window.
 fn Ledger.insertions(self, listed: Listing, previous: Window) -> List<Stretch> {
   claim every front: Key { spares(result, front) }
+  claim every key: Key { not is_called_missing(result, key) }
 
   var stretches = List<Stretch>()
   for span in listed {
@@ -200,9 +213,35 @@ fn Ledger.jump(
   }
 }
 
+// Whether the previous window had the front's key, for a segment with the same start.
+spec fn Ledger.keeps_keys(self, front: Span<Promise>) -> Bool {
+  any span in @promised {
+    span.from <= front.from < span.to
+      and span.label.edition.index == @previous?.index
+      and promises.start_top(span, front.from) * promises.start_bottom(front)
+        == promises.start_top(front, front.from) * promises.start_bottom(span)
+  }
+}
+
+// Whether the segment with this key was promised for the time of the window's front, or later.
+spec fn Ledger.is_due_since(self, key: Int, front: Span<Promise>) -> Bool {
+  any span in @promised {
+    span.from <= key < span.to
+      and promises.start_top(span, key) * promises.start_bottom(front)
+        >= promises.start_top(front, front.from) * promises.start_bottom(span)
+  }
+}
+
 // Keys say which segments come before a window's front, as long as the previous window had the same
 // segment under the front's key. If not, they may have started again, and this returns its time.
 fn Ledger.restart_time(self, front: Span<Promise>) -> Fraction? {
+  claim if result is some(time) {
+    time.top() == promises.start_top(front, front.from)
+      and time.bottom() == promises.start_bottom(front)
+  } else {
+    @keeps_keys(front)
+  }
+
   start = promises.timing(front, front.from).start
   carries_on = @promised.get(@promised.partition_point(span => span.to <= front.from)) is some(span)
     and span.from <= front.from
@@ -249,6 +288,13 @@ fn review(
   }
 
   claim if is_window and spares(old stretches, listed[0].from) { spares(stretches, listed[0].from) }
+  claim every key: Key {
+    if restart_time is some(time)
+        and is_called_missing(stretches, key)
+        and not is_called_missing(old stretches, key) {
+      before.from <= key < before.to and not promises.starts_before(before, key, time)
+    }
+  }
 
   source = before.label.edition
   var left_out = Listing()
@@ -316,6 +362,11 @@ fn Ledger.replace(edit self, take listed: Listing, is_window: Bool) -> List<Stre
   claim carries_over(@promised, old @promised, old listed)
   claim every before in old @promised { flags_moves(result, before, old listed) }
   claim if is_window { spares(result, (old listed)[0].from) }
+  claim if is_window and not (old self).keeps_keys((old listed)[0]) {
+    every key: Key {
+      if is_called_missing(result, key) { (old self).is_due_since(key, (old listed)[0]) }
+    }
+  }
 
   // A live window may drop anything that's before it, so there's no need to look at that.
   untouched = if is_window {
@@ -393,11 +444,16 @@ pub fn Ledger.add(
   // Every segment that has moved since it was last listed is in a finding.
   claim (old self).has_reported(result, subject, old listed)
 
-  // In a live window, any range of missing segments begins at or after the window's front.
+  // In a live window, any range of missing segments begins at or after the window's front. If the
+  // keys may have started again, none of its segments is from before the front's time either.
   claim every found in result {
     if is_window and found.kind is :missing {
       (old listed).first() is some(front) and any stretch: Stretch {
-        found == stretch.finding(subject, @is_by_time) and front.from <= stretch.first
+        found == stretch.finding(subject, @is_by_time)
+          and front.from <= stretch.first
+          and ((old self).keeps_keys(front) or every key: Key {
+            if stretch.calls_missing(key) { (old self).is_due_since(key, front) }
+          })
       }
     }
   }

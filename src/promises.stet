@@ -141,6 +141,10 @@ pub spec fn has_moved(before: Span<Promise>, after: Span<Promise>, key: Int) -> 
     and start_top(before, key) * start_bottom(after) != start_top(after, key) * start_bottom(before)
 }
 
+pub spec fn starts_before(span: Span<Promise>, key: Int, time: Fraction) -> Bool {
+  start_top(span, key) * time.bottom() < time.top() * start_bottom(span)
+}
+
 pub fn timing(span: Span<Promise>, key: Key) -> Timing {
   claim result.start.top() == start_top(span, key) and result.start.bottom() == start_bottom(span)
 
@@ -268,14 +272,17 @@ pub fn fates(before: Span<Promise>, listed: [Span<Promise>]) -> List<Fate> {
 pub fn first_key_since(span: Span<Promise>, from: Key, to: Key, time: Fraction) -> Key {
   proved require span.has(from) and from < to <= span.to
   claim from <= result <= to
-  claim result == to or (span.has(result) and not timing(span, result).start.is_before(time))
+  claim result == to or span.has(result)
+  claim every key: Key {
+    if result <= key < to { not starts_before(span, key, time) }
+  }
 
   var low = from, high = to
   while low < high {
     invariant from <= low <= high <= to and (low == high or span.has(low))
 
     // `high` is always an answer, though there may be an earlier one.
-    invariant high == to or (span.has(high) and not timing(span, high).start.is_before(time))
+    invariant high == to or (span.has(high) and not starts_before(span, high, time))
 
     middle = span.key_at(low + (high - low) / 2)
     if timing(span, middle).start.is_before(time) {
@@ -283,6 +290,12 @@ pub fn first_key_since(span: Span<Promise>, from: Key, to: Key, time: Fraction) 
     } else {
       high = middle
     }
+  }
+
+  prove every key: Key {
+    if high <= key < to { not starts_before(span, key, time) }
+  } by {
+    if high <= key { starts_in_order(span, high, key, time) }
   }
 
   high

@@ -34,3 +34,13 @@ proof fn advance(span: Span<Promise>, key: Int, count: Int) {
 
   skip_steps(key - span.label.first_key, span.step, count)
 }
+
+// Within a span, a higher key never starts sooner.
+proof fn starts_in_order(span: Span<Promise>, key: Int, later: Int, time: Fraction) {
+  require key <= later
+  claim if starts_before(span, later, time) { starts_before(span, key, time) }
+
+  spec first = span.label.first_key
+  prove whole_steps(key - first, span.step) <= whole_steps(later - first, span.step)
+  prove start_top(span, key) <= start_top(span, later)
+}
