@@ -77,3 +77,17 @@ for identifier in Number Time; do
     audit_stutter "$identifier" "$first" 10000
   done
 done
+
+# Each refresh has a new Period, a second after the one before it has ended.
+mkdir restarts
+awk 'BEGIN {
+  for (n = 0; n < 20000; n++) {
+    file = "restarts/" n ".mpd"
+    printf "<MPD type=\"dynamic\"><Period id=\"%d\" start=\"PT%dS\" duration=\"PT2S\">", n, 3 * n > file
+    print "<AdaptationSet><Representation id=\"a\"/></AdaptationSet></Period></MPD>" > file
+    close(file)
+  }
+}'
+
+timeout 60 "$PROGRAM" audit restarts > out
+test "$(grep -c 'note: between periods' out)" = 19999
