@@ -61,6 +61,9 @@ fn without_known_gaps(edit reported: Tally, found: [Finding]) -> List<Finding> {
     result.has(gap) or copies(reported, gap) == copies(old reported, gap)
   }
 
+  claim every gap: Finding { copies(reported, gap) >= copies(old reported, gap) }
+  claim every each in found { each.kind is not :gap or copies(reported, each) > 0 }
+
   var fresh = List<Finding>()
   for finding in found {
     if finding.kind is :gap {
@@ -81,6 +84,14 @@ fn outage_finding(
   reported: Tally,
   changes: [Finding],
 ) -> Finding? {
+  proved require outage.ended.precedes(outage.resumed)
+  claim if result is some(found) {
+    found.kind is :gap | :note
+  } else {
+    (any each in changes { each.kind is :gap | :note })
+      or any known, _ in reported { copies(reported, known) > 0 }
+  }
+
   Outage { ended, resumed, carried_on, .. } = outage
   found = try gaps.unseen(outage.subject(), ended, resumed, window_start)
   gap = try gaps.discontinuity(outage.subject(), ended, resumed)
@@ -112,6 +123,14 @@ pub fn Audit.add(edit self, name: Str, manifest: Manifest) -> List<Finding> {
   claim any History.add(manifest: checked, is_window: is_window) returned found {
     identical(checked, manifest) and is_window == @was_live and every each in found {
       result.has(each) or (each.kind is :gap and copies(old @reported_gaps, each) > 0)
+    }
+  }
+
+  // A live stream's outage never passes in silence: if no gap has been reported, there's a note.
+  claim any Coverage.add(manifest: checked) returned _ { identical(checked, manifest) }
+  claim every Coverage.add returned found {
+    if @was_live and found is not none and every gap: Finding { copies(@reported_gaps, gap) == 0 } {
+      any each in result { each.kind is :note }
     }
   }
 
