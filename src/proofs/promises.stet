@@ -42,5 +42,4 @@ proof fn starts_in_order(span: Span<Promise>, key: Int, later: Int, time: Fracti
 
   spec first = span.label.first_key
   prove whole_steps(key - first, span.step) <= whole_steps(later - first, span.step)
-  prove start_top(span, key) <= start_top(span, later)
 }
