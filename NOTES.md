@@ -1,11 +1,9 @@
 # Notes
 
 ## Open questions
-- **Where has a stream left off, if its manifest showed media that was still to come?** At the end of
-  all that it showed, as the ticket on outages says. So a fixed `duration` or a whole file in an open
-  Period fills the time up to the next Period, and an outage there isn't seen. Nor is one before the
-  end of an announced Period's media, unless a level carries on. The alternative is to count media
-  only up to `publishTime`, which would report time for which `at` lists segments.
+- **Is a forecast late once the player has passed its Period's end?** The ticket on stalls says that
+  it "lasts to its Period's end", but also that the check "never finds a forecast late". It's taken
+  to be never late inside its Period. Past the end, with no later Period to play, it's a stall.
 
 ## Rules that must always hold
 1. Times are compared without rounding, whatever their clock rates. One tick is a difference, and
@@ -18,6 +16,8 @@
 6. A capture with a patch, or a manifest that couldn't be read, never passes for a clean one.
 7. No media is opened, and nothing is fetched or written.
 8. When a live stream resumes later than it left off, the audit says so, as a gap or a note.
+9. Whenever a judged manifest has a starved level, a stall of its kind is reported there or is still
+   open. No stall is reported otherwise. One tick short is a stall.
 
 ## Other rules
 The owner has settled these, along with the limits in README.md:
@@ -28,6 +28,9 @@ The owner has settled these, along with the limits in README.md:
 - AdaptationSets may share a Representation id, though DASH forbids it. Their levels are told apart
   by the sets' ids, or else by kind and language.
 - Time before the first Period isn't reported.
+- For an outage, a stream has left off at the end of all that it showed, even media that was still
+  to come. So none is seen after a fixed `duration` or a whole file in an open Period, or before the
+  end of an announced Period's media, unless a level carries on.
 
 The rest:
 - A folder's manifests are its files with `.mpd` in their names or `.xml` at the end, unless they're
@@ -82,3 +85,11 @@ The rest:
   counts months or years, or if it uses `S@k`, `S@p`, `$SubNumber$`, or `S@n` in a SegmentList.
 - `eptDelta` shifts the segments of a fixed `duration`, but not the `$Time$` in their addresses.
 - `availabilityTimeOffset` and events aren't read.
+- A malformed `suggestedPresentationDelay` makes a manifest unreadable for either command, even if
+  it's static or `--delay` is given.
+- For stalls, every readable manifest counts as an earlier one, even if it's static or isn't judged.
+  Its `publishTime` has to be passed and can be a repeat, and its Periods and media are remembered.
+- A Period has media, for stalls, if any video or audio does, so both kinds are judged in the same
+  Periods. A level that's no longer listed isn't starved, and an empty one is never gone.
+- An empty level ends where it did in the last manifest that gave it media, or at its Period's end
+  if that's now sooner.
