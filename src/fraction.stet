@@ -74,6 +74,18 @@ pub fn Fraction.later(self, other: Fraction) -> Fraction {
   if @is_before(other) { other } else { self }
 }
 
+pub fn earliest(times: [Fraction]) -> Fraction? {
+  var found = try times.first()
+  for time in times { found = found.earlier(time) }
+  found
+}
+
+pub fn latest(times: [Fraction]) -> Fraction? {
+  var found = try times.first()
+  for time in times { found = found.later(time) }
+  found
+}
+
 pub fn Fraction.in_lowest_terms(self) -> Fraction {
   common = @numerator.magnitude.gcd(@denominator.magnitude).to_integer()
   denominator = divide(@denominator, common).quotient
