@@ -6,6 +6,7 @@ import ./gaps
 import ./history { History }
 import ./manifest { Manifest }
 import ./outages { Coverage, Outage }
+import ./stalls { Stalls }
 
 // How many there are of each finding.
 type Tally = Map<Finding, Size>
@@ -20,6 +21,7 @@ pub type Audit {
   alignment: Alignment = Alignment(),
   history: History = History(),
   coverage: Coverage = Coverage(),
+  stalls: Stalls = Stalls(),
 }
 
 pub fn Audit.new() -> Audit { Audit {} }
@@ -150,6 +152,7 @@ pub fn Audit.add(edit self, name: Str, manifest: Manifest) -> List<Finding> {
   }
 
   findings.append(without_known_gaps(edit @reported_gaps, changes))
+  findings.append(@stalls.add(name, manifest))
 
   @manifests += 1
   @problems += findings.count(found => found.kind.is_problem)

@@ -9,6 +9,7 @@ pub table Kind | is_problem: Bool {
   missing      | true
   inserted     | true
   changed      | true
+  stall        | true
   unchecked    | true
   note         | false
 }

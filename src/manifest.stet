@@ -9,6 +9,7 @@ pub data Manifest {
   available_from: Fraction?,  // the date of time 0
   published: Fraction?,       // a date
   window_depth: Fraction?,
+  suggested_delay: Fraction?,
   end: Fraction?,  // by the presentation's own duration
   periods: List<Period>,
 }

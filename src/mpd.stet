@@ -34,6 +34,7 @@ pub fn read(document: [u8], names: LevelNames = LevelNames(), was_live: Bool = f
     available_from: attributes.date(root, "availabilityStartTime"),
     published: attributes.date(root, "publishTime"),
     window_depth: attributes.duration(root, "timeShiftBufferDepth"),
+    suggested_delay: attributes.duration(root, "suggestedPresentationDelay"),
     end,
     periods: read_periods(root, is_live, was_live, end, names),
   }

@@ -30,6 +30,11 @@ test "a manifest that makes no sense is refused, with its line" {
     ("<MPD type='live'/>", 1, "MPD@type isn't static or dynamic"),
     ("<MPD/>", 1, "MPD has no Period"),
     ("<MPD publishTime='now'/>", 1, `MPD@publishTime is "now", which isn't a date and time`),
+    (
+      "<MPD suggestedPresentationDelay='6'/>",
+      1,
+      `MPD@suggestedPresentationDelay is "6", which isn't a duration of fixed length`,
+    ),
     ("<MPD><Period id='a'/>\n<Period id='a'/></MPD>", 2, "two Periods have the id a"),
     (
       "<MPD><Period/>\n<Period/></MPD>",

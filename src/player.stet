@@ -1,0 +1,31 @@
+// Decides which manifests are judged for stalls, and where a live player is in each.
+import ./fraction { Fraction }
+import ./manifest { Manifest, Period }
+
+pub data Place { edge: Fraction, delay: Fraction }
+
+pub fn Place.position(self) -> Fraction { @edge.minus(@delay) }
+
+pub type Player {
+  published: Fraction? = none,  // the latest publishTime so far
+  opening: Fraction? = none,    // the earliest start of any Period so far
+}
+
+pub fn Player.new() -> Player { Player {} }
+
+fn Player.remember(edit self, manifest: Manifest) {
+  if manifest.published is some(date) { @published = date.later(@published else date) }
+  for Period { start, .. } in manifest.periods { @opening = start.earlier(@opening else start) }
+}
+
+// Returns the player's place in the next manifest, or none if that isn't judged.
+pub fn Player.add(edit self, manifest: Manifest) -> Place? {
+  is_stale = (@published, manifest.published) is (some(was), some(now)) and not was.is_before(now)
+  @remember(manifest)
+  if is_stale or not manifest.is_live { return none }
+
+  place = Place { edge: try manifest.live_edge(), delay: try manifest.suggested_delay }
+  position = place.position()
+  has_ended = manifest.end is some(end) and not position.is_before(end)
+  if has_ended or position.is_before(try @opening) { none } else { place }
+}

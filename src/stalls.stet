@@ -1,0 +1,56 @@
+// Follows a live player through the manifests, and reports where each stall begins and ends.
+import ./finding { Finding }
+import ./fraction { Fraction }
+import ./manifest { Manifest }
+import ./player { Place, Player }
+import ./starvation { Shortfall, Supplies, Track }
+
+// `since` names the manifest where it began.
+data Stall { subject: Text, since: Text, worst: Fraction }
+
+fn beginning(shortfall: Shortfall, place: Place) -> Finding {
+  Shortfall { subject, cause, time, levels } = shortfall
+  detail = "a player {place.delay} behind is at {place.position()}, "
+    + "but media {cause.verb} at {time} in {levels.join(", ")}"
+  Finding { kind: :stall, subject, detail }
+}
+
+fn Stall.ending(self) -> Finding {
+  detail = "the stall since {@since} is over, at worst {@worst} short"
+  Finding { kind: :note, subject: @subject, detail }
+}
+
+// Takes one track through a judged manifest.
+fn follow(edit open: Stall?, name: Str, place: Place, starved: Shortfall?) -> Finding? {
+  shortfall = starved else return open.take()?.ending()
+  distance = shortfall.distance(place.position())
+  if edit open is some(stall) {
+    stall.worst = stall.worst.later(distance)
+    return none
+  }
+
+  open = Stall { subject: shortfall.subject, since: name, worst: distance }
+  beginning(shortfall, place)
+}
+
+pub type Stalls {
+  player: Player = Player(),
+  supplies: Supplies = Supplies(),
+  open: [Stall?; 2] = [none, none],  // by Track
+}
+
+pub fn Stalls.new() -> Stalls { Stalls {} }
+
+// Returns the stalls that begin or end in the next manifest.
+pub fn Stalls.add(edit self, name: Str, manifest: Manifest) -> List<Finding> {
+  periods = manifest.periods.map(period => @supplies.add(period))
+  place = @player.add(manifest) else return []
+
+  var findings = List<Finding>()
+  for track in Track.all {
+    starved = starvation.find(periods, track, place.edge, place.position())
+    if follow(edit @open[Int(track)], name, place, starved) is some(found) { findings.push(found) }
+  }
+
+  findings
+}

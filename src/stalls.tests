@@ -1,0 +1,122 @@
+import ./audit { Audit }
+import ./mpd
+import ./samples { adaptation_set, as_static, by_time, level, live, steady_level, window_at }
+
+// Audits the documents as 1.mpd, 2.mpd and so on.
+fn report(documents: [Text]) -> List<Text> {
+  var audit = Audit(), lines = List<Text>()
+  for index, document in documents {
+    name = "{index + 1}.mpd"
+    for finding in audit.add(name, mpd.read(document)) { lines.push("{name}: {finding}") }
+  }
+
+  expect audit.problems == lines.count(line => not line.contains(": note: "))
+  lines
+}
+
+const six_behind = "suggestedPresentationDelay='PT6S'"
+
+fn published(edge: Int, periods: Str, attributes: Str = six_behind) -> Text {
+  live(periods, "{window_at(edge, 30)} {attributes}")
+}
+
+fn p(sets: Str) -> Text { "<Period id='p' start='PT0S'>{sets}</Period>" }
+fn q(sets: Str) -> Text { "<Period id='q' start='PT60S'>{sets}</Period>" }
+
+// A set whose levels have two-second segments between these times in their Period.
+fn filled(kind: Str, ids: Str, from: Int, to: Int) -> Text {
+  entries = if from < to { "t={from} d=2 r={(to - from) / 2 - 1}" } else { "" }
+  adaptation_set(kind, ids.words().map(id => level(id, entries, by_time)).join(""))
+}
+
+fn video(from: Int, to: Int) -> Text { filled("video", "v", from, to) }
+fn audio(from: Int, to: Int) -> Text { filled("audio", "en", from, to) }
+
+test "a frozen encoder is one stall of each kind, with a note where it ends" {
+  documents = [(40, 40), (46, 40), (48, 40), (60, 40), (62, 62)].map(((edge, end)) => {
+    published(edge, p(audio(edge - 30, end) + filled("video", "hi lo", edge - 30, end)))
+  })
+
+  expect report(documents) == [
+    "3.mpd: stall: period p, video: a player 6s behind is at 42s, but media ends at 40s in hi, lo",
+    "3.mpd: stall: period p, audio: a player 6s behind is at 42s, but media ends at 40s in en",
+    "5.mpd: note: period p, video: the stall since 3.mpd is over, at worst 14s short",
+    "5.mpd: note: period p, audio: the stall since 3.mpd is over, at worst 14s short",
+  ]
+}
+
+test "a window that collapses is a stall, and its segments aren't missing" {
+  expect report([
+    published(40, p(video(10, 40))),
+    published(42, p(video(40, 42))),
+    published(46, p(video(40, 46))),
+  ])
+    == [
+      "2.mpd: stall: period p, video: a player 6s behind is at 36s, but media starts at 40s in v",
+      "3.mpd: note: period p, video: the stall since 2.mpd is over, at worst 4s short",
+    ]
+}
+
+test "a stall lasts across Periods, and its note follows the other findings" {
+  expect report([
+    published(50, p(video(20, 50))),
+    published(58, p(video(28, 50))),
+    published(64, p(video(34, 50)) + q(video(0, 0))),
+    published(66, p(video(36, 50)) + q(video(0, 6))),
+  ])
+    == [
+      "2.mpd: stall: period p, video: a player 6s behind is at 52s, but media ends at 50s in v",
+      "4.mpd: gap: period p, video v: nothing for 10s, from 50s to 60s",
+      "4.mpd: note: period p, video: the stall since 2.mpd is over, at worst 8s short",
+    ]
+}
+
+test "audio stalls by itself, and may stall again" {
+  documents = [(20, 8), (22, 14), (24, 18), (26, 18), (28, 28)].map(((edge, end)) => {
+    published(edge, p(video(0, edge) + audio(0, end)))
+  })
+
+  expect report(documents) == [
+    "1.mpd: stall: period p, audio: a player 6s behind is at 14s, but media ends at 8s in en",
+    "3.mpd: note: period p, audio: the stall since 1.mpd is over, at worst 6s short",
+    "4.mpd: stall: period p, audio: a player 6s behind is at 20s, but media ends at 18s in en",
+    "5.mpd: note: period p, audio: the stall since 4.mpd is over, at worst 2s short",
+  ]
+}
+
+test "a player that hasn't begun, or has finished, isn't judged" {
+  steady = adaptation_set("audio", steady_level("en", "duration='2'"))
+  closing = "{six_behind} mediaPresentationDuration='PT20S'"
+  expect report([
+    published(4, p(video(0, 4) + steady)),
+    published(20, p(video(0, 20) + steady)),
+    published(each(26, 28), p(video(0, 20) + steady), closing),
+  ]) == []
+}
+
+test "a player is judged in a Period that's no longer listed" {
+  later = published(62, q(video(0, 2)))
+  expect report([later]) == []
+  expect report([published(60, p(video(30, 60))), later])
+    == ["2.mpd: stall: period q, video: a player 6s behind is at 56s, but media starts at 60s in v"]
+}
+
+test "a manifest that's static, has no delay or isn't the newest neither begins nor ends a stall" {
+  (short, full) = (p(video(0, 10)), p(video(0, 20)))
+  for (first, second, lines) in [(full, short, 0), (short, full, 1)] {
+    unjudged: List<List<Text>> = [
+      [as_static(published(22, second)), published(21, second)],
+      [published(22, second, ""), published(22, second)],
+      [published(20, second), published(18, second), published(19, second)],
+    ]
+
+    for rest in unjudged {
+      expect report([published(20, first)] + rest).count(line => line.contains("stall")) == lines
+    }
+  }
+}
+
+test "media is remembered from a manifest that isn't judged" {
+  expect report([published(10, p(video(0, 10)), ""), published(40, p(video(0, 0)))])
+    == ["2.mpd: stall: period p, video: a player 6s behind is at 34s, but media ends at 10s in v"]
+}
