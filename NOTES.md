@@ -93,3 +93,4 @@ The rest:
   Periods. A level that's no longer listed isn't starved, and an empty one is never gone.
 - An empty level ends where it did in the last manifest that gave it media, or at its Period's end
   if that's now sooner.
+- If `--delay` is given more than once, only the last is read.

@@ -21,10 +21,11 @@ pub type Audit {
   alignment: Alignment = Alignment(),
   history: History = History(),
   coverage: Coverage = Coverage(),
-  stalls: Stalls = Stalls(),
+  stalls: Stalls,
 }
 
-pub fn Audit.new() -> Audit { Audit {} }
+// `delay` is how far behind the live edge a player is, whatever the manifests suggest.
+pub fn Audit.new(delay: Fraction? = none) -> Audit { Audit { stalls: Stalls(delay) } }
 
 // A gap stays in every refresh until it leaves the window, so this keeps only the new ones. They're
 // counted, since a timeline that loops has several overlaps that read the same.

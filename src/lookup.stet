@@ -7,7 +7,7 @@ pub type When = elapsed(Fraction) | date(Fraction)
 
 pub fn When.parse(text: Str) -> When? {
   if xml_time.parse_date(text) is some(date) { return :date(date) }
-  :elapsed(try (xml_time.parse_duration(text) else Fraction.parse(text)))
+  :elapsed(try xml_time.parse_length(text))
 }
 
 // A file that an unbroken series of manifests asks for. `last` is a position in `Lookup.names`.

@@ -1,21 +1,28 @@
-// continuity audit PATH...
+// continuity audit [--delay D] PATH...
 // continuity at MOMENT PATH...
 import cli
 import io
 import printf
 import ./audit { Audit }
 import ./captures { Operand }
+import ./fraction { Fraction }
 import ./lookup { Lookup, When }
 import ./mpd
+import ./xml_time
 
 // Audits successive MPEG-DASH manifests. Each path is a manifest, or a folder of them.
 type Command =
-  // report gaps, overlaps, rewritten history and levels that don't line up
-  | audit(paths: Paths)
+  // report gaps, overlaps, rewritten history, stalls and levels that don't line up
+  | audit(paths: Paths, AuditOptions)
   // list the segments needed at a moment, such as 12.5, 1001/30, PT1M or 2027-01-07T12:00:00Z
   | at(moment: Text, paths: Paths)
 
+data AuditOptions {
+  delay: Text?,  // how far behind the live edge a player is, such as 6 or PT6S
+}
+
 Command is cli.Cli
+AuditOptions is cli.Cli { delay as "--delay D" }
 
 type Paths = List<cli.File> where it.size > 0
 
@@ -35,8 +42,14 @@ fn operands(paths: Paths) -> List<Operand> {
 // Ids and addresses come from the manifest, and could hold a line break or a terminal escape.
 fn print(line: Str) { Console.print(printf.replace_control_chars(line)) }
 
-fn run_audit(paths: Paths) -> u8 {
-  var audit = Audit()
+fn run_audit(paths: Paths, options: AuditOptions) -> u8 {
+  var delay: Fraction? = none
+  if options.delay is some(text) {
+    delay = xml_time.parse_length(text)
+      else return cli.report(cli.invalid("continuity", "the delay isn't seconds or a duration"))
+  }
+
+  var audit = Audit(delay)
   unreadable = captures.each_manifest(operands(paths), (name, manifest) => {
     for finding in audit.add(name, manifest) { print("{name}: {finding}") }
   })
@@ -73,7 +86,7 @@ fn main() -> u8 {
 
   command = cli.read<Command>("continuity") catch e { return cli.report(e) }
   match command {
-    :audit(paths) => run_audit(paths)
+    :audit(paths, options) => run_audit(paths, options)
     :at(moment, paths) => list_segments(moment, paths)
   }
 }

@@ -88,7 +88,7 @@ test "one capture that can't be read spoils a clean audit, wherever it is" with 
 }
 
 test "a bad command line exits with 2" with scenarios {
-  line = each("", "audit", "at 1", "check live")
+  line = each("", "audit", "at 1", "check live", "audit live --delay", "at --delay 6 1 live")
   with_captures(() => {
     result = run_command(line)
     expect result.exit_code == 2 and result.stdout == ""
@@ -249,5 +249,33 @@ test "from the first dynamic manifest on, an empty timeline and none at all read
     }
 
     expect results[0] == results[1]
+  })
+}
+
+test "--delay takes the place of the manifest's delay, and one tick short is a stall"
+    with scenarios {
+  delay = each("PT4S", "4", "4.0s", "12/3")
+  suggested = each("suggestedPresentationDelay='PT6S'", "")
+  audio = level("en", "t=480000 d=96000 r=11, d=95999", "{by_time} timescale='48000'")
+  sets = adaptation_set("video", level("v", "t=10 d=2 r=12", by_time))
+    + adaptation_set("audio", audio)
+    + adaptation_set("text", level("s", "t=10 d=2 r=4", by_time))
+  with_captures(() => {
+    write_file("c/1.mpd", live("<Period id='p'>{sets}</Period>", "{window_at(40, 30)} {suggested}"))
+    expect run_command("audit c") == CommandResult { stdout: "0 problems in 1 manifest\n" }
+    expect run_command("audit --delay {delay} c") == CommandResult {
+      exit_code: 1,
+      stdout: "1.mpd: stall: period p, audio: a player 4s behind is at 36s, "
+        + "but media ends at 1727999/48000s (~35.999979) in en\n1 problem in 1 manifest\n",
+    }
+  })
+}
+
+test "a delay that isn't seconds or a duration is a bad command line" with scenarios {
+  option =
+    each("--delay 2027-01-07T12:00:06Z", "--delay -1", "--delay 1/0", "--delay P1M", "--delay=")
+  with_captures(() => {
+    result = run_command("audit {option} live")
+    expect result.exit_code == 2 and result.stdout == "" and result.stderr.contains("delay")
   })
 }

@@ -7,11 +7,14 @@ pub data Place { edge: Fraction, delay: Fraction }
 pub fn Place.position(self) -> Fraction { @edge.minus(@delay) }
 
 pub type Player {
+  delay: Fraction?,             // in place of each manifest's own
   published: Fraction? = none,  // the latest publishTime so far
   opening: Fraction? = none,    // the earliest start of any Period so far
 }
 
-pub fn Player.new() -> Player { Player {} }
+pub fn Player.new(take delay: Fraction?) -> Player { Player { delay } }
+
+fn Player.delay_in(self, manifest: Manifest) -> Fraction? { @delay else manifest.suggested_delay }
 
 fn Player.remember(edit self, manifest: Manifest) {
   if manifest.published is some(date) { @published = date.later(@published else date) }
@@ -24,7 +27,7 @@ pub fn Player.add(edit self, manifest: Manifest) -> Place? {
   @remember(manifest)
   if is_stale or not manifest.is_live { return none }
 
-  place = Place { edge: try manifest.live_edge(), delay: try manifest.suggested_delay }
+  place = Place { edge: try manifest.live_edge(), delay: try @delay_in(manifest) }
   position = place.position()
   has_ended = manifest.end is some(end) and not position.is_before(end)
   if has_ended or position.is_before(try @opening) { none } else { place }

@@ -34,12 +34,12 @@ fn follow(edit open: Stall?, name: Str, place: Place, starved: Shortfall?) -> Fi
 }
 
 pub type Stalls {
-  player: Player = Player(),
+  player: Player,
   supplies: Supplies = Supplies(),
   open: [Stall?; 2] = [none, none],  // by Track
 }
 
-pub fn Stalls.new() -> Stalls { Stalls {} }
+pub fn Stalls.new(delay: Fraction?) -> Stalls { Stalls { player: Player(delay) } }
 
 // Returns the stalls that begin or end in the next manifest.
 pub fn Stalls.add(edit self, name: Str, manifest: Manifest) -> List<Finding> {

@@ -32,6 +32,9 @@ pub fn parse_duration(text: Str) -> Fraction? {
   (try add_up_units(date, date_units)).plus(try add_up_units(clock else "", time_units))
 }
 
+// Reads a length of time from the command line: a duration, or seconds such as 12.5 or 1001/30.
+pub fn parse_length(text: Str) -> Fraction? { parse_duration(text) else Fraction.parse(text) }
+
 // Reads a date such as 2027-01-07T12:00:00.5Z, as seconds since 1970. With no zone, it's in UTC.
 pub fn parse_date(text: Str) -> Fraction? {
   size = "2027-01-07T12:00:00".size
