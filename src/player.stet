@@ -16,6 +16,11 @@ pub fn Player.new(take delay: Fraction?) -> Player { Player { delay } }
 
 fn Player.delay_in(self, manifest: Manifest) -> Fraction? { @delay else manifest.suggested_delay }
 
+// Whether there's a player to follow in this manifest, but no live edge to place it by.
+pub fn Player.lacks_dates(self, manifest: Manifest) -> Bool {
+  manifest.is_live and @delay_in(manifest) is not none and manifest.live_edge() is none
+}
+
 fn Player.remember(edit self, manifest: Manifest) {
   if manifest.published is some(date) { @published = date.later(@published else date) }
   for Period { start, .. } in manifest.periods { @opening = start.earlier(@opening else start) }

@@ -37,14 +37,22 @@ pub type Stalls {
   player: Player,
   supplies: Supplies = Supplies(),
   open: [Stall?; 2] = [none, none],  // by Track
+  has_asked_for_dates: Bool = false,
 }
 
 pub fn Stalls.new(delay: Fraction?) -> Stalls { Stalls { player: Player(delay) } }
 
+fn Stalls.ask_for_dates(edit self, manifest: Manifest) -> List<Finding> {
+  if @has_asked_for_dates or not @player.lacks_dates(manifest) { return [] }
+  @has_asked_for_dates = true
+  detail = "stalls need publishTime and availabilityStartTime"
+  [Finding { kind: :unchecked, subject: "presentation", detail }]
+}
+
 // Returns the stalls that begin or end in the next manifest.
 pub fn Stalls.add(edit self, name: Str, manifest: Manifest) -> List<Finding> {
   periods = manifest.periods.map(period => @supplies.add(period))
-  place = @player.add(manifest) else return []
+  place = @player.add(manifest) else return @ask_for_dates(manifest)
 
   var findings = List<Finding>()
   for track in Track.all {

@@ -3,8 +3,8 @@ import ./mpd
 import ./samples { adaptation_set, as_static, by_time, level, live, steady_level, window_at }
 
 // Audits the documents as 1.mpd, 2.mpd and so on.
-fn report(documents: [Text]) -> List<Text> {
-  var audit = Audit(), lines = List<Text>()
+fn report(documents: [Text], delay: Fraction? = none) -> List<Text> {
+  var audit = Audit(delay), lines = List<Text>()
   for index, document in documents {
     name = "{index + 1}.mpd"
     for finding in audit.add(name, mpd.read(document)) { lines.push("{name}: {finding}") }
@@ -119,4 +119,19 @@ test "a manifest that's static, has no delay or isn't the newest neither begins 
 test "media is remembered from a manifest that isn't judged" {
   expect report([published(10, p(video(0, 10)), ""), published(40, p(video(0, 0)))])
     == ["2.mpd: stall: period p, video: a player 6s behind is at 34s, but media ends at 10s in v"]
+}
+
+test "the first dynamic manifest with a delay but not both dates is unchecked" {
+  date = each("availabilityStartTime", "publishTime")
+  documents = [10, 12].map(from => {
+    live(p(video(from, from + 30)), "{date}='2027-01-07T12:00:00Z' {six_behind}")
+  })
+
+  unchecked = "unchecked: presentation: stalls need publishTime and availabilityStartTime"
+  expect report(documents) == ["1.mpd: {unchecked}"]
+
+  undelayed = documents[0].replace(six_behind, "")
+  expect report([undelayed, as_static(documents[1])]) == []
+  expect report([undelayed, documents[1]]) == ["2.mpd: {unchecked}"]
+  expect report([undelayed], delay: Fraction(0)) == ["1.mpd: {unchecked}"]
 }
