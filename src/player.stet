@@ -2,7 +2,7 @@
 import ./fraction { Fraction }
 import ./manifest { Manifest, Period }
 
-pub data Place { edge: Fraction, delay: Fraction }
+pub data Place { published: Fraction, edge: Fraction, delay: Fraction }
 
 pub fn Place.position(self) -> Fraction { @edge.minus(@delay) }
 
@@ -32,7 +32,12 @@ pub fn Player.add(edit self, manifest: Manifest) -> Place? {
   @remember(manifest)
   if is_stale or not manifest.is_live { return none }
 
-  place = Place { edge: try manifest.live_edge(), delay: try @delay_in(manifest) }
+  place = Place {
+    published: try manifest.published,
+    edge: try manifest.live_edge(),
+    delay: try @delay_in(manifest),
+  }
+
   position = place.position()
   has_ended = manifest.end is some(end) and not position.is_before(end)
   if has_ended or position.is_before(try @opening) { none } else { place }

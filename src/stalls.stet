@@ -3,7 +3,7 @@ import ./finding { Finding }
 import ./fraction { Fraction }
 import ./manifest { Manifest }
 import ./player { Place, Player }
-import ./starvation { Shortfall, Supplies, Track }
+import ./starvation { Shortfall, Supplies, Supply, Track }
 
 // `since` names the manifest where it began.
 data Stall { subject: Text, since: Text, worst: Fraction }
@@ -33,10 +33,28 @@ fn follow(edit open: Stall?, name: Str, place: Place, starved: Shortfall?) -> Fi
   beginning(shortfall, place)
 }
 
+// A judged manifest, with the Period that the late rule chose in it.
+data Judged { name: Text, published: Fraction, newest: Supply, was_repeated: Bool = false }
+
+fn Judged.notice(edit self, next: Manifest) {
+  if next.published is some(date) and date.equals(@published) { @was_repeated = true }
+}
+
+// A frozen packager's manifests don't say how far the player got before it thawed.
+fn Judged.suspicion(self, track: Track, next_position: Fraction) -> Finding? {
+  if not @was_repeated { return none }
+  end = try @newest.earliest_end(track)
+  if not end.is_before(next_position) { return none }
+
+  detail = "may have stalled at {end}, while {@name} was repeated"
+  Finding { kind: :note, subject: @newest.subject(track), detail }
+}
+
 pub type Stalls {
   player: Player,
   supplies: Supplies = Supplies(),
   open: [Stall?; 2] = [none, none],  // by Track
+  last_judged: Judged? = none,
   has_asked_for_dates: Bool = false,
 }
 
@@ -52,13 +70,23 @@ fn Stalls.ask_for_dates(edit self, manifest: Manifest) -> List<Finding> {
 // Returns the stalls that begin or end in the next manifest.
 pub fn Stalls.add(edit self, name: Str, manifest: Manifest) -> List<Finding> {
   periods = manifest.periods.map(period => @supplies.add(period))
+  if edit @last_judged is some(last) { last.notice(manifest) }
   place = @player.add(manifest) else return @ask_for_dates(manifest)
 
   var findings = List<Finding>()
   for track in Track.all {
     starved = starvation.find(periods, track, place.edge, place.position())
-    if follow(edit @open[Int(track)], name, place, starved) is some(found) { findings.push(found) }
+    found = if starved is none and @open[Int(track)] is none {
+      @last_judged?.suspicion(track, place.position())
+    } else {
+      follow(edit @open[Int(track)], name, place, starved)
+    }
+
+    if found is some(finding) { findings.push(finding) }
   }
+
+  @last_judged = starvation.newest(periods, place.edge)
+    .map(newest => { Judged { name, published: place.published, newest } })
 
   findings
 }

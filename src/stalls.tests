@@ -135,3 +135,26 @@ test "the first dynamic manifest with a delay but not both dates is unchecked" {
   expect report([undelayed, documents[1]]) == ["2.mpd: {unchecked}"]
   expect report([undelayed], delay: Fraction(0)) == ["1.mpd: {unchecked}"]
 }
+
+fn healthy(edge: Int) -> Text { published(edge, p(video(edge - 30, edge))) }
+
+test "a player may have stalled while a manifest was repeated" {
+  expect report([40, 40, 62, 84].map(edge => healthy(edge)))
+    == ["3.mpd: note: period p, video: may have stalled at 40s, while 1.mpd was repeated"]
+}
+
+test "a repeat is harmless if the next player hasn't passed its media" {
+  expect report([40, 40, 46, 62].map(edge => healthy(edge))) == []
+}
+
+test "a repeat is only noted for a kind that's starved on neither side of it" {
+  frozen = published(40, p(audio(10, 40) + video(10, 38)))
+  expect report([frozen, frozen, published(50, p(audio(20, 40) + video(20, 50)))]) == [
+    "3.mpd: note: period p, video: may have stalled at 38s, while 1.mpd was repeated",
+    "3.mpd: stall: period p, audio: a player 6s behind is at 44s, but media ends at 40s in en",
+  ]
+
+  stalled = published(40, p(video(10, 30)))
+  expect report([stalled, stalled, healthy(50)])[1..]
+    == ["3.mpd: note: period p, video: the stall since 1.mpd is over, at worst 4s short"]
+}

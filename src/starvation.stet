@@ -19,6 +19,11 @@ pub data Supply { title: Text, start: Fraction, has_had_media: Bool, levels: Lis
 
 pub fn Supply.subject(self, track: Track) -> Text { "{@title}, {track.name}" }
 
+// When the first of a track's levels runs out, if any does.
+pub fn Supply.earliest_end(self, track: Track) -> Fraction? {
+  fraction.earliest(@levels.filter(level => level.track == track).filter_map(level => level.end))
+}
+
 // What the manifests so far have offered.
 pub type Supplies {
   played: Set<Text> = Set(),                     // the ids of the Periods that have had media
