@@ -124,6 +124,18 @@ test "a healthy live stream of many Periods has no problems" (
   expect audit.problems == 0
 }
 
+test "a healthy live stream never stalls a player inside its window" (
+  shows: Shows,
+  drawn: Packager,
+  behind: Seconds,
+) {
+  packager = Packager { ..drawn, states_window: true }
+  var audit = Audit(Fraction(behind % (packager.depth() + 1)))
+  for edge in 1..=shows.sum(show => show.length) {
+    expect audit.add("m", mpd.read(packager.manifest(shows, edge))) == []
+  }
+}
+
 test "any moment of a healthy stream needs one segment of each level of its own Period" (
   shows: Shows,
   packager: Packager,
