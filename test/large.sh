@@ -91,3 +91,24 @@ awk 'BEGIN {
 
 timeout 60 "$PROGRAM" audit restarts > out
 test "$(grep -c 'note: between periods' out)" = 19999
+
+# Each refresh has a new Period, and every other one ends a second short of the player.
+mkdir stalls
+awk 'BEGIN {
+  for (n = 0; n < 20000; n++) {
+    file = "stalls/" n ".mpd"
+    edge = 2 * n + 3
+    print "<MPD type=\"dynamic\" availabilityStartTime=\"2027-01-07T00:00:00Z\"" > file
+    printf "publishTime=\"2027-01-07T%02d:%02d:%02dZ\">", edge / 3600, edge / 60 % 60, edge % 60 > file
+    printf "<Period id=\"%d\" start=\"PT%dS\" duration=\"PT%dS\">", n, 2 * n, 1 + n % 2 > file
+    print "<AdaptationSet contentType=\"video\"><Representation id=\"a\"/></AdaptationSet>" > file
+    print "</Period></MPD>" > file
+    close(file)
+  }
+}'
+
+code=0
+timeout 60 "$PROGRAM" audit --delay 1 stalls > out || code=$?
+test "$code" = 1
+test "$(grep -c ': stall: ' out)" = 10000
+test "$(grep -c 'is over, at worst 1s short' out)" = 10000
