@@ -75,12 +75,22 @@ pub fn Fraction.later(self, other: Fraction) -> Fraction {
 }
 
 pub fn earliest(times: [Fraction]) -> Fraction? {
+  claim (result is none) == times.is_empty()
+  claim if result is some(first) {
+    times.has(first) and every time in times { not time.precedes(first) }
+  }
+
   var found = try times.first()
   for time in times { found = found.earlier(time) }
   found
 }
 
 pub fn latest(times: [Fraction]) -> Fraction? {
+  claim (result is none) == times.is_empty()
+  claim if result is some(last) {
+    times.has(last) and every time in times { not last.precedes(time) }
+  }
+
   var found = try times.first()
   for time in times { found = found.later(time) }
   found

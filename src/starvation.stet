@@ -6,6 +6,8 @@ import ./manifest { Level, Period }
 // The kinds of level that a player can't do without, in the order that they're reported.
 pub type Track = video | audio
 
+pub spec fn Track.is_named_in(self, subject: Str) -> Bool { subject.ends_with(@name) }
+
 // How far a level's media reaches inside its Period.
 pub data Reach {
   track: Track,
@@ -14,10 +16,22 @@ pub data Reach {
   end: Fraction?,    // none if it goes on forever
 }
 
+spec fn Reach.is_late(self, track: Track, position: Fraction) -> Bool {
+  @track == track and @end is some(end) and end.precedes(position)
+}
+
+spec fn Reach.is_gone(self, track: Track, position: Fraction) -> Bool {
+  @track == track and @start is some(start) and position.precedes(start)
+}
+
 // What one Period offers a player.
 pub data Supply { title: Text, start: Fraction, has_had_media: Bool, levels: List<Reach> }
 
-pub fn Supply.subject(self, track: Track) -> Text { "{@title}, {track.name}" }
+pub fn Supply.subject(self, track: Track) -> Text {
+  claim every other: Track { other.is_named_in(result) == (other == track) }
+
+  "{@title}, {track.name}"
+}
 
 // When the first of a track's levels runs out, if any does.
 pub fn Supply.earliest_end(self, track: Track) -> Fraction? {
@@ -66,10 +80,24 @@ pub fn Supplies.add(edit self, period: Period) -> Supply {
   }
 }
 
+spec fn Supply.has_begun(self, edge: Fraction) -> Bool {
+  @has_had_media and not edge.precedes(@start)
+}
+
+// Whether it's the last Period that has begun, or failing that the first.
+spec fn is_newest(periods: [Supply], index: Int, edge: Fraction) -> Bool {
+  (index == 0 or periods[index].has_begun(edge))
+    and every later in index + 1..periods.size { not periods[later].has_begun(edge) }
+}
+
 // The Period whose media may be late. One that has only been announced doesn't count.
 pub fn newest(periods: [Supply], edge: Fraction) -> read Supply? {
   periods.last_where(period => period.has_had_media and not edge.is_before(period.start))
     else periods.first()
+}
+
+spec fn Supply.is_empty(self) -> Bool {
+  every level in @levels { level.start is none }
 }
 
 // The Period whose media may have gone.
@@ -93,6 +121,11 @@ pub fn Shortfall.distance(self, position: Fraction) -> Fraction {
 }
 
 fn Supply.late(self, track: Track, position: Fraction) -> Shortfall? {
+  claim (result is not none) == any level in @levels { level.is_late(track, position) }
+  claim if result is some(found) {
+    found.subject == @subject(track) and found.distance(position).top() > 0
+  }
+
   starved = @levels.filter(level => {
     level.track == track and level.end is some(end) and end.is_before(position)
   })
@@ -102,6 +135,11 @@ fn Supply.late(self, track: Track, position: Fraction) -> Shortfall? {
 }
 
 fn Supply.gone(self, track: Track, position: Fraction) -> Shortfall? {
+  claim (result is not none) == any level in @levels { level.is_gone(track, position) }
+  claim if result is some(found) {
+    found.subject == @subject(track) and found.distance(position).top() > 0
+  }
+
   starved = @levels.filter(level => {
     level.track == track and level.start is some(start) and position.is_before(start)
   })
@@ -110,7 +148,28 @@ fn Supply.gone(self, track: Track, position: Fraction) -> Shortfall? {
   Shortfall { subject: @subject(track), cause: :gone, time, levels: starved.map(each => each.id) }
 }
 
+// Whether one of a track's levels is late in the newest Period, or gone from the first with media.
+pub spec fn is_starved(
+  periods: [Supply],
+  track: Track,
+  edge: Fraction,
+  position: Fraction,
+) -> Bool {
+  any index, period in periods {
+    is_oldest = every earlier in 0..index { periods[earlier].is_empty() }
+    any level in period.levels {
+      (is_newest(periods, index, edge) and level.is_late(track, position))
+        or (is_oldest and level.is_gone(track, position))
+    }
+  }
+}
+
 // Returns a track's late levels, or if there are none, those that have gone.
 pub fn find(periods: [Supply], track: Track, edge: Fraction, position: Fraction) -> Shortfall? {
+  claim (result is not none) == is_starved(periods, track, edge, position)
+  claim if result is some(found) {
+    track.is_named_in(found.subject) and found.distance(position).top() > 0
+  }
+
   newest(periods, edge)?.late(track, position) else oldest(periods)?.gone(track, position)
 }
