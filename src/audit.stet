@@ -123,6 +123,10 @@ pub fn Audit.add(edit self, name: Str, manifest: Manifest) -> List<Finding> {
     identical(checked, manifest) and every each in found { result.has(each) }
   }
 
+  claim any Stalls.add(manifest: checked) returned found {
+    identical(checked, manifest) and every each in found { result.has(each) }
+  }
+
   claim any History.add(manifest: checked, is_window: is_window) returned found {
     identical(checked, manifest) and is_window == @was_live and every each in found {
       result.has(each) or (each.kind is :gap and copies(old @reported_gaps, each) > 0)

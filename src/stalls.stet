@@ -67,26 +67,72 @@ fn Stalls.ask_for_dates(edit self, manifest: Manifest) -> List<Finding> {
   [Finding { kind: :unchecked, subject: "presentation", detail }]
 }
 
-// Returns the stalls that begin or end in the next manifest.
+pub spec fn Stalls.is_open(self, track: Track) -> Bool { @open[Int(track)] is not none }
+
+// How many of the findings begin a stall of this track.
+spec fn stall_count(findings: [Finding], track: Track) -> Int {
+  findings.count(found => found.kind is :stall and track.is_named_in(found.subject))
+}
+
+// Whether the track's stall is open just if it's starved, and is reported once if it wasn't open.
+spec fn is_reported(
+  findings: [Finding],
+  track: Track,
+  is_starved: Bool,
+  before: Stalls,
+  after: Stalls,
+) -> Bool {
+  after.is_open(track) == is_starved
+    and stall_count(findings, track) == if is_starved and not before.is_open(track) { 1 } else { 0 }
+}
+
+fn Stalls.judge(edit self, name: Str, periods: [Supply], place: Place, track: Track) -> Finding? {
+  claim @is_open(track) == starvation.is_starved(periods, track, place.edge, place.position())
+  claim every other: Track {
+    other == track or @is_open(other) == (old self).is_open(other)
+  }
+
+  claim (result?.kind == :stall) == (@is_open(track) and not (old self).is_open(track))
+  claim if result is some(found) and found.kind is :stall { track.is_named_in(found.subject) }
+
+  starved = starvation.find(periods, track, place.edge, place.position())
+  if starved is none and @open[Int(track)] is none {
+    return @last_judged?.suspicion(track, place.position())
+  }
+
+  follow(edit @open[Int(track)], name, place, starved)
+}
+
+// Returns the next manifest's lines about stalls.
 pub fn Stalls.add(edit self, name: Str, manifest: Manifest) -> List<Finding> {
-  periods = manifest.periods.map(period => @supplies.add(period))
+  claim any Supplies.add(manifest: checked) returned _ { identical(checked, manifest) }
+  claim any Player.add(manifest: checked) returned _ { identical(checked, manifest) }
+
+  // If it's judged and has a starved level, a stall of that kind is reported or is still open.
+  // No stall is reported otherwise.
+  claim every Player.add returned judged {
+    every Supplies.add returned offered {
+      every each: Track {
+        if judged is some(at) {
+          is_starved = starvation.is_starved(offered, each, at.edge, at.position())
+          is_reported(result, each, is_starved, old self, self)
+        } else {
+          stall_count(result, each) == 0 and @is_open(each) == (old self).is_open(each)
+        }
+      }
+    }
+  }
+
+  periods = @supplies.add(manifest)
   if edit @last_judged is some(last) { last.notice(manifest) }
   place = @player.add(manifest) else return @ask_for_dates(manifest)
 
   var findings = List<Finding>()
   for track in Track.all {
-    starved = starvation.find(periods, track, place.edge, place.position())
-    found = if starved is none and @open[Int(track)] is none {
-      @last_judged?.suspicion(track, place.position())
-    } else {
-      follow(edit @open[Int(track)], name, place, starved)
-    }
-
-    if found is some(finding) { findings.push(finding) }
+    if @judge(name, periods, place, track) is some(found) { findings.push(found) }
   }
 
   @last_judged = starvation.newest(periods, place.edge)
-    .map(newest => { Judged { name, published: place.published, newest } })
-
+    .map(newest => Judged { name, published: place.published, newest })
   findings
 }

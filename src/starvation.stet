@@ -1,7 +1,7 @@
 // Finds the levels that have nothing for a live player, as their media comes too late or has gone.
 import ./fraction { Fraction }
 import ./level_media { Media, first_to_start, last_to_end, media_of }
-import ./manifest { Level, Period }
+import ./manifest { Level, Manifest, Period }
 
 // The kinds of level that a player can't do without, in the order that they're reported.
 pub type Track = video | audio
@@ -47,6 +47,22 @@ pub type Supplies {
 pub fn Supplies.new() -> Supplies { Supplies {} }
 
 fn Supplies.measure(edit self, period: Period, level: Level, track: Track) -> Reach {
+  // A level is never starved while it has media at the player's position.
+  claim every each in media_of(period, level) {
+    every position: Fraction {
+      position.precedes(each.start)
+        or (each.end is some(end) and end.precedes(position))
+        or not (result.is_late(track, position) or result.is_gone(track, position))
+    }
+  }
+
+  // Its reach is no wider than its media.
+  spec filled = media_of(period, level)
+  claim result.track == track and (result.start is none) == filled.is_empty()
+  claim if result.start is some(start) {
+    filled.any(each => each.start == start) and filled.any(each => each.end == result.end)
+  }
+
   media = media_of(period, level)
   if media.is_empty() {
     return Reach { track, id: level.id, start: none, end: @last_end(period, level) }
@@ -64,8 +80,7 @@ fn Supplies.last_end(self, period: Period, level: Level) -> Fraction? {
   last.end
 }
 
-// Measures a Period of the next manifest, and remembers its media.
-pub fn Supplies.add(edit self, period: Period) -> Supply {
+fn Supplies.add_period(edit self, period: Period) -> Supply {
   var levels = List<Reach>()
   for level in period.levels {
     track = Track.from_name(level.kind) else continue
@@ -78,6 +93,11 @@ pub fn Supplies.add(edit self, period: Period) -> Supply {
     has_had_media: @played.has(period.id),
     levels,
   }
+}
+
+// Measures the next manifest's Periods, and remembers their media.
+pub fn Supplies.add(edit self, manifest: Manifest) -> List<Supply> {
+  manifest.periods.map(period => @add_period(period))
 }
 
 spec fn Supply.has_begun(self, edge: Fraction) -> Bool {

@@ -4,9 +4,7 @@ import ./samples { adaptation_set, by_number, level, live, period, steady_level 
 // Describes the starved levels of the last manifest. Each is given by its Periods.
 fn starved(manifests: [Text], position: Int, edge: Int = 100) -> List<Text> {
   var supplies = Supplies(), periods = List<Supply>()
-  for each in manifests {
-    periods = mpd.read(live(each)).periods.map(listed => supplies.add(listed))
-  }
+  for each in manifests { periods = supplies.add(mpd.read(live(each))) }
 
   Track.all.filter_map(track => {
     found = try find(periods, track, Fraction(edge), Fraction(position))
