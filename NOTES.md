@@ -1,36 +1,41 @@
 # Notes
 
 ## Open questions
-- **Is a forecast late once the player has passed its Period's end?** The ticket on stalls says that
-  it "lasts to its Period's end", but also that the check "never finds a forecast late". It's taken
-  to be never late inside its Period. Past the end, with no later Period to play, it's a stall.
+- **Should `--tolerance` cover a segment that has moved?** The ticket gives a size to any difference
+  in a segment's "timing", but its example is a length, and SPEC.md says that a segment whose start
+  time changes "is always reported". That rule is kept, so a move is printed however small it is.
 
 ## Rules that must always hold
 1. Times are compared without rounding, whatever their clock rates. One tick is a difference, and
    the same instant at two rates is not.
 2. Old segments that leave the front of a live window are never called missing, even when the
    numbers start again.
-3. A segment whose start time changes between manifests is always reported.
-4. No gap or overlap in a timeline goes unreported, and none is made up.
+3. A segment whose start time changes between manifests is always reported, whatever the tolerance.
+4. No gap or overlap in a timeline goes unreported, and none is made up. One that's larger than the
+   tolerance is always printed, even if it's larger by one tick. The rest are counted as tolerated.
 5. The segments listed for a moment are the ones that play at that moment.
 6. A capture with a patch, or a manifest that couldn't be read, never passes for a clean one.
 7. No media is opened, and nothing is fetched or written.
-8. When a live stream resumes later than it left off, the audit says so, as a gap or a note.
+8. When a live stream resumes later than it left off, the audit says so, as a gap or a note. A gap
+   within the tolerance is only counted.
 9. Whenever a judged manifest has a starved level, a stall of its kind is reported there or is still
    open. No stall is reported otherwise. One tick short is a stall.
+10. The problems and the tolerated add up to the problems of the same audit without `--tolerance`.
 
 ## Other rules
 The owner has settled these, along with the limits in README.md:
 - Manifests go by file name and not by `publishTime`, which would hide a cache that served an old one.
 - Two segments are the same one if they have the same Period, Representation and number. If the
   template has `$Time$` and no `$Number$`, the media time takes the number's place.
-- There's no tolerance, so even a tiny gap is reported.
+- Without `--tolerance`, even a tiny gap is reported.
 - AdaptationSets may share a Representation id, though DASH forbids it. Their levels are told apart
   by the sets' ids, or else by kind and language.
 - Time before the first Period isn't reported.
 - For an outage, a stream has left off at the end of all that it showed, even media that was still
   to come. So none is seen after a fixed `duration` or a whole file in an open Period, or before the
   end of an announced Period's media, unless a level carries on.
+- A forecast is never late inside its Period. A player past that Period's end, with no later Period
+  to play, stalls.
 
 The rest:
 - A folder's manifests are its files with `.mpd` in their names or `.xml` at the end, unless they're
@@ -93,4 +98,6 @@ The rest:
   Periods. A level that's no longer listed isn't starved, and an empty one is never gone.
 - An empty level ends where it did in the last manifest that gave it media, or at its Period's end
   if that's now sooner.
-- If `--delay` is given more than once, only the last is read.
+- If `--delay` or `--tolerance` is given more than once, only the last is read.
+- A `resized` line isn't tolerated if any segment that it names has also moved.
+- The number tolerated has commas from 1,000 on, as the numbers of problems and manifests do.
