@@ -1,4 +1,5 @@
 // One line of an audit's report.
+import ./fraction { Fraction }
 
 pub table Kind | is_problem: Bool {
   gap          | true
@@ -14,8 +15,8 @@ pub table Kind | is_problem: Bool {
   note         | false
 }
 
-// `subject` is the Period or the level that it's about.
-pub data Finding { kind: Kind, subject: Text, detail: Text }
+// `subject` is the Period or the level that it's about. One with no `size` is never tolerated.
+pub data Finding { kind: Kind, subject: Text, detail: Text, size: Fraction? = none }
 
 pub Finding is Shown {
   fn text(self) -> Text { "{@kind.name}: {@subject}: {@detail}" }

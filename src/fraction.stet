@@ -42,6 +42,11 @@ pub fn Fraction.minus(self, other: Fraction) -> Fraction {
   @plus(Fraction { numerator: other.numerator.neg(), denominator: other.denominator })
 }
 
+pub fn Fraction.distance_to(self, other: Fraction) -> Fraction {
+  difference = @minus(other)
+  Fraction { numerator: difference.numerator.abs(), denominator: difference.denominator }
+}
+
 pub fn Fraction.times(self, factor: Int) -> Fraction {
   claim result.top() == @top() * factor and result.bottom() == @bottom()
 

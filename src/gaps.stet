@@ -48,15 +48,14 @@ pub fn discontinuity(subject: Str, ended: Fraction, resumed: Fraction) -> Findin
   }
 
   if ended.equals(resumed) { return none }
-  if ended.is_before(resumed) {
-    detail = "nothing for {resumed.minus(ended)}, from {ended} to {resumed}"
-    return Finding { kind: :gap, subject, detail }
-  }
 
-  Finding {
-    kind: :overlap,
-    subject,
-    detail: "goes back {ended.minus(resumed)}, from {ended} to {resumed}",
+  // The audit knows a gap again by `==`, which needs the same size at any clock rate.
+  size = ended.distance_to(resumed).in_lowest_terms()
+  extent = "{size}, from {ended} to {resumed}"
+  if ended.is_before(resumed) {
+    Finding { kind: :gap, subject, detail: "nothing for {extent}", size }
+  } else {
+    Finding { kind: :overlap, subject, detail: "goes back {extent}", size }
   }
 }
 

@@ -1,4 +1,4 @@
-// continuity audit [--delay D] PATH...
+// continuity audit [--delay D] [--tolerance D] PATH...
 // continuity at MOMENT PATH...
 import cli
 import io
@@ -8,6 +8,7 @@ import ./captures { Operand }
 import ./fraction { Fraction }
 import ./lookup { Lookup, When }
 import ./mpd
+import ./tolerance { Tolerance }
 import ./xml_time
 
 // Audits successive MPEG-DASH manifests. Each path is a manifest, or a folder of them.
@@ -18,11 +19,12 @@ type Command =
   | at(moment: Text, paths: Paths)
 
 data AuditOptions {
-  delay: Text?,  // how far behind the live edge a player is, such as 6 or PT6S
+  delay: Text?,      // how far behind the live edge a player is, such as 6 or PT6S
+  tolerance: Text?,  // the largest gap, overlap or change of length to leave out, such as 0.01
 }
 
 Command is cli.Cli
-AuditOptions is cli.Cli { delay as "--delay D" }
+AuditOptions is cli.Cli { delay as "--delay D", tolerance as "--tolerance D" }
 
 type Paths = List<cli.File> where it.size > 0
 
@@ -42,22 +44,31 @@ fn operands(paths: Paths) -> List<Operand> {
 // Ids and addresses come from the manifest, and could hold a line break or a terminal escape.
 fn print(line: Str) { Console.print(printf.replace_control_chars(line)) }
 
+fn read_length(option: Text?, complaint: LogLine) -> Fraction? {
+  length = xml_time.parse_length(try option) else fail cli.invalid("continuity", complaint)
+  length
+}
+
 fn run_audit(paths: Paths, options: AuditOptions) -> u8 {
-  var delay: Fraction? = none
-  if options.delay is some(text) {
-    delay = xml_time.parse_length(text)
-      else return cli.report(cli.invalid("continuity", "the delay isn't seconds or a duration"))
+  (delay, limit) = (
+    read_length(options.delay, "the delay isn't seconds or a duration"),
+    read_length(options.tolerance, "the tolerance isn't seconds or a duration"),
+  ) catch e {
+    return cli.report(e)
   }
 
-  var audit = Audit(delay)
+  var audit = Audit(delay), tolerance = Tolerance(limit)
   unreadable = captures.each_manifest(operands(paths), (name, manifest) => {
-    for finding in audit.add(name, manifest) { print("{name}: {finding}") }
+    for finding in tolerance.sift(audit.add(name, manifest)) { print("{name}: {finding}") }
   })
 
-  problems = audit.problems.with_noun("problem", "problems")
-  skipped = if unreadable > 0 { ", and {unreadable} more that couldn't be read" } else { "" }
-  print("{problems} in {audit.manifests.with_noun("manifest", "manifests")}{skipped}")
-  exit_code(unreadable, audit.problems == 0)
+  tolerated = tolerance.tolerated
+  problems = audit.problems - tolerated
+  var summary = "{problems.with_noun("problem")} in {audit.manifests.with_noun("manifest")}"
+  if tolerated > 0 { summary += " ({tolerated.with_commas()} tolerated)" }
+  if unreadable > 0 { summary += ", and {unreadable} more that couldn't be read" }
+  print(summary)
+  exit_code(unreadable, problems == 0)
 }
 
 fn list_segments(moment: Str, paths: Paths) -> u8 {

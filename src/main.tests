@@ -279,3 +279,64 @@ test "a delay that isn't seconds or a duration is a bad command line" with scena
     expect result.exit_code == 2 and result.stdout == "" and result.stderr.contains("delay")
   })
 }
+
+// Two Periods, of which the first has two audio levels that end 2/375s early.
+fn short_audio(repeats: Int) -> Text {
+  periods = [
+    ("id='p'", "t=26 d=2 r=1", "t=1247232 d=96256 r=1"),
+    ("id='q' start='PT30S'", "d=2 r={repeats}", "d=96256 r={repeats}"),
+  ].map(((attributes, video, audio)) => {
+    languages = ["en", "es"].map(id => level(id, audio, "{by_time} timescale='48000'"))
+    "<Period {attributes}>{adaptation_set("video", level("v", video, by_time))}"
+      + "{adaptation_set("audio", languages.join(""))}</Period>"
+  })
+
+  live(periods.join(""))
+}
+
+test "what's tolerated is only counted, and doesn't affect the exit code" with scenarios {
+  command = "audit --tolerance {each("0.01", "PT0.01S", "2/375", "tiny --tolerance 0.01s")} c"
+  with_captures(() => {
+    write_file("c/1.mpd", short_audio(0))
+    write_file("c/2.mpd", short_audio(1))
+    expect run_command("audit c").stdout.ends_with("\n2 problems in 2 manifests\n")
+    expect run_command("audit --tolerance 0.005 c") == run_command("audit c")
+    expect run_command(command)
+      == CommandResult { stdout: "0 problems in 2 manifests (2 tolerated)\n" }
+
+    write_file("c/2.mpd", "<html>503</html>")
+    result = run_command(command)
+    expect result.exit_code == 2 and result.stderr.contains("2.mpd")
+    expect result.stdout
+      == "0 problems in 1 manifest (2 tolerated), and 1 more that couldn't be read\n"
+  })
+}
+
+test "--tolerance and --delay work together in either order" with scenarios {
+  options = each("--tolerance 1 --delay 4", "--delay 4 --tolerance 1")
+  with_captures(() => {
+    write_file("c/1.mpd", live(period(level("a", "d=2, t=3 d=2")), window_at(10, 30)))
+    expect run_command("audit {options} c") == CommandResult {
+      exit_code: 1,
+      stdout: "1.mpd: stall: period p, video: a player 4s behind is at 6s, "
+        + "but media ends at 5s in a\n1 problem in 1 manifest (1 tolerated)\n",
+    }
+  })
+}
+
+test "a bad tolerance is named, and at takes none" with scenarios {
+  line = each(
+    "audit --tolerance tiny live",
+    "audit --delay 6 --tolerance -1 live",
+    "audit --tolerance 1/0 live",
+    "audit --tolerance= live",
+    "audit live --tolerance",
+    "at --tolerance 1 1 live",
+  )
+
+  with_captures(() => {
+    result = run_command(line)
+    expect result.exit_code == 2 and result.stdout == ""
+    expect result.stderr.lines()[0].contains("tolerance")
+  })
+}

@@ -1,0 +1,106 @@
+import ./audit { Audit }
+import ./mpd
+import ./samples { adaptation_set, by_number, by_time, level, live, on_demand, period, window_at }
+
+// Audits the documents as m1, m2 and so on. Returns the lines, and how many were tolerated.
+fn report(limit: Str, documents: [Text]) -> (List<Text>, Int) {
+  var audit = Audit(), lines = List<Text>()
+  var tolerance = Tolerance(Fraction.parse(limit) else panic("it's a number"))
+  for index, document in documents {
+    name = "m{index + 1}"
+    for finding in tolerance.sift(audit.add(name, mpd.read(document))) {
+      lines.push("{name}: {finding}")
+    }
+  }
+
+  (lines, tolerance.tolerated)
+}
+
+// A level that counts in milliseconds.
+fn in_ms(entries: Str, template: Str = by_number, id: Str = "v") -> Text {
+  level(id, entries, "{template} timescale='1000'")
+}
+
+test "a gap or an overlap is tolerated up to the limit, and printed if it's one tick larger" {
+  entries = "t=0 d=20000000, t=20100000 d=19900000, t=40100001 d=19899999, "
+    + "t=59900000 d=20100000, t=79899999 d=20100001"
+  document = live(period(level("v", entries, "{by_number} timescale='10000000'")))
+  (lines, tolerated) = report("1/100", [document])
+  expect tolerated == 2
+  expect lines == [
+    "m1: gap: period p, video v: nothing for 0.0100001s, from 4s to 4.0100001s",
+    "m1: overlap: period p, video v: goes back 0.0100001s, from 8s to 7.9899999s",
+  ]
+}
+
+test "a gap is counted once, though a refresh writes it at another clock rate" {
+  documents = [
+    live(period(in_ms("d=1995, t=2000 d=2000"))),
+    live(period(level("v", "d=399, t=400 d=400", "{by_number} timescale='200'"))),
+  ]
+
+  expect report("0.005", documents) == ([], 1)
+  expect report("0", documents)
+    == (["m1: gap: period p, video v: nothing for 0.005s, from 1.995s to 2s"], 0)
+}
+
+test "a gap between two manifests is tolerated, but a note isn't" {
+  documents = [(0, 4), (4005, 9), (8010, 60)].map(((start, edge)) => {
+    live(period(in_ms("t={start} d=2000 r=1", by_time)), window_at(edge, 30))
+  })
+
+  expect report("0.01", documents)
+    == (["m3: note: period p, video v: no manifest shows 8.005s to 8.01s"], 1)
+}
+
+test "a gap or an overlap has its size wherever it's found" {
+  p = period(in_ms("d=2000"), "id='p' duration='PT2S'")
+  q = ["1.995", "2.005"].map(start => period(in_ms("d=2000"), "id='q' start='PT{start}S'"))
+  captures: List<List<Text>> = [
+    [on_demand(period(in_ms("t=5 d=2000")))],
+    [on_demand(period(in_ms("d=1995"), "duration='PT2S'"))],
+    ["<MPD mediaPresentationDuration='PT2.005S'>{p}</MPD>"],
+    [live(p + q[0])],
+    [live(p + q[1])],
+    [live(p, window_at(2, 30)), live(q[1], window_at(5, 30))],
+    [live(p), live(period(in_ms("t=1995 d=2000", "{by_number} startNumber='2'")))],
+  ]
+
+  for documents in captures {
+    expect report("0.005", documents) == ([], 1)
+    expect report("0.004999999", documents) is ([_], 0)
+  }
+}
+
+test "misaligned levels and stalls have no size" {
+  video = in_ms("d=2000, d=2000", id: "hi") + in_ms("d=2001, d=1999", id: "lo")
+  sets = adaptation_set("video", video)
+    + adaptation_set("audio", in_ms("d=1999, t=2000 d=1999", id: "en"))
+  attributes = "{window_at(10, 30)} suggestedPresentationDelay='PT6S'"
+  (lines, tolerated) = report("0.5", [live("<Period id='p'>{sets}</Period>", attributes)])
+  expect tolerated == 1
+  expect lines == [
+    "m1: misaligned: period p, video hi and lo: cut differently from 0s to 4s: "
+      + "hi has 0s to 2s, where lo has 0s to 2.001s",
+    "m1: stall: period p, audio: a player 6s behind is at 4s, but media ends at 3.999s in en",
+  ]
+}
+
+test "nor has a gap with no length, a lost or added segment, or a change to a Period or a date" {
+  (full, short) = (in_ms("d=2000, d=1", by_time), in_ms("d=2000", by_time))
+  dated = live(period(full), window_at(3, 30))
+  cases: List<(Text, List<Text>)> = [
+    ("it has no Representations", [on_demand(period("", "duration='PT0.001S'"))]),
+    ("missing", [live(period(full)), live(period(short))]),
+    ("inserted", ["", "d=1,"].map(extra => live(period(in_ms("d=2,{extra} t=3 d=2", by_time))))),
+    ("moved", ["0", "0.001"].map(start => live(period("", "id='p' start='PT{start}S'")))),
+    ("ending at", ["2.001", "2"].map(end => live(period(short, "id='p' duration='PT{end}S'")))),
+    ("availabilityStartTime", [dated, dated.replace("00:00.000Z", "00:00.001Z")]),
+    ("publishTime", [dated, dated.replace("03.000Z", "02.999Z")]),
+    ("codecs", [dated, dated.replace("id='v'", "id='v' codecs='hvc1'")]),
+  ]
+
+  for (words, documents) in cases {
+    expect report("1000", documents).0 is [line] and line.contains(words)
+  }
+}
