@@ -35,8 +35,8 @@ pub type Ledger { is_by_time: Bool, pub readonly promised: Listing = [], previou
 pub fn Ledger.new(is_by_time: Bool) -> Ledger { Ledger { is_by_time } }
 
 // Neighboring segments that share a finding. `detail` describes the first of them, and `last`
-// is none if they never end.
-type Stretch { kind: Kind, first: Key, last: Key?, to: Key, detail: Text }
+// is none if they never end. `size` is the greatest of theirs, if each has one.
+type Stretch { kind: Kind, first: Key, last: Key?, to: Key, detail: Text, size: Fraction? = none }
   claim @first < @to and @first <= (@last else @first) < @to
 
 // Whether it reports a change to a range of segments that has this key.
@@ -100,6 +100,7 @@ fn add_stretch(edit stretches: List<Stretch>, take next: Stretch) {
   if edit stretches.last() is some(last) and last.kind == next.kind and last.to == next.first {
     last.last = next.last
     last.to = next.to
+    last.size = if (last.size, next.size) is (some(a), some(b)) { a.later(b) } else { none }
   } else {
     stretches.push(next)
   }
@@ -115,7 +116,7 @@ fn Stretch.finding(self, subject: Str, is_by_time: Bool) -> Finding {
     some(last) => "segments {prefix}{@first} to {prefix}{last}"
   }
 
-  Finding { kind: @kind, subject, detail: "{segments}: {@detail}" }
+  Finding { kind: @kind, subject, detail: "{segments}: {@detail}", size: @size }
 }
 
 fn change(before: Span<Promise>, from: Key, to: Key, listed: Listing, index: Size) -> Stretch {
@@ -134,6 +135,10 @@ fn change(before: Span<Promise>, from: Key, to: Key, listed: Listing, index: Siz
     Stretch(before, from, to, :resized, "{now.duration} long, but {was.duration} in {source}")
   } else {
     Stretch(before, from, to, :changed, "counted in other ticks than in {source}")
+  }
+
+  if stretch.kind is :resized {
+    stretch.size = promises.change_in_length(before, from, to, listed, index)
   }
 
   after = listed[index]

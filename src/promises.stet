@@ -338,3 +338,29 @@ pub fn closest_timing(listed: [Span<Promise>], index: Size, key: Key) -> Timing 
     timing(span, below)
   }
 }
+
+// Returns the most that any of these segments' lengths has changed, or none if one has also moved,
+// since that has to be reported however small it is. They meet the span at `index`.
+pub fn change_in_length(
+  before: Span<Promise>,
+  from: Key,
+  to: Key,
+  listed: [Span<Promise>],
+  index: Size,
+) -> Fraction? {
+  proved require before.has(from) and from < to <= before.to
+
+  // Several only keep their starts if each has been cut into a whole number of new segments.
+  last = before.key_at(to - 1)
+  if from < last and before.step % listed[index].step != 0 { return none }
+
+  // Both spans are evenly spaced, so these three vouch for the rest.
+  var greatest = Fraction(0)
+  for key in [from, min(from + before.step, last), last] {
+    (was, now) = (timing(before, key), closest_timing(listed, index, key))
+    if not was.start.equals(now.start) { return none }
+    greatest = greatest.later(was.duration.distance_to(now.duration))
+  }
+
+  greatest
+}

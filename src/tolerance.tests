@@ -104,3 +104,56 @@ test "nor has a gap with no length, a lost or added segment, or a change to a Pe
     expect report("1000", documents).0 is [line] and line.contains(words)
   }
 }
+
+fn refreshes(timelines: [Str], template: Str = by_number) -> List<Text> {
+  timelines.map(entries => live(period(in_ms(entries, template))))
+}
+
+test "a new length is measured by its difference, either way" {
+  documents = [[2000, 2000, 2000], [2005, 1995, 1500]].map(lengths => {
+    sets = [("video", "v", 0), ("audio", "en", 1), ("audio", "es", 2)].map(((kind, id, at)) => {
+      adaptation_set(kind, in_ms("d=2000 r=1, d={lengths[at]}", id: id))
+    })
+
+    live("<Period id='p'>{sets.join("")}</Period>")
+  })
+
+  expect report("0.005", documents)
+    == (["m2: resized: period p, audio es: segment 3: 1.5s long, but 2s in m1"], 2)
+  expect report("0.004999999", documents) is ([_, _, _], 0)
+}
+
+test "a line that names several segments has the greatest of their sizes" {
+  expect report("0.01", refreshes(["d=2000 r=4", "d=2000 r=2, d=1999, t=8000 d=1000"]))
+    == (["m2: resized: period p, video v: segments 4 to 5: 1.999s long, but 2s in m1"], 1)
+
+  // Each of these has two gaps as well.
+  (a, b, c) = each((1995, 1999, 1999), (1999, 1995, 1999), (1999, 1999, 2005))
+  after = "d={a}, t=2000 d={b}, t=4000 d={c}"
+  documents = refreshes(["d=2000 r=2", after], each(by_number, by_time))
+  expect report("0.005", documents) == ([], 3)
+  expect report("0.004", documents).0.any(line => line.contains("resized"))
+}
+
+test "with $Time$, billions of segments that are cut in two are measured without listing them" {
+  documents = refreshes(["d=10 r=8999999999", "d=5 r=17999999999"], by_time)
+  expect report("0.005", documents) == ([], 1)
+  expect report("0.004", documents) is ([_], 0)
+}
+
+test "a segment that has moved is printed whatever the tolerance" {
+  (template, segment) = each((by_number, "2"), (by_time, "t=2000"))
+  moved = "m2: moved: period p, video v: segment {segment}: starting at 2.001s, but at 2s in m1"
+  expect report("1000", refreshes(["d=2000 r=1", "d=2001, d=2000"], template)) == ([moved], 1)
+}
+
+test "so is one whose line says resized, because the first that it names kept its start" {
+  (length, rate) = each((2001, 1000), (2000, 1001))
+  clock = "{by_time} timescale='{rate}' presentationTimeOffset='1'"
+  levels = [in_ms("d=2000 r=2", by_time), level("v", "t=1 d={length} r=2", clock)]
+  (lines, tolerated) = report("1000", levels.map(each => live(period(each))))
+  expect tolerated == 0
+  expect lines.any(
+    line => line.starts_with("m2: resized: period p, video v: segments t=0 to t=4000")
+  )
+}
