@@ -254,3 +254,34 @@ test "each level of each Period is compared with its own latest promises" (
     }
   }
 }
+
+// The model's size for a finding, in sixths of a second. It has none if a segment has moved.
+fn size_of(found: Finding, before: [Known], after: [Known]) -> Int? {
+  var greatest = 0
+  for was in before.filter(each => names([found], ["resized"], each.from)) {
+    now = try after.min_by(each => (each.from - was.from).abs())
+    if now.start != was.start { return none }
+    greatest = max(greatest, (now.length - was.length).abs())
+  }
+
+  greatest
+}
+
+test "a line's size is its greatest change of length, if none of its segments has moved" (
+  pairs: List<(Take, Take)>,
+  is_by_time: Bool,
+) {
+  for (first, second) in pairs {
+    (before, after) = (first.segments(0, is_by_time), second.segments(0, is_by_time))
+    var history = History()
+    _ = history.add("m1", mpd.read(live(period(first.xml(0, is_by_time)))), true)
+    for found in history.add("m2", mpd.read(live(period(second.xml(0, is_by_time)))), true) {
+      if found.kind is :gap | :overlap { continue }
+      if found.kind is :resized and size_of(found, before, after) is some(sixths) {
+        expect found.size is some(size) and size.equals(Fraction(sixths, 6))
+      } else {
+        expect found.size is none
+      }
+    }
+  }
+}

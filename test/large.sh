@@ -112,3 +112,13 @@ timeout 60 "$PROGRAM" audit --delay 1 stalls > out || code=$?
 test "$code" = 1
 test "$(grep -c ': stall: ' out)" = 10000
 test "$(grep -c 'is over, at worst 1s short' out)" = 10000
+
+# A tolerance hides no moved segment, and counts each overlap once.
+code=0
+timeout 60 "$PROGRAM" audit --tolerance 1 huge > out || code=$?
+test "$code" = 1
+grep -qF 'segments 1 to 1000000000000000: starting at 1s' out
+
+stutter Number 0 20000 > overlaps.mpd
+timeout 20 "$PROGRAM" audit --tolerance 2 overlaps.mpd overlaps.mpd > out
+test "$(cat out)" = "0 problems in 2 manifests (20,000 tolerated)"
