@@ -360,6 +360,7 @@ pub fn change_in_length(
     (was, now) = (timing(before, key), closest_timing(listed, index, key))
     if not was.start.equals(now.start) { return none }
     greatest = greatest.later(was.duration.distance_to(now.duration))
+    if key == last { break }
   }
 
   greatest
