@@ -43,6 +43,9 @@ pub fn Fraction.minus(self, other: Fraction) -> Fraction {
 }
 
 pub fn Fraction.distance_to(self, other: Fraction) -> Fraction {
+  claim result.top() == (@top() * other.bottom() - other.top() * @bottom()).abs()
+  claim result.bottom() == @bottom() * other.bottom()
+
   difference = @minus(other)
   Fraction { numerator: difference.numerator.abs(), denominator: difference.denominator }
 }
@@ -102,13 +105,15 @@ pub fn latest(times: [Fraction]) -> Fraction? {
 }
 
 pub fn Fraction.in_lowest_terms(self) -> Fraction {
+  claim result.has_value(@top(), @bottom())
+
   common = @numerator.magnitude.gcd(@denominator.magnitude).to_integer()
-  denominator = divide(@denominator, common).quotient
-  if denominator.sign() <= 0 {
-    panic("a divisor is no larger than the number that it divides")
+  (top, bottom) = (divide(@numerator, common), divide(@denominator, common))
+  if not top.remainder.is_zero() or not bottom.remainder.is_zero() {
+    panic("a common divisor leaves no remainder")
   }
 
-  Fraction { numerator: divide(@numerator, common).quotient, denominator }
+  Fraction { numerator: top.quotient, denominator: bottom.quotient }
 }
 
 fn divide(dividend: Integer, divisor: Integer) -> big.Division {

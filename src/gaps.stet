@@ -43,8 +43,17 @@ pub fn discontinuity(subject: Str, ended: Fraction, resumed: Fraction) -> Findin
   claim (result is none) == ended.equals(resumed)
   claim if result is some(found) {
     found.subject == subject
-      and (found.kind is :gap) == ended.is_before(resumed)
-      and (found.kind is :overlap) == resumed.is_before(ended)
+      and (found.kind is :gap) == ended.precedes(resumed)
+      and (found.kind is :overlap) == resumed.precedes(ended)
+  }
+
+  // Its size is exactly the time between the two.
+  claim if result is some(found) {
+    found.size is some(size)
+      and size.has_value(
+        (ended.top() * resumed.bottom() - resumed.top() * ended.bottom()).abs(),
+        ended.bottom() * resumed.bottom(),
+      )
   }
 
   if ended.equals(resumed) { return none }
@@ -184,9 +193,11 @@ fn Seam.finding(self, period: Period, level: Level) -> Finding? {
     found.kind == if @ended < @resumed { :gap } else { :overlap }
   }
 
-  ended = level.clock.time_of(@ended)
+  (ended, resumed) = (level.clock.time_of(@ended), level.clock.time_of(@resumed))
   proof timeline.keeps_order(level.clock, @ended, @resumed, ended)
-  discontinuity(period.title_of(level), ended, level.clock.time_of(@resumed))
+  prove ended.precedes(resumed) == (@ended < @resumed)
+  prove resumed.precedes(ended) == (@resumed < @ended)
+  discontinuity(period.title_of(level), ended, resumed)
 }
 
 // Whether each place where the level's timeline doesn't carry on has its gap or overlap.
