@@ -48,7 +48,7 @@ spec fn Stretch.flags(self, key: Int) -> Bool {
 
 fn Stretch.new(span: Span<Promise>, from: Key, to: Key, kind: Kind, take detail: Text) -> Stretch {
   proved require span.has(from) and from < to <= span.to
-  claim result.kind == kind and result.first == from and result.to == to
+  claim result.kind == kind and result.first == from and result.to == to and result.size is none
   claim result.last is some(last) and every key: Key {
     if span.has(key) and key < to { key <= last }
   }
@@ -60,11 +60,16 @@ spec fn is_flagged(stretches: [Stretch], key: Int) -> Bool {
   any stretch in stretches { stretch.flags(key) }
 }
 
+// Whether it's flagged by a stretch that has no size, which no tolerance can hide.
+spec fn is_always_flagged(stretches: [Stretch], key: Int) -> Bool {
+  any stretch in stretches { stretch.flags(key) and stretch.size is none }
+}
+
 // Whether each segment of `before` that starts at another time in `listed` is flagged.
 spec fn flags_moves(stretches: [Stretch], before: Span<Promise>, listed: [Span<Promise>]) -> Bool {
   every after in listed {
     every key: Key {
-      if promises.has_moved(before, after, key) { is_flagged(stretches, key) }
+      if promises.has_moved(before, after, key) { is_always_flagged(stretches, key) }
     }
   }
 }
@@ -91,6 +96,12 @@ fn add_stretch(edit stretches: List<Stretch>, take next: Stretch) {
     if is_flagged(old stretches, key) or next.flags(key) { is_flagged(stretches, key) }
   }
 
+  claim every key: Key {
+    if is_always_flagged(old stretches, key) or (next.flags(key) and next.size is none) {
+      is_always_flagged(stretches, key)
+    }
+  }
+
   claim every front: Key {
     if spares(old stretches, front) and (next.kind is not :missing or front <= next.first) {
       spares(stretches, front)
@@ -107,7 +118,7 @@ fn add_stretch(edit stretches: List<Stretch>, take next: Stretch) {
 }
 
 fn Stretch.finding(self, subject: Str, is_by_time: Bool) -> Finding {
-  claim result.kind == @kind and result.subject == subject
+  claim result.kind == @kind and result.subject == subject and result.size == @size
 
   prefix = if is_by_time { "t=" } else { "" }
   segments = match @last {
@@ -121,9 +132,15 @@ fn Stretch.finding(self, subject: Str, is_by_time: Bool) -> Finding {
 
 fn change(before: Span<Promise>, from: Key, to: Key, listed: Listing, index: Size) -> Stretch {
   proved require before.has(from) and from < to <= before.to
+  proved require spans.is_ordered(listed) and index < listed.size
+  proved require promises.all_meet(before, from, to, listed[index])
   claim result.kind is not :missing
   claim every key: Key {
     if before.has(key) and from <= key < to { result.flags(key) }
+  }
+
+  claim every key: Key {
+    if from <= key < to and promises.has_moved(before, listed[index], key) { result.size is none }
   }
 
   was = promises.timing(before, from)
@@ -292,6 +309,10 @@ fn review(
     if is_flagged(old stretches, key) { is_flagged(stretches, key) }
   }
 
+  claim every key: Key {
+    if is_always_flagged(old stretches, key) { is_always_flagged(stretches, key) }
+  }
+
   claim if is_window and spares(old stretches, listed[0].from) { spares(stretches, listed[0].from) }
   claim every key: Key {
     if restart_time is some(time)
@@ -319,8 +340,10 @@ fn review(
 
     invariant every fate in fates[..done] {
       every key: Key {
-        if fate.outcome is :changed(_) and fate.from <= key < fate.to and before.has(key) {
-          is_flagged(stretches, key)
+        if fate.outcome is :changed(index)
+            and fate.from <= key < fate.to
+            and promises.has_moved(before, listed[index], key) {
+          is_always_flagged(stretches, key)
         }
       }
     }
@@ -408,10 +431,13 @@ fn Ledger.replace(edit self, take listed: Listing, is_window: Bool) -> List<Stre
   stretches
 }
 
-// Whether one of the findings reports a change to a range of segments that has this key.
+// Whether one of the findings reports a change to a range of segments that has this key, and has
+// no size.
 spec fn reports_key(findings: [Finding], subject: Str, is_by_time: Bool, key: Int) -> Bool {
   any stretch: Stretch {
-    stretch.flags(key) and findings.has(stretch.finding(subject, is_by_time))
+    stretch.flags(key)
+      and stretch.size is none
+      and findings.has(stretch.finding(subject, is_by_time))
   }
 }
 

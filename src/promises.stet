@@ -188,12 +188,29 @@ fn judge(before: Span<Promise>, after: Span<Promise>, from: Key) -> Verdict {
   :kept
 }
 
-// Whether every segment that both spans have, at different times, is among the changed.
-spec fn covers_moves(found: [Fate], before: Span<Promise>, after: Span<Promise>) -> Bool {
+spec fn Fate.changes(self, key: Int, index: Int) -> Bool {
+  @outcome is :changed(at) and at == index and @from <= key < @to
+}
+
+// Whether every segment that both spans have, at different times, is among the changed. `index` is
+// the position of `after`.
+spec fn covers_moves(
+  found: [Fate],
+  before: Span<Promise>,
+  after: Span<Promise>,
+  index: Int,
+) -> Bool {
   every key: Key {
     if has_moved(before, after, key) {
-      any fate in found { fate.outcome is :changed(_) and fate.from <= key < fate.to }
+      any fate in found { fate.changes(key, index) }
     }
+  }
+}
+
+// Whether each segment of `before`, from one key up to another, touches the span `after`.
+pub spec fn all_meet(before: Span<Promise>, from: Int, to: Int, after: Span<Promise>) -> Bool {
+  after.from < from + before.step and every key: Key {
+    if before.has(key) and key < to { key < after.to }
   }
 }
 
@@ -201,7 +218,13 @@ spec fn covers_moves(found: [Fate], before: Span<Promise>, after: Span<Promise>)
 pub fn fates(before: Span<Promise>, listed: [Span<Promise>]) -> List<Fate> {
   // No segment moves unnoticed.
   claim if spans.is_ordered(listed) {
-    every after in listed { covers_moves(result, before, after) }
+    every index, after in listed { covers_moves(result, before, after, index) }
+  }
+
+  claim every fate in result {
+    if fate.outcome is :changed(index) {
+      index < listed.size and all_meet(before, fate.from, fate.to, listed[index])
+    }
   }
 
   // No segment that's still listed is called gone.
@@ -232,7 +255,7 @@ pub fn fates(before: Span<Promise>, listed: [Span<Promise>]) -> List<Fate> {
       if meeting.other is some(index) {
         every key: Key {
           if meeting.from <= key < meeting.to and has_moved(before, listed[index], key) {
-            any fate in found { fate.outcome is :changed(_) and fate.from <= key < fate.to }
+            any fate in found { fate.changes(key, index) }
           }
         }
       }
@@ -324,6 +347,11 @@ pub fn is_missing(
 // Returns the timing of the segment whose key is closest to `key`, in or just after the span at
 // `index`. With $Time$ a moved segment has a new key, and this is the best guess at which it is.
 pub fn closest_timing(listed: [Span<Promise>], index: Size, key: Key) -> Timing {
+  claim if spans.is_ordered(listed) and listed[index].has(key) {
+    result.start.top() == start_top(listed[index], key)
+      and result.start.bottom() == start_bottom(listed[index])
+  }
+
   span = listed[index]
   below = span.key_at(max(key, span.from))
   (next, above) = if below + span.step < span.to or index + 1 == listed.size {
@@ -339,6 +367,15 @@ pub fn closest_timing(listed: [Span<Promise>], index: Size, key: Key) -> Timing 
   }
 }
 
+// Returns how much one segment's length has changed, or none if it has moved.
+fn resizing(before: Span<Promise>, key: Key, listed: [Span<Promise>], index: Size) -> Fraction? {
+  proved require spans.is_ordered(listed) and index < listed.size
+  claim if has_moved(before, listed[index], key) { result is none }
+
+  (was, now) = (timing(before, key), closest_timing(listed, index, key))
+  if was.start.equals(now.start) { was.duration.distance_to(now.duration) } else { none }
+}
+
 // Returns the most that any of these segments' lengths has changed, or none if one has also moved,
 // since that has to be reported however small it is. They meet the span at `index`.
 pub fn change_in_length(
@@ -349,19 +386,32 @@ pub fn change_in_length(
   index: Size,
 ) -> Fraction? {
   proved require before.has(from) and from < to <= before.to
-
-  // Several only keep their starts if each has been cut into a whole number of new segments.
-  last = before.key_at(to - 1)
-  if from < last and before.step % listed[index].step != 0 { return none }
-
-  // Both spans are evenly spaced, so these three vouch for the rest.
-  var greatest = Fraction(0)
-  for key in [from, min(from + before.step, last), last] {
-    (was, now) = (timing(before, key), closest_timing(listed, index, key))
-    if not was.start.equals(now.start) { return none }
-    greatest = greatest.later(was.duration.distance_to(now.duration))
-    if key == last { break }
+  proved require spans.is_ordered(listed) and index < listed.size
+  proved require all_meet(before, from, to, listed[index])
+  claim every key: Key {
+    if from <= key < to and has_moved(before, listed[index], key) { result is none }
   }
 
-  greatest
+  size = try resizing(before, from, listed, index)
+  second = from + before.step
+  if second >= to { return size }
+
+  // Several only keep their starts if each has been cut into a whole number of new segments.
+  after = listed[index]
+  if before.step % after.step != 0 { return none }
+
+  // Both spans are evenly spaced, so the second and the last vouch for those between.
+  last = before.key_at(to - 1)
+  second_size = try resizing(before, second, listed, index)
+  last_size = try resizing(before, last, listed, index)
+  prove before.has(second) and last < after.to
+  prove every key: Key {
+    if second <= key <= last { not has_moved(before, after, key) }
+  } by {
+    if second <= key <= last and before.has(key) and after.has(key) {
+      stays_between(before, after, second, last, key)
+    }
+  }
+
+  size.later(second_size).later(last_size)
 }
