@@ -267,21 +267,37 @@ fn size_of(found: Finding, before: [Known], after: [Known]) -> Int? {
   greatest
 }
 
+// Checks the sizes of a refresh's findings against the model, and returns how many had one.
+fn check_sizes(first: Take, second: Take, is_by_time: Bool) -> Int {
+  (before, after) = (first.segments(0, is_by_time), second.segments(0, is_by_time))
+  var history = History(), sized = 0
+  _ = history.add("m1", mpd.read(live(period(first.xml(0, is_by_time)))), true)
+  for found in history.add("m2", mpd.read(live(period(second.xml(0, is_by_time)))), true) {
+    if found.kind is :gap | :overlap { continue }
+    if found.kind is :resized and size_of(found, before, after) is some(sixths) {
+      expect found.size is some(size) and size.equals(Fraction(sixths, 6))
+      sized += 1
+    } else {
+      expect found.size is none
+    }
+  }
+
+  sized
+}
+
 test "a line's size is its greatest change of length, if none of its segments has moved" (
   pairs: List<(Take, Take)>,
   is_by_time: Bool,
 ) {
   for (first, second) in pairs {
-    (before, after) = (first.segments(0, is_by_time), second.segments(0, is_by_time))
-    var history = History()
-    _ = history.add("m1", mpd.read(live(period(first.xml(0, is_by_time)))), true)
-    for found in history.add("m2", mpd.read(live(period(second.xml(0, is_by_time)))), true) {
-      if found.kind is :gap | :overlap { continue }
-      if found.kind is :resized and size_of(found, before, after) is some(sixths) {
-        expect found.size is some(size) and size.equals(Fraction(sixths, 6))
-      } else {
-        expect found.size is none
-      }
-    }
+    _ = check_sizes(first, second, is_by_time)
+
+    // Two drawn windows seldom differ just in a length, so this makes a pair that does.
+    lengths = [first.capture.rate, second.capture.rate]
+    resized = lengths.map(length => {
+      Take { ..first, capture: Capture { ..first.capture, tampering: :resize(0, length) } }
+    })
+
+    expect (check_sizes(resized[0], resized[1], is_by_time) > 0) == (lengths[0] != lengths[1])
   }
 }
