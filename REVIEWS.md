@@ -1,0 +1,75 @@
+# Reviews
+
+## 2027-01-08, at 2dd7407
+All of this was seen in the built program. I tried the edges and spellings of `--tolerance`, empty
+and cut files, links, pipes, odd names, day-long captures, 3,000 Periods in a manifest, and the gaps
+that README.md and NOTES.md name. I also sampled 2,500 random streams, with slips of a few
+milliseconds and sometimes a 2s hole, through sliding windows. Their problems and tolerated always
+added up, and their only false finding was bug 2. Nothing panicked.
+
+Unless it says otherwise, each case is dynamic, with one Period `p` and one video level `v` that has
+`timescale="1000"` and 2s segments.
+
+### Bugs, worst first
+1. **A changed address passes as clean if the manifest just before didn't list that segment.**
+   - Input: a SegmentList with a timeline. 1.mpd has segments 1 to 3, as `a b c`. 2.mpd has 2 to 4,
+     as `b c d`. 3.mpd is static, closes the stream, and has 1 to 4, as `X b c d`.
+   - Right: `changed: … segment 1 is X, but a in 1.mpd`, as it prints without 2.mpd. NOTES.md says
+     that a segment is compared with the latest manifest that listed it, however long ago.
+   - Seen: `0 problems in 3 manifests` and exit 0, though `at 1` shows both `a` and `X`.
+   - Templates do the same. 1.mpd has Periods p (0s to 10s) and q (10s to 20s), 2.mpd has only q,
+     and a static 3.mpd has both, with p's `media` changed from `a/$Time$.m4s` to `b/$Time$.m4s`.
+2. **Under `$Time$`, an overlap between two manifests is called a move, and can't be tolerated.**
+   - Input: `timeShiftBufferDepth="PT6S"`. 1.mpd, with its edge at 6s, has `<S t="0" d="2000" r="2"/>`.
+     2.mpd, with its edge at 12s, has `<S t="5995" d="2000" r="2"/>`.
+   - Right: `overlap: … goes back 0.005s, from 6s to 5.995s`, which `--tolerance 0.01` leaves out.
+     The ticket gives an overlap a size "whether within one manifest or between two", and the
+     segment at 4s has only left the window. That's the answer under `$Number$`, or with a manifest
+     between the two. With `t="6005"` it's a tolerated gap.
+   - Seen: `moved: … segment t=4000: starting at 5.995s, but at 4s in 1.mpd` and exit 1, with or
+     without the tolerance.
+3. **An audit takes minutes once the segment numbers have started again.**
+   - Input: a day's capture, of 43,200 manifests. Each has five segments in each of five `$Number$`
+     levels, and slides by one. `startNumber` rises from 500000, and halfway it starts again at 1,
+     as after an encoder restart. The times carry on.
+   - Right: about 5 s, which the same capture takes with no restart.
+   - Seen: 236 s. It takes 1.6 s for 3,600 manifests, 5.8 s for 7,200 and 22 s for 14,400.
+4. **`at` takes minutes if the BaseURL changes with each refresh,** which NOTES.md allows.
+   - Input: `at 100` on 43,200 manifests with five levels, whose template has `duration="2"` at
+     timescale 1 and an `initialization`. Each BaseURL is `https://cdn.example/token=N/`, where N is
+     the manifest's number in 32 digits.
+   - Right: seconds. It takes 2.4 s with one BaseURL, and `audit` takes 2.7 s on this capture.
+   - Seen: 207 s. It takes 1.1 s for 5,400 manifests, 3.9 s for 10,800 and 29 s for 21,600.
+5. **One overlap is reported and counted twice.**
+   - Input: `$Number$`. 1.mpd has segments 1 to 3 from `t="0"`. 2.mpd has 4 to 6 from `t="5995"`.
+     3.mpd is static, and has all six at those times.
+   - Right: one problem, since README.md says that each is reported once. With `t="6005"` the gap is.
+   - Seen: `overlap: … goes back 0.005s, from 6s to 5.995s` under both 2.mpd and 3.mpd, and
+     `2 problems`.
+
+### For the owner to decide
+These look deliberate, or no rule covers them. Each of these gives `0 problems` and exit 0:
+- **A packager is still frozen when the capture ends.** Fifty copies of one manifest, with
+  `--delay 6`, don't even get a note.
+- **One kind of media has a hole at a Period's edge, and no manifest lists both Periods.** 1.mpd has
+  p to 30s, and 2.mpd has only q, from 30s, with a window that reaches back that far. Video is whole,
+  but audio starts at 36s in q, or ends at 24s in p.
+- **A Period's audio is emptied under the player.** With `--delay 8` and the edge at 34s, p still has
+  video from 22s to 30s but no audio, and q has both from 30s. A Period with no audio set, between
+  two that have one, passes too.
+- **A Representation has a SegmentBase and then a SegmentList,** which DASH forbids. The list is
+  ignored, even with a 2s gap in it, and `at` says `whole file`. In the other order the gap is found.
+- **Small changes pile up.** A segment that grows by 9 ms in each of 99 refreshes ends up 0.891s
+  longer, under `--tolerance 0.01`.
+- **A Period is shortened in two steps,** from a `duration` of 30s to none, and then to 20s.
+- **A later Period that has no start yet** isn't checked or mentioned, even with a gap in it.
+- The limits that are already settled behave as README.md says. The likeliest to mislead is that with
+  no delay nothing says that stalls weren't judged, even with media 294s behind the edge.
+
+These give a misleading line, or refuse fair input:
+- `audit c/*` takes the shell's order, with 10.mpd before 2.mpd, and finds `changed` and `missing`
+  in a capture that `audit c` calls clean.
+- A trick-play set with 10s segments counts as video, and stalls a player who is 6s behind.
+- A gap may run past its Period. A 30s Period whose level starts at `t="1000000"` has
+  `nothing for 1000s, from 0s to 1000s`, though the next Period plays from 30s.
+- A folder's links to manifests outside it are refused, with exit 2 and advice to edit package.stet.
