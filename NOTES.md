@@ -1,9 +1,7 @@
 # Notes
 
 ## Open questions
-- **Should `--tolerance` cover a segment that has moved?** The ticket gives a size to any difference
-  in a segment's "timing", but its example is a length, and SPEC.md says that a segment whose start
-  time changes "is always reported". That rule is kept, so a move is printed however small it is.
+None.
 
 ## Rules that must always hold
 1. Times are compared without rounding, whatever their clock rates. One tick is a difference, and
@@ -28,6 +26,7 @@ The owner has settled these, along with the limits in README.md:
 - Two segments are the same one if they have the same Period, Representation and number. If the
   template has `$Time$` and no `$Number$`, the media time takes the number's place.
 - Without `--tolerance`, even a tiny gap is reported.
+- `--tolerance` never covers a segment that has moved.
 - AdaptationSets may share a Representation id, though DASH forbids it. Their levels are told apart
   by the sets' ids, or else by kind and language.
 - Time before the first Period isn't reported.
