@@ -324,3 +324,38 @@ test "old segments aren't called missing when the numbers start again" {
     live(period(segments), window_at(start + 10, 10))
   })) == ["m2: changed: period p, video v: numbers start at 1, but at 11 in m1"]
 }
+
+// A Period with one level of 2s segments.
+fn part(id: Str, start: Int, entry: Str, attributes: Str = "") -> Text {
+  segments = level("v", if entry == "" { "" } else { "d=2 {entry}" }, by_time)
+  period(segments, "id='{id}' start='PT{start}S' {attributes}")
+}
+
+test "segments that leave the window aren't a gap, though an expired Period is still listed" {
+  expect report([0, 10, 20].map(first => {
+    live(part("ad", 0, "r=14") + part("q", 30, "t={first} r=9"), window_at(50 + first, 21))
+  })) == []
+}
+
+test "a stream that resumes late behind an expired Period has an outage" {
+  ad = part("ad", 0, "r=14")
+  (depth, expected) = each(
+    (21, "m2: note: between periods ad and q: no manifest shows 30s to 46s"),
+    (30, "m2: gap: between periods ad and q: nothing for 16s, from 30s to 46s"),
+    (31, "m2: gap: period q, video v: nothing for 16s, from 30s to 46s"),
+  )
+
+  expect report([
+    live(ad, window_at(30, depth)),
+    live(ad + part("q", 30, "t=16 r=6"), window_at(60, depth)),
+  ]) == [expected]
+}
+
+test "a whole Period may leave the window from behind an expired one" {
+  (duration, depth) = each(("duration='PT30S'", 21), ("duration='PT30S'", 20), ("", 20))
+  ad = part("ad", 0, "r=14", duration)
+  expect report([
+    live(ad + part("q", 30, "t=20 r=4") + part("r", 60, "r=4"), window_at(70, depth)),
+    live(ad + part("r", 60, "r=9"), window_at(80, depth)),
+  ]) == []
+}
