@@ -188,9 +188,13 @@ test "the gaps and overlaps are just those that the model has" (
 
       first = slots.map(slot => slot.0).min() else end
       last = slots.map(slot => slot.1).max() else end
-      has_expired = edge is some(now) and first <= now - depth
-      is_entered =
-        mode is :on_demand or (parts[..index].any(each => each.plays(kind)) and not has_expired)
+      var is_entered = mode is :on_demand, earlier_end = 0
+      for earlier in parts[..index] {
+        earlier_end += earlier.length()
+        has_expired = edge is some(now) and min(first, earlier_end) <= now - depth
+        if earlier.plays(kind) and not has_expired { is_entered = true }
+      }
+
       var is_left = mode is not :live, next_start = end
       for next in parts[index + 1..] {
         if next.plays(kind) and (edge else next_start) >= next_start { is_left = true }

@@ -100,6 +100,16 @@ fn Capture.plays(self, id: Int, track: Int) -> Bool {
   @seconds(id).any(second => @lists(id, track, second))
 }
 
+// The stream may resume in each Period that has expired, and once more in those that still play.
+fn Capture.stages(self) -> List<List<Int>> {
+  Declared { edge, depth, .. } = @declared
+  ids = [0, 1, 2, 3].filter(id => @acts[id] is not none)
+  expired = ids.filter(id => @declared.omission() == "nothing" and @end(id) <= edge + 4 - depth)
+  var stages: List<List<Int>> = expired.map(id => [id])
+  stages.push(ids.filter(id => not expired.has(id)))
+  stages
+}
+
 // Whether a line that ends as in "4s to 6s" includes this second.
 fn covers(line: Str, second: Int) -> Bool {
   times = line.words().list().last_items(3).filter_map(word => word.trim_suffix("s").to_int())
@@ -109,9 +119,7 @@ fn covers(line: Str, second: Int) -> Bool {
 // Where one manifest had a Period's media end.
 data Reach { period: Int, end: Int, is_listed: Bool = true }
 
-test "whenever a stream resumes later than it left off, the audit reports the outage once" (
-  drawn: [Capture; 4],
-) {
+fn check_outages(drawn: [Capture]) {
   var audit = Audit(), shown = List<Reach>(), printed = List<Text>()
   captures = drawn.filter(capture => not capture.periods().is_empty())
   for index, capture in captures {
@@ -129,49 +137,71 @@ test "whenever a stream resumes later than it left off, the audit reports the ou
     }
 
     shown.retain(each => each.end > 8 * each.period)
-    var allowed = List<Text>()
-    if [0, 1, 2, 3].find_where(id => not capture.seconds(id).is_empty()) is some(first)
-        and shown.map(each => each.end).max() is some(ended)
-        and ended < capture.seconds(first)[0] {
-      resumed = capture.seconds(first)[0]
+    var found = between.filter(line => not in_levels.has(line))
+    has_left_off = not shown.is_empty()
+    for ids in capture.stages() {
+      var allowed = List<Text>()
+      if has_left_off
+          and ids.first_where(id => not capture.seconds(id).is_empty()) is some(first)
+          and shown.map(each => each.end).max() is some(ended)
+          and ended < capture.seconds(first)[0] {
+        resumed = capture.seconds(first)[0]
 
-      // Each of its seconds has been reported, unless it was listed as an overhang.
-      for second in ended..resumed {
-        expect (printed + between).any(line => covers(line, second))
-          or captures[..index].any(each => [0, 1].any(track => each.lists(first, track, second)))
-      }
-
-      carried_on = [0, 1].filter(track => {
-        capture.plays(first, track) and captures[..index].any(each => {
-          each.is_renamed == capture.is_renamed and each.plays(first, track)
-        })
-      })
-
-      is_said = printed.any(line => line.ends_with(gap_text(ended, resumed)))
-        or in_levels.any(line => {
-          line.ends_with(" {ended}s to {resumed}s")
-            or carried_on.any(track => line.contains("period {first}, video {track}"))
-        })
-
-      // If two Periods end last, either may be named.
-      for left in shown.filter(each => each.end == ended and not is_said) {
-        subject = if left.period == first {
-          "period {first}"
-        } else {
-          "between periods {left.period} and {first}"
+        // Each of its seconds has been reported, unless it was listed as an overhang.
+        for second in ended..resumed {
+          expect (printed + between).any(line => covers(line, second))
+            or captures[..index].any(each => [0, 1].any(track => each.lists(first, track, second)))
         }
 
-        allowed.push(capture.declared.line(captures[index - 1].declared, subject, ended, resumed))
+        carried_on = [0, 1].filter(track => {
+          capture.plays(first, track) and captures[..index].any(each => {
+            each.is_renamed == capture.is_renamed and each.plays(first, track)
+          })
+        })
+
+        is_said = printed.any(line => line.ends_with(gap_text(ended, resumed)))
+          or in_levels.any(line => {
+            line.ends_with(" {ended}s to {resumed}s")
+              or carried_on.any(track => line.contains("period {first}, video {track}"))
+          })
+
+        // If two Periods end last, either may be named.
+        for left in shown.filter(each => each.end == ended and not is_said) {
+          subject = if left.period == first {
+            "period {first}"
+          } else {
+            "between periods {left.period} and {first}"
+          }
+
+          allowed.push(capture.declared.line(captures[index - 1].declared, subject, ended, resumed))
+        }
+      }
+
+      if not allowed.is_empty() { expect found.size > 0 and allowed.has(found.remove(0)) }
+      for id in ids {
+        if capture.seconds(id).last() is some(second) {
+          shown.push(Reach { period: id, end: second + 1 })
+        }
       }
     }
 
-    found = between.filter(line => not in_levels.has(line))
-    expect found.size == min(allowed.size, 1) and found.all(line => allowed.has(line))
+    expect found == []
     printed.extend(between)
-    for id in 0..4 {
-      if capture.seconds(id).last() is some(second) {
-        shown.push(Reach { period: id, end: second + 1 })
-      }
-    }
   }
+}
+
+test "whenever a stream resumes later than it left off, the audit reports the outage once" (
+  drawn: [Capture; 4],
+) {
+  check_outages(drawn)
+}
+
+// Drawn captures seldom get past an expired Period, so these list one more Period each time.
+test "so it does behind Periods that have expired" (acts: [[Act; 3]; 3], lag: Few) {
+  check_outages(List.filled_by(3, index => {
+    var listed: [Act?; 4] = [none, none, none, none]
+    for id in 0..=index { listed[id] = acts[index][id] }
+    declared = Declared { edge: 6 * index, depth: lag, omitted: none }
+    Capture { acts: listed, is_renamed: false, declared }
+  }))
 }
