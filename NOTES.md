@@ -1,13 +1,15 @@
 # Notes
 
 ## Open questions
-None.
+- **Should an expired Period count for stalls?** It no longer plays, for gaps and outages, but a
+  level is still only "gone" in the first Period that has media. So an expired ad that stays listed
+  hides a player who has fallen behind the next Period's first segment.
 
 ## Rules that must always hold
 1. Times are compared without rounding, whatever their clock rates. One tick is a difference, and
    the same instant at two rates is not.
-2. Old segments that leave the front of a live window are never called missing, even when the
-   numbers start again.
+2. Old segments that leave the front of a live window are never called missing or a gap, even when
+   the numbers start again, or an expired Period is still listed.
 3. A segment whose start time changes between manifests is always reported, whatever the tolerance.
 4. No gap or overlap in a timeline goes unreported, and none is made up. One that's larger than the
    tolerance is always printed, even if it's larger by one tick. The rest are counted as tolerated.
@@ -57,6 +59,12 @@ The rest:
   level with no segment.
 - Once a manifest has been dynamic, the later ones may drop their oldest segments, even if they're
   static. If the numbers start again, segments from before the new first one's time aren't missing.
+- A Period has expired if it ends at or before the start of its manifest's window. It then no longer
+  plays, whatever it lists, but its own gaps are still reported.
+- Once an expired Period's successor has left, the time from that one's start to the next listed
+  Period is no gap.
+- A stream may resume in each expired Period and in those that still play, so one manifest can have
+  several outages. The first manifest with media has none.
 - A live level may be emptied, or its Period dropped, once the manifest's window has passed it, or
   once a later Period has begun and no earlier one still plays. Otherwise that's reported. A Period
   hasn't begun if it has no media, or if `publishTime` puts the live edge short of it.

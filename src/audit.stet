@@ -7,6 +7,7 @@ import ./history { History }
 import ./manifest { Manifest }
 import ./outages { Coverage, Outage }
 import ./stalls { Stalls }
+import ./successors { Successors }
 
 // How many there are of each finding.
 type Tally = Map<Finding, Size>
@@ -18,6 +19,7 @@ pub type Audit {
   pub readonly problems: Size = 0,
   was_live: Bool = false,
   reported_gaps: Tally = Map(),
+  successors: Successors = Successors(),
   alignment: Alignment = Alignment(),
   history: History = History(),
   coverage: Coverage = Coverage(),
@@ -110,7 +112,7 @@ fn outage_finding(
 // Returns what's new in the next manifest.
 pub fn Audit.add(edit self, name: Str, manifest: Manifest) -> List<Finding> {
   // A gap or an overlap is only left out if an earlier call returned it.
-  claim every gap in gaps.find(manifest, @was_live) {
+  claim every gap in gaps.find(manifest, @was_live, old @successors) {
     result.has(gap) or copies(old @reported_gaps, gap) > 0
   }
 
@@ -136,7 +138,7 @@ pub fn Audit.add(edit self, name: Str, manifest: Manifest) -> List<Finding> {
   // A live stream's outage never passes in silence: if no gap has been reported, there's a note.
   claim any Coverage.add(manifest: checked) returned _ { identical(checked, manifest) }
   claim every Coverage.add returned found {
-    if @was_live and found is not none and every gap: Finding { copies(@reported_gaps, gap) == 0 } {
+    if @was_live and found.size > 0 and every gap: Finding { copies(@reported_gaps, gap) == 0 } {
       any each in result { each.kind is :note }
     }
   }
@@ -145,15 +147,16 @@ pub fn Audit.add(edit self, name: Str, manifest: Manifest) -> List<Finding> {
   claim @problems == old @problems + result.count(found => found.kind is not :note)
 
   @was_live = @was_live or manifest.is_live
-  var findings = new_gaps(edit @reported_gaps, gaps.find(manifest, @was_live))
+  var findings = new_gaps(edit @reported_gaps, gaps.find(manifest, @was_live, @successors))
+  @successors.remember(manifest)
   findings.append(@alignment.add(manifest))
 
   window_start = @history.window_start(manifest)
   var changes = @history.add(name, manifest, @was_live)
-  if @coverage.add(manifest) is some(outage)
-      and @was_live
-      and outage_finding(outage, window_start, @reported_gaps, changes) is some(found) {
-    changes.push(found)
+  for outage in @coverage.add(manifest) {
+    if @was_live and outage_finding(outage, window_start, @reported_gaps, changes) is some(found) {
+      changes.push(found)
+    }
   }
 
   findings.append(without_known_gaps(edit @reported_gaps, changes))

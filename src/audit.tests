@@ -359,3 +359,28 @@ test "a whole Period may leave the window from behind an expired one" {
     live(ad + part("r", 60, "r=9"), window_at(80, depth)),
   ]) == []
 }
+
+test "an expired Period's own gaps are still reported" {
+  (ad, q) = (part("ad", 0, "r=11"), part("q", 30, "r=14"))
+  expect report([live(ad + q, window_at(60, 20))])
+    == ["m1: gap: period ad, video v: nothing for 6s, from 24s to 30s"]
+  expect report([
+    live(ad + part("q", 30, ""), window_at(30, 20)),
+    live(ad + part("r", 60, "r=9"), window_at(80, 20)),
+  ])
+    == [
+      "m2: gap: period ad, video v: nothing for 6s, from 24s to 30s",
+      "m2: note: between periods ad and r: no manifest shows 24s to 60s",
+    ]
+}
+
+test "what only an expired Period shows isn't part of an outage" {
+  expect report([
+    live(part("p", 0, "r=4"), window_at(10, 20)),
+    live(part("ad", 20, "r=4") + part("q", 30, "t=16 r=6"), window_at(60, 20)),
+  ])
+    == [
+      "m2: note: between periods p and ad: no manifest shows 10s to 20s",
+      "m2: note: between periods ad and q: no manifest shows 30s to 46s",
+    ]
+}

@@ -2,6 +2,7 @@
 import ./finding { Finding }
 import ./fraction { Fraction }
 import ./manifest { Level, Manifest, Period }
+import ./successors { Successors }
 import ./timeline { Position, Run }
 
 // A place where a segment doesn't start at the tick where the one before it ended.
@@ -94,7 +95,7 @@ pub fn unseen(
 // it's just the front of the live window.
 fn is_window_front(manifest: Manifest, index: Size, level: Level, start: Fraction) -> Bool {
   manifest.has_expired(start)
-    or manifest.periods[..index].last_where(each => each.plays(level.kind)) is none
+    or not manifest.still_plays_before(index, each => each.plays(level.kind))
 }
 
 // Whether the manifest says that its live edge hasn't got to the Period yet.
@@ -171,9 +172,9 @@ fn absent_levels(manifest: Manifest, index: Size, is_window: Bool) -> Finding? {
     if is_ahead(manifest, next) { return none }
   }
 
-  has_expired = period.end is some(end) and manifest.has_expired(end)
-  if is_window and (has_expired or not manifest.periods[..index].any(each => each.has_media())) {
-    return none
+  if is_window {
+    if manifest.has_passed(period) { return none }
+    if not manifest.still_plays_before(index, each => each.has_media()) { return none }
   }
 
   Finding { kind: :gap, subject: period.title(), detail: "it has no Representations" }
@@ -219,14 +220,19 @@ fn inner_gaps(period: Period, level: Level) -> List<Finding> {
 }
 
 // `is_window` is true of a live stream's manifests, including the static one that ends it.
-pub fn find(manifest: Manifest, is_window: Bool) -> List<Finding> {
+pub fn find(
+  manifest: Manifest,
+  is_window: Bool,
+  successors: Successors = Successors(),
+) -> List<Finding> {
   claim every period in manifest.periods {
     every level in period.levels { reports_seams(result, period, level) }
   }
 
   var findings = List<Finding>()
   for index, period in manifest.periods {
-    if manifest.periods.get(index - 1) is some(before) {
+    if manifest.periods.get(index - 1) is some(before)
+        and not (is_window and successors.vacated_from(manifest, index - 1) is not none) {
       // A Period with no duration lasts until the next one, unless that starts even earlier.
       ended = before.stated_end else before.start.later(period.start)
       subject = "between periods {before.id} and {period.id}"
@@ -234,11 +240,14 @@ pub fn find(manifest: Manifest, is_window: Bool) -> List<Finding> {
     }
 
     if absent_levels(manifest, index, is_window) is some(found) { findings.push(found) }
+    vacated = if is_window { successors.vacated_from(manifest, index) } else { none }
     for level in period.levels {
       findings.append(inner_gaps(period, level))
       if level.addresses is :whole_file(_) { continue }
       for (from, to) in empty_ends(manifest, index, level, is_window) {
-        if discontinuity(period.title_of(level), from, to) is some(found) { findings.push(found) }
+        due = to.earlier(vacated else to)
+        if due.is_before(from) { continue }
+        if discontinuity(period.title_of(level), from, due) is some(found) { findings.push(found) }
       }
     }
   }

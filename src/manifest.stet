@@ -37,6 +37,16 @@ pub fn Manifest.has_expired(self, moment: Fraction) -> Bool {
   @window_start() is some(start) and not start.is_before(moment)
 }
 
+// Whether the Period has expired. Then it no longer plays, whatever it still lists.
+pub fn Manifest.has_passed(self, period: Period) -> Bool {
+  period.end is some(end) and @has_expired(end)
+}
+
+// Whether a Period before the one at `index` hasn't expired, and has what `plays` asks for.
+pub fn Manifest.still_plays_before(self, index: Size, plays: fn(Period) -> Bool) -> Bool {
+  @periods[..index].last_where(each => plays(each) and not @has_passed(each)) is not none
+}
+
 // Whether the stream has left `period` for one of the `later` ones. A Period has only been
 // announced if it has nothing to play, or if the live edge hasn't got there from `period`.
 pub fn Manifest.has_moved_on(self, period: Period, later: [Period]) -> Bool {

@@ -84,14 +84,33 @@ fn Coverage.remember(edit self, take shown: List<Media>) {
   if @past.size > 1 { @past = [copy last_to_end(@past)] }
 }
 
-// Returns the outage that comes before the next manifest's media, if there's one.
-pub fn Coverage.add(edit self, manifest: Manifest) -> Outage? {
-  claim if result is some(outage) { outage.ended.precedes(outage.resumed) }
+// Divides a manifest's media where the stream may have resumed: at each Period that has expired,
+// and at those that still play. gaps.stet finds the holes between the latter.
+fn stages(manifest: Manifest) -> List<List<Media>> {
+  var found = List<List<Media>>(), playing = List<Media>()
+  for period in manifest.periods {
+    media = period.levels.flat_map(level => media_of(period, level))
+    if manifest.has_passed(period) { found.push(media) } else { playing.append(media) }
+  }
+
+  found.push(playing)
+  found
+}
+
+// Returns the outages that come before the next manifest's media, or behind its expired Periods.
+pub fn Coverage.add(edit self, manifest: Manifest) -> List<Outage> {
+  claim every outage in result { outage.ended.precedes(outage.resumed) }
 
   @close_periods(manifest)
-  shown =
-    manifest.periods.flat_map(period => period.levels.flat_map(level => media_of(period, level)))
-  outage = find(@past + @recent, shown, @played)
+  var outages = List<Outage>(), earlier = @past + @recent, shown = List<Media>()
+  for stage in take stages(manifest) {
+    if find(earlier, stage, @played) is some(outage) { outages.push(outage) }
+
+    // The stream hasn't left off anywhere until an earlier manifest has had media.
+    if not earlier.is_empty() { earlier = [copy last_to_end(earlier + stage)] }
+    shown.append(stage)
+  }
+
   @remember(shown)
-  outage
+  outages
 }

@@ -29,7 +29,9 @@ spec fn is_behind(period: Period, moment: Fraction) -> Bool {
 spec fn has_left_front(period: Period, manifest: Manifest) -> Bool {
   manifest.periods.last() is some(last)
     and is_behind(period, last.start)
-    and every each in manifest.periods { not each.has_media() or is_behind(period, each.start) }
+    and every each in manifest.periods {
+      not each.has_media() or manifest.has_passed(each) or is_behind(period, each.start)
+    }
 }
 
 // Whether a Period that's no longer listed has left the front of a live window.
@@ -38,9 +40,9 @@ fn Refresh.has_aged_out(self, period: Period) -> Bool {
   claim if not @is_window { not result }
 
   if not @is_window { return false }
-  if period.end is some(end) and @after.has_expired(end) { return true }
+  if @after.has_passed(period) { return true }
 
-  front = @after.periods.first_where(each => each.has_media())
+  front = @after.periods.first_where(each => each.has_media() and not @after.has_passed(each))
     else @after.periods.last()
     else return false
 
@@ -75,7 +77,8 @@ fn Refresh.withdraw(edit self, index: Size, level: Level, is_offered: Bool) {
     each.has_media() and not (edge is some(now) and now.precedes(each.start))
   }
 
-  spec is_at_front = has_successor and every each in periods[..index] { not each.has_media() }
+  spec is_at_front = has_successor
+    and every each in periods[..index] { not each.has_media() or (old @after).has_passed(each) }
 
   claim if @is_window and is_at_front and (is_offered or not periods[index].has_media()) {
     @findings == old @findings
@@ -86,7 +89,7 @@ fn Refresh.withdraw(edit self, index: Size, level: Level, is_offered: Bool) {
     if @has_expired(period, level) { return }
 
     is_past = @after.has_moved_on(period, @after.periods[index + 1..])
-      and not @after.periods[..index].any(each => each.plays(level.kind))
+      and not @after.still_plays_before(index, each => each.plays(level.kind))
     has_peers = period.levels.any(each => each.kind == level.kind and each.has_media())
     if is_past and (is_offered or not has_peers) { return }
   }
@@ -195,13 +198,14 @@ fn Refresh.compare_periods(edit self) {
   before = @before.periods[..]
   after = @after.periods[..]
   new_positions = positions(after)
+  unexpired = after[(after.find_where(period => not @after.has_passed(period)) else after.size)..]
   for period in before {
     if new_positions.get(period.id) is some(index) {
       @compare_period(period, index)
     } else if not @has_aged_out(period) {
       @report(:missing, period.title(), "starting at {period.start} in {@name}, and now gone")
     } else if period.levels.any(level => level.has_media() and not @has_expired(period, level))
-        and not @after.has_moved_on(period, after) {
+        and not @after.has_moved_on(period, unexpired) {
       detail = "isn't offered, unlike in {@name}, and no later Period has begun"
       @report(:changed, period.title(), detail)
     } else if @after.next_start_after(period.start) is some(end) {
