@@ -1,7 +1,8 @@
 import ./lookup { Lookup, When }
 import ./mpd
 import ./samples {
-  as_static, by_number, by_time, level, live, on_demand, period, steady_level, window_at,
+  adaptation_set, as_static, by_number, by_time, level, live, on_demand, period, steady_level,
+  window_at,
 }
 
 // Audits the documents as m1, m2 and so on.
@@ -383,4 +384,20 @@ test "what only an expired Period shows isn't part of an outage" {
       "m2: note: between periods p and ad: no manifest shows 10s to 20s",
       "m2: note: between periods ad and q: no manifest shows 30s to 46s",
     ]
+}
+
+fn audio(id: Str, entry: Str) -> Text {
+  set = adaptation_set("audio", level(id, entry, by_time))
+  set.replace("<AdaptationSet", "<AdaptationSet lang='{id}'")
+}
+
+test "an empty level doesn't hide another's gap at a Period's edge" {
+  video = adaptation_set("video", level("v", "d=2 r=14", by_time))
+  french = audio("fr", "")
+  p = "<Period id='p'>{video}{audio("en", "d=2 r=11")}{french}</Period>"
+  q = "<Period id='q' start='PT30S'>{video}{audio("en", "t=6 d=2 r=6")}{french}</Period>"
+  expect report([live(p + q, window_at(50, 60))]) == [
+    "m1: gap: period p, audio en: nothing for 6s, from 24s to 30s",
+    "m1: gap: period q, audio en: nothing for 6s, from 30s to 36s",
+  ]
 }
