@@ -114,7 +114,7 @@ type Second = Int where 0 <= it <= 30
 
 data Cut { jump: Jump, extra_length: Few, repeats: Few }
 data Track { cuts: List<Cut>, extra_rate: Few } where cuts.size <= 3
-data Part { extra_length: Second, video: [Track; 2], audio: Track? }
+data Part { extra_length: Second, video: [Track; 2], is_renamed: Bool, audio: Track? }
 type Parts = List<Part> where 1 <= it.size <= 3
 type Mode = on_demand | live | just_ended
 
@@ -149,12 +149,14 @@ fn Part.length(self) -> Int { 1 + @extra_length % 12 }
 
 // Each track, with its kind and id.
 fn Part.tracks(self) -> List<(Text, Text, Track)> {
-  var tracks: List<(Text, Text, Track)> = [("video", "a", @video[0]), ("video", "b", @video[1])]
+  second = if @is_renamed { "other" } else { "b" }
+  var tracks: List<(Text, Text, Track)> = [("video", "a", @video[0]), ("video", second, @video[1])]
   if @audio is some(track) { tracks.push(("audio", "c", track)) }
   tracks
 }
 
-fn Part.plays(self, kind: Str) -> Bool {
+fn Part.plays(self, kind: Str, id: Str) -> Bool {
+  if @tracks().first_where(each => each.1 == id) is some(same) { return not same.2.cuts.is_empty() }
   if kind == "video" { return @video.all(track => not track.cuts.is_empty()) }
   @audio is some(track) and not track.cuts.is_empty()
 }
@@ -192,12 +194,12 @@ test "the gaps and overlaps are just those that the model has" (
       for earlier in parts[..index] {
         earlier_end += earlier.length()
         has_expired = edge is some(now) and min(first, earlier_end) <= now - depth
-        if earlier.plays(kind) and not has_expired { is_entered = true }
+        if earlier.plays(kind, id) and not has_expired { is_entered = true }
       }
 
       var is_left = mode is not :live, next_start = end
       for next in parts[index + 1..] {
-        if next.plays(kind) and (edge else next_start) >= next_start { is_left = true }
+        if next.plays(kind, id) and (edge else next_start) >= next_start { is_left = true }
         next_start += next.length()
       }
 
@@ -216,6 +218,28 @@ test "the gaps and overlaps are just those that the model has" (
   document = live(periods, edge.map(now => window_at(now, depth)) else "")
   manifest = mpd.read(if mode is :live { document } else { as_static(document) })
   expect find(manifest, mode is not :on_demand).map(found => "{found}") == expected
+}
+
+// Two languages may use one Representation id, and either may come first in a Period.
+test "a level's gaps don't depend on what the other levels hold" (
+  periods: [(Track, Track, Bool); 3],
+  is_id_shared: Bool,
+) {
+  var both = "", alone = ""
+  for index, (english, french, is_french_first) in periods {
+    own = adaptation_set("audio", english.xml("en")).replace("contentType", "id='1' contentType")
+    other = adaptation_set("audio", french.xml(if is_id_shared { "en" } else { "fr" }))
+    opening = "<Period id='{index}' duration='PT6S'>"
+    both += "{opening}{if is_french_first { other + own } else { own + other }}</Period>"
+    alone += "{opening}{own}</Period>"
+  }
+
+  manifest = mpd.read(live(both))
+  found = find(manifest, true).filter(each => manifest.periods.any(period => {
+    period.levels.any(level => level.origin.set == "1" and period.title_of(level) == each.subject)
+  }))
+
+  expect found.map(each => "{each}".replace(" (set 1)", "")) == gaps_in(live(alone))
 }
 
 // What a Period holds, and whether that includes any video or any media.
