@@ -71,6 +71,9 @@ The rest:
 - In a live manifest, a level that starts late in its Period only has a gap if an earlier Period
   still plays its kind of media, and one that ends early only if a later one has begun to. A Period
   with no levels is a gap once both are true of any media.
+- For that late start or early end, the other Period's level with the same id decides, if it's of
+  the same kind. Of several that share the id, it's the one in the same set. Whether a level may be
+  emptied or dropped still goes by all of an earlier Period's levels of its kind.
 - A live level that resumes after all of its earlier segments have ended has an outage, even if its
   numbers repeat or start again. Between consecutive numbers it's a gap, whatever the window.
 - If a stream resumes in a Period that has had media, but no level's outage says so, as when the

@@ -95,7 +95,7 @@ pub fn unseen(
 // it's just the front of the live window.
 fn is_window_front(manifest: Manifest, index: Size, level: Level, start: Fraction) -> Bool {
   manifest.has_expired(start)
-    or not manifest.still_plays_before(index, each => each.plays(level.kind))
+    or not manifest.still_plays_before(index, each => each.plays_level(level))
 }
 
 // Whether the manifest says that its live edge hasn't got to the Period yet.
@@ -106,7 +106,7 @@ fn is_ahead(manifest: Manifest, period: Period) -> Bool {
 // A live timeline may still grow, until the stream has moved on to a later Period.
 fn may_grow(manifest: Manifest, index: Size, level: Level) -> Bool {
   if not manifest.is_live { return false }
-  next = manifest.periods[index + 1..].first_where(each => each.plays(level.kind)) else return true
+  next = manifest.periods[index + 1..].first_where(each => each.plays_level(level)) else return true
   is_ahead(manifest, next)
 }
 

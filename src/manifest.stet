@@ -110,6 +110,16 @@ pub fn Period.plays(self, kind: Str) -> Bool {
     and @levels.all(level => level.kind != kind or level.has_media())
 }
 
+// Whether it plays another Period's level. It goes by its own level with that id, if it has one.
+// Where sets share an id, which of them keeps the plain one can differ between Periods.
+pub fn Period.plays_level(self, level: Level) -> Bool {
+  same = @levels.first_where(each => each.kind == level.kind and each.origin == level.origin)
+    else @levels.first_where(each => each.kind == level.kind and each.id == level.id)
+    else return @plays(level.kind)
+
+  same.has_media()
+}
+
 pub fn Period.title(self) -> Text { "period {@id}" }
 
 // How a report names one of the Period's levels.
