@@ -401,3 +401,10 @@ test "an empty level doesn't hide another's gap at a Period's edge" {
     "m1: gap: period q, audio en: nothing for 6s, from 30s to 36s",
   ]
 }
+
+test "thumbnails don't hide an outage" {
+  thumbnails = adaptation_set("image", steady_level("t", "duration='10'"))
+  documents = [published(40, "p", 0, "t=10 r=14"), published(48, "q", 46, "t=0")]
+  expect report(documents.map(each => each.replace("</Period>", "{thumbnails}</Period>")))
+    == ["m2: gap: between periods p and q: nothing for 6s, from 40s to 46s"]
+}
