@@ -2,7 +2,9 @@
 import ./audit { Audit }
 import ./gaps
 import ./mpd
-import ./samples { by_number, by_time, level, live, period, window_at }
+import ./samples {
+  adaptation_set, by_number, by_time, level, live, period, steady_level, window_at,
+}
 
 type Second = Int where 0 <= it <= 12
 type Few = Int where 0 <= it <= 3
@@ -204,4 +206,41 @@ test "so it does behind Periods that have expired" (acts: [[Act; 3]; 3], lag: Fe
     declared = Declared { edge: 6 * index, depth: lag, omitted: none }
     Capture { acts: listed, is_renamed: false, declared }
   }))
+}
+
+// A set that fills each Period, and that nobody watches or listens to.
+type Extra = thumbnails | subtitle_file | subtitle_timeline
+
+table Extra.xml(self) -> Text {
+  :thumbnails        => adaptation_set("image", steady_level("x", "duration='10'"))
+  :subtitle_file     => adaptation_set("text", "<Representation id='x'/>")
+  :subtitle_timeline => adaptation_set("text", level("x", "d=100"))
+}
+
+// The gaps and notes of each manifest, if its levels are of this kind and each Period has `extra`.
+fn holes(captures: [Capture], kind: Str, extra: Str) -> List<List<Text>> {
+  var audit = Audit()
+  captures.filter(capture => not capture.periods().is_empty()).map(capture => {
+    periods = capture.periods().replace("video", kind).replace("</Period>", "{extra}</Period>")
+    findings = audit.add("m", mpd.read(live(periods, capture.declared.xml())))
+    findings.filter(found => found.kind is :gap | :note).map(found => "{found}")
+  })
+}
+
+test "once a stream has had video or audio, no other media hides an outage or makes one" (
+  drawn: [Capture; 4],
+  is_audio: Bool,
+  extra: Extra,
+) {
+  var captures = copy drawn
+  track = Track { first: 2, count: 1 }
+  captures[0].acts = [Act { duration: none, tracks: [track, track] }, none, none, none]
+
+  kind = if is_audio { "audio" } else { "video" }
+  expect holes(captures, kind, extra.xml()) == holes(captures, kind, "")
+}
+
+test "a stream that has had neither has the outages of its other media" (captures: [Capture; 4]) {
+  expect holes(captures, "text", "")
+    == holes(captures, "video", "").map(lines => lines.map(line => line.replace("video", "text")))
 }
