@@ -16,8 +16,9 @@
 5. The segments listed for a moment are the ones that play at that moment.
 6. A capture with a patch, or a manifest that couldn't be read, never passes for a clean one.
 7. No media is opened, and nothing is fetched or written.
-8. When a live stream resumes later than it left off, the audit says so, as a gap or a note. A gap
-   within the tolerance is only counted.
+8. When live video and audio resume later than they left off, the audit says so, as a gap or a note,
+   whatever other media does. So it does for a stream that has never had either. A gap within the
+   tolerance is only counted.
 9. Whenever a judged manifest has a starved level, a stall of its kind is reported there or is still
    open. No stall is reported otherwise. One tick short is a stall.
 10. The problems and the tolerated add up to the problems of the same audit without `--tolerance`.
@@ -34,7 +35,8 @@ The owner has settled these, along with the limits in README.md:
 - Time before the first Period isn't reported.
 - For an outage, a stream has left off at the end of all that it showed, even media that was still
   to come. So none is seen after a fixed `duration` or a whole file in an open Period, or before the
-  end of an announced Period's media, unless a level carries on.
+  end of an announced Period's media, unless a level carries on. Once the stream has had video or
+  audio, that's only true of them.
 - A forecast is never late inside its Period. A player past that Period's end, with no later Period
   to play, stalls.
 
@@ -65,6 +67,8 @@ The rest:
   Period is no gap.
 - A stream may resume in each expired Period and in those that still play, so one manifest can have
   several outages. The first manifest with media has none.
+- A stream has had video or audio from the first manifest that gives either some media in its
+  Period. Other media is forgotten there, so no outage runs from it to the first video or audio.
 - A live level may be emptied, or its Period dropped, once the manifest's window has passed it, or
   once a later Period has begun and no earlier one still plays. Otherwise that's reported. A Period
   hasn't begun if it has no media, or if `publishTime` puts the live edge short of it.

@@ -408,3 +408,17 @@ test "thumbnails don't hide an outage" {
   expect report(documents.map(each => each.replace("</Period>", "{thumbnails}</Period>")))
     == ["m2: gap: between periods p and q: nothing for 6s, from 40s to 46s"]
 }
+
+test "the first video isn't late for having come after other media" {
+  subtitles = published(40, "p", 0, "t=10 r=14").replace("video", "text")
+  expect report([subtitles, published(48, "q", 46, "t=0")]) == []
+}
+
+test "a level of subtitles keeps its own outages" {
+  expect report(
+    [(40, "t=10 r=14", "t=10 r=14"), (48, "t=20 r=13", "t=46")].map(((edge, video, text)) => {
+      subtitles = adaptation_set("text", level("s", "d=2 {text}", by_time))
+      published(edge, "p", 0, video).replace("</Period>", "{subtitles}</Period>")
+    })
+  ) == ["m2: gap: period p, text s: nothing for 6s, from 40s to 46s"]
+}

@@ -2,7 +2,8 @@
 // called. ledger.stet does that for each level that carries on.
 import ./fraction { Fraction }
 import ./level_media { Media, all_end_by, first_to_start, last_to_end, media_of }
-import ./manifest { Manifest }
+import ./manifest { Level, Manifest, Period }
+import ./starvation
 
 // The stream left off in the Period `from`, and resumed in the Period `to`. `carried_on` has the
 // titles of that Period's levels that have media, and had some before.
@@ -40,9 +41,10 @@ fn find(earlier: [Media], shown: [Media], played: Set<Text>) -> Outage? {
 
 // How far the manifests so far have taken the stream.
 pub type Coverage {
-  played: Set<Text> = Set(),  // the titles of the levels that have had media
-  recent: List<Media> = [],   // what the next manifest may still cut short
-  past: List<Media> = [],     // the last media of the Periods that have left
+  has_had_track: Bool = false,  // Once it has had video or audio, nothing else counts.
+  played: Set<Text> = Set(),    // the titles of the levels that have had media
+  recent: List<Media> = [],     // what the next manifest may still cut short
+  past: List<Media> = [],       // the last media of the Periods that have left
 }
 
 pub fn Coverage.new() -> Coverage { Coverage {} }
@@ -84,12 +86,21 @@ fn Coverage.remember(edit self, take shown: List<Media>) {
   if @past.size > 1 { @past = [copy last_to_end(@past)] }
 }
 
+fn is_track(level: Level) -> Bool { starvation.Track.from_name(level.kind) is not none }
+
+fn has_track(period: Period) -> Bool {
+  period.levels.any(level => is_track(level) and not media_of(period, level).is_empty())
+}
+
 // Divides a manifest's media where the stream may have resumed: at each Period that has expired,
 // and at those that still play. gaps.stet finds the holes between the latter.
-fn stages(manifest: Manifest) -> List<List<Media>> {
+fn Coverage.stages(self, manifest: Manifest) -> List<List<Media>> {
   var found = List<List<Media>>(), playing = List<Media>()
   for period in manifest.periods {
-    media = period.levels.flat_map(level => media_of(period, level))
+    media = period.levels.flat_map(level => {
+      if is_track(level) or not @has_had_track { media_of(period, level) } else { [] }
+    })
+
     if manifest.has_passed(period) { found.push(media) } else { playing.append(media) }
   }
 
@@ -101,9 +112,13 @@ fn stages(manifest: Manifest) -> List<List<Media>> {
 pub fn Coverage.add(edit self, manifest: Manifest) -> List<Outage> {
   claim every outage in result { outage.ended.precedes(outage.resumed) }
 
+  if not @has_had_track and manifest.periods.any(period => has_track(period)) {
+    self = Coverage { has_had_track: true }
+  }
+
   @close_periods(manifest)
   var outages = List<Outage>(), earlier = @past + @recent, shown = List<Media>()
-  for stage in take stages(manifest) {
+  for stage in take @stages(manifest) {
     if find(earlier, stage, @played) is some(outage) { outages.push(outage) }
 
     // The stream hasn't left off anywhere until an earlier manifest has had media.
