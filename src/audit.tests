@@ -422,3 +422,18 @@ test "a level of subtitles keeps its own outages" {
     })
   ) == ["m2: gap: period p, text s: nothing for 6s, from 40s to 46s"]
 }
+
+test "a Period that takes an aired one's place is inserted, though that had left the window" {
+  (o, a, p) = (part("o", 0, "r=4"), part("a", 10, "r=4"), part("p", 20, "r=11"))
+  expect report([
+    live(o + a + part("p", 20, "r=1"), window_at(24, 24)),
+    live(p, window_at(44, 24)),
+    on_demand(o + part("x", 10, "r=4") + p),
+  ]) == ["m3: inserted: period x: starting at 10s, and not in m1"]
+}
+
+test "a closing manifest may list Periods from before any window that the capture saw" {
+  (n, o, p) = (part("n", 0, "r=4"), part("o", 10, "r=4"), part("p", 20, "r=2"))
+  expect report([live(p, window_at(26, 16)), on_demand(n + o + p)])
+    == ["m2: inserted: period o: starting at 10s, and not in m1"]
+}
