@@ -69,6 +69,8 @@ The rest:
   several outages. The first manifest with media has none.
 - A stream has had video or audio from the first manifest that gives either some media in its
   Period. Other media is forgotten there, so no outage runs from it to the first video or audio.
+- For how far back a manifest reaches, its first Period is the one that starts earliest, and a static
+  one reaches 0 if no manifest before it was dynamic, whatever comes after.
 - A live level may be emptied, or its Period dropped, once the manifest's window has passed it, or
   once a later Period has begun and no earlier one still plays. Otherwise that's reported. A Period
   hasn't begun if it has no media, or if `publishTime` puts the live edge short of it.

@@ -437,3 +437,10 @@ test "a closing manifest may list Periods from before any window that the captur
   expect report([live(p, window_at(26, 16)), on_demand(n + o + p)])
     == ["m2: inserted: period o: starting at 10s, and not in m1"]
 }
+
+test "a Period that's both early and between two known ones is inserted once" {
+  (x, q) = (part("x", 10, ""), part("q", 30, ""))
+  lines = report([on_demand(part("p", 20, "") + q), on_demand(part("p", 0, "") + x + q)])
+  expect lines.filter(line => line.contains("inserted"))
+    == ["m2: inserted: period x: starting at 10s, and not in m1"]
+}

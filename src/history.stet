@@ -6,6 +6,7 @@ import ./manifest { Level, Manifest, Period }
 import ./promises { Listing, Promise }
 import ./spans { Span }
 import ./refresh
+import ./witnesses { Witnesses }
 
 // Numbers and ticks can't be compared, so a level that switches between them has two ledgers.
 data LedgerKey { period: Text, level: Text, is_by_time: Bool }
@@ -24,6 +25,7 @@ pub type History {
   previous: (Text, Manifest)? = none,
   available_from: Stated? = none,
   period_starts: Map<Text, Stated> = Map(),
+  witnesses: Witnesses = Witnesses(),
   ledgers: Ledgers = Map(),
 }
 
@@ -53,6 +55,23 @@ fn History.follow_start(edit self, name: Str, period: Period) -> Finding? {
 
   detail = "starting at {period.start}, but at {stated.time} in {stated.name}"
   Finding { kind: :moved, subject: period.title(), detail }
+}
+
+// Finds the new Periods that have been added to the past, before all of the previous manifest's.
+// Any that's between two of those in the list is already among the refresh's `changes`.
+fn History.early_insertions(
+  self,
+  previous: Manifest,
+  manifest: Manifest,
+  changes: [Finding],
+) -> List<Finding> {
+  front = fraction.earliest(previous.period_starts()) else return []
+  manifest.periods.filter_map(period => {
+    if @period_starts.has(period.id) or not period.start.is_before(front) { return none }
+    found = refresh.insertion(period, try @witnesses.latest(period.start))
+    is_known = changes.any(each => each.kind is :inserted and each.subject == found.subject)
+    if is_known { none } else { found }
+  })
 }
 
 // Whether the findings have each segment that has moved since the ledger `before`, and the ledger
@@ -163,6 +182,7 @@ pub fn History.add(edit self, name: Str, manifest: Manifest, is_window: Bool) ->
   if @follow_time_zero(name, manifest) is some(found) { findings.push(found) }
   if @previous is some((previous_name, previous)) {
     findings.append(refresh.compare(previous_name, previous, manifest, is_window))
+    findings.append(@early_insertions(previous, manifest, findings))
   }
 
   window_start = @window_start(manifest)
@@ -183,6 +203,7 @@ pub fn History.add(edit self, name: Str, manifest: Manifest, is_window: Bool) ->
   }
 
   @count += 1
+  @witnesses.add(name, manifest, is_window)
   @previous = (name, manifest)
   findings
 }

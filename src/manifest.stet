@@ -25,7 +25,7 @@ pub spec fn Manifest.has_unique_ids(self) -> Bool {
 pub fn Manifest.live_edge(self) -> Fraction? { (try @published).minus(try @available_from) }
 
 // How far back the manifest says that it lists everything.
-fn Manifest.window_start(self) -> Fraction? { (try @live_edge()).minus(try @window_depth) }
+pub fn Manifest.window_start(self) -> Fraction? { (try @live_edge()).minus(try @window_depth) }
 
 // The same, if that can be trusted. A publishTime that hasn't moved on says nothing of the window.
 pub fn Manifest.window_start_after(self, previous: Manifest) -> Fraction? {
@@ -58,6 +58,8 @@ pub fn Manifest.has_moved_on(self, period: Period, later: [Period]) -> Bool {
 fn Manifest.has_edge_in(self, from: Fraction, to: Fraction) -> Bool {
   @is_live and @live_edge() is some(edge) and not edge.is_before(from) and edge.is_before(to)
 }
+
+pub fn Manifest.period_starts(self) -> List<Fraction> { @periods.map(period => period.start) }
 
 // Where a Period from `start` would have to end, if the manifest still listed it.
 pub fn Manifest.next_start_after(self, start: Fraction) -> Fraction? {

@@ -188,6 +188,12 @@ fn Refresh.compare_period(edit self, before: Period, index: Size) {
   }
 }
 
+// Describes a Period that the manifest with this name should have listed.
+pub fn insertion(period: Period, name: Str) -> Finding {
+  detail = "starting at {period.start}, and not in {name}"
+  Finding { kind: :inserted, subject: period.title(), detail }
+}
+
 fn positions(periods: [Period]) -> Map<Text, Size> {
   var by_id = Map<Text, Size>()
   for index, period in periods { by_id[period.id] = index }
@@ -218,7 +224,7 @@ fn Refresh.compare_periods(edit self) {
   last = after.find_last_where(period => old_positions.has(period.id)) else return
   for period in after[first..last] {
     if old_positions.has(period.id) { continue }
-    @report(:inserted, period.title(), "starting at {period.start}, and not in {@name}")
+    @findings.push(insertion(period, @name))
   }
 }
 
