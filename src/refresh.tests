@@ -172,6 +172,25 @@ test "a SegmentList is followed by number, and each number keeps its address" {
     == ["missing: period p, video a: segment 2: starting at 2s in m1, and now gone"]
 }
 
+test "a number keeps its address after it has left the window" {
+  expect changes([listed(1, 0, "a b c"), listed(2, 2, "b c d"), listed(1, 0, "X b c d")])
+    == ["changed: period p, video a: segment 1 is X, but a in m1"]
+}
+
+test "a level keeps its template while its Period is away" {
+  p = ["a", "b"].map(folder => part("p", 0, level("a", "d=2 r=4", "media='{folder}/$Time$'")))
+  q = part("q", 10)
+  expect changes([live(p[0] + q), live(q), on_demand(p[1] + q)])
+    == ["changed: period p, video a: media is b/$Time$, but a/$Time$ in m1"]
+}
+
+test "a forecast may not take back what was out before its Period went away" {
+  (forecast, short) = (part("p", 0, level("a", "d=2 r=-1")), part("p", 0, level("a", "d=2 r=2")))
+  q = part("q", 10)
+  expect changes([live(forecast + q, window_at(20, 20)), live(q), live(short + q)])
+    == ["changed: period p, video a: ending at 6s, but a segment at 8s was out in m1"]
+}
+
 fn one_level(segments: Str) -> Text {
   live(period("<Representation id='a'>{segments}</Representation>"))
 }
