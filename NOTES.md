@@ -22,6 +22,7 @@
 9. Whenever a judged manifest has a starved level, a stall of its kind is reported there or is still
    open. No stall is reported otherwise. One tick short is a stall.
 10. The problems and the tolerated add up to the problems of the same audit without `--tolerance`.
+11. A changed address is reported, however many manifests lie between its two listings.
 
 ## Other rules
 The owner has settled these, along with the limits in README.md:
@@ -46,7 +47,8 @@ The rest:
   on one command line are one stream.
 - `.mpp` in a name, in either case, makes it a patch even if `.mpd` is there too. A folder's hidden
   files and media are never patches.
-- A segment is compared with the latest manifest that listed it, however long ago that was.
+- Of the changed addresses in a level's SegmentList, each manifest's line names only the first.
+- A Period that leaves and comes back isn't held to its old end, or to having the same levels.
 - Segments are read from a SegmentTemplate or a SegmentList. A level with a SegmentBase is one file
   that lasts as long as its Period, since its index is inside the media.
 - A template with no timeline or duration is one file too. But from the first dynamic manifest on,

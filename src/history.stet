@@ -3,6 +3,7 @@ import ./finding { Finding }
 import ./fraction { Fraction }
 import ./ledger { Ledger }
 import ./manifest { Level, Manifest, Period }
+import ./offers { Offers }
 import ./promises { Listing, Promise }
 import ./spans { Span }
 import ./refresh
@@ -26,6 +27,7 @@ pub type History {
   available_from: Stated? = none,
   period_starts: Map<Text, Stated> = Map(),
   witnesses: Witnesses = Witnesses(),
+  offers: Offers = Offers(),
   ledgers: Ledgers = Map(),
 }
 
@@ -181,7 +183,7 @@ pub fn History.add(edit self, name: Str, manifest: Manifest, is_window: Bool) ->
   var findings = List<Finding>()
   if @follow_time_zero(name, manifest) is some(found) { findings.push(found) }
   if @previous is some((previous_name, previous)) {
-    findings.append(refresh.compare(previous_name, previous, manifest, is_window))
+    findings.append(refresh.compare(previous_name, previous, manifest, @offers, is_window))
     findings.append(@early_insertions(previous, manifest, findings))
   }
 
@@ -203,6 +205,7 @@ pub fn History.add(edit self, name: Str, manifest: Manifest, is_window: Bool) ->
   }
 
   @count += 1
+  @offers.remember(name, manifest)
   @witnesses.add(name, manifest, is_window)
   @previous = (name, manifest)
   findings

@@ -1,13 +1,16 @@
-// Compares the Periods and levels of two successive manifests. ledger.stet compares the segments.
+// Compares the Periods and levels of two successive manifests. ledger.stet compares the segments,
+// and offers.stet the rest of what a level has promised.
 import ./finding { Finding, Kind }
 import ./fraction { Fraction }
 import ./manifest { Level, Manifest, Period }
+import ./offers { Offers }
 
 // `name` is the earlier manifest's.
 data Refresh {
   name: Str,
   before: read Manifest,
   after: read Manifest,
+  offers: read Offers,
   is_window: Bool,
   findings: List<Finding> = [],
 }
@@ -102,38 +105,6 @@ fn Refresh.withdraw(edit self, index: Size, level: Level, is_offered: Bool) {
   )
 }
 
-fn Refresh.compare_terms(edit self, subject: Str, before: Level, after: Level) {
-  claim adds_nothing_missing(old @findings, @findings)
-
-  for term in Set.of(before.terms.keys() + after.terms.keys()) {
-    (was, now) = (before.terms.get(term), after.terms.get(term))
-    if was != now {
-      @report(
-        :changed,
-        subject,
-        "{term} is {now else "absent"}, but {was else "absent"} in {@name}",
-      )
-    }
-  }
-}
-
-// A template's addresses are among its terms, but a list has one for each number.
-fn Refresh.compare_lists(edit self, subject: Str, before: Level, after: Level) {
-  claim adds_nothing_missing(old @findings, @findings)
-
-  (:list(was), :list(now)) = (before.addresses, after.addresses) else return
-  end = min(was.first_number + was.resources.size, now.first_number + now.resources.size)
-  var number = max(was.first_number, now.first_number)
-  while number < end {
-    if was.at(number) != now.at(number) {
-      detail = "segment {number} is {now.at(number)}, but {was.at(number)} in {@name}"
-      return @report(:changed, subject, detail)
-    }
-
-    number += 1
-  }
-}
-
 // A Period may be extended, and an open one may be closed after its last segment.
 fn Refresh.compare_ends(edit self, before: Period, end: Fraction) {
   claim adds_nothing_missing(old @findings, @findings)
@@ -149,18 +120,6 @@ fn Refresh.compare_ends(edit self, before: Period, end: Fraction) {
   }
 }
 
-// The ledger lets a forecast be cut short, but players may already have had some of its segments.
-fn Refresh.compare_forecasts(edit self, period: Period, before: Level, after: Level) {
-  claim adds_nothing_missing(old @findings, @findings)
-
-  aired = @before.last_aired(before) else return
-  end = after.end() else return
-  if aired.is_before(end) or period.is_over_by(aired) { return }
-
-  detail = "ending at {end}, but a segment at {aired} was out in {@name}"
-  @report(:changed, period.title_of(after), detail)
-}
-
 fn Refresh.compare_period(edit self, before: Period, index: Size) {
   claim if @is_window { adds_nothing_missing(old @findings, @findings) }
 
@@ -168,23 +127,21 @@ fn Refresh.compare_period(edit self, before: Period, index: Size) {
   if after.end is some(end) { @compare_ends(before, end) }
   for level in before.levels {
     successor: read Level? = after.levels.first_where(each => each.id == level.id)
-    if successor is some(next) {
-      @compare_terms(after.title_of(next), level, next)
-      @compare_lists(after.title_of(next), level, next)
-      @compare_forecasts(after, level, next)
-    }
-
+    if successor is some(next) { @findings.append(@offers.changes(after, next)) }
     if level.has_media() and not (successor is some(next) and next.has_media()) {
       @withdraw(index, level, is_offered: successor is not none)
     }
   }
 
-  // A Period that was announced empty may be filled in.
-  if before.levels.is_empty() { return }
   for level in after.levels {
-    if not before.levels.any(each => each.id == level.id) {
+    if before.levels.any(each => each.id == level.id) { continue }
+
+    // A Period that was announced empty may be filled in.
+    if not before.levels.is_empty() {
       @report(:changed, after.title_of(level), "is offered, unlike in {@name}")
     }
+
+    @findings.append(@offers.changes(after, level))
   }
 }
 
@@ -219,7 +176,13 @@ fn Refresh.compare_periods(edit self) {
     }
   }
 
+  // A Period that the previous manifest didn't list may have come back.
   old_positions = positions(before)
+  for period in after {
+    if old_positions.has(period.id) { continue }
+    for level in period.levels { @findings.append(@offers.changes(period, level)) }
+  }
+
   first = after.find_where(period => old_positions.has(period.id)) else return
   last = after.find_last_where(period => old_positions.has(period.id)) else return
   for period in after[first..last] {
@@ -228,7 +191,13 @@ fn Refresh.compare_periods(edit self) {
   }
 }
 
-pub fn compare(name: Str, before: Manifest, after: Manifest, is_window: Bool) -> List<Finding> {
+pub fn compare(
+  name: Str,
+  before: Manifest,
+  after: Manifest,
+  offers: Offers,
+  is_window: Bool,
+) -> List<Finding> {
   // In a live window, no level is called missing, and no Period that has left the front.
   claim every found in result {
     if is_window and found.kind is :missing {
@@ -238,7 +207,7 @@ pub fn compare(name: Str, before: Manifest, after: Manifest, is_window: Bool) ->
     }
   }
 
-  var refresh = Refresh { name, before, after, is_window }
+  var refresh = Refresh { name, before, after, offers, is_window }
   if (before.published, after.published) is (some(was), some(now)) and now.is_before(was) {
     refresh.report(:changed, "presentation", "publishTime is {was.minus(now)} older than in {name}")
   }
