@@ -122,3 +122,49 @@ grep -qF 'segments 1 to 1000000000000000: starting at 1s' out
 stutter Number 0 20000 > overlaps.mpd
 timeout 20 "$PROGRAM" audit --tolerance 2 overlaps.mpd overlaps.mpd > out
 test "$(cat out)" = "0 problems in 2 manifests (20,000 tolerated)"
+
+# A day's capture has a new Period of 30 listed segments each minute, behind an ad that stays listed.
+# The closing manifest has all of the day, with one address changed and one Period replaced.
+mkdir day
+awk 'function period(id, start, first, end,   n) {
+  printf "<Period id=\"%s\" start=\"PT%dS\" duration=\"PT60S\">", id, start > file
+  print "<AdaptationSet contentType=\"video\"><Representation id=\"v\">" > file
+  printf "<SegmentList startNumber=\"%d\"><SegmentTimeline>", first > file
+  printf "<S t=\"%d\" d=\"2\" r=\"-1\"/></SegmentTimeline>\n", 2 * first - start > file
+  for (n = first; n < end; n++) printf "<SegmentURL media=\"%s\"/>\n", (n == changed ? "X" : n) > file
+  print "</SegmentList></Representation></AdaptationSet></Period>" > file
+}
+BEGIN {
+  changed = -1
+  for (end = 31; end <= 43230; end++) {
+    file = "day/" end ".mpd"
+    edge = 2 * end
+    print "<MPD type=\"dynamic\" availabilityStartTime=\"2027-01-07T00:00:00Z\"" > file
+    printf "publishTime=\"2027-01-%02dT%02d:%02d:%02dZ\"", 7 + edge / 86400, edge / 3600 % 24, edge / 60 % 60, edge % 60 > file
+    print " timeShiftBufferDepth=\"PT11S\">" > file
+    if (end < 43230) period("ad", 0, 0, 30)
+    first = end < 36 ? 30 : end - 5
+    for (p = int(first / 30); 30 * p < end; p++) {
+      period(p, 60 * p, first > 30 * p ? first : 30 * p, end < 30 * p + 30 ? end : 30 * p + 30)
+    }
+    print "</MPD>" > file
+    close(file)
+  }
+
+  file = "day/99999.mpd"
+  changed = 40
+  print "<MPD>" > file
+  period("ad", 0, 0, 30)
+  for (p = 1; p <= 1440; p++) period(p == 2 ? "x" : p, 60 * p, 30 * p, 30 * p + 30)
+  print "</MPD>" > file
+}'
+
+cat > expected <<'END'
+99999.mpd: changed: period 1, video v: segment 40 is X, but 40 in 45.mpd
+99999.mpd: inserted: period x: starting at 120s, and not in 43229.mpd
+2 problems in 43,201 manifests
+END
+code=0
+timeout 120 "$PROGRAM" audit day > out || code=$?
+test "$code" = 1
+diff expected out
