@@ -109,6 +109,25 @@ fn outage_finding(
   if is_in_levels or is_known { none } else { found }
 }
 
+fn add_outages(
+  edit changes: List<Finding>,
+  outages: [Outage],
+  window_start: Fraction?,
+  reported: Tally,
+) {
+  proved require every outage in outages { outage.ended.precedes(outage.resumed) }
+  claim every each in old changes { changes.has(each) }
+  claim outages.is_empty()
+    or (any each in changes { each.kind is :gap | :note })
+    or any known, _ in reported { copies(reported, known) > 0 }
+
+  for outage in outages {
+    if outage_finding(outage, window_start, reported, changes) is some(found) {
+      changes.push(found)
+    }
+  }
+}
+
 // Returns what's new in the next manifest.
 pub fn Audit.add(edit self, name: Str, manifest: Manifest) -> List<Finding> {
   // A gap or an overlap is only left out if an earlier call returned it.
@@ -153,10 +172,9 @@ pub fn Audit.add(edit self, name: Str, manifest: Manifest) -> List<Finding> {
 
   window_start = @history.window_start(manifest)
   var changes = @history.add(name, manifest, @was_live)
-  for outage in @coverage.add(manifest) {
-    if @was_live and outage_finding(outage, window_start, @reported_gaps, changes) is some(found) {
-      changes.push(found)
-    }
+  outages = @coverage.add(manifest)
+  if @was_live {
+    add_outages(edit changes, outages, window_start, @reported_gaps)
   }
 
   findings.append(without_known_gaps(edit @reported_gaps, changes))

@@ -176,8 +176,15 @@ fn Refresh.compare_periods(edit self) {
     }
   }
 
-  // A Period that the previous manifest didn't list may have come back.
-  old_positions = positions(before)
+  @compare_arrivals()
+}
+
+// A Period that the previous manifest didn't list may have come back, or been added to the past.
+fn Refresh.compare_arrivals(edit self) {
+  claim adds_nothing_missing(old @findings, @findings)
+
+  after = @after.periods[..]
+  old_positions = positions(@before.periods)
   for period in after {
     if old_positions.has(period.id) { continue }
     for level in period.levels { @findings.append(@offers.changes(period, level)) }
