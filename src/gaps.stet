@@ -141,6 +141,22 @@ fn empty_ends(
     result.has((last, due))
   }
 
+  // Once every earlier Period has expired, only what follows the level's last segment can be a gap.
+  claim if is_window and every each in manifest.periods[..index] { manifest.has_passed(each) } {
+    every (from, _) in result { level.end() == from }
+  }
+
+  // No other level can hide a late start, if this one still plays in an earlier Period.
+  claim every each in manifest.periods[..index] {
+    if each.keeps_playing(level)
+        and not manifest.has_passed(each)
+        and level.start() is some(first)
+        and opening.is_before(first)
+        and not manifest.has_expired(first) {
+      result.has((opening, first))
+    }
+  }
+
   period = manifest.periods[index]
   start = level.start() else period.end else return []
   is_front_due = not (is_window and is_window_front(manifest, index, level, start))

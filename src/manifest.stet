@@ -112,9 +112,19 @@ pub fn Period.plays(self, kind: Str) -> Bool {
     and @levels.all(level => level.kind != kind or level.has_media())
 }
 
+// Whether it has a level of this one's kind and id, and any that could be taken for it has media.
+pub spec fn Period.keeps_playing(self, level: Level) -> Bool {
+  (any each in @levels { each.kind == level.kind and each.id == level.id })
+    and every each in @levels {
+      if each.id == level.id or each.origin == level.origin { each.has_media() }
+    }
+}
+
 // Whether it plays another Period's level. It goes by its own level with that id, if it has one.
 // Where sets share an id, which of them keeps the plain one can differ between Periods.
 pub fn Period.plays_level(self, level: Level) -> Bool {
+  claim if @keeps_playing(level) { result }
+
   same = @levels.first_where(each => each.kind == level.kind and each.origin == level.origin)
     else @levels.first_where(each => each.kind == level.kind and each.id == level.id)
     else return @plays(level.kind)

@@ -11,8 +11,16 @@ data Listed { resource: Resource, name: Text }
 // A template's addresses are among its terms, but a list has one for each number.
 type Files = Map<i128, Listed>
 
+spec fn keeps_files(files: Files, list: ResourceList) -> Bool {
+  every index, now in list.resources {
+    if files.get(list.first_number + index) is some(was) { was.resource == now }
+  }
+}
+
 // Describes the first segment of the list that had another address.
 fn changed_file(files: Files, list: ResourceList) -> Text? {
+  claim (result is none) == keeps_files(files, list)
+
   for index, now in list.resources {
     number = list.first_number + index
     if files.get(number) is some(was) and was.resource != now {
@@ -24,6 +32,16 @@ fn changed_file(files: Files, list: ResourceList) -> Text? {
 }
 
 fn remember_files(edit files: Files, name: Str, list: ResourceList) {
+  // Each listed address is remembered, and no other is forgotten.
+  claim every index, resource in list.resources {
+    files.get(list.first_number + index)?.resource == resource
+  }
+
+  claim every number: i128 {
+    list.first_number <= number < list.first_number + list.resources.size
+      or files.get(number) == (old files).get(number)
+  }
+
   for index, resource in list.resources {
     files[list.first_number + index] = Listed { resource, name }
   }
@@ -61,6 +79,9 @@ pub fn Offers.new() -> Offers { Offers {} }
 // Returns the promises that the level breaks.
 pub fn Offers.changes(self, period: Period, level: Level) -> List<Finding> {
   claim every found in result { found.kind is :changed }
+  claim if @latest.get((period.id, level.id)) is some(known) and level.addresses is :list(listed) {
+    keeps_files(known.files, listed) or result.size > 0
+  }
 
   offer = @latest.get((period.id, level.id)) else return []
   var details = offer.changed_terms(level)
