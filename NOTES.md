@@ -4,6 +4,9 @@
 - **Should an expired Period count for stalls?** It no longer plays, for gaps and outages, but a
   level is still only "gone" in the first Period that has media. So an expired ad that stays listed
   hides a player who has fallen behind the next Period's first segment.
+- **Does an expired Period with no `duration` stay expired when its successor is dropped?** Its
+  manifest then has it last until the next listed Period, and that's the end that counts. So if the
+  successor is dropped before the window has passed all of it, it's missing, and its time is a gap.
 
 ## Rules that must always hold
 1. Times are compared without rounding, whatever their clock rates. One tick is a difference, and

@@ -37,22 +37,33 @@ spec fn has_left_front(period: Period, manifest: Manifest) -> Bool {
     }
 }
 
+// Where the first Period that still plays starts, or failing that the last.
+fn front_of(manifest: Manifest) -> Fraction? {
+  claim every period: Period {
+    if has_left_front(period, manifest) { result is some(front) and is_behind(period, front) }
+  }
+
+  playing = manifest.periods.first_where(each => each.has_media() and not manifest.has_passed(each))
+  playing?.start else manifest.periods.last()?.start
+}
+
 // Whether a Period that's no longer listed has left the front of a live window.
-fn Refresh.has_aged_out(self, period: Period) -> Bool {
+fn Refresh.has_aged_out(self, period: Period, window_front: Fraction?) -> Bool {
+  proved require if has_left_front(period, @after) {
+    window_front is some(start) and is_behind(period, start)
+  }
+
   claim if @is_window and has_left_front(period, @after) { result }
   claim if not @is_window { not result }
 
   if not @is_window { return false }
   if @after.has_passed(period) { return true }
 
-  front = @after.periods.first_where(each => each.has_media() and not @after.has_passed(each))
-    else @after.periods.last()
-    else return false
-
-  if period.is_over_by(front.start) { return true }
-  period.start.is_before(front.start) and period.levels.all(level => {
+  front = window_front else return false
+  if period.is_over_by(front) { return true }
+  period.start.is_before(front) and period.levels.all(level => {
     last = level.last_start() else return true
-    last.is_before(front.start) or period.is_over_by(last)
+    last.is_before(front) or period.is_over_by(last)
   })
 }
 
@@ -161,11 +172,12 @@ fn Refresh.compare_periods(edit self) {
   before = @before.periods[..]
   after = @after.periods[..]
   new_positions = positions(after)
+  front = front_of(@after)
   unexpired = after[(after.find_where(period => not @after.has_passed(period)) else after.size)..]
   for period in before {
     if new_positions.get(period.id) is some(index) {
       @compare_period(period, index)
-    } else if not @has_aged_out(period) {
+    } else if not @has_aged_out(period, front) {
       @report(:missing, period.title(), "starting at {period.start} in {@name}, and now gone")
     } else if period.levels.any(level => level.has_media() and not @has_expired(period, level))
         and not @after.has_moved_on(period, unexpired) {
