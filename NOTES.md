@@ -29,7 +29,8 @@
 
 ## Other rules
 The owner has settled these, along with the limits in README.md:
-- Manifests go by file name and not by `publishTime`, which would hide a cache that served an old one.
+- Manifests go by file name and not by `publishTime`, which would hide a cache that served an old
+  one.
 - Two segments are the same one if they have the same Period, Representation and number. If the
   template has `$Time$` and no `$Number$`, the media time takes the number's place.
 - Without `--tolerance`, even a tiny gap is reported.
@@ -74,8 +75,8 @@ The rest:
   several outages. The first manifest with media has none.
 - A stream has had video or audio from the first manifest that gives either some media in its
   Period. Other media is forgotten there, so no outage runs from it to the first video or audio.
-- For how far back a manifest reaches, its first Period is the one that starts earliest, and a static
-  one reaches 0 if no manifest before it was dynamic, whatever comes after.
+- For how far back a manifest reaches, its first Period is the one that starts earliest, and a
+  static one reaches 0 if no manifest before it was dynamic, whatever comes after.
 - A live level may be emptied, or its Period dropped, once the manifest's window has passed it, or
   once a later Period has begun and no earlier one still plays. Otherwise that's reported. A Period
   hasn't begun if it has no media, or if `publishTime` puts the live edge short of it.
