@@ -28,7 +28,7 @@
 11. A changed address is reported, however many manifests lie between its two listings.
 
 ## Other rules
-The owner has settled these, along with the limits in README.md:
+The owner has settled these, along with the limits in README.md but the two on expired Periods:
 - Manifests go by file name and not by `publishTime`, which would hide a cache that served an old
   one.
 - Two segments are the same one if they have the same Period, Representation and number. If the
