@@ -14,15 +14,17 @@ data Drawn { codecs: Letter, base: Letter, folder: Letter, first: Few, files: Li
 data Capture { periods: [[Drawn?; 2]?; 2] }
 
 fn Drawn.xml(self, id: Int) -> Text {
-  opening = "<Representation id='{id}' codecs='{@codecs.name}'><BaseURL>{@base.name}/</BaseURL>"
-  if id == 1 {
-    return level("1", "d=1", "media='{@folder.name}/$Number$'")
-      .replace("<Representation id='1'>", opening)
+  segments = if id == 1 {
+    timeline = "<SegmentTimeline><S d='1'/></SegmentTimeline>"
+    "<SegmentTemplate media='{@folder.name}/$Number$'>{timeline}</SegmentTemplate>"
+  } else {
+    timeline = "<SegmentTimeline><S t='{@first}' d='1' r='-1'/></SegmentTimeline>"
+    urls = @files.map(file => "<SegmentURL media='{file.name}'/>").join("")
+    "<SegmentList startNumber='{@first}'>{timeline}{urls}</SegmentList>"
   }
 
-  timeline = "<SegmentTimeline><S t='{@first}' d='1' r='-1'/></SegmentTimeline>"
-  urls = @files.map(file => "<SegmentURL media='{file.name}'/>").join("")
-  "{opening}<SegmentList startNumber='{@first}'>{timeline}{urls}</SegmentList></Representation>"
+  "<Representation id='{id}' codecs='{@codecs.name}'><BaseURL>{@base.name}/</BaseURL>{segments}"
+    + "</Representation>"
 }
 
 fn Capture.xml(self) -> Text {

@@ -34,7 +34,7 @@ test "a Period that moves takes its segments along" {
 
 test "a stale manifest is reported" {
   expect changes([
-    on_demand(part("p", 0)).replace("<MPD", "<MPD publishTime='2027-01-07T00:00:04Z'"),
+    on_demand(part("p", 0), "publishTime='2027-01-07T00:00:04Z'"),
     live(part("p", 0), "publishTime='2027-01-07T00:00:02Z'"),
   ])
     == [
@@ -136,7 +136,7 @@ test "a Period may go before the next has begun, if all of its media has expired
 }
 
 test "a level has to keep its terms" {
-  before = level("a", "d=2").replace("id='a'", "id='a' codecs='avc1'")
+  before = level("a", "d=2", attributes: "codecs='avc1'")
   expect changes([live(period(before)), live(period(level("a", "d=2", "media='new/$Number$'")))])
     == [
       "changed: period p, video a: codecs is absent, but avc1 in m1",

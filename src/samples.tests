@@ -7,7 +7,7 @@ pub fn live(periods: Str, attributes: Str = "") -> Text {
   "<MPD type='dynamic' {attributes}>{periods}</MPD>"
 }
 
-pub fn on_demand(periods: Str) -> Text { "<MPD>{periods}</MPD>" }
+pub fn on_demand(periods: Str, attributes: Str = "") -> Text { "<MPD {attributes}>{periods}</MPD>" }
 
 // Turns a live manifest into the one that ends its stream.
 pub fn as_static(document: Str) -> Text { document.replace("type='dynamic'", "type='static'") }
@@ -28,13 +28,13 @@ pub fn period(levels: Str, attributes: Str = "id='p'") -> Text {
 }
 
 // `entries` has the attributes of each S element, with commas between elements.
-pub fn level(id: Str, entries: Str, template: Str = by_number) -> Text {
+pub fn level(id: Str, entries: Str, template: Str = by_number, attributes: Str = "") -> Text {
   timeline = entries.split(',').filter(entry => not entry.is_blank()).map(entry => {
     "<S {entry.words().map(word => "{word.replace("=", "='")}'").join(" ")}/>"
   })
 
-  "<Representation id='{id}'><SegmentTemplate {template}><SegmentTimeline>{timeline.join("")}"
-    + "</SegmentTimeline></SegmentTemplate></Representation>"
+  "<Representation id='{id}' {attributes}><SegmentTemplate {template}>"
+    + "<SegmentTimeline>{timeline.join("")}</SegmentTimeline></SegmentTemplate></Representation>"
 }
 
 // A level whose template has a fixed duration in place of a timeline.

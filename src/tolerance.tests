@@ -59,7 +59,7 @@ test "a gap or an overlap has its size wherever it's found" {
   captures: List<List<Text>> = [
     [on_demand(period(in_ms("t=5 d=2000")))],
     [on_demand(period(in_ms("d=1995"), "duration='PT2S'"))],
-    ["<MPD mediaPresentationDuration='PT2.005S'>{p}</MPD>"],
+    [on_demand(p, "mediaPresentationDuration='PT2.005S'")],
     [live(p + q[0])],
     [live(p + q[1])],
     [live(p, window_at(2, 30)), live(q[1], window_at(5, 30))],
