@@ -85,7 +85,7 @@ fn without_known_gaps(edit reported: Tally, found: [Finding]) -> List<Finding> {
 // Describes an outage, unless it has been reported as a gap or is among the levels' `changes`.
 fn outage_finding(
   outage: Outage,
-  window_start: Fraction?,
+  trusted_start: Fraction?,
   reported: Tally,
   changes: [Finding],
 ) -> Finding? {
@@ -98,7 +98,7 @@ fn outage_finding(
   }
 
   Outage { ended, resumed, carried_on, .. } = outage
-  found = try gaps.unseen(outage.subject(), ended, resumed, window_start)
+  found = try gaps.unseen(outage.subject(), ended, resumed, trusted_start)
   gap = try gaps.discontinuity(outage.subject(), ended, resumed)
   is_in_levels = changes.any(each => {
     has_same_times = each.detail == found.detail or each.detail == gap.detail
@@ -112,7 +112,7 @@ fn outage_finding(
 fn add_outages(
   edit changes: List<Finding>,
   outages: [Outage],
-  window_start: Fraction?,
+  trusted_start: Fraction?,
   reported: Tally,
 ) {
   proved require every outage in outages { outage.ended.precedes(outage.resumed) }
@@ -122,7 +122,7 @@ fn add_outages(
     or any known, _ in reported { copies(reported, known) > 0 }
 
   for outage in outages {
-    if outage_finding(outage, window_start, reported, changes) is some(found) {
+    if outage_finding(outage, trusted_start, reported, changes) is some(found) {
       changes.push(found)
     }
   }
@@ -170,11 +170,11 @@ pub fn Audit.add(edit self, name: Str, manifest: Manifest) -> List<Finding> {
   @successors.remember(manifest)
   findings.append(@alignment.add(manifest))
 
-  window_start = @history.window_start(manifest)
+  trusted_start = @history.trusted_window_start(manifest)
   var changes = @history.add(name, manifest, @was_live)
   outages = @coverage.add(manifest)
   if @was_live {
-    add_outages(edit changes, outages, window_start, @reported_gaps)
+    add_outages(edit changes, outages, trusted_start, @reported_gaps)
   }
 
   findings.append(without_known_gaps(edit @reported_gaps, changes))

@@ -75,16 +75,16 @@ pub fn unseen(
   subject: Str,
   ended: Fraction,
   resumed: Fraction,
-  window_start: Fraction?,
+  trusted_start: Fraction?,
 ) -> Finding? {
   claim (result is not none) == ended.precedes(resumed)
   claim if result is some(found) {
     found.kind
-      == if window_start is some(start) and not ended.precedes(start) { :gap } else { :note }
+      == if trusted_start is some(start) and not ended.precedes(start) { :gap } else { :note }
   }
 
   if not ended.is_before(resumed) { return none }
-  if window_start is some(start) and not ended.is_before(start) {
+  if trusted_start is some(start) and not ended.is_before(start) {
     return discontinuity(subject, ended, resumed)
   }
 
@@ -94,8 +94,8 @@ pub fn unseen(
 // A late first segment is only a gap if playback can arrive there from an earlier Period. Otherwise
 // it's just the front of the live window.
 fn is_window_front(manifest: Manifest, index: Size, level: Level, start: Fraction) -> Bool {
-  manifest.has_expired(start)
-    or not manifest.still_plays_before(index, each => each.plays_level(level))
+  manifest.window_has_passed(start)
+    or not manifest.still_plays_before(index, each => each.has_media_in_same_level(level))
 }
 
 // Whether the manifest says that its live edge hasn't got to the Period yet.
@@ -106,7 +106,8 @@ fn is_ahead(manifest: Manifest, period: Period) -> Bool {
 // A live timeline may still grow, until the stream has moved on to a later Period.
 fn may_grow(manifest: Manifest, index: Size, level: Level) -> Bool {
   if not manifest.is_live { return false }
-  next = manifest.periods[index + 1..].first_where(each => each.plays_level(level)) else return true
+  next = manifest.periods[index + 1..].first_where(each => each.has_media_in_same_level(level))
+    else return true
   is_ahead(manifest, next)
 }
 
@@ -142,17 +143,17 @@ fn empty_ends(
   }
 
   // Once every earlier Period has expired, only what follows the level's last segment can be a gap.
-  claim if is_window and every each in manifest.periods[..index] { manifest.has_passed(each) } {
+  claim if is_window and every each in manifest.periods[..index] { manifest.has_expired(each) } {
     every (from, _) in result { level.end() == from }
   }
 
   // No other level can hide a late start, if this one still plays in an earlier Period.
   claim every each in manifest.periods[..index] {
-    if each.keeps_playing(level)
-        and not manifest.has_passed(each)
+    if each.has_media_in_every_match(level)
+        and not manifest.has_expired(each)
         and level.start() is some(first)
         and opening.is_before(first)
-        and not manifest.has_expired(first) {
+        and not manifest.window_has_passed(first) {
       result.has((opening, first))
     }
   }
@@ -184,13 +185,13 @@ fn absent_levels(manifest: Manifest, index: Size, is_window: Bool) -> Finding? {
 
   if not period.levels.is_empty() or period.is_over_by(period.start) { return none }
   if manifest.is_live {
-    next = try manifest.periods[index + 1..].first_where(each => each.has_media())
+    next = try manifest.periods[index + 1..].first_where(each => each.has_media_in_any_level())
     if is_ahead(manifest, next) { return none }
   }
 
   if is_window {
-    if manifest.has_passed(period) { return none }
-    if not manifest.still_plays_before(index, each => each.has_media()) { return none }
+    if manifest.has_expired(period) { return none }
+    if not manifest.still_plays_before(index, each => each.has_media_in_any_level()) { return none }
   }
 
   Finding { kind: :gap, subject: period.title(), detail: "it has no Representations" }

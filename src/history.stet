@@ -34,9 +34,9 @@ pub type History {
 pub fn History.new() -> History { History {} }
 
 // The time from which the next manifest is trusted to list all that the stream has.
-pub fn History.window_start(self, next: Manifest) -> Fraction? {
+pub fn History.trusted_window_start(self, next: Manifest) -> Fraction? {
   (_, previous) = try @previous
-  next.window_start_after(previous)
+  next.trusted_window_start(previous)
 }
 
 // Segments are timed from availabilityStartTime, so they all move with it.
@@ -118,7 +118,7 @@ fn follow_level(
   subject: Str,
   take listed: Listing,
   is_window: Bool,
-  window_start: Fraction?,
+  trusted_start: Fraction?,
 ) -> List<Finding> {
   proved require spans.is_ordered(listed)
   claim is_followed(result, subject, old listed, (old ledgers).get(key), ledgers.get(key))
@@ -126,7 +126,7 @@ fn follow_level(
     other == key or identical(ledgers.get(other), (old ledgers).get(other))
   }
 
-  ledgers.get_or_insert(key, Ledger(key.is_by_time)).add(subject, listed, is_window, window_start)
+  ledgers.get_or_insert(key, Ledger(key.is_by_time)).add(subject, listed, is_window, trusted_start)
 }
 
 fn follow_levels(
@@ -135,7 +135,7 @@ fn follow_levels(
   name: Str,
   index: Size,
   is_window: Bool,
-  window_start: Fraction?,
+  trusted_start: Fraction?,
 ) -> List<Finding> {
   claim if period.has_unique_ids() {
     follows(result, period, period.levels, name, index, old ledgers, ledgers)
@@ -159,7 +159,7 @@ fn follow_levels(
     key = LedgerKey(period, level)
     listed = promises.listing(level, name, index)
     subject = period.title_of(level)
-    findings.append(follow_level(edit ledgers, key, subject, listed, is_window, window_start))
+    findings.append(follow_level(edit ledgers, key, subject, listed, is_window, trusted_start))
   }
 
   findings
@@ -187,7 +187,7 @@ pub fn History.add(edit self, name: Str, manifest: Manifest, is_window: Bool) ->
     findings.append(@early_insertions(previous, manifest, findings))
   }
 
-  window_start = @window_start(manifest)
+  trusted_start = @trusted_window_start(manifest)
   for at, period in manifest.periods {
     invariant every key: LedgerKey {
       identical(@ledgers.get(key), (old @ledgers).get(key))
@@ -201,7 +201,7 @@ pub fn History.add(edit self, name: Str, manifest: Manifest, is_window: Bool) ->
     }
 
     if @follow_start(name, period) is some(found) { findings.push(found) }
-    findings.append(follow_levels(edit @ledgers, period, name, @count, is_window, window_start))
+    findings.append(follow_levels(edit @ledgers, period, name, @count, is_window, trusted_start))
   }
 
   @count += 1

@@ -211,7 +211,7 @@ fn Ledger.jump(
   front: Span<Promise>,
   previous: Window,
   is_window: Bool,
-  window_start: Fraction?,
+  trusted_start: Fraction?,
 ) -> Finding? {
   claim if result is some(found) { found.kind is not :missing }
 
@@ -223,13 +223,13 @@ fn Ledger.jump(
     }
 
     if last.to == previous.to or not is_window {
-      return gaps.unseen(subject, ended, resumed, window_start)
+      return gaps.unseen(subject, ended, resumed, trusted_start)
     }
   }
 
   // The keys may have started again, so only times can say where a live level left off.
   if is_window {
-    gaps.unseen(subject, previous.reached, resumed, window_start)
+    gaps.unseen(subject, previous.reached, resumed, trusted_start)
   } else {
     none
   }
@@ -459,13 +459,14 @@ pub spec fn Ledger.has_reported(
   }
 }
 
-// Compares the level's next listing with what was promised, and then remembers it.
+// Compares the level's next listing with what was promised, and then remembers it. `trusted_start`
+// is its manifest's `trusted_window_start`.
 pub fn Ledger.add(
   edit self,
   subject: Str,
   take listed: Listing,
   is_window: Bool,
-  window_start: Fraction?,
+  trusted_start: Fraction?,
 ) -> List<Finding> {
   proved require spans.is_ordered(listed)
 
@@ -494,7 +495,7 @@ pub fn Ledger.add(
   var findings = List<Finding>(), stretches = List<Stretch>()
   if @previous is some(previous) {
     if @renumbering(subject, listed, previous) is some(found) { findings.push(found) }
-    if @jump(subject, listed[0], previous, is_window, window_start) is some(found) {
+    if @jump(subject, listed[0], previous, is_window, trusted_start) is some(found) {
       findings.push(found)
     }
 

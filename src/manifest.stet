@@ -25,33 +25,42 @@ pub spec fn Manifest.has_unique_ids(self) -> Bool {
 pub fn Manifest.live_edge(self) -> Fraction? { (try @published).minus(try @available_from) }
 
 // How far back the manifest says that it lists everything.
-pub fn Manifest.window_start(self) -> Fraction? { (try @live_edge()).minus(try @window_depth) }
+pub fn Manifest.declared_window_start(self) -> Fraction? {
+  (try @live_edge()).minus(try @window_depth)
+}
 
 // The same, if that can be trusted. A publishTime that hasn't moved on says nothing of the window.
-pub fn Manifest.window_start_after(self, previous: Manifest) -> Fraction? {
-  if (try previous.published).is_before(try @published) { @window_start() } else { none }
+pub fn Manifest.trusted_window_start(self, previous: Manifest) -> Fraction? {
+  if (try previous.published).is_before(try @published) { @declared_window_start() } else { none }
 }
 
 // Whether the manifest itself says that its window has moved past this moment.
-pub fn Manifest.has_expired(self, moment: Fraction) -> Bool {
-  @window_start() is some(start) and not start.is_before(moment)
+pub fn Manifest.window_has_passed(self, moment: Fraction) -> Bool {
+  @declared_window_start() is some(start) and not start.is_before(moment)
 }
 
-// Whether the Period has expired. Then it no longer plays, whatever it still lists.
-pub fn Manifest.has_passed(self, period: Period) -> Bool {
-  period.end is some(end) and @has_expired(end)
+// The same, for all of a level's media inside its Period.
+pub fn Manifest.window_has_passed_level(self, period: Period, level: Level) -> Bool {
+  end = level.end() else period.end else return false
+  @window_has_passed(end.earlier(period.end else end))
 }
 
-// Whether a Period before the one at `index` hasn't expired, and has what `plays` asks for.
-pub fn Manifest.still_plays_before(self, index: Size, plays: fn(Period) -> Bool) -> Bool {
-  @periods[..index].last_where(each => plays(each) and not @has_passed(each)) is not none
+// A Period that has expired no longer plays, whatever it still lists.
+pub fn Manifest.has_expired(self, period: Period) -> Bool {
+  period.end is some(end) and @window_has_passed(end)
+}
+
+// Whether a Period before the one at `index` hasn't expired, and has the media that's asked for.
+pub fn Manifest.still_plays_before(self, index: Size, has_media: fn(Period) -> Bool) -> Bool {
+  @periods[..index].last_where(each => has_media(each) and not @has_expired(each)) is not none
 }
 
 // Whether the stream has left `period` for one of the `later` ones. A Period has only been
 // announced if it has nothing to play, or if the live edge hasn't got there from `period`.
 pub fn Manifest.has_moved_on(self, period: Period, later: [Period]) -> Bool {
   later.any(
-    next => (next.has_media() or next.is_remote) and not @has_edge_in(period.start, next.start)
+    next => (next.has_media_in_any_level() or next.is_remote)
+      and not @has_edge_in(period.start, next.start)
   )
 }
 
@@ -104,30 +113,31 @@ pub fn Period.has(self, moment: Fraction) -> Bool {
   not moment.is_before(@start) and not @is_over_by(moment)
 }
 
-pub fn Period.has_media(self) -> Bool { @levels.any(level => level.has_media()) }
+pub fn Period.has_media_in_any_level(self) -> Bool { @levels.any(level => level.has_media()) }
 
 // Whether it has levels of this kind, and all of them have media.
-pub fn Period.plays(self, kind: Str) -> Bool {
+pub fn Period.has_media_in_every_level(self, kind: Str) -> Bool {
   @levels.any(level => level.kind == kind)
     and @levels.all(level => level.kind != kind or level.has_media())
 }
 
 // Whether it has a level of this one's kind and id, and any that could be taken for it has media.
-pub spec fn Period.keeps_playing(self, level: Level) -> Bool {
+pub spec fn Period.has_media_in_every_match(self, level: Level) -> Bool {
   (any each in @levels { each.kind == level.kind and each.id == level.id })
     and every each in @levels {
       if each.id == level.id or each.origin == level.origin { each.has_media() }
     }
 }
 
-// Whether it plays another Period's level. It goes by its own level with that id, if it has one.
-// Where sets share an id, which of them keeps the plain one can differ between Periods.
-pub fn Period.plays_level(self, level: Level) -> Bool {
-  claim if @keeps_playing(level) { result }
+// Whether it has media for another Period's level. It goes by its own level with that id, or
+// failing that by every level of that kind. Where sets share an id, which of them keeps the plain
+// one can differ between Periods.
+pub fn Period.has_media_in_same_level(self, level: Level) -> Bool {
+  claim if @has_media_in_every_match(level) { result }
 
   same = @levels.first_where(each => each.kind == level.kind and each.origin == level.origin)
     else @levels.first_where(each => each.kind == level.kind and each.id == level.id)
-    else return @plays(level.kind)
+    else return @has_media_in_every_level(level.kind)
 
   same.has_media()
 }

@@ -171,5 +171,5 @@ test "a template with no timeline is one file, unless it's live and numbers its 
   (kind, media) = (each("static", "dynamic"), each("1", "$Number$"))
   set = "<AdaptationSet><SegmentTemplate media='{media}'/><Representation id='a'/></AdaptationSet>"
   manifest = mpd.read("<MPD type='{kind}'><Period>{set}</Period></MPD>")
-  expect manifest.periods[0].has_media() == (kind == "static" or media == "1")
+  expect manifest.periods[0].has_media_in_any_level() == (kind == "static" or media == "1")
 }

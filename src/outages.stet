@@ -101,7 +101,7 @@ fn Coverage.stages(self, manifest: Manifest) -> List<List<Media>> {
       if is_track(level) or not @has_had_track { media_of(period, level) } else { [] }
     })
 
-    if manifest.has_passed(period) { found.push(media) } else { playing.append(media) }
+    if manifest.has_expired(period) { found.push(media) } else { playing.append(media) }
   }
 
   found.push(playing)

@@ -33,7 +33,9 @@ spec fn has_left_front(period: Period, manifest: Manifest) -> Bool {
   manifest.periods.last() is some(last)
     and is_behind(period, last.start)
     and every each in manifest.periods {
-      not each.has_media() or manifest.has_passed(each) or is_behind(period, each.start)
+      not each.has_media_in_any_level()
+        or manifest.has_expired(each)
+        or is_behind(period, each.start)
     }
 }
 
@@ -43,7 +45,9 @@ fn front_of(manifest: Manifest) -> Fraction? {
     if has_left_front(period, manifest) { result is some(front) and is_behind(period, front) }
   }
 
-  playing = manifest.periods.first_where(each => each.has_media() and not manifest.has_passed(each))
+  playing = manifest.periods.first_where(
+    each => each.has_media_in_any_level() and not manifest.has_expired(each)
+  )
   playing?.start else manifest.periods.last()?.start
 }
 
@@ -57,7 +61,7 @@ fn Refresh.has_aged_out(self, period: Period, window_front: Fraction?) -> Bool {
   claim if not @is_window { not result }
 
   if not @is_window { return false }
-  if @after.has_passed(period) { return true }
+  if @after.has_expired(period) { return true }
 
   front = window_front else return false
   if period.is_over_by(front) { return true }
@@ -71,12 +75,6 @@ spec fn adds_nothing_missing(earlier: [Finding], findings: [Finding]) -> Bool {
   every found in findings { found.kind is not :missing or earlier.has(found) }
 }
 
-// Whether the new manifest says that its window has moved past all of a level's media.
-fn Refresh.has_expired(self, period: Period, level: Level) -> Bool {
-  end = level.end() else period.end else return false
-  @after.has_expired(end.earlier(period.end else end))
-}
-
 // `level` had media, and in the Period at `index` it's now absent or empty. In a live window its
 // segments may have aged out, so they aren't called missing.
 fn Refresh.withdraw(edit self, index: Size, level: Level, is_offered: Bool) {
@@ -88,22 +86,25 @@ fn Refresh.withdraw(edit self, index: Size, level: Level, is_offered: Bool) {
   spec periods = (old @after).periods
   spec edge = (old @after).live_edge()
   spec has_successor = any each in periods[index + 1..] {
-    each.has_media() and not (edge is some(now) and now.precedes(each.start))
+    each.has_media_in_any_level() and not (edge is some(now) and now.precedes(each.start))
   }
 
-  spec is_at_front = has_successor
-    and every each in periods[..index] { not each.has_media() or (old @after).has_passed(each) }
+  spec is_at_front = has_successor and every each in periods[..index] {
+    not each.has_media_in_any_level() or (old @after).has_expired(each)
+  }
 
-  claim if @is_window and is_at_front and (is_offered or not periods[index].has_media()) {
+  claim if @is_window
+      and is_at_front
+      and (is_offered or not periods[index].has_media_in_any_level()) {
     @findings == old @findings
   }
 
   period = @after.periods[index]
   if @is_window {
-    if @has_expired(period, level) { return }
+    if @after.window_has_passed_level(period, level) { return }
 
     is_past = @after.has_moved_on(period, @after.periods[index + 1..])
-      and not @after.still_plays_before(index, each => each.plays(level.kind))
+      and not @after.still_plays_before(index, each => each.has_media_in_every_level(level.kind))
     has_peers = period.levels.any(each => each.kind == level.kind and each.has_media())
     if is_past and (is_offered or not has_peers) { return }
   }
@@ -173,14 +174,15 @@ fn Refresh.compare_periods(edit self) {
   after = @after.periods[..]
   new_positions = positions(after)
   front = front_of(@after)
-  unexpired = after[(after.find_where(period => not @after.has_passed(period)) else after.size)..]
+  unexpired = after[(after.find_where(period => not @after.has_expired(period)) else after.size)..]
   for period in before {
     if new_positions.get(period.id) is some(index) {
       @compare_period(period, index)
     } else if not @has_aged_out(period, front) {
       @report(:missing, period.title(), "starting at {period.start} in {@name}, and now gone")
-    } else if period.levels.any(level => level.has_media() and not @has_expired(period, level))
-        and not @after.has_moved_on(period, unexpired) {
+    } else if period.levels.any(
+      level => level.has_media() and not @after.window_has_passed_level(period, level)
+    ) and not @after.has_moved_on(period, unexpired) {
       detail = "isn't offered, unlike in {@name}, and no later Period has begun"
       @report(:changed, period.title(), detail)
     } else if @after.next_start_after(period.start) is some(end) {

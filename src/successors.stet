@@ -15,7 +15,7 @@ pub fn Successors.vacated_from(self, manifest: Manifest, index: Int) -> Fraction
   (period, next) = (try manifest.periods.get(index), try manifest.periods.get(index + 1))
   known = try @earliest.get(period.id)
   has_left = known.id != next.id and known.start.is_before(next.start)
-  if has_left and manifest.has_passed(period) { known.start } else { none }
+  if has_left and manifest.has_expired(period) { known.start } else { none }
 }
 
 pub fn Successors.remember(edit self, manifest: Manifest) {

@@ -26,7 +26,12 @@ pub fn Witnesses.latest(self, start: Fraction) -> Str? {
 pub fn Witnesses.add(edit self, name: Str, manifest: Manifest, is_window: Bool) {
   starts = manifest.period_starts()
   (some(first), some(to)) = (fraction.earliest(starts), fraction.latest(starts)) else return
-  from = if is_window { first.earlier(manifest.window_start() else first) } else { Fraction(0) }
+  from = if is_window {
+    first.earlier(manifest.declared_window_start() else first)
+  } else {
+    Fraction(0)
+  }
+
   if not from.is_before(to) { return }
 
   (low, high) = (@find(from), @testimonies.partition_point(each => each.from.is_before(to)))
