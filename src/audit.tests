@@ -1,19 +1,9 @@
+import ./audit_runs { report }
 import ./lookup { Lookup, When }
 import ./mpd
 import ./samples {
   adaptation_set, as_static, by_number, by_time, level, live, on_demand, period, steady_level,
   window_at,
-}
-
-// Audits the documents as m1, m2 and so on.
-fn report(documents: [Text]) -> List<Text> {
-  var audit = Audit(), lines = List<Text>()
-  for index, document in documents {
-    name = "m{index + 1}"
-    for finding in audit.add(name, mpd.read(document)) { lines.push("{name}: {finding}") }
-  }
-
-  lines
 }
 
 test "a gap is reported once, however many refreshes it stays for" {

@@ -1,6 +1,5 @@
 // Audits drawn captures twice, with and without an ad from 0s to 4s that every window has passed.
-import ./audit { Audit }
-import ./mpd
+import ./audit_runs { as_lines, findings_in }
 import ./samples { by_time, level, live, period, window_at }
 
 type Few = Int where 0 <= it <= 3
@@ -29,12 +28,9 @@ fn Capture.xml(self, ad: Str) -> Text {
 }
 
 // A Period that comes back between two others is inserted, and the ad may be one of those.
-fn report(captures: [Capture], ad: Str) -> List<List<Text>> {
-  var audit = Audit()
-  captures.map(capture => {
-    findings = audit.add("m", mpd.read(capture.xml(ad)))
-    findings.filter(found => found.kind is not :inserted).map(found => "{found}")
-  })
+fn lines_but_insertions(captures: [Capture], ad: Str) -> List<Text> {
+  findings = findings_in(captures.map(capture => capture.xml(ad)))
+  as_lines(findings.map(each => each.filter(found => found.kind is not :inserted)))
 }
 
 test "an expired Period neither adds a line to the audit nor hides one" (drawn: [Capture; 4]) {
@@ -44,5 +40,5 @@ test "an expired Period neither adds a line to the audit nor hides one" (drawn: 
   captures[0].periods[0] = [Track { first: 0, count: 1 }, none]
 
   ad = period(level("0", "d=4", by_time) + level("1", "d=4", by_time), "id='ad' duration='PT4S'")
-  expect report(captures, ad) == report(captures, "")
+  expect lines_but_insertions(captures, ad) == lines_but_insertions(captures, "")
 }

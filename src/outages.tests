@@ -1,5 +1,6 @@
 // Draws live streams that stop and resume, in whole seconds, and says what the audit owes for each.
 import ./audit { Audit }
+import ./audit_runs { as_lines, findings_in }
 import ./gaps
 import ./mpd
 import ./samples {
@@ -218,13 +219,13 @@ table Extra.xml(self) -> Text {
 }
 
 // The gaps and notes of each manifest, if its levels are of this kind and each Period has `extra`.
-fn holes(captures: [Capture], kind: Str, extra: Str) -> List<List<Text>> {
-  var audit = Audit()
-  captures.filter(capture => not capture.periods().is_empty()).map(capture => {
+fn holes(captures: [Capture], kind: Str, extra: Str) -> List<Text> {
+  documents = captures.filter(capture => not capture.periods().is_empty()).map(capture => {
     periods = capture.periods().replace("video", kind).replace("</Period>", "{extra}</Period>")
-    findings = audit.add("m", mpd.read(live(periods, capture.declared.xml())))
-    findings.filter(found => found.kind is :gap | :note).map(found => "{found}")
+    live(periods, capture.declared.xml())
   })
+
+  as_lines(findings_in(documents).map(each => each.filter(found => found.kind is :gap | :note)))
 }
 
 test "once a stream has had video or audio, no other media hides an outage or makes one" (
@@ -242,5 +243,5 @@ test "once a stream has had video or audio, no other media hides an outage or ma
 
 test "a stream that has had neither has the outages of its other media" (captures: [Capture; 4]) {
   expect holes(captures, "text", "")
-    == holes(captures, "video", "").map(lines => lines.map(line => line.replace("video", "text")))
+    == holes(captures, "video", "").map(line => line.replace("video", "text"))
 }

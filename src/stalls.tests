@@ -1,18 +1,5 @@
-import ./audit { Audit }
-import ./mpd
+import ./audit_runs { report }
 import ./samples { adaptation_set, as_static, by_time, level, live, steady_level, window_at }
-
-// Audits the documents as 1.mpd, 2.mpd and so on.
-fn report(documents: [Text], delay: Fraction? = none) -> List<Text> {
-  var audit = Audit(delay), lines = List<Text>()
-  for index, document in documents {
-    name = "{index + 1}.mpd"
-    for finding in audit.add(name, mpd.read(document)) { lines.push("{name}: {finding}") }
-  }
-
-  expect audit.problems == lines.count(line => not line.contains(": note: "))
-  lines
-}
 
 const six_behind = "suggestedPresentationDelay='PT6S'"
 
@@ -38,10 +25,10 @@ test "a frozen encoder is one stall of each kind, with a note where it ends" {
   })
 
   expect report(documents) == [
-    "3.mpd: stall: period p, video: a player 6s behind is at 42s, but media ends at 40s in hi, lo",
-    "3.mpd: stall: period p, audio: a player 6s behind is at 42s, but media ends at 40s in en",
-    "5.mpd: note: period p, video: the stall since 3.mpd is over, at worst 14s short",
-    "5.mpd: note: period p, audio: the stall since 3.mpd is over, at worst 14s short",
+    "m3: stall: period p, video: a player 6s behind is at 42s, but media ends at 40s in hi, lo",
+    "m3: stall: period p, audio: a player 6s behind is at 42s, but media ends at 40s in en",
+    "m5: note: period p, video: the stall since m3 is over, at worst 14s short",
+    "m5: note: period p, audio: the stall since m3 is over, at worst 14s short",
   ]
 }
 
@@ -52,8 +39,8 @@ test "a window that collapses is a stall, and its segments aren't missing" {
     published(46, p(video(40, 46))),
   ])
     == [
-      "2.mpd: stall: period p, video: a player 6s behind is at 36s, but media starts at 40s in v",
-      "3.mpd: note: period p, video: the stall since 2.mpd is over, at worst 4s short",
+      "m2: stall: period p, video: a player 6s behind is at 36s, but media starts at 40s in v",
+      "m3: note: period p, video: the stall since m2 is over, at worst 4s short",
     ]
 }
 
@@ -65,9 +52,9 @@ test "a stall lasts across Periods, and its note follows the other findings" {
     published(66, p(video(36, 50)) + q(video(0, 6))),
   ])
     == [
-      "2.mpd: stall: period p, video: a player 6s behind is at 52s, but media ends at 50s in v",
-      "4.mpd: gap: period p, video v: nothing for 10s, from 50s to 60s",
-      "4.mpd: note: period p, video: the stall since 2.mpd is over, at worst 8s short",
+      "m2: stall: period p, video: a player 6s behind is at 52s, but media ends at 50s in v",
+      "m4: gap: period p, video v: nothing for 10s, from 50s to 60s",
+      "m4: note: period p, video: the stall since m2 is over, at worst 8s short",
     ]
 }
 
@@ -77,10 +64,10 @@ test "audio stalls by itself, and may stall again" {
   })
 
   expect report(documents) == [
-    "1.mpd: stall: period p, audio: a player 6s behind is at 14s, but media ends at 8s in en",
-    "3.mpd: note: period p, audio: the stall since 1.mpd is over, at worst 6s short",
-    "4.mpd: stall: period p, audio: a player 6s behind is at 20s, but media ends at 18s in en",
-    "5.mpd: note: period p, audio: the stall since 4.mpd is over, at worst 2s short",
+    "m1: stall: period p, audio: a player 6s behind is at 14s, but media ends at 8s in en",
+    "m3: note: period p, audio: the stall since m1 is over, at worst 6s short",
+    "m4: stall: period p, audio: a player 6s behind is at 20s, but media ends at 18s in en",
+    "m5: note: period p, audio: the stall since m4 is over, at worst 2s short",
   ]
 }
 
@@ -98,7 +85,7 @@ test "a player is judged in a Period that's no longer listed" {
   later = published(62, q(video(0, 2)))
   expect report([later]) == []
   expect report([published(60, p(video(30, 60))), later])
-    == ["2.mpd: stall: period q, video: a player 6s behind is at 56s, but media starts at 60s in v"]
+    == ["m2: stall: period q, video: a player 6s behind is at 56s, but media starts at 60s in v"]
 }
 
 test "a manifest that's static, has no delay or isn't the newest neither begins nor ends a stall" {
@@ -118,7 +105,7 @@ test "a manifest that's static, has no delay or isn't the newest neither begins 
 
 test "media is remembered from a manifest that isn't judged" {
   expect report([published(10, p(video(0, 10)), ""), published(40, p(video(0, 0)))])
-    == ["2.mpd: stall: period p, video: a player 6s behind is at 34s, but media ends at 10s in v"]
+    == ["m2: stall: period p, video: a player 6s behind is at 34s, but media ends at 10s in v"]
 }
 
 test "the first dynamic manifest with a delay but not both dates is unchecked" {
@@ -128,19 +115,19 @@ test "the first dynamic manifest with a delay but not both dates is unchecked" {
   })
 
   unchecked = "unchecked: presentation: stalls need publishTime and availabilityStartTime"
-  expect report(documents) == ["1.mpd: {unchecked}"]
+  expect report(documents) == ["m1: {unchecked}"]
 
   undelayed = documents[0].replace(six_behind, "")
   expect report([undelayed, as_static(documents[1])]) == []
-  expect report([undelayed, documents[1]]) == ["2.mpd: {unchecked}"]
-  expect report([undelayed], delay: Fraction(0)) == ["1.mpd: {unchecked}"]
+  expect report([undelayed, documents[1]]) == ["m2: {unchecked}"]
+  expect report([undelayed], delay: Fraction(0)) == ["m1: {unchecked}"]
 }
 
 fn healthy(edge: Int) -> Text { published(edge, p(video(edge - 30, edge))) }
 
 test "a player may have stalled while a manifest was repeated" {
   expect report([40, 40, 62, 84].map(edge => healthy(edge)))
-    == ["3.mpd: note: period p, video: may have stalled at 40s, while 1.mpd was repeated"]
+    == ["m3: note: period p, video: may have stalled at 40s, while m1 was repeated"]
 }
 
 test "a repeat is harmless if the next player hasn't passed its media" {
@@ -150,11 +137,11 @@ test "a repeat is harmless if the next player hasn't passed its media" {
 test "a repeat is only noted for a kind that's starved on neither side of it" {
   frozen = published(40, p(audio(10, 40) + video(10, 38)))
   expect report([frozen, frozen, published(50, p(audio(20, 40) + video(20, 50)))]) == [
-    "3.mpd: note: period p, video: may have stalled at 38s, while 1.mpd was repeated",
-    "3.mpd: stall: period p, audio: a player 6s behind is at 44s, but media ends at 40s in en",
+    "m3: note: period p, video: may have stalled at 38s, while m1 was repeated",
+    "m3: stall: period p, audio: a player 6s behind is at 44s, but media ends at 40s in en",
   ]
 
   stalled = published(40, p(video(10, 30)))
   expect report([stalled, stalled, healthy(50)])[1..]
-    == ["3.mpd: note: period p, video: the stall since 1.mpd is over, at worst 4s short"]
+    == ["m3: note: period p, video: the stall since m1 is over, at worst 4s short"]
 }

@@ -1,18 +1,10 @@
-import ./audit { Audit }
-import ./mpd
+import ./audit_runs { as_lines, findings_in }
 import ./samples { adaptation_set, by_number, by_time, level, live, on_demand, period, window_at }
 
-// Audits the documents as m1, m2 and so on. Returns the lines, and how many were tolerated.
-fn report(limit: Str, documents: [Text]) -> (List<Text>, Int) {
-  var audit = Audit(), lines = List<Text>()
+// Returns the lines that this tolerance leaves in a report, and how many it leaves out.
+fn sifted(limit: Str, documents: [Text]) -> (List<Text>, Int) {
   var tolerance = Tolerance(Fraction.parse(limit) else panic("it's a number"))
-  for index, document in documents {
-    name = "m{index + 1}"
-    for finding in tolerance.sift(audit.add(name, mpd.read(document))) {
-      lines.push("{name}: {finding}")
-    }
-  }
-
+  lines = as_lines(findings_in(documents).map(findings => tolerance.sift(findings)))
   (lines, tolerance.tolerated)
 }
 
@@ -25,7 +17,7 @@ test "a gap or an overlap is tolerated up to the limit, and printed if it's one 
   entries = "t=0 d=20000000, t=20100000 d=19900000, t=40100001 d=19899999, "
     + "t=59900000 d=20100000, t=79899999 d=20100001"
   document = live(period(level("v", entries, "{by_number} timescale='10000000'")))
-  (lines, tolerated) = report("1/100", [document])
+  (lines, tolerated) = sifted("1/100", [document])
   expect tolerated == 2
   expect lines == [
     "m1: gap: period p, video v: nothing for 0.0100001s, from 4s to 4.0100001s",
@@ -39,8 +31,8 @@ test "a gap is counted once, though a refresh writes it at another clock rate" {
     live(period(level("v", "d=399, t=400 d=400", "{by_number} timescale='200'"))),
   ]
 
-  expect report("0.005", documents) == ([], 1)
-  expect report("0", documents)
+  expect sifted("0.005", documents) == ([], 1)
+  expect sifted("0", documents)
     == (["m1: gap: period p, video v: nothing for 0.005s, from 1.995s to 2s"], 0)
 }
 
@@ -49,7 +41,7 @@ test "a gap between two manifests is tolerated, but a note isn't" {
     live(period(in_ms("t={start} d=2000 r=1", by_time)), window_at(edge, 30))
   })
 
-  expect report("0.01", documents)
+  expect sifted("0.01", documents)
     == (["m3: note: period p, video v: no manifest shows 8.005s to 8.01s"], 1)
 }
 
@@ -67,8 +59,8 @@ test "a gap or an overlap has its size wherever it's found" {
   ]
 
   for documents in captures {
-    expect report("0.005", documents) == ([], 1)
-    expect report("0.004999999", documents) is ([_], 0)
+    expect sifted("0.005", documents) == ([], 1)
+    expect sifted("0.004999999", documents) is ([_], 0)
   }
 }
 
@@ -77,7 +69,7 @@ test "misaligned levels and stalls have no size" {
   sets = adaptation_set("video", video)
     + adaptation_set("audio", in_ms("d=1999, t=2000 d=1999", id: "en"))
   attributes = "{window_at(10, 30)} suggestedPresentationDelay='PT6S'"
-  (lines, tolerated) = report("0.5", [live("<Period id='p'>{sets}</Period>", attributes)])
+  (lines, tolerated) = sifted("0.5", [live("<Period id='p'>{sets}</Period>", attributes)])
   expect tolerated == 1
   expect lines == [
     "m1: misaligned: period p, video hi and lo: cut differently from 0s to 4s: "
@@ -101,7 +93,7 @@ test "nor has a gap with no length, a lost or added segment, or a change to a Pe
   ]
 
   for (words, documents) in cases {
-    expect report("1000", documents).0 is [line] and line.contains(words)
+    expect sifted("1000", documents).0 is [line] and line.contains(words)
   }
 }
 
@@ -118,40 +110,40 @@ test "a new length is measured by its difference, either way" {
     live("<Period id='p'>{sets.join("")}</Period>")
   })
 
-  expect report("0.005", documents)
+  expect sifted("0.005", documents)
     == (["m2: resized: period p, audio es: segment 3: 1.5s long, but 2s in m1"], 2)
-  expect report("0.004999999", documents) is ([_, _, _], 0)
+  expect sifted("0.004999999", documents) is ([_, _, _], 0)
 }
 
 test "a line that names several segments has the greatest of their sizes" {
-  expect report("0.01", refreshes(["d=2000 r=4", "d=2000 r=2, d=1999, t=8000 d=1000"]))
+  expect sifted("0.01", refreshes(["d=2000 r=4", "d=2000 r=2, d=1999, t=8000 d=1000"]))
     == (["m2: resized: period p, video v: segments 4 to 5: 1.999s long, but 2s in m1"], 1)
 
   // Each of these has two gaps as well.
   (a, b, c) = each((1995, 1999, 1999), (1999, 1995, 1999), (1999, 1999, 2005))
   after = "d={a}, t=2000 d={b}, t=4000 d={c}"
   documents = refreshes(["d=2000 r=2", after], each(by_number, by_time))
-  expect report("0.005", documents) == ([], 3)
-  expect report("0.004", documents).0.any(line => line.contains("resized"))
+  expect sifted("0.005", documents) == ([], 3)
+  expect sifted("0.004", documents).0.any(line => line.contains("resized"))
 }
 
 test "with $Time$, billions of segments that are cut in two are measured without listing them" {
   documents = refreshes(["d=10 r=8999999999", "d=5 r=17999999999"], by_time)
-  expect report("0.005", documents) == ([], 1)
-  expect report("0.004", documents) is ([_], 0)
+  expect sifted("0.005", documents) == ([], 1)
+  expect sifted("0.004", documents) is ([_], 0)
 }
 
 test "a segment that has moved is printed whatever the tolerance" {
   (template, segment) = each((by_number, "2"), (by_time, "t=2000"))
   moved = "m2: moved: period p, video v: segment {segment}: starting at 2.001s, but at 2s in m1"
-  expect report("1000", refreshes(["d=2000 r=1", "d=2001, d=2000"], template)) == ([moved], 1)
+  expect sifted("1000", refreshes(["d=2000 r=1", "d=2001, d=2000"], template)) == ([moved], 1)
 }
 
 test "so is one whose line says resized, because the first that it names kept its start" {
   (length, rate) = each((2001, 1000), (2000, 1001))
   clock = "{by_time} timescale='{rate}' presentationTimeOffset='1'"
   levels = [in_ms("d=2000 r=2", by_time), level("v", "t=1 d={length} r=2", clock)]
-  (lines, tolerated) = report("1000", levels.map(each => live(period(each))))
+  (lines, tolerated) = sifted("1000", levels.map(each => live(period(each))))
   expect tolerated == 0
   expect lines.any(
     line => line.starts_with("m2: resized: period p, video v: segments t=0 to t=4000")
