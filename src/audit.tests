@@ -2,8 +2,8 @@ import ./audit_runs { report }
 import ./lookup { Lookup, When }
 import ./mpd
 import ./samples {
-  adaptation_set, as_static, by_number, by_time, level, live, on_demand, period, steady_level,
-  window_at,
+  adaptation_set, as_static, by_number, by_time, level, live, on_demand, period, period_of_sets,
+  steady_level, window_at,
 }
 
 test "a gap is reported once, however many refreshes it stays for" {
@@ -376,16 +376,15 @@ test "what only an expired Period shows isn't part of an outage" {
     ]
 }
 
-fn audio(id: Str, entry: Str) -> Text {
-  set = adaptation_set("audio", level(id, entry, by_time))
-  set.replace("<AdaptationSet", "<AdaptationSet lang='{id}'")
+fn language(id: Str, entry: Str) -> Text {
+  adaptation_set("audio", level(id, entry, by_time), "lang='{id}'")
 }
 
 test "an empty level doesn't hide another's gap at a Period's edge" {
   video = adaptation_set("video", level("v", "d=2 r=14", by_time))
-  french = audio("fr", "")
-  p = "<Period id='p'>{video}{audio("en", "d=2 r=11")}{french}</Period>"
-  q = "<Period id='q' start='PT30S'>{video}{audio("en", "t=6 d=2 r=6")}{french}</Period>"
+  french = language("fr", "")
+  p = period_of_sets(video + language("en", "d=2 r=11") + french)
+  q = period_of_sets(video + language("en", "t=6 d=2 r=6") + french, "id='q' start='PT30S'")
   expect report([live(p + q, window_at(50, 60))]) == [
     "m1: gap: period p, audio en: nothing for 6s, from 24s to 30s",
     "m1: gap: period q, audio en: nothing for 6s, from 30s to 36s",
@@ -394,21 +393,24 @@ test "an empty level doesn't hide another's gap at a Period's edge" {
 
 test "thumbnails don't hide an outage" {
   thumbnails = adaptation_set("image", steady_level("t", "duration='10'"))
-  documents = [published(40, "p", 0, "t=10 r=14"), published(48, "q", 46, "t=0")]
-  expect report(documents.map(each => each.replace("</Period>", "{thumbnails}</Period>")))
+  video = ["t=10 d=2 r=14", "d=2"].map(entry => adaptation_set("video", level("v", entry, by_time)))
+  p = period_of_sets(video[0] + thumbnails)
+  q = period_of_sets(video[1] + thumbnails, "id='q' start='PT46S'")
+  expect report([live(p, window_at(40, 30)), live(q, window_at(48, 30))])
     == ["m2: gap: between periods p and q: nothing for 6s, from 40s to 46s"]
 }
 
 test "the first video isn't late for having come after other media" {
-  subtitles = published(40, "p", 0, "t=10 r=14").replace("video", "text")
+  subtitles = live(period(level("v", "t=10 d=2 r=14", by_time), kind: "text"), window_at(40, 30))
   expect report([subtitles, published(48, "q", 46, "t=0")]) == []
 }
 
 test "a level of subtitles keeps its own outages" {
   expect report(
     [(40, "t=10 r=14", "t=10 r=14"), (48, "t=20 r=13", "t=46")].map(((edge, video, text)) => {
-      subtitles = adaptation_set("text", level("s", "d=2 {text}", by_time))
-      published(edge, "p", 0, video).replace("</Period>", "{subtitles}</Period>")
+      sets = adaptation_set("video", level("v", "d=2 {video}", by_time))
+        + adaptation_set("text", level("s", "d=2 {text}", by_time))
+      live(period_of_sets(sets), window_at(edge, 30))
     })
   ) == ["m2: gap: period p, text s: nothing for 6s, from 40s to 46s"]
 }

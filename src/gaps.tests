@@ -1,6 +1,7 @@
 import ./mpd
 import ./samples {
-  adaptation_set, as_static, by_number, level, live, on_demand, period, steady_level, window_at,
+  adaptation_set, as_static, by_number, level, live, on_demand, period, period_of_sets,
+  steady_level, window_at,
 }
 
 fn gaps_in(document: Str) -> List<Text> {
@@ -163,7 +164,7 @@ fn Part.plays(self, kind: Str, id: Str) -> Bool {
 
 fn Part.xml(self, index: Int) -> Text {
   sets = @tracks().map(((kind, id, track)) => adaptation_set(kind, track.xml(id)))
-  "<Period id='{index}' duration='PT{@length()}S'>{sets.join("")}</Period>"
+  period_of_sets(sets.join(""), "id='{index}' duration='PT{@length()}S'")
 }
 
 fn seam_line(subject: Str, from: Int, to: Int) -> Text {
@@ -227,11 +228,11 @@ test "a level's gaps don't depend on what the other levels hold" (
 ) {
   var both = "", alone = ""
   for index, (english, french, is_french_first) in periods {
-    own = adaptation_set("audio", english.xml("en")).replace("contentType", "id='1' contentType")
+    own = adaptation_set("audio", english.xml("en"), "id='1'")
     other = adaptation_set("audio", french.xml(if is_id_shared { "en" } else { "fr" }))
-    opening = "<Period id='{index}' duration='PT6S'>"
-    both += "{opening}{if is_french_first { other + own } else { own + other }}</Period>"
-    alone += "{opening}{own}</Period>"
+    attributes = "id='{index}' duration='PT6S'"
+    both += period_of_sets(if is_french_first { other + own } else { own + other }, attributes)
+    alone += period_of_sets(own, attributes)
   }
 
   manifest = mpd.read(live(both))
@@ -274,7 +275,7 @@ test "a hole is a gap just when a player can get to it and has to get past it" (
   fills.insert(0, first)
   for id, fill in fills {
     end = start + if fill is :cue { 0 } else { 4 }
-    periods += "<Period id='{id}' duration='PT{end - start}S'>{fill.sets()}</Period>"
+    periods += period_of_sets(fill.sets(), "id='{id}' duration='PT{end - start}S'")
 
     (earlier, later) = (fills[..id], fills[id + 1..])
     is_entered = not is_live or earlier.any(each => each.has_video)

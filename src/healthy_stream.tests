@@ -5,7 +5,8 @@ import ./fraction { Fraction }
 import ./lookup { Lookup }
 import ./mpd
 import ./samples {
-  adaptation_set, as_static, by_number, by_time, level, live, steady_level, window_at,
+  adaptation_set, as_static, by_number, by_time, level, live, period_of_sets, steady_level,
+  window_at,
 }
 
 type Few = Int where 0 <= it <= 3
@@ -80,7 +81,7 @@ fn Packager.period(self, id: Int, show: Show, start: Int, edge: Int) -> Text {
     ""
   }
 
-  "<Period id='{id}' start='PT{start}S' {duration}>{sets}</Period>"
+  period_of_sets(sets, "id='{id}' start='PT{start}S' {duration}")
 }
 
 fn Packager.manifest(self, shows: [Show], edge: Int) -> Text {

@@ -1,5 +1,8 @@
 import ./mpd
-import ./samples { by_number, by_time, level, live, on_demand, period, steady_level, window_at }
+import ./samples {
+  adaptation_set, by_number, by_time, level, live, on_demand, period, period_of_sets, steady_level,
+  window_at,
+}
 
 fn look_up(when: Str, documents: [Text]) -> Lookup {
   var lookup = Lookup(When.parse(when) else panic("the test's moment is valid"))
@@ -181,8 +184,8 @@ test "a fixed duration counts from eptDelta, which changes no address and no tim
 }
 
 test "a moment isn't playable if some of its Period is remote" {
-  remote = "<AdaptationSet xmlns:x='http://www.w3.org/1999/xlink' x:href='audio'/></Period>"
-  lookup = look_up("1", [live(period(level("a", "d=2")).replace("</Period>", remote))])
+  remote = "<AdaptationSet xmlns:x='http://www.w3.org/1999/xlink' x:href='audio'/>"
+  lookup = look_up("1", [live(period_of_sets(adaptation_set("video", level("a", "d=2")) + remote))])
   expect lookup.report() == [
     "period p, video a",
     "  0s to 2s: a/1 (in m1)",

@@ -1,6 +1,8 @@
 // These tests run the real main, and the real Go library, on a simulated machine.
 import server/scenarios { CommandResult, run_command, write_file }
-import ./samples { adaptation_set, as_static, by_number, by_time, level, live, period, window_at }
+import ./samples {
+  adaptation_set, as_static, by_number, by_time, level, live, period, period_of_sets, window_at,
+}
 
 fn window(entries: Str) -> Text { live(period(level("a", entries))) }
 
@@ -100,7 +102,7 @@ fn track(attributes: Str, entries: Str) -> Text {
   "<AdaptationSet {attributes}>{level("1", entries)}</AdaptationSet>"
 }
 
-fn tracks(sets: [Text]) -> Text { live("<Period id='p'>{sets.join("")}</Period>") }
+fn tracks(sets: [Text]) -> Text { live(period_of_sets(sets.join(""))) }
 
 test "sets that reuse a Representation id aren't mistaken for each other" with scenarios {
   (en, fr) = ("contentType='audio' lang='en'", "contentType='audio' lang='fr'")
@@ -207,7 +209,7 @@ test "the manifest that ends a live stream invents no file for a level with no s
     with scenarios {
   bare = "<Representation id='s'><SegmentTemplate media='s$Number$.vtt'/></Representation>"
   sets = adaptation_set("video", level("v", "d=2 r=2")) + adaptation_set("text", bare)
-  periods = "<Period id='p'>{sets}</Period>"
+  periods = period_of_sets(sets)
   with_captures(() => {
     write_file("c/1.mpd", live(periods, window_at(6, 30)))
     write_file("c/2.mpd", as_static(live(periods, "mediaPresentationDuration='PT6S'")))
@@ -261,7 +263,7 @@ test "--delay takes the place of the manifest's delay, and one tick short is a s
     + adaptation_set("audio", audio)
     + adaptation_set("text", level("s", "t=10 d=2 r=4", by_time))
   with_captures(() => {
-    write_file("c/1.mpd", live("<Period id='p'>{sets}</Period>", "{window_at(40, 30)} {suggested}"))
+    write_file("c/1.mpd", live(period_of_sets(sets), "{window_at(40, 30)} {suggested}"))
     expect run_command("audit c") == CommandResult { stdout: "0 problems in 1 manifest\n" }
     expect run_command("audit --delay {delay} c") == CommandResult {
       exit_code: 1,

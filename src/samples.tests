@@ -18,13 +18,17 @@ pub fn window_at(edge: Int, depth: Int) -> Text {
     + "timeShiftBufferDepth='PT{depth}S'"
 }
 
-pub fn adaptation_set(kind: Str, levels: Str) -> Text {
-  "<AdaptationSet contentType='{kind}'>{levels}</AdaptationSet>"
+pub fn adaptation_set(kind: Str, levels: Str, attributes: Str = "") -> Text {
+  "<AdaptationSet contentType='{kind}' {attributes}>{levels}</AdaptationSet>"
 }
 
-// A Period with one set of video levels.
-pub fn period(levels: Str, attributes: Str = "id='p'") -> Text {
-  "<Period {attributes}>{adaptation_set("video", levels)}</Period>"
+pub fn period_of_sets(sets: Str, attributes: Str = "id='p'") -> Text {
+  "<Period {attributes}>{sets}</Period>"
+}
+
+// A Period with one set of levels.
+pub fn period(levels: Str, attributes: Str = "id='p'", kind: Str = "video") -> Text {
+  period_of_sets(adaptation_set(kind, levels), attributes)
 }
 
 // `entries` has the attributes of each S element, with commas between elements.
