@@ -3,7 +3,7 @@ import ./lookup { Lookup, When }
 import ./mpd
 import ./samples {
   adaptation_set, as_static, by_number, by_time, level, live, on_demand, period, period_of_sets,
-  steady_level, window_at,
+  steady_level, timed_period, window_at,
 }
 
 test "a gap is reported once, however many refreshes it stays for" {
@@ -182,39 +182,39 @@ test "a whole manifest with one byte damaged is refused or audited, and never pa
 }
 
 // A live manifest with one Period of 2s segments and a 30s window, published at the second `edge`.
-fn published(edge: Int, id: Str, start: Int, entry: Str, template: Str = by_time) -> Text {
+fn one_period(edge: Int, id: Str, start: Int, entry: Str, template: Str = by_time) -> Text {
   attributes = "id='{id}' start='PT{start}S'"
   live(period(level("v", "d=2 {entry}", template), attributes), window_at(edge, 30))
 }
 
 test "an outage between two Periods is a gap if the window reaches back to it" {
-  expect report([published(40, "p", 0, "t=10 r=14"), published(48, "q", 46, "t=0")])
+  expect report([one_period(40, "p", 0, "t=10 r=14"), one_period(48, "q", 46, "t=0")])
     == ["m2: gap: between periods p and q: nothing for 6s, from 40s to 46s"]
   expect report([
-    published(40, "p", 0, "t=10 r=14"),
-    published(140, "q", 100, "t=10 r=14"),
-    published(170, "r", 140, "t=0 r=14"),
+    one_period(40, "p", 0, "t=10 r=14"),
+    one_period(140, "q", 100, "t=10 r=14"),
+    one_period(170, "r", 140, "t=0 r=14"),
   ]) == ["m2: note: between periods p and q: no manifest shows 40s to 110s"]
 }
 
 test "so is an outage within a Period, if the manifest is newer than the one before" {
   expect report([
-    published(40, "p", 0, "t=10 r=14"),
-    published(70, "p", 0, "t=46 r=11"),
-    published(100, "p", 0, "t=76 r=11").replace("01:40.000Z", "01:40.001Z"),
+    one_period(40, "p", 0, "t=10 r=14"),
+    one_period(70, "p", 0, "t=46 r=11"),
+    one_period(100, "p", 0, "t=76 r=11").replace("01:40.000Z", "01:40.001Z"),
   ])
     == [
       "m2: gap: period p, video v: nothing for 6s, from 40s to 46s",
       "m3: note: period p, video v: no manifest shows 70s to 76s",
     ]
-  expect report([published(40, "p", 0, "t=10 r=14"), published(40, "p", 0, "t=110 r=14")])
+  expect report([one_period(40, "p", 0, "t=10 r=14"), one_period(40, "p", 0, "t=110 r=14")])
     == ["m2: note: period p, video v: no manifest shows 40s to 110s"]
 }
 
 test "an outage is reported though the numbers start again" {
   expect report([
-    published(40, "p", 0, "t=10 r=14", "{by_number} startNumber='6'"),
-    published(48, "p", 0, "t=46", by_number),
+    one_period(40, "p", 0, "t=10 r=14", "{by_number} startNumber='6'"),
+    one_period(48, "p", 0, "t=46", by_number),
   ])
     == [
       "m2: changed: period p, video v: numbers start at 1, but at 6 in m1",
@@ -237,7 +237,7 @@ test "an outage that a manifest also has as a gap is printed once, whichever com
   )
 
   lines = report([
-    published(40, "p", 0, "t=10 r=14"),
+    one_period(40, "p", 0, "t=10 r=14"),
     live(second, window_at(48, depth)),
     live(third, window_at(49, depth)),
   ]).filter(line => line.contains("40s to 46s"))
@@ -247,14 +247,14 @@ test "an outage that a manifest also has as a gap is printed once, whichever com
 
 test "so is one within a level" {
   expect report([
-    published(40, "p", 0, "t=10 r=14"),
-    published(48, "p", 0, "t=46"),
-    published(49, "p", 0, "t=20 r=9, t=46 d=2"),
+    one_period(40, "p", 0, "t=10 r=14"),
+    one_period(48, "p", 0, "t=46"),
+    one_period(49, "p", 0, "t=20 r=9, t=46 d=2"),
   ]) == ["m2: gap: period p, video v: nothing for 6s, from 40s to 46s"]
 }
 
 test "a stream has outages as it ends, but not if it was never live" {
-  (first, second) = (published(40, "p", 0, "t=0 r=19"), published(48, "q", 46, "t=0"))
+  (first, second) = (one_period(40, "p", 0, "t=0 r=19"), one_period(48, "q", 46, "t=0"))
   expect report([first, as_static(second)]) == report([first, second])
   expect report([as_static(first), as_static(second)])
     == ["m2: missing: period p: starting at 0s in m1, and now gone"]
@@ -270,8 +270,8 @@ test "a forecast or a whole file lasts until its Period ends, and hides no later
 
   lines = report([
     live(period(filler, "id='p' {duration}"), window_at(40, 30)),
-    published(48, "q", 46, "t=0"),
-    published(52, "r", 50, "t=0"),
+    one_period(48, "q", 46, "t=0"),
+    one_period(52, "r", 50, "t=0"),
   ])
 
   expect lines.join("")
@@ -281,9 +281,9 @@ test "a forecast or a whole file lasts until its Period ends, and hides no later
 test "nor does a forecast that's cut short, or whose Period is replaced" {
   id = each("p", "other")
   expect report([
-    published(30, "p", 0, "t=10 r=-1"),
-    published(40, id, 0, "t=10 r=14"),
-    published(48, "q", 46, "t=0"),
+    one_period(30, "p", 0, "t=10 r=-1"),
+    one_period(40, id, 0, "t=10 r=14"),
+    one_period(48, "q", 46, "t=0"),
   ]).has("m3: gap: between periods {id} and q: nothing for 6s, from 40s to 46s")
 }
 
@@ -316,20 +316,17 @@ test "old segments aren't called missing when the numbers start again" {
   })) == ["m2: changed: period p, video v: numbers start at 1, but at 11 in m1"]
 }
 
-// A Period with one level of 2s segments.
-fn part(id: Str, start: Int, entry: Str, attributes: Str = "") -> Text {
-  segments = level("v", if entry == "" { "" } else { "d=2 {entry}" }, by_time)
-  period(segments, "id='{id}' start='PT{start}S' {attributes}")
-}
-
 test "segments that leave the window aren't a gap, though an expired Period is still listed" {
   expect report([0, 10, 20].map(first => {
-    live(part("ad", 0, "r=14") + part("q", 30, "t={first} r=9"), window_at(50 + first, 21))
+    live(
+      timed_period("ad", 0, "r=14") + timed_period("q", 30, "t={first} r=9"),
+      window_at(50 + first, 21),
+    )
   })) == []
 }
 
 test "a stream that resumes late behind an expired Period has an outage" {
-  ad = part("ad", 0, "r=14")
+  ad = timed_period("ad", 0, "r=14")
   (depth, expected) = each(
     (21, "m2: note: between periods ad and q: no manifest shows 30s to 46s"),
     (30, "m2: gap: between periods ad and q: nothing for 16s, from 30s to 46s"),
@@ -338,26 +335,29 @@ test "a stream that resumes late behind an expired Period has an outage" {
 
   expect report([
     live(ad, window_at(30, depth)),
-    live(ad + part("q", 30, "t=16 r=6"), window_at(60, depth)),
+    live(ad + timed_period("q", 30, "t=16 r=6"), window_at(60, depth)),
   ]) == [expected]
 }
 
 test "a whole Period may leave the window from behind an expired one" {
   (duration, depth) = each(("duration='PT30S'", 21), ("duration='PT30S'", 20), ("", 20))
-  ad = part("ad", 0, "r=14", duration)
+  ad = timed_period("ad", 0, "r=14", duration)
   expect report([
-    live(ad + part("q", 30, "t=20 r=4") + part("r", 60, "r=4"), window_at(70, depth)),
-    live(ad + part("r", 60, "r=9"), window_at(80, depth)),
+    live(
+      ad + timed_period("q", 30, "t=20 r=4") + timed_period("r", 60, "r=4"),
+      window_at(70, depth),
+    ),
+    live(ad + timed_period("r", 60, "r=9"), window_at(80, depth)),
   ]) == []
 }
 
 test "an expired Period's own gaps are still reported" {
-  (ad, q) = (part("ad", 0, "r=11"), part("q", 30, "r=14"))
+  (ad, q) = (timed_period("ad", 0, "r=11"), timed_period("q", 30, "r=14"))
   expect report([live(ad + q, window_at(60, 20))])
     == ["m1: gap: period ad, video v: nothing for 6s, from 24s to 30s"]
   expect report([
-    live(ad + part("q", 30, ""), window_at(30, 20)),
-    live(ad + part("r", 60, "r=9"), window_at(80, 20)),
+    live(ad + timed_period("q", 30, ""), window_at(30, 20)),
+    live(ad + timed_period("r", 60, "r=9"), window_at(80, 20)),
   ])
     == [
       "m2: gap: period ad, video v: nothing for 6s, from 24s to 30s",
@@ -367,8 +367,8 @@ test "an expired Period's own gaps are still reported" {
 
 test "what only an expired Period shows isn't part of an outage" {
   expect report([
-    live(part("p", 0, "r=4"), window_at(10, 20)),
-    live(part("ad", 20, "r=4") + part("q", 30, "t=16 r=6"), window_at(60, 20)),
+    live(timed_period("p", 0, "r=4"), window_at(10, 20)),
+    live(timed_period("ad", 20, "r=4") + timed_period("q", 30, "t=16 r=6"), window_at(60, 20)),
   ])
     == [
       "m2: note: between periods p and ad: no manifest shows 10s to 20s",
@@ -402,7 +402,7 @@ test "thumbnails don't hide an outage" {
 
 test "the first video isn't late for having come after other media" {
   subtitles = live(period(level("v", "t=10 d=2 r=14", by_time), kind: "text"), window_at(40, 30))
-  expect report([subtitles, published(48, "q", 46, "t=0")]) == []
+  expect report([subtitles, one_period(48, "q", 46, "t=0")]) == []
 }
 
 test "a level of subtitles keeps its own outages" {
@@ -416,23 +416,26 @@ test "a level of subtitles keeps its own outages" {
 }
 
 test "a Period that takes an aired one's place is inserted, though that had left the window" {
-  (o, a, p) = (part("o", 0, "r=4"), part("a", 10, "r=4"), part("p", 20, "r=11"))
+  (o, a, p) =
+    (timed_period("o", 0, "r=4"), timed_period("a", 10, "r=4"), timed_period("p", 20, "r=11"))
   expect report([
-    live(o + a + part("p", 20, "r=1"), window_at(24, 24)),
+    live(o + a + timed_period("p", 20, "r=1"), window_at(24, 24)),
     live(p, window_at(44, 24)),
-    on_demand(o + part("x", 10, "r=4") + p),
+    on_demand(o + timed_period("x", 10, "r=4") + p),
   ]) == ["m3: inserted: period x: starting at 10s, and not in m1"]
 }
 
 test "a closing manifest may list Periods from before any window that the capture saw" {
-  (n, o, p) = (part("n", 0, "r=4"), part("o", 10, "r=4"), part("p", 20, "r=2"))
+  (n, o, p) =
+    (timed_period("n", 0, "r=4"), timed_period("o", 10, "r=4"), timed_period("p", 20, "r=2"))
   expect report([live(p, window_at(26, 16)), on_demand(n + o + p)])
     == ["m2: inserted: period o: starting at 10s, and not in m1"]
 }
 
 test "a Period that's both early and between two known ones is inserted once" {
-  (x, q) = (part("x", 10, ""), part("q", 30, ""))
-  lines = report([on_demand(part("p", 20, "") + q), on_demand(part("p", 0, "") + x + q)])
+  (x, q) = (timed_period("x", 10, ""), timed_period("q", 30, ""))
+  lines =
+    report([on_demand(timed_period("p", 20, "") + q), on_demand(timed_period("p", 0, "") + x + q)])
   expect lines.filter(line => line.contains("inserted"))
     == ["m2: inserted: period x: starting at 10s, and not in m1"]
 }

@@ -66,8 +66,8 @@ test "the front of a live window and its growing end aren't gaps" {
   expect two_periods("", "t=4 d=2") == []
   expect two_periods("t=6 d=2", "") == []
 
-  published = "availabilityStartTime='2027-01-07T00:00:00Z' publishTime='2027-01-07T00:00:"
-  expect two_periods("t=6 d=2", "d=2 r=-1", "{published}08Z'") == []
+  dates = "availabilityStartTime='2027-01-07T00:00:00Z' publishTime='2027-01-07T00:00:"
+  expect two_periods("t=6 d=2", "d=2 r=-1", "{dates}08Z'") == []
   expect [6, 7, 10, 11].map(depth => two_periods("t=8 d=2", "t=4 d=2", window_at(20, depth)).size)
     == [0, 0, 0, 1]
 }

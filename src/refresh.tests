@@ -13,20 +13,21 @@ fn changes(documents: [Text]) -> List<Text> {
   findings.map(found => "{found}")
 }
 
-fn part(id: Str, start: Int, levels: Str = "") -> Text {
+// Unless it's given other levels, it has one with 10s of media.
+fn period_at(id: Str, start: Int, levels: Str = "") -> Text {
   period(if levels == "" { level("a", "d=5 r=1") } else { levels }, "id='{id}' start='PT{start}S'")
 }
 
 test "a new availabilityStartTime is reported, even after a manifest that had none" {
   dated = ["00.5Z", "00Z"].map(
-    seconds => live(part("p", 0), "availabilityStartTime='2027-01-07T00:00:{seconds}'")
+    seconds => live(period_at("p", 0), "availabilityStartTime='2027-01-07T00:00:{seconds}'")
   )
-  expect changes([dated[0], live(part("p", 0)), dated[1]])
+  expect changes([dated[0], live(period_at("p", 0)), dated[1]])
     == ["moved: presentation: availabilityStartTime moves every segment by -0.5s since m1"]
 }
 
 test "a Period that moves takes its segments along" {
-  expect changes([live(part("p", 0)), live(part("p", 1))]) == [
+  expect changes([live(period_at("p", 0)), live(period_at("p", 1))]) == [
     "moved: period p: starting at 1s, but at 0s in m1",
     "moved: period p, video a: segments 1 to 2: starting at 1s, but at 0s in m1",
   ]
@@ -34,8 +35,8 @@ test "a Period that moves takes its segments along" {
 
 test "a stale manifest is reported" {
   expect changes([
-    on_demand(part("p", 0), "publishTime='2027-01-07T00:00:04Z'"),
-    live(part("p", 0), "publishTime='2027-01-07T00:00:02Z'"),
+    on_demand(period_at("p", 0), "publishTime='2027-01-07T00:00:04Z'"),
+    live(period_at("p", 0), "publishTime='2027-01-07T00:00:02Z'"),
   ])
     == [
       "changed: presentation: publishTime is 2s older than in m1",
@@ -44,25 +45,25 @@ test "a stale manifest is reported" {
 }
 
 test "a Period may leave the front of a live window, and nowhere else" {
-  (p, q, r) = (part("p", 0), part("q", 10), part("r", 20))
+  (p, q, r) = (period_at("p", 0), period_at("q", 10), period_at("r", 20))
   expect changes([live(p + q), live(q + r)]) == []
   expect changes([live(p), live(r)]) == []
-  expect changes([live(part("p", 0, steady_level("a", "duration='2'"))), live(r)]) == []
+  expect changes([live(period_at("p", 0, steady_level("a", "duration='2'"))), live(r)]) == []
   expect changes([live(p + q + r), live(p + r)])
     == ["missing: period q: starting at 10s in m1, and now gone"]
-  expect changes([live(p), live(part("renamed", 1))])
+  expect changes([live(p), live(period_at("renamed", 1))])
     == ["missing: period p: starting at 0s in m1, and now gone"]
   expect changes([on_demand(p + q), on_demand(q)])
     == ["missing: period p: starting at 0s in m1, and now gone"]
 }
 
 test "a Period or a level may go from anywhere once the manifest says that it has expired" {
-  (p, q, r) = (part("p", 0), part("q", 10), part("r", 20))
+  (p, q, r) = (period_at("p", 0), period_at("q", 10), period_at("r", 20))
   expect changes([live(p + q + r), live(p + r, window_at(25, 5))]) == []
   expect changes([live(p + q + r), live(p + r, window_at(25, 6))])
     == ["missing: period q: starting at 10s in m1, and now gone"]
 
-  emptied = part("p", 0, level("a", ""))
+  emptied = period_at("p", 0, level("a", ""))
   expect changes([live(p), live(emptied, window_at(15, 5))]) == []
   expect changes([live(p), live(emptied, window_at(15, 6))])
     == ["changed: period p, video a: has no segments, unlike in m1"]
@@ -73,13 +74,13 @@ test "a Period that goes is missing just when it's on demand, last or after one 
   var before = "", after = "", expected = List<Text>(), is_front = is_live
   states = List.filled_by(4, _ => each("kept", "emptied", "gone"))
   for index, state in states {
-    before += part("{index}", 10 * index)
+    before += period_at("{index}", 10 * index)
     match state {
       "kept" => {
-        after += part("{index}", 10 * index)
+        after += period_at("{index}", 10 * index)
         is_front = false
       }
-      "emptied" => after += part("{index}", 10 * index, level("a", ""))
+      "emptied" => after += period_at("{index}", 10 * index, level("a", ""))
       else => if not is_front or states[index..].all(later => later == "gone") {
         expected.push("missing: period {index}: starting at {10 * index}s in m1, and now gone")
       }
@@ -93,17 +94,20 @@ test "a Period that goes is missing just when it's on demand, last or after one 
 }
 
 test "a Period of no length may leave the front too" {
-  expect changes([live(part("cue", 10, level("a", "")) + part("q", 10)), live(part("q", 10))]) == []
+  expect changes([
+    live(period_at("cue", 10, level("a", "")) + period_at("q", 10)),
+    live(period_at("q", 10)),
+  ]) == []
 }
 
 test "a Period may not be added to the past, or cut short" {
-  (p, q, r) = (part("p", 0), part("q", 10), part("r", 20))
+  (p, q, r) = (period_at("p", 0), period_at("q", 10), period_at("r", 20))
   expect changes([live(p + r), live(p + q + r)]) == [
     "changed: period p: ending at 10s, but at 20s in m1",
     "inserted: period q: starting at 10s, and not in m1",
   ]
   expect changes([live(p), live(p + q)]) == []
-  expect changes([live(p), live(p + part("q", 5))])
+  expect changes([live(p), live(p + period_at("q", 5))])
     == ["changed: period p: ending at 5s, before segments that m1 listed"]
 }
 
@@ -116,20 +120,20 @@ test "a level may not come or go, unless its segments have aged out" {
   expect changes([on_demand(period(a)), on_demand(period(level("a", "")))])
     == ["missing: period p, video a: has no segments, unlike in m1"]
 
-  q = part("q", 10)
+  q = period_at("q", 10)
   expect changes([live(period(a + b) + q), live(period(each("", level("a", "") + b)) + q)]) == []
 }
 
 test "a level that's emptied behind a Period that still plays hasn't aged out" {
-  (p, announced) = (part("p", 0), part("r", 20, level("a", "")))
+  (p, announced) = (period_at("p", 0), period_at("r", 20, level("a", "")))
   expect changes([
-    live(p + part("q", 10) + announced),
-    live(p + part("q", 10, level("a", "")) + announced),
+    live(p + period_at("q", 10) + announced),
+    live(p + period_at("q", 10, level("a", "")) + announced),
   ]) == ["changed: period q, video a: has no segments, unlike in m1"]
 }
 
 test "a Period may go before the next has begun, if all of its media has expired" {
-  (p, announced) = (part("p", 0), part("r", 100, level("a", "")))
+  (p, announced) = (period_at("p", 0), period_at("r", 100, level("a", "")))
   expect changes([live(p), live(announced, window_at(15, 5))]) == []
   expect changes([live(p), live(announced, window_at(15, 6))])
     == ["changed: period p: isn't offered, unlike in m1, and no later Period has begun"]
@@ -178,15 +182,16 @@ test "a number keeps its address after it has left the window" {
 }
 
 test "a level keeps its template while its Period is away" {
-  p = ["a", "b"].map(folder => part("p", 0, level("a", "d=2 r=4", "media='{folder}/$Time$'")))
-  q = part("q", 10)
+  p = ["a", "b"].map(folder => period_at("p", 0, level("a", "d=2 r=4", "media='{folder}/$Time$'")))
+  q = period_at("q", 10)
   expect changes([live(p[0] + q), live(q), on_demand(p[1] + q)])
     == ["changed: period p, video a: media is b/$Time$, but a/$Time$ in m1"]
 }
 
 test "a forecast may not take back what was out before its Period went away" {
-  (forecast, short) = (part("p", 0, level("a", "d=2 r=-1")), part("p", 0, level("a", "d=2 r=2")))
-  q = part("q", 10)
+  (forecast, short) =
+    (period_at("p", 0, level("a", "d=2 r=-1")), period_at("p", 0, level("a", "d=2 r=2")))
+  q = period_at("q", 10)
   expect changes([live(forecast + q, window_at(20, 20)), live(q), live(short + q)])
     == ["changed: period p, video a: ending at 6s, but a segment at 8s was out in m1"]
 }
@@ -218,7 +223,7 @@ test "a level may not change its addresses, however they're made" {
 }
 
 test "a level may not change its type" {
-  video = live(part("p", 0))
+  video = live(period_at("p", 0))
   expect changes([video, video.replace("video", "audio")])
     == ["changed: period p, audio a: type is audio, but video in m1"]
 }
@@ -287,8 +292,8 @@ test "a list is missing segments just when it has fewer inside its Period than i
 test "a forecast may not take back the segments that were out when it was published" {
   steady = steady_level("a", "duration='2'")
   expect changes([
-    live(part("p", 0, steady), window_at(100, 300)),
-    live(part("p", 0, steady) + part("q", 10, steady), window_at(102, 300)),
+    live(period_at("p", 0, steady), window_at(100, 300)),
+    live(period_at("p", 0, steady) + period_at("q", 10, steady), window_at(102, 300)),
   ]) == ["changed: period p: ending at 10s, before segments that m1 listed"]
 
   expect changes(["-1", "3"].map(r => live(period(level("a", "d=2 r={r}")), window_at(100, 300))))
@@ -301,7 +306,7 @@ type Ending = next_period | duration | presentation | end_number | timeline
 fn ended_at(end: Int, ending: Ending) -> Text {
   (steady, count) = (steady_level("a", "duration='2'"), end.ceil_div(2))
   match ending {
-    :next_period => live(period(steady) + part("q", end))
+    :next_period => live(period(steady) + period_at("q", end))
     :duration => live(period(steady, "id='p' duration='PT{end}S'"))
     :presentation => live(period(steady), "mediaPresentationDuration='PT{end}S'")
     :end_number => live(period(steady_level("a", "duration='2' endNumber='{count}'")))
@@ -323,7 +328,7 @@ test "however a forecast ends, that's reported just when a player could have had
 
 test "a Period may not be cut short as it leaves the front" {
   first = period(level("a", "d=2 r=4"), "id='p' duration='PT10S'")
-  expect changes([live(first), live(part("q", 9))])
+  expect changes([live(first), live(period_at("q", 9))])
     == ["changed: period p: ending at 9s, but at 10s in m1"]
 }
 
@@ -339,8 +344,8 @@ test "whether a Period is cut short doesn't depend on whether it's still listed"
   )
 
   before = live(first, window_at(edge, 30))
-  expect changes([before, live(part("q", next))]).is_empty()
-    == changes([before, live(first + part("q", next))]).is_empty()
+  expect changes([before, live(period_at("q", next))]).is_empty()
+    == changes([before, live(first + period_at("q", next))]).is_empty()
 }
 
 test "all of a forecast is out once the edge has passed its Period, and a static one has no edge" {

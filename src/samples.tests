@@ -45,3 +45,9 @@ pub fn level(id: Str, entries: Str, template: Str = by_number, attributes: Str =
 pub fn steady_level(id: Str, template: Str) -> Text {
   "<Representation id='{id}'><SegmentTemplate {by_number} {template}/></Representation>"
 }
+
+// A Period whose only level, v, has one entry of 2s segments under $Time$, or is empty.
+pub fn timed_period(id: Str, start: Int, entry: Str, attributes: Str = "") -> Text {
+  segments = level("v", if entry == "" { "" } else { "d=2 {entry}" }, by_time)
+  period(segments, "id='{id}' start='PT{start}S' {attributes}")
+}

@@ -3,7 +3,8 @@ import ./samples { adaptation_set, as_static, by_time, level, live, steady_level
 
 const six_behind = "suggestedPresentationDelay='PT6S'"
 
-fn published(edge: Int, periods: Str, attributes: Str = six_behind) -> Text {
+// A manifest with a 30s window, published at the second `edge`.
+fn live_at(edge: Int, periods: Str, attributes: Str = six_behind) -> Text {
   live(periods, "{window_at(edge, 30)} {attributes}")
 }
 
@@ -21,7 +22,7 @@ fn audio(from: Int, to: Int) -> Text { filled("audio", "en", from, to) }
 
 test "a frozen encoder is one stall of each kind, with a note where it ends" {
   documents = [(40, 40), (46, 40), (48, 40), (60, 40), (62, 62)].map(((edge, end)) => {
-    published(edge, p(audio(edge - 30, end) + filled("video", "hi lo", edge - 30, end)))
+    live_at(edge, p(audio(edge - 30, end) + filled("video", "hi lo", edge - 30, end)))
   })
 
   expect report(documents) == [
@@ -34,9 +35,9 @@ test "a frozen encoder is one stall of each kind, with a note where it ends" {
 
 test "a window that collapses is a stall, and its segments aren't missing" {
   expect report([
-    published(40, p(video(10, 40))),
-    published(42, p(video(40, 42))),
-    published(46, p(video(40, 46))),
+    live_at(40, p(video(10, 40))),
+    live_at(42, p(video(40, 42))),
+    live_at(46, p(video(40, 46))),
   ])
     == [
       "m2: stall: period p, video: a player 6s behind is at 36s, but media starts at 40s in v",
@@ -46,10 +47,10 @@ test "a window that collapses is a stall, and its segments aren't missing" {
 
 test "a stall lasts across Periods, and its note follows the other findings" {
   expect report([
-    published(50, p(video(20, 50))),
-    published(58, p(video(28, 50))),
-    published(64, p(video(34, 50)) + q(video(0, 0))),
-    published(66, p(video(36, 50)) + q(video(0, 6))),
+    live_at(50, p(video(20, 50))),
+    live_at(58, p(video(28, 50))),
+    live_at(64, p(video(34, 50)) + q(video(0, 0))),
+    live_at(66, p(video(36, 50)) + q(video(0, 6))),
   ])
     == [
       "m2: stall: period p, video: a player 6s behind is at 52s, but media ends at 50s in v",
@@ -60,7 +61,7 @@ test "a stall lasts across Periods, and its note follows the other findings" {
 
 test "audio stalls by itself, and may stall again" {
   documents = [(20, 8), (22, 14), (24, 18), (26, 18), (28, 28)].map(((edge, end)) => {
-    published(edge, p(video(0, edge) + audio(0, end)))
+    live_at(edge, p(video(0, edge) + audio(0, end)))
   })
 
   expect report(documents) == [
@@ -75,16 +76,16 @@ test "a player that hasn't begun, or has finished, isn't judged" {
   steady = adaptation_set("audio", steady_level("en", "duration='2'"))
   closing = "{six_behind} mediaPresentationDuration='PT20S'"
   expect report([
-    published(4, p(video(0, 4) + steady)),
-    published(20, p(video(0, 20) + steady)),
-    published(each(26, 28), p(video(0, 20) + steady), closing),
+    live_at(4, p(video(0, 4) + steady)),
+    live_at(20, p(video(0, 20) + steady)),
+    live_at(each(26, 28), p(video(0, 20) + steady), closing),
   ]) == []
 }
 
 test "a player is judged in a Period that's no longer listed" {
-  later = published(62, q(video(0, 2)))
+  later = live_at(62, q(video(0, 2)))
   expect report([later]) == []
-  expect report([published(60, p(video(30, 60))), later])
+  expect report([live_at(60, p(video(30, 60))), later])
     == ["m2: stall: period q, video: a player 6s behind is at 56s, but media starts at 60s in v"]
 }
 
@@ -92,19 +93,19 @@ test "a manifest that's static, has no delay or isn't the newest neither begins 
   (short, full) = (p(video(0, 10)), p(video(0, 20)))
   for (first, second, lines) in [(full, short, 0), (short, full, 1)] {
     unjudged: List<List<Text>> = [
-      [as_static(published(22, second)), published(21, second)],
-      [published(22, second, ""), published(22, second)],
-      [published(20, second), published(18, second), published(19, second)],
+      [as_static(live_at(22, second)), live_at(21, second)],
+      [live_at(22, second, ""), live_at(22, second)],
+      [live_at(20, second), live_at(18, second), live_at(19, second)],
     ]
 
     for rest in unjudged {
-      expect report([published(20, first)] + rest).count(line => line.contains("stall")) == lines
+      expect report([live_at(20, first)] + rest).count(line => line.contains("stall")) == lines
     }
   }
 }
 
 test "media is remembered from a manifest that isn't judged" {
-  expect report([published(10, p(video(0, 10)), ""), published(40, p(video(0, 0)))])
+  expect report([live_at(10, p(video(0, 10)), ""), live_at(40, p(video(0, 0)))])
     == ["m2: stall: period p, video: a player 6s behind is at 34s, but media ends at 10s in v"]
 }
 
@@ -123,7 +124,7 @@ test "the first dynamic manifest with a delay but not both dates is unchecked" {
   expect report([undelayed], delay: Fraction(0)) == ["m1: {unchecked}"]
 }
 
-fn healthy(edge: Int) -> Text { published(edge, p(video(edge - 30, edge))) }
+fn healthy(edge: Int) -> Text { live_at(edge, p(video(edge - 30, edge))) }
 
 test "a player may have stalled while a manifest was repeated" {
   expect report([40, 40, 62, 84].map(edge => healthy(edge)))
@@ -135,13 +136,13 @@ test "a repeat is harmless if the next player hasn't passed its media" {
 }
 
 test "a repeat is only noted for a kind that's starved on neither side of it" {
-  frozen = published(40, p(audio(10, 40) + video(10, 38)))
-  expect report([frozen, frozen, published(50, p(audio(20, 40) + video(20, 50)))]) == [
+  frozen = live_at(40, p(audio(10, 40) + video(10, 38)))
+  expect report([frozen, frozen, live_at(50, p(audio(20, 40) + video(20, 50)))]) == [
     "m3: note: period p, video: may have stalled at 38s, while m1 was repeated",
     "m3: stall: period p, audio: a player 6s behind is at 44s, but media ends at 40s in en",
   ]
 
-  stalled = published(40, p(video(10, 30)))
+  stalled = live_at(40, p(video(10, 30)))
   expect report([stalled, stalled, healthy(50)])[1..]
     == ["m3: note: period p, video: the stall since m1 is over, at worst 4s short"]
 }

@@ -2,7 +2,7 @@
 // prints, in order.
 import server/scenarios { CommandResult, run_command, write_file }
 import ./main
-import ./samples { adaptation_set, by_number, by_time, level, live, on_demand, period, window_at }
+import ./samples { by_number, by_time, level, live, on_demand, period, timed_period, window_at }
 
 // Saves the documents as c/1.mpd, c/2.mpd and so on, and runs the command on that folder.
 fn check(command: Str, documents: [Text], exit_code: u8, lines: [Str]) {
@@ -14,10 +14,6 @@ fn check(command: Str, documents: [Text], exit_code: u8, lines: [Str]) {
 
 fn numbered(first: Int, entries: Str) -> Text {
   period(level("v", entries, "{by_number} timescale='1000' startNumber='{first}'"))
-}
-
-fn timed_period(id: Str, start: Int, entry: Str, attributes: Str = "") -> Text {
-  period(level("v", "d=2 {entry}", by_time), "id='{id}' start='PT{start}S' {attributes}")
 }
 
 test "a moved segment is printed, though the gap before it is tolerated" with scenarios {
