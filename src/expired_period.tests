@@ -1,7 +1,69 @@
-// Audits drawn captures twice, with and without an ad from 0s to 4s that every window has passed.
-import ./audit_runs { as_lines, findings_in }
-import ./samples { by_time, level, live, period, window_at }
+// Audits captures that still list a Period after their window has passed it.
+import ./audit_runs { as_lines, findings_in, report }
+import ./samples { by_time, level, live, period, timed_period, window_at }
 
+test "segments that leave the window aren't a gap, though an expired Period is still listed" {
+  expect report([0, 10, 20].map(first => {
+    live(
+      timed_period("ad", 0, "r=14") + timed_period("q", 30, "t={first} r=9"),
+      window_at(50 + first, 21),
+    )
+  })) == []
+}
+
+test "a stream that resumes late behind an expired Period has an outage" {
+  ad = timed_period("ad", 0, "r=14")
+  (depth, expected) = each(
+    (21, "m2: note: between periods ad and q: no manifest shows 30s to 46s"),
+    (30, "m2: gap: between periods ad and q: nothing for 16s, from 30s to 46s"),
+    (31, "m2: gap: period q, video v: nothing for 16s, from 30s to 46s"),
+  )
+
+  expect report([
+    live(ad, window_at(30, depth)),
+    live(ad + timed_period("q", 30, "t=16 r=6"), window_at(60, depth)),
+  ]) == [expected]
+}
+
+test "a whole Period may leave the window from behind an expired one" {
+  (duration, depth) = each(("duration='PT30S'", 21), ("duration='PT30S'", 20), ("", 20))
+  ad = timed_period("ad", 0, "r=14", duration)
+  expect report([
+    live(
+      ad + timed_period("q", 30, "t=20 r=4") + timed_period("r", 60, "r=4"),
+      window_at(70, depth),
+    ),
+    live(ad + timed_period("r", 60, "r=9"), window_at(80, depth)),
+  ]) == []
+}
+
+test "an expired Period's own gaps are still reported" {
+  (ad, q) = (timed_period("ad", 0, "r=11"), timed_period("q", 30, "r=14"))
+  expect report([live(ad + q, window_at(60, 20))])
+    == ["m1: gap: period ad, video v: nothing for 6s, from 24s to 30s"]
+  expect report([
+    live(ad + timed_period("q", 30, ""), window_at(30, 20)),
+    live(ad + timed_period("r", 60, "r=9"), window_at(80, 20)),
+  ])
+    == [
+      "m2: gap: period ad, video v: nothing for 6s, from 24s to 30s",
+      "m2: note: between periods ad and r: no manifest shows 24s to 60s",
+    ]
+}
+
+test "what only an expired Period shows isn't part of an outage" {
+  expect report([
+    live(timed_period("p", 0, "r=4"), window_at(10, 20)),
+    live(timed_period("ad", 20, "r=4") + timed_period("q", 30, "t=16 r=6"), window_at(60, 20)),
+  ])
+    == [
+      "m2: note: between periods p and ad: no manifest shows 10s to 20s",
+      "m2: note: between periods ad and q: no manifest shows 30s to 46s",
+    ]
+}
+
+// The rest audits drawn captures twice, with and without an ad from 0s to 4s that every window has
+// passed.
 type Few = Int where 0 <= it <= 3
 type Second = Int where 0 <= it <= 12
 

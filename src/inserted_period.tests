@@ -1,8 +1,36 @@
-// Compares the audit with a model that looks through every earlier manifest, in whole seconds.
+// Audits captures in which a Period is added to the past.
 import ./audit { Audit }
+import ./audit_runs { report }
 import ./mpd
-import ./samples { as_static, live, period, window_at }
+import ./samples { as_static, live, on_demand, period, timed_period, window_at }
 
+test "a Period that takes an aired one's place is inserted, though that had left the window" {
+  (o, a, p) =
+    (timed_period("o", 0, "r=4"), timed_period("a", 10, "r=4"), timed_period("p", 20, "r=11"))
+  expect report([
+    live(o + a + timed_period("p", 20, "r=1"), window_at(24, 24)),
+    live(p, window_at(44, 24)),
+    on_demand(o + timed_period("x", 10, "r=4") + p),
+  ]) == ["m3: inserted: period x: starting at 10s, and not in m1"]
+}
+
+test "a closing manifest may list Periods from before any window that the capture saw" {
+  (n, o, p) =
+    (timed_period("n", 0, "r=4"), timed_period("o", 10, "r=4"), timed_period("p", 20, "r=2"))
+  expect report([live(p, window_at(26, 16)), on_demand(n + o + p)])
+    == ["m2: inserted: period o: starting at 10s, and not in m1"]
+}
+
+test "a Period that's both early and between two known ones is inserted once" {
+  (x, q) = (timed_period("x", 10, ""), timed_period("q", 30, ""))
+  lines =
+    report([on_demand(timed_period("p", 20, "") + q), on_demand(timed_period("p", 0, "") + x + q)])
+  expect lines.filter(line => line.contains("inserted"))
+    == ["m2: inserted: period x: starting at 10s, and not in m1"]
+}
+
+// The rest compares the audit with a model that looks through every earlier manifest, in whole
+// seconds.
 type Second = Int where 0 <= it <= 12
 type Name = a | b | c
 

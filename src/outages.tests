@@ -1,12 +1,173 @@
-// Draws live streams that stop and resume, in whole seconds, and says what the audit owes for each.
 import ./audit { Audit }
-import ./audit_runs { as_lines, findings_in }
+import ./audit_runs { as_lines, findings_in, report }
 import ./gaps
 import ./mpd
 import ./samples {
-  adaptation_set, by_number, by_time, level, live, period, steady_level, window_at,
+  adaptation_set, as_static, by_number, by_time, level, live, period, period_of_sets, steady_level,
+  window_at,
 }
 
+test "a pause in the capture is noted, and isn't a problem" {
+  var audit = Audit()
+  _ = audit.add("m1", mpd.read(live(period(level("a", "d=2", by_time)))))
+  findings = audit.add("m2", mpd.read(live(period(level("a", "t=8 d=2", by_time)))))
+  expect findings.map(found => found.kind) == [:note] and audit.problems == 0
+}
+
+// A live manifest with one Period of 2s segments and a 30s window, published at the second `edge`.
+fn one_period(edge: Int, id: Str, start: Int, entry: Str, template: Str = by_time) -> Text {
+  attributes = "id='{id}' start='PT{start}S'"
+  live(period(level("v", "d=2 {entry}", template), attributes), window_at(edge, 30))
+}
+
+test "an outage between two Periods is a gap if the window reaches back to it" {
+  expect report([one_period(40, "p", 0, "t=10 r=14"), one_period(48, "q", 46, "t=0")])
+    == ["m2: gap: between periods p and q: nothing for 6s, from 40s to 46s"]
+  expect report([
+    one_period(40, "p", 0, "t=10 r=14"),
+    one_period(140, "q", 100, "t=10 r=14"),
+    one_period(170, "r", 140, "t=0 r=14"),
+  ]) == ["m2: note: between periods p and q: no manifest shows 40s to 110s"]
+}
+
+test "so is an outage within a Period, if the manifest is newer than the one before" {
+  expect report([
+    one_period(40, "p", 0, "t=10 r=14"),
+    one_period(70, "p", 0, "t=46 r=11"),
+    one_period(100, "p", 0, "t=76 r=11").replace("01:40.000Z", "01:40.001Z"),
+  ])
+    == [
+      "m2: gap: period p, video v: nothing for 6s, from 40s to 46s",
+      "m3: note: period p, video v: no manifest shows 70s to 76s",
+    ]
+  expect report([one_period(40, "p", 0, "t=10 r=14"), one_period(40, "p", 0, "t=110 r=14")])
+    == ["m2: note: period p, video v: no manifest shows 40s to 110s"]
+}
+
+test "an outage is reported though the numbers start again" {
+  expect report([
+    one_period(40, "p", 0, "t=10 r=14", "{by_number} startNumber='6'"),
+    one_period(48, "p", 0, "t=46", by_number),
+  ])
+    == [
+      "m2: changed: period p, video v: numbers start at 1, but at 6 in m1",
+      "m2: gap: period p, video v: nothing for 6s, from 40s to 46s",
+    ]
+}
+
+test "an outage that a manifest also has as a gap is printed once, whichever comes first" {
+  closed = period("", "id='p' duration='PT40S'")
+  cue = period("", "id='cue' duration='PT0S'")
+  announced = period("", "id='q' start='PT46S'")
+  q = period(level("v", "d=2"), "id='q' start='PT46S'")
+  (second, third, depth) = each(
+    (closed + q, copy q, 30),
+    (closed + q, copy q, 2),
+    (closed + announced, copy q, 30),
+    (closed + announced, copy q, 2),
+    (closed + cue + q, copy q, 30),
+    (copy q, closed + q, 30),
+  )
+
+  lines = report([
+    one_period(40, "p", 0, "t=10 r=14"),
+    live(second, window_at(48, depth)),
+    live(third, window_at(49, depth)),
+  ]).filter(line => line.contains("40s to 46s"))
+
+  expect lines.size == 1 and lines[0].starts_with("m2: gap: between periods")
+}
+
+test "so is one within a level" {
+  expect report([
+    one_period(40, "p", 0, "t=10 r=14"),
+    one_period(48, "p", 0, "t=46"),
+    one_period(49, "p", 0, "t=20 r=9, t=46 d=2"),
+  ]) == ["m2: gap: period p, video v: nothing for 6s, from 40s to 46s"]
+}
+
+test "a stream has outages as it ends, but not if it was never live" {
+  (first, second) = (one_period(40, "p", 0, "t=0 r=19"), one_period(48, "q", 46, "t=0"))
+  expect report([first, as_static(second)]) == report([first, second])
+  expect report([as_static(first), as_static(second)])
+    == ["m2: missing: period p: starting at 0s in m1, and now gone"]
+}
+
+test "a forecast or a whole file lasts until its Period ends, and hides no later outage" {
+  filler = each(steady_level("v", "duration='2'"), "<Representation id='v'/>")
+  (duration, expected) = each(
+    ("", ""),
+    ("duration='PT41S'", "m2: gap: between periods p and q: nothing for 5s, from 41s to 46s"),
+    ("duration='PT99S'", "m2: changed: period p: ending at 46s, but at 99s in m1"),
+  )
+
+  lines = report([
+    live(period(filler, "id='p' {duration}"), window_at(40, 30)),
+    one_period(48, "q", 46, "t=0"),
+    one_period(52, "r", 50, "t=0"),
+  ])
+
+  expect lines.join("")
+    == "{expected}m3: gap: between periods q and r: nothing for 2s, from 48s to 50s"
+}
+
+test "nor does a forecast that's cut short, or whose Period is replaced" {
+  id = each("p", "other")
+  expect report([
+    one_period(30, "p", 0, "t=10 r=-1"),
+    one_period(40, id, 0, "t=10 r=14"),
+    one_period(48, "q", 46, "t=0"),
+  ]).has("m3: gap: between periods {id} and q: nothing for 6s, from 40s to 46s")
+}
+
+test "an outage is exact between clock rates" {
+  first = live(period(level("a", "d=90000", "{by_time} timescale='90000'")))
+  reports = [0, 1].map(tick => {
+    audio = level("a", "t={tick} d=48000", "{by_time} timescale='48000'")
+    report([first, live(period(audio, "id='q' start='PT1S'"))])
+  })
+
+  expect reports[0] == []
+  expect reports[1]
+    == ["m2: note: between periods p and q: no manifest shows 1s to 48001/48000s (~1.000021)"]
+}
+
+test "a level's skip outside its Period doesn't stand in for the stream's outage" {
+  documents = [("t=8 d=1", "a", "t=0 d=1"), ("t=12 d=1", "b", "t=2 d=1")].map(
+    ((stray, id, entry)) => {
+      live(period(level("a", stray, by_time)) + period(level(id, entry), "id='q' start='PT8S'"))
+    }
+  )
+
+  expect report(documents).has("m2: note: period q: no manifest shows 9s to 10s")
+}
+
+test "thumbnails don't hide an outage" {
+  thumbnails = adaptation_set("image", steady_level("t", "duration='10'"))
+  video = ["t=10 d=2 r=14", "d=2"].map(entry => adaptation_set("video", level("v", entry, by_time)))
+  p = period_of_sets(video[0] + thumbnails)
+  q = period_of_sets(video[1] + thumbnails, "id='q' start='PT46S'")
+  expect report([live(p, window_at(40, 30)), live(q, window_at(48, 30))])
+    == ["m2: gap: between periods p and q: nothing for 6s, from 40s to 46s"]
+}
+
+test "the first video isn't late for having come after other media" {
+  subtitles = live(period(level("v", "t=10 d=2 r=14", by_time), kind: "text"), window_at(40, 30))
+  expect report([subtitles, one_period(48, "q", 46, "t=0")]) == []
+}
+
+test "a level of subtitles keeps its own outages" {
+  expect report(
+    [(40, "t=10 r=14", "t=10 r=14"), (48, "t=20 r=13", "t=46")].map(((edge, video, text)) => {
+      sets = adaptation_set("video", level("v", "d=2 {video}", by_time))
+        + adaptation_set("text", level("s", "d=2 {text}", by_time))
+      live(period_of_sets(sets), window_at(edge, 30))
+    })
+  ) == ["m2: gap: period p, text s: nothing for 6s, from 40s to 46s"]
+}
+
+// The rest draws live streams that stop and resume, in whole seconds, and says what the audit owes
+// for each.
 type Second = Int where 0 <= it <= 12
 type Few = Int where 0 <= it <= 3
 
