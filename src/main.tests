@@ -289,8 +289,9 @@ fn short_audio(repeats: Int) -> Text {
     ("id='q' start='PT30S'", "d=2 r={repeats}", "d=96256 r={repeats}"),
   ].map(((attributes, video, audio)) => {
     languages = ["en", "es"].map(id => level(id, audio, "{by_time} timescale='48000'"))
-    "<Period {attributes}>{adaptation_set("video", level("v", video, by_time))}"
-      + "{adaptation_set("audio", languages.join(""))}</Period>"
+    sets = adaptation_set("video", level("v", video, by_time))
+      + adaptation_set("audio", languages.join(""))
+    period_of_sets(sets, attributes)
   })
 
   live(periods.join(""))

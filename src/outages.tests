@@ -222,7 +222,8 @@ data Act { duration: Second?, tracks: [Track; 2] }
 // Period n starts at 8n seconds.
 data Capture { acts: [Act?; 4], is_renamed: Bool, declared: Declared }
 
-fn Capture.periods(self) -> Text {
+// Each Period has its levels in a set of this kind, and then the `other_sets`.
+fn Capture.periods(self, kind: Str = "video", other_sets: Str = "") -> Text {
   var periods = ""
   for id, each in @acts {
     act = each else continue
@@ -233,7 +234,8 @@ fn Capture.periods(self) -> Text {
     }
 
     duration = act.duration.map(seconds => "duration='PT{seconds}S'") else ""
-    periods += period(levels, "id='{id}' start='PT{8 * id}S' {duration}")
+    sets = adaptation_set(kind, levels) + other_sets
+    periods += period_of_sets(sets, "id='{id}' start='PT{8 * id}S' {duration}")
   }
 
   periods
@@ -381,10 +383,9 @@ table Extra.xml(self) -> Text {
 
 // The gaps and notes of each manifest, if its levels are of this kind and each Period has `extra`.
 fn holes(captures: [Capture], kind: Str, extra: Str) -> List<Text> {
-  documents = captures.filter(capture => not capture.periods().is_empty()).map(capture => {
-    periods = capture.periods().replace("video", kind).replace("</Period>", "{extra}</Period>")
-    live(periods, capture.declared.xml())
-  })
+  documents = captures
+    .filter(capture => not capture.periods().is_empty())
+    .map(capture => { live(capture.periods(kind, extra), capture.declared.xml()) })
 
   as_lines(findings_in(documents).map(each => each.filter(found => found.kind is :gap | :note)))
 }

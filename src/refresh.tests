@@ -196,8 +196,8 @@ test "a forecast may not take back what was out before its Period went away" {
     == ["changed: period p, video a: ending at 6s, but a segment at 8s was out in m1"]
 }
 
-fn one_level(segments: Str) -> Text {
-  live(period("<Representation id='a'>{segments}</Representation>"))
+fn one_level(segments: Str, kind: Str = "video") -> Text {
+  live(period("<Representation id='a'>{segments}</Representation>", kind: kind))
 }
 
 test "a file's offset is compared as a time, and not as ticks" {
@@ -223,8 +223,7 @@ test "a level may not change its addresses, however they're made" {
 }
 
 test "a level may not change its type" {
-  video = live(period_at("p", 0))
-  expect changes([video, video.replace("video", "audio")])
+  expect changes(["video", "audio"].map(kind => live(period(level("a", "d=5 r=1"), kind: kind))))
     == ["changed: period p, audio a: type is audio, but video in m1"]
 }
 
@@ -246,7 +245,7 @@ fn Offer.xml(self, addressing: Addressing) -> Text {
     :base => "<SegmentBase {clock}/>"
   }
 
-  one_level(segments).replace("video", if @is_audio { "audio" } else { "video" })
+  one_level(segments, if @is_audio { "audio" } else { "video" })
 }
 
 // The files that a player fetches, and how far into one it starts.

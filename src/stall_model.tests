@@ -4,7 +4,7 @@ import random { Rng }
 import ./audit { Audit }
 import ./fraction { Fraction }
 import ./mpd
-import ./samples { adaptation_set, as_static, by_time, level, live, steady_level }
+import ./samples { adaptation_set, as_static, by_time, level, live, period_of_sets, steady_level }
 
 const forever = 100                                         // later than any time that's drawn
 const kinds = ["audio", "video", "text", "video", "audio"]  // by a level's id
@@ -72,8 +72,9 @@ fn Offer.xml(self) -> Text {
 
 fn Capture.xml(self) -> Text {
   periods = @shows.map(show => {
-    "<Period id='{show.id}' start='PT{show.start}S' {seconds("duration", show.duration)}>"
-      + "{show.offers.map(offer => offer.xml()).join("")}</Period>"
+    sets = show.offers.map(offer => offer.xml()).join("")
+    duration = seconds("duration", show.duration)
+    period_of_sets(sets, "id='{show.id}' start='PT{show.start}S' {duration}")
   })
 
   document = live(

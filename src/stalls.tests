@@ -1,5 +1,7 @@
 import ./audit_runs { report }
-import ./samples { adaptation_set, as_static, by_time, level, live, steady_level, window_at }
+import ./samples {
+  adaptation_set, as_static, by_time, level, live, period_of_sets, steady_level, window_at,
+}
 
 const six_behind = "suggestedPresentationDelay='PT6S'"
 
@@ -8,8 +10,8 @@ fn live_at(edge: Int, periods: Str, attributes: Str = six_behind) -> Text {
   live(periods, "{window_at(edge, 30)} {attributes}")
 }
 
-fn p(sets: Str) -> Text { "<Period id='p' start='PT0S'>{sets}</Period>" }
-fn q(sets: Str) -> Text { "<Period id='q' start='PT60S'>{sets}</Period>" }
+fn p(sets: Str) -> Text { period_of_sets(sets, "id='p' start='PT0S'") }
+fn q(sets: Str) -> Text { period_of_sets(sets, "id='q' start='PT60S'") }
 
 // A set whose levels have two-second segments between these times in their Period.
 fn filled(kind: Str, ids: Str, from: Int, to: Int) -> Text {

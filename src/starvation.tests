@@ -1,5 +1,5 @@
 import ./mpd
-import ./samples { adaptation_set, by_number, level, live, period, steady_level }
+import ./samples { adaptation_set, by_number, level, live, period, period_of_sets, steady_level }
 
 // Describes the starved levels of the last manifest. Each is given by its Periods.
 fn starved(manifests: [Text], position: Int, edge: Int = 100) -> List<Text> {
@@ -34,8 +34,8 @@ test "the late levels are named with their earliest end, or else the gone with t
 
 test "only video and audio count" {
   sets = ["text", "audio", "image"].map(kind => adaptation_set(kind, level(kind, "d=2")))
-  subtitled = "<Period id='q' start='PT20S'>{sets[0]}</Period>"
-  expect starved(["<Period id='p'>{sets.join("")}</Period>{subtitled}"], 21)
+  subtitled = period_of_sets(sets[0], "id='q' start='PT20S'")
+  expect starved([period_of_sets(sets.join("")) + subtitled], 21)
     == ["period p, audio audio ends at 2s"]
 }
 

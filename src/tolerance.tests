@@ -1,5 +1,7 @@
 import ./audit_runs { as_lines, findings_in }
-import ./samples { adaptation_set, by_number, by_time, level, live, on_demand, period, window_at }
+import ./samples {
+  adaptation_set, by_number, by_time, level, live, on_demand, period, period_of_sets, window_at,
+}
 
 // Returns the lines that this tolerance leaves in a report, and how many it leaves out.
 fn sifted(limit: Str, documents: [Text]) -> (List<Text>, Int) {
@@ -69,7 +71,7 @@ test "misaligned levels and stalls have no size" {
   sets = adaptation_set("video", video)
     + adaptation_set("audio", in_ms("d=1999, t=2000 d=1999", id: "en"))
   attributes = "{window_at(10, 30)} suggestedPresentationDelay='PT6S'"
-  (lines, tolerated) = sifted("0.5", [live("<Period id='p'>{sets}</Period>", attributes)])
+  (lines, tolerated) = sifted("0.5", [live(period_of_sets(sets), attributes)])
   expect tolerated == 1
   expect lines == [
     "m1: misaligned: period p, video hi and lo: cut differently from 0s to 4s: "
@@ -107,7 +109,7 @@ test "a new length is measured by its difference, either way" {
       adaptation_set(kind, in_ms("d=2000 r=1, d={lengths[at]}", id: id))
     })
 
-    live("<Period id='p'>{sets.join("")}</Period>")
+    live(period_of_sets(sets.join("")))
   })
 
   expect sifted("0.005", documents)
