@@ -17,7 +17,6 @@ fn copies(tally: Tally, finding: Finding) -> Size { tally.get(finding) else 0 }
 pub type Audit {
   pub readonly manifests: Size = 0,
   pub readonly problems: Size = 0,
-  was_live: Bool = false,
   reported_gaps: Tally = Map(),
   successors: Successors = Successors(),
   alignment: Alignment = Alignment(),
@@ -131,7 +130,7 @@ fn add_outages(
 // Returns what's new in the next manifest.
 pub fn Audit.add(edit self, name: Str, manifest: Manifest) -> List<Finding> {
   // A gap or an overlap is only left out if an earlier call returned it.
-  claim every gap in gaps.find(manifest, @was_live, old @successors) {
+  claim every gap in gaps.find(manifest, old @successors) {
     result.has(gap) or copies(old @reported_gaps, gap) > 0
   }
 
@@ -148,8 +147,8 @@ pub fn Audit.add(edit self, name: Str, manifest: Manifest) -> List<Finding> {
     identical(checked, manifest) and every each in found { result.has(each) }
   }
 
-  claim any History.add(manifest: checked, is_window: is_window) returned found {
-    identical(checked, manifest) and is_window == @was_live and every each in found {
+  claim any History.add(manifest: checked) returned found {
+    identical(checked, manifest) and every each in found {
       result.has(each) or (each.kind is :gap and copies(old @reported_gaps, each) > 0)
     }
   }
@@ -157,23 +156,23 @@ pub fn Audit.add(edit self, name: Str, manifest: Manifest) -> List<Finding> {
   // A live stream's outage never passes in silence: if no gap has been reported, there's a note.
   claim any Coverage.add(manifest: checked) returned _ { identical(checked, manifest) }
   claim every Coverage.add returned found {
-    if @was_live and found.size > 0 and every gap: Finding { copies(@reported_gaps, gap) == 0 } {
+    if manifest.has_been_live
+        and found.size > 0
+        and every gap: Finding { copies(@reported_gaps, gap) == 0 } {
       any each in result { each.kind is :note }
     }
   }
 
-  claim @was_live == (old @was_live or manifest.is_live)
   claim @problems == old @problems + result.count(found => found.kind is not :note)
 
-  @was_live = @was_live or manifest.is_live
-  var findings = new_gaps(edit @reported_gaps, gaps.find(manifest, @was_live, @successors))
+  var findings = new_gaps(edit @reported_gaps, gaps.find(manifest, @successors))
   @successors.remember(manifest)
   findings.append(@alignment.add(manifest))
 
   trusted_start = @history.trusted_window_start(manifest)
-  var changes = @history.add(name, manifest, @was_live)
+  var changes = @history.add(name, manifest)
   outages = @coverage.add(manifest)
-  if @was_live {
+  if manifest.has_been_live {
     add_outages(edit changes, outages, trusted_start, @reported_gaps)
   }
 

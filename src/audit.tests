@@ -128,8 +128,9 @@ test "odd manifests cause no panic, and a repeated one has nothing new" (
   moment: Amount,
 ) {
   var audit = Audit(), lookup = Lookup(When.parse(moment.text) else panic("it's a number"))
+  var reader = mpd.Reader()
   for odd in manifests.first_items(4) {
-    manifest = mpd.read(odd.xml()) catch _ { continue }
+    manifest = reader.read_next(odd.xml()) catch _ { continue }
     lookup.add("m", manifest)
     _ = audit.add("m", manifest)
     expect audit.add("again", manifest) == []

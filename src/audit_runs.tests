@@ -6,8 +6,10 @@ import ./mpd
 
 // Returns each manifest's findings, and checks that all but the notes are counted as problems.
 pub fn findings_in(documents: [Text], delay: Fraction? = none) -> List<List<Finding>> {
-  var audit = Audit(delay), findings = List<List<Finding>>()
-  for index, document in documents { findings.push(audit.add("m{index + 1}", mpd.read(document))) }
+  var reader = mpd.Reader(), audit = Audit(delay), findings = List<List<Finding>>()
+  for index, document in documents {
+    findings.push(audit.add("m{index + 1}", reader.read_next(document)))
+  }
 
   expect audit.problems == findings.sum(each => each.count(found => found.kind is not :note))
   findings

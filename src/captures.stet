@@ -2,7 +2,6 @@
 import io
 import printf
 import ./attributes { Invalid }
-import ./level_names { LevelNames }
 import ./manifest { Manifest }
 import ./mpd
 
@@ -72,7 +71,7 @@ pub fn each_manifest<E>(operands: [Operand], visit: fn(Str, Manifest) fails E) -
       == (list failed _ or refuse_patch failed _ or io.read failed _ or mpd.read failed _)
   }
 
-  var failures: Size = 0, names = LevelNames(), was_live = false
+  var failures: Size = 0, reader = mpd.Reader()
   for operand in operands {
     captures = list(operand.path, operand.name, operands.size == 1) catch e {
       complain(match e {
@@ -87,7 +86,7 @@ pub fn each_manifest<E>(operands: [Operand], visit: fn(Str, Manifest) fails E) -
     for capture in captures {
       manifest = {
         refuse_patch(capture.name)
-        mpd.read(io.read(capture.path), names, was_live)
+        reader.read_next(io.read(capture.path))
       } catch e {
         complain(match e {
           Patch(_) => "{capture.name}: patches aren't applied"
@@ -99,8 +98,6 @@ pub fn each_manifest<E>(operands: [Operand], visit: fn(Str, Manifest) fails E) -
         continue
       }
 
-      names.remember(manifest)
-      was_live = was_live or manifest.is_live
       visit(capture.name, manifest)
     }
   }

@@ -113,12 +113,7 @@ fn may_grow(manifest: Manifest, index: Size, level: Level) -> Bool {
 
 // Returns the stretches at either end of the Period that a level leaves empty. Segments may
 // overhang a Period, since players trim them.
-fn empty_ends(
-  manifest: Manifest,
-  index: Size,
-  level: Level,
-  is_window: Bool,
-) -> List<(Fraction, Fraction)> {
+fn empty_ends(manifest: Manifest, index: Size, level: Level) -> List<(Fraction, Fraction)> {
   require index < manifest.periods.size
 
   // None of the level's segments plays in any of them.
@@ -131,7 +126,9 @@ fn empty_ends(
   // On demand, no late start is let off. Nor is an early end, once the manifest is static.
   spec opening = manifest.periods[index].start
   spec closing = manifest.periods[index].end
-  claim if not is_window and level.start() is some(first) and opening.is_before(first) {
+  claim if not manifest.has_been_live
+      and level.start() is some(first)
+      and opening.is_before(first) {
     result.has((opening, first))
   }
 
@@ -143,7 +140,8 @@ fn empty_ends(
   }
 
   // Once every earlier Period has expired, only what follows the level's last segment can be a gap.
-  claim if is_window and every each in manifest.periods[..index] { manifest.has_expired(each) } {
+  claim if manifest.has_been_live
+      and every each in manifest.periods[..index] { manifest.has_expired(each) } {
     every (from, _) in result { level.end() == from }
   }
 
@@ -160,7 +158,7 @@ fn empty_ends(
 
   period = manifest.periods[index]
   start = level.start() else period.end else return []
-  is_front_due = not (is_window and is_window_front(manifest, index, level, start))
+  is_front_due = not (manifest.has_been_live and is_window_front(manifest, index, level, start))
   is_back_due = not may_grow(manifest, index, level)
 
   var stretches = List<(Fraction, Fraction)>()
@@ -176,7 +174,7 @@ fn empty_ends(
 }
 
 // A live Period may be filled in later, or emptied as it leaves the window.
-fn absent_levels(manifest: Manifest, index: Size, is_window: Bool) -> Finding? {
+fn absent_levels(manifest: Manifest, index: Size) -> Finding? {
   period = manifest.periods[index]
   if period.is_remote {
     detail = "it links to a remote part, which isn't fetched"
@@ -189,7 +187,7 @@ fn absent_levels(manifest: Manifest, index: Size, is_window: Bool) -> Finding? {
     if is_ahead(manifest, next) { return none }
   }
 
-  if is_window {
+  if manifest.has_been_live {
     if manifest.has_expired(period) { return none }
     if not manifest.still_plays_before(index, each => each.has_media_in_any_level()) { return none }
   }
@@ -236,12 +234,7 @@ fn inner_gaps(period: Period, level: Level) -> List<Finding> {
   seams(level.runs).filter_map(seam => seam.finding(period, level))
 }
 
-// `is_window` is true of a live stream's manifests, including the static one that ends it.
-pub fn find(
-  manifest: Manifest,
-  is_window: Bool,
-  successors: Successors = Successors(),
-) -> List<Finding> {
+pub fn find(manifest: Manifest, successors: Successors = Successors()) -> List<Finding> {
   claim every period in manifest.periods {
     every level in period.levels { reports_seams(result, period, level) }
   }
@@ -249,19 +242,20 @@ pub fn find(
   var findings = List<Finding>()
   for index, period in manifest.periods {
     if manifest.periods.get(index - 1) is some(before)
-        and not (is_window and successors.vacated_from(manifest, index - 1) is not none) {
+        and not (manifest.has_been_live
+          and successors.vacated_from(manifest, index - 1) is not none) {
       // A Period with no duration lasts until the next one, unless that starts even earlier.
       ended = before.stated_end else before.start.later(period.start)
       subject = "between periods {before.id} and {period.id}"
       if discontinuity(subject, ended, period.start) is some(found) { findings.push(found) }
     }
 
-    if absent_levels(manifest, index, is_window) is some(found) { findings.push(found) }
-    vacated = if is_window { successors.vacated_from(manifest, index) } else { none }
+    if absent_levels(manifest, index) is some(found) { findings.push(found) }
+    vacated = if manifest.has_been_live { successors.vacated_from(manifest, index) } else { none }
     for level in period.levels {
       findings.append(inner_gaps(period, level))
       if level.addresses is :whole_file(_) { continue }
-      for (from, to) in empty_ends(manifest, index, level, is_window) {
+      for (from, to) in empty_ends(manifest, index, level) {
         due = to.earlier(vacated else to)
         if due.is_before(from) { continue }
         if discontinuity(period.title_of(level), from, due) is some(found) { findings.push(found) }

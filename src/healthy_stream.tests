@@ -111,12 +111,12 @@ test "a healthy live stream of many Periods has no problems" (
   if may_leave_hole and not packager.states_window { packager.slack = [0, 0, 0] }
 
   total = shows.sum(show => show.length)
-  var audit = Audit(), edge = 0
+  var reader = mpd.Reader(), audit = Audit(), edge = 0
   while edge < total {
     // The capture starts while the stream is live, or it would pass for one on demand.
     pause = if edge == 0 { 1 } else { 1 + pauses[audit.manifests % 3] }
     edge = min(edge + pause, total)
-    findings = audit.add("m", mpd.read(packager.manifest(shows, edge)))
+    findings = audit.add("m", reader.read_next(packager.manifest(shows, edge)))
 
     // There's only a note if the capture skips some time.
     expect findings.filter(found => found.kind is not :note or pause <= packager.depth()) == []
@@ -131,9 +131,9 @@ test "a healthy live stream never stalls a player inside its window" (
   behind: Seconds,
 ) {
   packager = Packager { ..drawn, states_window: true }
-  var audit = Audit(Fraction(behind % (packager.depth() + 1)))
+  var reader = mpd.Reader(), audit = Audit(Fraction(behind % (packager.depth() + 1)))
   for edge in 1..=shows.sum(show => show.length) {
-    expect audit.add("m", mpd.read(packager.manifest(shows, edge))) == []
+    expect audit.add("m", reader.read_next(packager.manifest(shows, edge))) == []
   }
 }
 

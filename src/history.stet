@@ -117,7 +117,7 @@ fn follow_level(
   key: LedgerKey,
   subject: Str,
   take listed: Listing,
-  is_window: Bool,
+  has_been_live: Bool,
   trusted_start: Fraction?,
 ) -> List<Finding> {
   proved require spans.is_ordered(listed)
@@ -126,7 +126,8 @@ fn follow_level(
     other == key or identical(ledgers.get(other), (old ledgers).get(other))
   }
 
-  ledgers.get_or_insert(key, Ledger(key.is_by_time)).add(subject, listed, is_window, trusted_start)
+  ledgers.get_or_insert(key, Ledger(key.is_by_time))
+    .add(subject, listed, has_been_live, trusted_start)
 }
 
 fn follow_levels(
@@ -134,7 +135,7 @@ fn follow_levels(
   period: Period,
   name: Str,
   index: Size,
-  is_window: Bool,
+  has_been_live: Bool,
   trusted_start: Fraction?,
 ) -> List<Finding> {
   claim if period.has_unique_ids() {
@@ -159,14 +160,14 @@ fn follow_levels(
     key = LedgerKey(period, level)
     listed = promises.listing(level, name, index)
     subject = period.title_of(level)
-    findings.append(follow_level(edit ledgers, key, subject, listed, is_window, trusted_start))
+    findings.append(follow_level(edit ledgers, key, subject, listed, has_been_live, trusted_start))
   }
 
   findings
 }
 
-// `is_window` is true of a live stream's manifests, which may drop their oldest segments.
-pub fn History.add(edit self, name: Str, manifest: Manifest, is_window: Bool) -> List<Finding> {
+// Returns what the next manifest changes.
+pub fn History.add(edit self, name: Str, manifest: Manifest) -> List<Finding> {
   // Every level is compared with its own ledger, which then remembers it.
   claim if manifest.has_unique_ids() {
     every period in manifest.periods {
@@ -183,7 +184,7 @@ pub fn History.add(edit self, name: Str, manifest: Manifest, is_window: Bool) ->
   var findings = List<Finding>()
   if @follow_time_zero(name, manifest) is some(found) { findings.push(found) }
   if @previous is some((previous_name, previous)) {
-    findings.append(refresh.compare(previous_name, previous, manifest, @offers, is_window))
+    findings.append(refresh.compare(previous_name, previous, manifest, @offers))
     findings.append(@early_insertions(previous, manifest, findings))
   }
 
@@ -201,12 +202,14 @@ pub fn History.add(edit self, name: Str, manifest: Manifest, is_window: Bool) ->
     }
 
     if @follow_start(name, period) is some(found) { findings.push(found) }
-    findings.append(follow_levels(edit @ledgers, period, name, @count, is_window, trusted_start))
+    findings.append(
+      follow_levels(edit @ledgers, period, name, @count, manifest.has_been_live, trusted_start)
+    )
   }
 
   @count += 1
   @offers.remember(name, manifest)
-  @witnesses.add(name, manifest, is_window)
+  @witnesses.add(name, manifest)
   @previous = (name, manifest)
   findings
 }

@@ -59,7 +59,7 @@ test "by number, each segment is reported just as the model says" (captures: Lis
   var history = History(), promised = Map<Int, Slot>(), previous = List<Slot>()
   for capture in captures {
     slots = capture.slots()
-    findings = history.add("m", mpd.read(document(slots, 1 + capture.rate, by_number)), true)
+    findings = history.add("m", mpd.read(document(slots, 1 + capture.rate, by_number)))
 
     for slot in slots {
       before = promised.get(slot.number) else slot
@@ -86,8 +86,8 @@ test "by time, a segment is reported unless it's kept or has left the front" (
 ) {
   (before, after) = (first.slots(), second.slots())
   var history = History()
-  _ = history.add("m1", mpd.read(document(before, 1, by_time)), true)
-  findings = history.add("m2", mpd.read(document(after, 1, by_time)), true)
+  _ = history.add("m1", mpd.read(document(before, 1, by_time)))
+  findings = history.add("m2", mpd.read(document(after, 1, by_time)))
 
   for slot in before {
     is_kept = after.any(each => each.start == slot.start and each.length == slot.length)
@@ -113,8 +113,8 @@ test "by time, a change is reported in every lap of a timeline that steps back" 
   before = lap_slots(laps[..=counts.0 % 3].map(lap => lap.0))
   after = lap_slots(laps[..=max(counts.0 % 3, counts.1 % 3)].map(lap => lap.1))
   var history = History()
-  _ = history.add("m1", mpd.read(document(before, 1, by_time)), true)
-  findings = history.add("m2", mpd.read(document(after, 1, by_time)), true)
+  _ = history.add("m1", mpd.read(document(before, 1, by_time)))
+  findings = history.add("m2", mpd.read(document(after, 1, by_time)))
 
   for slot in before {
     is_changed = after.any(each => {
@@ -151,8 +151,8 @@ test "after a restart, what's gone is missing unless it came before the window's
   }
 
   var history = History()
-  _ = history.add("m1", mpd.read(document(before, 1, by_number)), true)
-  findings = history.add("m2", mpd.read(document(after, 2, by_number)), true)
+  _ = history.add("m1", mpd.read(document(before, 1, by_number)))
+  findings = history.add("m2", mpd.read(document(after, 2, by_number)))
   for index, slot in before {
     expect names(findings, ["missing"], slot.number) == (index >= front and not after.has(slot))
   }
@@ -271,8 +271,8 @@ fn size_of(found: Finding, before: [Known], after: [Known]) -> Int? {
 fn check_sizes(first: Take, second: Take, is_by_time: Bool) -> Int {
   (before, after) = (first.segments(0, is_by_time), second.segments(0, is_by_time))
   var history = History(), sized = 0
-  _ = history.add("m1", mpd.read(live(period(first.xml(0, is_by_time)))), true)
-  for found in history.add("m2", mpd.read(live(period(second.xml(0, is_by_time)))), true) {
+  _ = history.add("m1", mpd.read(live(period(first.xml(0, is_by_time)))))
+  for found in history.add("m2", mpd.read(live(period(second.xml(0, is_by_time))))) {
     if found.kind is :gap | :overlap { continue }
     if found.kind is :resized and size_of(found, before, after) is some(sixths) {
       expect found.size is some(size) and size.equals(Fraction(sixths, 6))

@@ -70,9 +70,9 @@ test "a Period before the previous manifest's is inserted just when one should h
   drawn: List<Capture>,
 ) {
   captures = drawn.filter(capture => not capture.periods().is_empty())
-  var audit = Audit()
+  var reader = mpd.Reader(), audit = Audit()
   for index, capture in captures {
-    lines = audit.add("m{index}", mpd.read(capture.xml())).map(found => "{found}")
+    lines = audit.add("m{index}", reader.read_next(capture.xml())).map(found => "{found}")
     previous = captures.get(index - 1) else continue
     for (id, start) in capture.periods().filter(each => each.1 < previous.periods()[0].1) {
       is_new = not captures[..index].any(each => each.periods().has((id, start)))

@@ -210,7 +210,7 @@ fn Ledger.jump(
   subject: Str,
   front: Span<Promise>,
   previous: Window,
-  is_window: Bool,
+  has_been_live: Bool,
   trusted_start: Fraction?,
 ) -> Finding? {
   claim if result is some(found) { found.kind is not :missing }
@@ -222,13 +222,13 @@ fn Ledger.jump(
       return gaps.discontinuity(subject, ended, resumed)
     }
 
-    if last.to == previous.to or not is_window {
+    if last.to == previous.to or not has_been_live {
       return gaps.unseen(subject, ended, resumed, trusted_start)
     }
   }
 
   // The keys may have started again, so only times can say where a live level left off.
-  if is_window {
+  if has_been_live {
     gaps.unseen(subject, previous.reached, resumed, trusted_start)
   } else {
     none
@@ -287,7 +287,7 @@ fn review(
   before: Span<Promise>,
   listed: Listing,
   previous: Size?,
-  is_window: Bool,
+  has_been_live: Bool,
   restart_time: Fraction?,
   superseded: Key,
   edit stretches: List<Stretch>,
@@ -313,7 +313,10 @@ fn review(
     if is_always_flagged(old stretches, key) { is_always_flagged(stretches, key) }
   }
 
-  claim if is_window and spares(old stretches, listed[0].from) { spares(stretches, listed[0].from) }
+  claim if has_been_live and spares(old stretches, listed[0].from) {
+    spares(stretches, listed[0].from)
+  }
+
   claim every key: Key {
     if restart_time is some(time)
         and is_called_missing(stretches, key)
@@ -361,7 +364,7 @@ fn review(
       from
     }
 
-    if first < to and promises.is_missing(before, first, listed, is_window) {
+    if first < to and promises.is_missing(before, first, listed, has_been_live) {
       detail = "starting at {promises.timing(before, first).start} in {source.name}, and now gone"
       add_stretch(edit stretches, Stretch(before, first, to, :missing, detail))
     }
@@ -384,26 +387,26 @@ pub spec fn carries_over(
 }
 
 // Replaces the promises that `listed` reaches, and returns those that it breaks.
-fn Ledger.replace(edit self, take listed: Listing, is_window: Bool) -> List<Stretch> {
+fn Ledger.replace(edit self, take listed: Listing, has_been_live: Bool) -> List<Stretch> {
   require listed.size > 0
   proved require spans.is_ordered(listed)
   claim carries_over(@promised, old @promised, old listed)
   claim every before in old @promised { flags_moves(result, before, old listed) }
-  claim if is_window { spares(result, (old listed)[0].from) }
-  claim if is_window and not (old self).keeps_keys((old listed)[0]) {
+  claim if has_been_live { spares(result, (old listed)[0].from) }
+  claim if has_been_live and not (old self).keeps_keys((old listed)[0]) {
     every key: Key {
       if is_called_missing(result, key) { (old self).is_due_since(key, (old listed)[0]) }
     }
   }
 
   // A live window may drop anything that's before it, so there's no need to look at that.
-  untouched = if is_window {
+  untouched = if has_been_live {
     @promised.partition_point(span => span.to <= listed[0].from)
   } else {
     0
   }
 
-  restart_time = if is_window { @restart_time(listed[0]) } else { none }
+  restart_time = if has_been_live { @restart_time(listed[0]) } else { none }
   superseded = @previous?.superseded_from(listed[0].label.edition) else 0
   var stretches = List<Stretch>(), remembered = Listing()
   reached = @promised.split_off(untouched)
@@ -423,7 +426,15 @@ fn Ledger.replace(edit self, take listed: Listing, is_window: Bool) -> List<Stre
     }
 
     remembered.append(
-      review(before, listed, @previous?.index, is_window, restart_time, superseded, edit stretches)
+      review(
+        before,
+        listed,
+        @previous?.index,
+        has_been_live,
+        restart_time,
+        superseded,
+        edit stretches,
+      )
     )
   }
 
@@ -465,7 +476,7 @@ pub fn Ledger.add(
   edit self,
   subject: Str,
   take listed: Listing,
-  is_window: Bool,
+  has_been_live: Bool,
   trusted_start: Fraction?,
 ) -> List<Finding> {
   proved require spans.is_ordered(listed)
@@ -479,7 +490,7 @@ pub fn Ledger.add(
   // In a live window, any range of missing segments begins at or after the window's front. If the
   // keys may have started again, none of its segments is from before the front's time either.
   claim every found in result {
-    if is_window and found.kind is :missing {
+    if has_been_live and found.kind is :missing {
       (old listed).first() is some(front) and any stretch: Stretch {
         found == stretch.finding(subject, @is_by_time)
           and front.from <= stretch.first
@@ -495,7 +506,7 @@ pub fn Ledger.add(
   var findings = List<Finding>(), stretches = List<Stretch>()
   if @previous is some(previous) {
     if @renumbering(subject, listed, previous) is some(found) { findings.push(found) }
-    if @jump(subject, listed[0], previous, is_window, trusted_start) is some(found) {
+    if @jump(subject, listed[0], previous, has_been_live, trusted_start) is some(found) {
       findings.push(found)
     }
 
@@ -515,7 +526,7 @@ pub fn Ledger.add(
     reached,
   }
 
-  stretches.append(@replace(listed, is_window))
+  stretches.append(@replace(listed, has_been_live))
   @previous = window
   findings + stretches.map(each => each.finding(subject, @is_by_time))
 }

@@ -1,13 +1,14 @@
 import ./history { History }
 import ./mpd
-import ./samples { by_number, by_time, level, live, period, steady_level }
+import ./samples { by_number, by_time, level, live, on_demand, period, steady_level }
 
 // Follows a level through manifests m1, m2 and so on.
-fn follow(levels: [Text], is_window: Bool = true) -> List<Text> {
+fn follow(levels: [Text], is_live: Bool = true) -> List<Text> {
   var history = History(), lines = List<Text>()
   for index, each in levels {
     name = "m{index + 1}"
-    for found in history.add(name, mpd.read(live(period(each))), is_window) {
+    document = if is_live { live(period(each)) } else { on_demand(period(each)) }
+    for found in history.add(name, mpd.read(document)) {
       lines.push("{name} {found.kind.name} {found.detail}")
     }
   }
@@ -95,7 +96,7 @@ test "segments that leave the front of a live window aren't missing" {
 }
 
 test "on demand, they are" {
-  expect follow([numbered(1, "d=2, d=3 r=1"), numbered(3, "t=5 d=3")], is_window: false)
+  expect follow([numbered(1, "d=2, d=3 r=1"), numbered(3, "t=5 d=3")], is_live: false)
     == ["m2 missing segments 1 to 2: starting at 0s in m1, and now gone"]
 }
 

@@ -5,7 +5,8 @@ import ./fraction { Fraction }
 import ./timeline { MediaClock, Position, Run, Segment }
 
 pub data Manifest {
-  is_live: Bool,
+  is_live: Bool,              // whether it's dynamic
+  has_been_live: Bool,        // whether it or an earlier one is, so that it may drop old segments
   available_from: Fraction?,  // the date of time 0
   published: Fraction?,       // a date
   window_depth: Fraction?,

@@ -9,10 +9,32 @@ import ./xml { Element, Xml }
 // MPD, Period, AdaptationSet, Representation, SegmentTemplate, SegmentTimeline and S.
 const element_depth = 7
 
-// `names` has those that the stream's earlier manifests gave their levels, and `was_live` is true
-// if any of them was dynamic.
-pub fn read(document: [u8], names: LevelNames = LevelNames(), was_live: Bool = false) -> Manifest {
+// Reads one stream's manifests in order, since how each is read depends on those before it.
+pub type Reader { names: LevelNames = LevelNames(), pub readonly has_been_live: Bool = false }
+
+pub fn Reader.new() -> Reader { Reader {} }
+
+pub fn Reader.read_next(edit self, document: [u8]) -> Manifest {
+  // A stream has been live from its first dynamic manifest on.
+  claim if succeeds {
+    @has_been_live == (old @has_been_live or result.is_live)
+      and result.has_been_live == @has_been_live
+  } else {
+    @has_been_live == old @has_been_live
+  }
+
+  manifest = read(document, self)
+  @names.remember(manifest)
+  @has_been_live = manifest.has_been_live
+  manifest
+}
+
+// Reads the manifest that follows those that `earlier` has read, or else the first of a stream.
+pub fn read(document: [u8], earlier: Reader = Reader()) -> Manifest {
   claim if succeeds { result.has_unique_ids() }
+  claim if succeeds {
+    result.has_been_live == (earlier.has_been_live or result.is_live)
+  }
 
   root = Xml.parse(document, element_depth) catch e {
     fail Invalid { line: e.line, message: "bad XML: {e.message}" }
@@ -28,15 +50,17 @@ pub fn read(document: [u8], names: LevelNames = LevelNames(), was_live: Bool = f
     else => fail Invalid { line: root.line, message: "MPD@type isn't static or dynamic" }
   }
 
+  has_been_live = earlier.has_been_live or is_live
   end = attributes.duration(root, "mediaPresentationDuration")
   Manifest {
     is_live,
+    has_been_live,
     available_from: attributes.date(root, "availabilityStartTime"),
     published: attributes.date(root, "publishTime"),
     window_depth: attributes.duration(root, "timeShiftBufferDepth"),
     suggested_delay: attributes.duration(root, "suggestedPresentationDelay"),
     end,
-    periods: read_periods(root, is_live, was_live, end, names),
+    periods: read_periods(root, is_live, has_been_live, end, earlier.names),
   }
 }
 
@@ -101,7 +125,7 @@ fn earliest_starts(placed: [Placed]) -> List<Fraction> {
 fn read_periods(
   root: Element,
   is_live: Bool,
-  was_live: Bool,
+  has_been_live: Bool,
   presentation_end: Fraction?,
   names: LevelNames,
 ) -> List<Period> {
@@ -124,12 +148,7 @@ fn read_periods(
       each.stated_end else cutoff
     }
 
-    schedule = mpd_levels.Schedule {
-      start: each.start,
-      end: copy end,
-      is_window: is_live or was_live,
-    }
-
+    schedule = mpd_levels.Schedule { start: each.start, end: copy end, has_been_live }
     levels = mpd_levels.read(root, each.element, each.id, schedule, names)
     periods.push(Period {
       id: each.id,

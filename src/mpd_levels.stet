@@ -8,7 +8,7 @@ import ./timeline { Bounds, Entry, MediaClock, Run }
 import ./xml { Element }
 
 // When a Period plays, and whether its stream has been live.
-pub data Schedule { start: Fraction, end: Fraction?, is_window: Bool }
+pub data Schedule { start: Fraction, end: Fraction?, has_been_live: Bool }
 
 // Elements that inherit from each other, with the innermost first.
 data Scope { elements: List<read Element> } where elements.size > 0
@@ -118,12 +118,12 @@ fn read_templated(
   segments: Scope,
   take media: Template,
   bounds: Bounds,
-  is_window: Bool,
+  has_been_live: Bool,
 ) -> (Addresses, List<Run>) {
   if read_entries(segments) is some(entries) { return (:template(media), expand(entries, bounds)) }
 
   // A live level may leave out its timeline while it has no segments, even as the stream ends.
-  if is_window and media.is_series() { return (:template(media), []) }
+  if has_been_live and media.is_series() { return (:template(media), []) }
   (:whole_file(Resource { address: media.fill(bounds.first_number, segments.offset()) }), [])
 }
 
@@ -252,7 +252,7 @@ fn read_level(scope: Scope, set: Size, set_label: Str, base: Str, schedule: Sche
   } else {
     media =
       read_template(segments, "media", id, bandwidth) else fail attributes.missing(scheme, "media")
-    read_templated(segments, media, bounds, schedule.is_window)
+    read_templated(segments, media, bounds, schedule.has_been_live)
   }
 
   Level { ..level, addresses, runs }

@@ -291,7 +291,7 @@ fn check_outages(drawn: [Capture]) {
   for index, capture in captures {
     manifest = mpd.read(live(capture.periods(), capture.declared.xml()))
     lines = audit.add("m", manifest).map(found => "{found}")
-    own_gaps = gaps.find(manifest, true).map(found => "{found}")
+    own_gaps = gaps.find(manifest).map(found => "{found}")
     printed.extend(own_gaps)
     between = lines.filter(line => (line.cut(':').0 is "gap" | "note") and not own_gaps.has(line))
     in_levels = between.filter(line => line.contains("video"))

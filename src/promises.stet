@@ -329,19 +329,21 @@ pub fn is_missing(
   before: Span<Promise>,
   key: Key,
   listed: [Span<Promise>],
-  is_window: Bool,
+  has_been_live: Bool,
 ) -> Bool {
   require listed.size > 0
 
   // Nothing that has left the front of a live window is missing.
-  claim if is_window and key < listed[0].from { not result }
+  claim if has_been_live and key < listed[0].from { not result }
 
   // Any other segment that was listed is.
-  claim if before.label.run.extent is :listed and not result { is_window and key < listed[0].from }
+  claim if before.label.run.extent is :listed and not result {
+    has_been_live and key < listed[0].from
+  }
 
   is_forecast = before.label.run.extent is not :listed
   if is_forecast and key >= listed[0].label.edition.end { return false }
-  not (is_window and key < listed[0].from)
+  not (has_been_live and key < listed[0].from)
 }
 
 // Returns the timing of the segment whose key is closest to `key`, in or just after the span at

@@ -11,7 +11,6 @@ data Refresh {
   before: read Manifest,
   after: read Manifest,
   offers: read Offers,
-  is_window: Bool,
   findings: List<Finding> = [],
 }
 
@@ -57,10 +56,10 @@ fn Refresh.has_aged_out(self, period: Period, window_front: Fraction?) -> Bool {
     window_front is some(start) and is_behind(period, start)
   }
 
-  claim if @is_window and has_left_front(period, @after) { result }
-  claim if not @is_window { not result }
+  claim if @after.has_been_live and has_left_front(period, @after) { result }
+  claim if not @after.has_been_live { not result }
 
-  if not @is_window { return false }
+  if not @after.has_been_live { return false }
   if @after.has_expired(period) { return true }
 
   front = window_front else return false
@@ -79,7 +78,7 @@ spec fn adds_nothing_missing(earlier: [Finding], findings: [Finding]) -> Bool {
 // segments may have aged out, so they aren't called missing.
 fn Refresh.withdraw(edit self, index: Size, level: Level, is_offered: Bool) {
   require index < @after.periods.size
-  claim if @is_window { adds_nothing_missing(old @findings, @findings) }
+  claim if @after.has_been_live { adds_nothing_missing(old @findings, @findings) }
 
   // A level or a Period that's emptied at the front of a live window isn't reported at all, once a
   // later Period has media, and the live edge isn't known to be short of it.
@@ -93,14 +92,14 @@ fn Refresh.withdraw(edit self, index: Size, level: Level, is_offered: Bool) {
     not each.has_media_in_any_level() or (old @after).has_expired(each)
   }
 
-  claim if @is_window
+  claim if @after.has_been_live
       and is_at_front
       and (is_offered or not periods[index].has_media_in_any_level()) {
     @findings == old @findings
   }
 
   period = @after.periods[index]
-  if @is_window {
+  if @after.has_been_live {
     if @after.window_has_passed_level(period, level) { return }
 
     is_past = @after.has_moved_on(period, @after.periods[index + 1..])
@@ -111,7 +110,7 @@ fn Refresh.withdraw(edit self, index: Size, level: Level, is_offered: Bool) {
 
   state = if is_offered { "has no segments" } else { "isn't offered" }
   @report(
-    if @is_window { :changed } else { :missing },
+    if @after.has_been_live { :changed } else { :missing },
     period.title_of(level),
     "{state}, unlike in {@name}",
   )
@@ -133,7 +132,7 @@ fn Refresh.compare_ends(edit self, before: Period, end: Fraction) {
 }
 
 fn Refresh.compare_period(edit self, before: Period, index: Size) {
-  claim if @is_window { adds_nothing_missing(old @findings, @findings) }
+  claim if @after.has_been_live { adds_nothing_missing(old @findings, @findings) }
 
   after = @after.periods[index]
   if after.end is some(end) { @compare_ends(before, end) }
@@ -212,23 +211,17 @@ fn Refresh.compare_arrivals(edit self) {
   }
 }
 
-pub fn compare(
-  name: Str,
-  before: Manifest,
-  after: Manifest,
-  offers: Offers,
-  is_window: Bool,
-) -> List<Finding> {
+pub fn compare(name: Str, before: Manifest, after: Manifest, offers: Offers) -> List<Finding> {
   // In a live window, no level is called missing, and no Period that has left the front.
   claim every found in result {
-    if is_window and found.kind is :missing {
+    if after.has_been_live and found.kind is :missing {
       any period in before.periods {
         found.subject == period.title() and not has_left_front(period, after)
       }
     }
   }
 
-  var refresh = Refresh { name, before, after, offers, is_window }
+  var refresh = Refresh { name, before, after, offers }
   if (before.published, after.published) is (some(was), some(now)) and now.is_before(was) {
     refresh.report(:changed, "presentation", "publishTime is {was.minus(now)} older than in {name}")
   }

@@ -4,10 +4,9 @@ import ./samples { by_number, by_time, level, live, on_demand, period, steady_le
 
 // What the last of these manifests changes.
 fn changes(documents: [Text]) -> List<Text> {
-  var history = History(), findings = List<Finding>()
+  var reader = mpd.Reader(), history = History(), findings = List<Finding>()
   for index, document in documents {
-    manifest = mpd.read(document)
-    findings = history.add("m{index + 1}", manifest, is_window: manifest.is_live)
+    findings = history.add("m{index + 1}", reader.read_next(document))
   }
 
   findings.map(found => "{found}")

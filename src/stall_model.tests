@@ -199,12 +199,13 @@ fn expected_line(captures: [Capture], kind: Str, delay: Int?) -> Text? {
 test "each manifest's report ends with the model's lines on stalls, and has no others" (seed: u64) {
   var rng = random.new(seed)
   delay: Int? = if rng.below(4) == 0 { rng.below(5) } else { none }
-  var audit = Audit(delay.map(length => Fraction(length))), captures = List<Capture>(), edge = 0
+  var reader = mpd.Reader(), audit = Audit(delay.map(length => Fraction(length)))
+  var captures = List<Capture>(), edge = 0
   for index in 0..16 {
     edge = max(edge + rng.below(5) - 1, 0)
     captures.push(draw_capture(edit rng, edge))
     expected = ["video", "audio"].filter_map(kind => expected_line(captures, kind, delay))
-    lines = audit.add("{index}", mpd.read(captures[index].xml())).map(found => "{found}")
+    lines = audit.add("{index}", reader.read_next(captures[index].xml())).map(found => "{found}")
     expect lines.filter(line => line.contains("stall")) == expected
     expect lines.last_items(expected.size) == expected
   }

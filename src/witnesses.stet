@@ -22,11 +22,11 @@ pub fn Witnesses.latest(self, start: Fraction) -> Str? {
   if start.is_before(found.from) { none } else { found.name }
 }
 
-// `is_window` is false if the stream has never been live, so that nothing has left the manifest.
-pub fn Witnesses.add(edit self, name: Str, manifest: Manifest, is_window: Bool) {
+// If the stream has never been live, nothing has left the manifest, so it reaches back to 0.
+pub fn Witnesses.add(edit self, name: Str, manifest: Manifest) {
   starts = manifest.period_starts()
   (some(first), some(to)) = (fraction.earliest(starts), fraction.latest(starts)) else return
-  from = if is_window {
+  from = if manifest.has_been_live {
     first.earlier(manifest.declared_window_start() else first)
   } else {
     Fraction(0)
