@@ -1,13 +1,13 @@
 // Compares each manifest with those before it.
 import ./finding { Finding }
 import ./fraction { Fraction }
+import ./insertions { Insertions }
 import ./ledger { Ledger }
 import ./manifest { Level, Manifest, Period }
 import ./offers { Offers }
 import ./promises { Listing, Promise }
-import ./spans { Span }
 import ./refresh
-import ./witnesses { Witnesses }
+import ./spans { Span }
 
 // Numbers and ticks can't be compared, so a level that switches between them has two ledgers.
 data LedgerKey { period: Text, level: Text, is_by_time: Bool }
@@ -26,7 +26,7 @@ pub type History {
   previous: (Text, Manifest)? = none,
   available_from: Stated? = none,
   period_starts: Map<Text, Stated> = Map(),
-  witnesses: Witnesses = Witnesses(),
+  insertions: Insertions = Insertions(),
   offers: Offers = Offers(),
   ledgers: Ledgers = Map(),
 }
@@ -57,23 +57,6 @@ fn History.follow_start(edit self, name: Str, period: Period) -> Finding? {
 
   detail = "starting at {period.start}, but at {stated.time} in {stated.name}"
   Finding { kind: :moved, subject: period.title(), detail }
-}
-
-// Finds the new Periods that have been added to the past, before all of the previous manifest's.
-// Any that's between two of those in the list is already among the refresh's `changes`.
-fn History.early_insertions(
-  self,
-  previous: Manifest,
-  manifest: Manifest,
-  changes: [Finding],
-) -> List<Finding> {
-  front = fraction.earliest(previous.period_starts()) else return []
-  manifest.periods.filter_map(period => {
-    if @period_starts.has(period.id) or not period.start.is_before(front) { return none }
-    found = refresh.insertion(period, try @witnesses.latest(period.start))
-    is_known = changes.any(each => each.kind is :inserted and each.subject == found.subject)
-    if is_known { none } else { found }
-  })
 }
 
 // Whether the findings have each segment that has moved since the ledger `before`, and the ledger
@@ -185,8 +168,9 @@ pub fn History.add(edit self, name: Str, manifest: Manifest) -> List<Finding> {
   if @follow_time_zero(name, manifest) is some(found) { findings.push(found) }
   if @previous is some((previous_name, previous)) {
     findings.append(refresh.compare(previous_name, previous, manifest, @offers))
-    findings.append(@early_insertions(previous, manifest, findings))
   }
+
+  findings.append(@insertions.add(name, manifest))
 
   trusted_start = @trusted_window_start(manifest)
   for at, period in manifest.periods {
@@ -209,7 +193,6 @@ pub fn History.add(edit self, name: Str, manifest: Manifest) -> List<Finding> {
 
   @count += 1
   @offers.remember(name, manifest)
-  @witnesses.add(name, manifest)
   @previous = (name, manifest)
   findings
 }

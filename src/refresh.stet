@@ -1,5 +1,5 @@
 // Compares the Periods and levels of two successive manifests. ledger.stet compares the segments,
-// and offers.stet the rest of what a level has promised.
+// offers.stet the rest of what a level has promised, and insertions.stet finds inserted Periods.
 import ./finding { Finding, Kind }
 import ./fraction { Fraction }
 import ./manifest { Level, Manifest, Period }
@@ -156,12 +156,6 @@ fn Refresh.compare_period(edit self, before: Period, index: Size) {
   }
 }
 
-// Describes a Period that the manifest with this name should have listed.
-pub fn insertion(period: Period, name: Str) -> Finding {
-  detail = "starting at {period.start}, and not in {name}"
-  Finding { kind: :inserted, subject: period.title(), detail }
-}
-
 fn positions(periods: [Period]) -> Map<Text, Size> {
   var by_id = Map<Text, Size>()
   for index, period in periods { by_id[period.id] = index }
@@ -192,7 +186,7 @@ fn Refresh.compare_periods(edit self) {
   @compare_arrivals()
 }
 
-// A Period that the previous manifest didn't list may have come back, or been added to the past.
+// A Period that the previous manifest didn't list may have come back.
 fn Refresh.compare_arrivals(edit self) {
   claim adds_nothing_missing(old @findings, @findings)
 
@@ -201,13 +195,6 @@ fn Refresh.compare_arrivals(edit self) {
   for period in after {
     if old_positions.has(period.id) { continue }
     for level in period.levels { @findings.append(@offers.changes(period, level)) }
-  }
-
-  first = after.find_where(period => old_positions.has(period.id)) else return
-  last = after.find_last_where(period => old_positions.has(period.id)) else return
-  for period in after[first..last] {
-    if old_positions.has(period.id) { continue }
-    @findings.push(insertion(period, @name))
   }
 }
 
