@@ -4,6 +4,7 @@ import ./finding { Finding, Kind }
 import ./fraction { Fraction }
 import ./manifest { Level, Manifest, Period }
 import ./offers { Offers }
+import ./pairing { pair_up }
 
 // `name` is the earlier manifest's.
 data Refresh {
@@ -131,70 +132,66 @@ fn Refresh.compare_ends(edit self, before: Period, end: Fraction) {
   }
 }
 
-fn Refresh.compare_period(edit self, before: Period, index: Size) {
+// Checks each level of the Period at `index` once, along with those that it had `before`.
+fn Refresh.compare_levels(edit self, before: [Level], index: Size) {
   claim if @after.has_been_live { adds_nothing_missing(old @findings, @findings) }
 
-  after = @after.periods[index]
-  if after.end is some(end) { @compare_ends(before, end) }
-  for level in before.levels {
-    successor: read Level? = after.levels.first_where(each => each.id == level.id)
-    if successor is some(next) { @findings.append(@offers.changes(after, next)) }
-    if level.has_media() and not (successor is some(next) and next.has_media()) {
-      @withdraw(index, level, is_offered: successor is not none)
-    }
-  }
+  period = @after.periods[index]
+  for pair in pair_up(before.map(each => each.id[..]), period.levels.map(each => each.id[..])) {
+    if pair.after is some(now) {
+      level = period.levels[now]
 
-  for level in after.levels {
-    if before.levels.any(each => each.id == level.id) { continue }
+      // A Period that's new, or was announced empty, may be filled in.
+      if pair.before is none and not before.is_empty() {
+        @report(:changed, period.title_of(level), "is offered, unlike in {@name}")
+      }
 
-    // A Period that was announced empty may be filled in.
-    if not before.levels.is_empty() {
-      @report(:changed, after.title_of(level), "is offered, unlike in {@name}")
+      @findings.append(@offers.changes(period, level))
     }
 
-    @findings.append(@offers.changes(after, level))
+    has_media = pair.after is some(now) and period.levels[now].has_media()
+    if pair.before is some(was) and before[was].has_media() and not has_media {
+      @withdraw(index, before[was], is_offered: pair.after is not none)
+    }
   }
 }
 
-fn positions(periods: [Period]) -> Map<Text, Size> {
-  var by_id = Map<Text, Size>()
-  for index, period in periods { by_id[period.id] = index }
-  by_id
+// A Period has left the front of the window. `unexpired` are the new manifest's Periods, from the
+// first that hasn't expired.
+fn Refresh.check_departure(edit self, period: Period, unexpired: [Period]) {
+  claim adds_nothing_missing(old @findings, @findings)
+
+  is_in_window = period.levels.any(
+    level => level.has_media() and not @after.window_has_passed_level(period, level)
+  )
+  if is_in_window and not @after.has_moved_on(period, unexpired) {
+    detail = "isn't offered, unlike in {@name}, and no later Period has begun"
+    @report(:changed, period.title(), detail)
+  } else if @after.next_start_after(period.start) is some(end) {
+    @compare_ends(period, end)
+  }
 }
 
 fn Refresh.compare_periods(edit self) {
   before = @before.periods[..]
   after = @after.periods[..]
-  new_positions = positions(after)
   front = front_of(@after)
   unexpired = after[(after.find_where(period => not @after.has_expired(period)) else after.size)..]
-  for period in before {
-    if new_positions.get(period.id) is some(index) {
-      @compare_period(period, index)
-    } else if not @has_aged_out(period, front) {
-      @report(:missing, period.title(), "starting at {period.start} in {@name}, and now gone")
-    } else if period.levels.any(
-      level => level.has_media() and not @after.window_has_passed_level(period, level)
-    ) and not @after.has_moved_on(period, unexpired) {
-      detail = "isn't offered, unlike in {@name}, and no later Period has begun"
-      @report(:changed, period.title(), detail)
-    } else if @after.next_start_after(period.start) is some(end) {
-      @compare_ends(period, end)
+  for pair in pair_up(before.map(each => each.id[..]), after.map(each => each.id[..])) {
+    if pair.after is some(now) {
+      if pair.before is some(was) and after[now].end is some(end) {
+        @compare_ends(before[was], end)
+      }
+
+      @compare_levels(if pair.before is some(was) { before[was].levels[..] } else { [] }, now)
+    } else if pair.before is some(was) {
+      period = before[was]
+      if @has_aged_out(period, front) {
+        @check_departure(period, unexpired)
+      } else {
+        @report(:missing, period.title(), "starting at {period.start} in {@name}, and now gone")
+      }
     }
-  }
-
-  @compare_arrivals()
-}
-
-// A Period that the previous manifest didn't list may have come back.
-fn Refresh.compare_arrivals(edit self) {
-  claim adds_nothing_missing(old @findings, @findings)
-
-  after = @after.periods[..]
-  old_positions = positions(@before.periods)
-  for period in after {
-    if old_positions.has(period.id) { continue }
-    for level in period.levels { @findings.append(@offers.changes(period, level)) }
   }
 }
 
