@@ -1,4 +1,5 @@
-// Finds the gaps and overlaps within one manifest.
+// Finds the gaps and overlaps in what a manifest lists, and the remote parts that could hide more.
+// From earlier manifests, it knows which Periods have left from behind an expired one.
 import ./finding { Finding }
 import ./fraction { Fraction }
 import ./manifest { Level, Manifest, Period }
@@ -173,15 +174,20 @@ fn empty_ends(manifest: Manifest, index: Size, level: Level) -> List<(Fraction, 
   stretches.filter(((from, to)) => from.is_before(to))
 }
 
-// A live Period may be filled in later, or emptied as it leaves the window.
+fn remote_part(period: Period) -> Finding? {
+  if not period.is_remote { return none }
+  detail = "it links to a remote part, which isn't fetched"
+  Finding { kind: :unchecked, subject: period.title(), detail }
+}
+
+// A Period's levels may all be in its remote part. A live Period may also be filled in later, or
+// emptied as it leaves the window.
 fn absent_levels(manifest: Manifest, index: Size) -> Finding? {
   period = manifest.periods[index]
-  if period.is_remote {
-    detail = "it links to a remote part, which isn't fetched"
-    return Finding { kind: :unchecked, subject: period.title(), detail }
+  if period.is_remote or not period.levels.is_empty() or period.is_over_by(period.start) {
+    return none
   }
 
-  if not period.levels.is_empty() or period.is_over_by(period.start) { return none }
   if manifest.is_live {
     next = try manifest.periods[index + 1..].first_where(each => each.has_media_in_any_level())
     if is_ahead(manifest, next) { return none }
@@ -193,6 +199,12 @@ fn absent_levels(manifest: Manifest, index: Size) -> Finding? {
   }
 
   Finding { kind: :gap, subject: period.title(), detail: "it has no Representations" }
+}
+
+// A Period with no duration lasts until the next one, unless that starts even earlier.
+fn broken_join(period: Period, next: Period) -> Finding? {
+  ended = period.stated_end else period.start.later(next.start)
+  discontinuity("between periods {period.id} and {next.id}", ended, next.start)
 }
 
 // While a stream is live, another Period may yet fill the rest of the presentation.
@@ -234,37 +246,63 @@ fn inner_gaps(period: Period, level: Level) -> List<Finding> {
   seams(level.runs).filter_map(seam => seam.finding(period, level))
 }
 
-pub fn find(manifest: Manifest, successors: Successors = Successors()) -> List<Finding> {
+// Checks the levels of the Period at `index`, which needn't fill any time after the `cutoff`.
+fn level_gaps(manifest: Manifest, index: Size, cutoff: Fraction?) -> List<Finding> {
+  require index < manifest.periods.size
+  claim every level in manifest.periods[index].levels {
+    reports_seams(result, manifest.periods[index], level)
+  }
+
+  period = manifest.periods[index]
+  var findings = List<Finding>()
+  for level in period.levels {
+    findings.append(inner_gaps(period, level))
+    if level.addresses is :whole_file(_) { continue }
+    findings.append(empty_ends(manifest, index, level).filter_map(((from, to)) => {
+      due = if cutoff is some(moment) { to.earlier(moment) } else { to }
+      if from.is_before(due) { discontinuity(period.title_of(level), from, due) } else { none }
+    }))
+  }
+
+  findings
+}
+
+// Checks the time from the start of the Period at `index` to the start of the next.
+fn gaps_until_next(manifest: Manifest, index: Size, successors: Successors) -> List<Finding> {
+  require index < manifest.periods.size
+  claim every level in manifest.periods[index].levels {
+    reports_seams(result, manifest.periods[index], level)
+  }
+
+  // Periods that have left from behind an expired one took their time with them, so it needn't meet
+  // the next that's listed. With no duration it now seems to last until then, but its levels only
+  // ever had to reach the first that left.
+  if successors.vacated_from(manifest, index) is some(vacated) {
+    return level_gaps(manifest, index, cutoff: vacated)
+  }
+
+  var findings = level_gaps(manifest, index, cutoff: none)
+  if manifest.periods[index..] is [period, next, ..] and broken_join(period, next) is some(found) {
+    findings.push(found)
+  }
+
+  findings
+}
+
+pub fn find(manifest: Manifest, successors: Successors) -> List<Finding> {
   claim every period in manifest.periods {
     every level in period.levels { reports_seams(result, period, level) }
   }
 
   var findings = List<Finding>()
   for index, period in manifest.periods {
-    if manifest.periods.get(index - 1) is some(before)
-        and not (manifest.has_been_live
-          and successors.vacated_from(manifest, index - 1) is not none) {
-      // A Period with no duration lasts until the next one, unless that starts even earlier.
-      ended = before.stated_end else before.start.later(period.start)
-      subject = "between periods {before.id} and {period.id}"
-      if discontinuity(subject, ended, period.start) is some(found) { findings.push(found) }
+    invariant every each in manifest.periods[..index] {
+      every level in each.levels { reports_seams(findings, each, level) }
     }
 
+    if remote_part(period) is some(found) { findings.push(found) }
     if absent_levels(manifest, index) is some(found) { findings.push(found) }
-    vacated = if manifest.has_been_live { successors.vacated_from(manifest, index) } else { none }
-    for level in period.levels {
-      findings.append(inner_gaps(period, level))
-      if level.addresses is :whole_file(_) { continue }
-      for (from, to) in empty_ends(manifest, index, level) {
-        due = to.earlier(vacated else to)
-        if due.is_before(from) { continue }
-        if discontinuity(period.title_of(level), from, due) is some(found) { findings.push(found) }
-      }
-    }
-  }
-
-  prove every period in manifest.periods {
-    every level in period.levels { reports_seams(findings, period, level) }
+    findings.append(gaps_until_next(manifest, index, successors))
   }
 
   if unfilled_end(manifest) is some(found) { findings.push(found) }

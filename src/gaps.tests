@@ -4,7 +4,9 @@ import ./samples {
   steady_level, window_at,
 }
 
-fn gaps_in(document: Str) -> List<Text> { find(mpd.read(document)).map(finding => "{finding}") }
+fn gaps_in(document: Str) -> List<Text> {
+  find(mpd.read(document), Successors()).map(finding => "{finding}")
+}
 
 test "one tick of gap or overlap is reported, far from time 0" {
   entries = "t=18000000000000000 d=20000000, t=18000000020000001 d=9, t=18000000020000009 d=9"
@@ -217,7 +219,7 @@ test "the gaps and overlaps are just those that the model has" (
   var reader = mpd.Reader()
   if mode is :just_ended { _ = reader.read_next(document) }
   manifest = reader.read_next(if mode is :live { document } else { as_static(document) })
-  expect find(manifest).map(found => "{found}") == expected
+  expect find(manifest, Successors()).map(found => "{found}") == expected
 }
 
 // Two languages may use one Representation id, and either may come first in a Period.
@@ -235,7 +237,7 @@ test "a level's gaps don't depend on what the other levels hold" (
   }
 
   manifest = mpd.read(live(both))
-  found = find(manifest).filter(each => manifest.periods.any(period => {
+  found = find(manifest, Successors()).filter(each => manifest.periods.any(period => {
     period.levels.any(level => level.origin.set == "1" and period.title_of(level) == each.subject)
   }))
 

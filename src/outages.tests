@@ -6,6 +6,7 @@ import ./samples {
   adaptation_set, as_static, by_number, by_time, level, live, period, period_of_sets, steady_level,
   window_at,
 }
+import ./successors { Successors }
 
 test "a pause in the capture is noted, and isn't a problem" {
   var audit = Audit()
@@ -291,7 +292,7 @@ fn check_outages(drawn: [Capture]) {
   for index, capture in captures {
     manifest = mpd.read(live(capture.periods(), capture.declared.xml()))
     lines = audit.add("m", manifest).map(found => "{found}")
-    own_gaps = gaps.find(manifest).map(found => "{found}")
+    own_gaps = gaps.find(manifest, Successors()).map(found => "{found}")
     printed.extend(own_gaps)
     between = lines.filter(line => (line.cut(':').0 is "gap" | "note") and not own_gaps.has(line))
     in_levels = between.filter(line => line.contains("video"))

@@ -11,7 +11,8 @@ pub type Successors { earliest: Map<Text, Successor> = Map() }
 pub fn Successors.new() -> Successors { Successors {} }
 
 // If the Period at `index` has expired and its successor has left, returns where that one started.
-pub fn Successors.vacated_from(self, manifest: Manifest, index: Int) -> Fraction? {
+pub fn Successors.vacated_from(self, manifest: Manifest, index: Size) -> Fraction? {
+  if not manifest.has_been_live { return none }
   (period, next) = (try manifest.periods.get(index), try manifest.periods.get(index + 1))
   known = try @earliest.get(period.id)
   has_left = known.id != next.id and known.start.is_before(next.start)
