@@ -2,8 +2,8 @@
 // called. ledger.stet does that for each level that carries on.
 import ./fraction { Fraction }
 import ./level_media { Media, all_end_by, first_to_start, last_to_end, media_of }
-import ./manifest { Level, Manifest, Period }
-import ./starvation
+import ./manifest { Manifest, Period }
+import ./tracks { Track }
 
 // The stream left off in the Period `from`, and resumed in the Period `to`. `carried_on` has the
 // titles of that Period's levels that have media, and had some before.
@@ -86,10 +86,8 @@ fn Coverage.remember(edit self, take shown: List<Media>) {
   if @past.size > 1 { @past = [copy last_to_end(@past)] }
 }
 
-fn is_track(level: Level) -> Bool { starvation.Track.from_name(level.kind) is not none }
-
 fn has_track(period: Period) -> Bool {
-  period.levels.any(level => is_track(level) and not media_of(period, level).is_empty())
+  period.levels.any(level => Track.of(level) is not none and not media_of(period, level).is_empty())
 }
 
 // Divides a manifest's media where the stream may have resumed: at each Period that has expired,
@@ -98,7 +96,7 @@ fn Coverage.stages(self, manifest: Manifest) -> List<List<Media>> {
   var found = List<List<Media>>(), playing = List<Media>()
   for period in manifest.periods {
     media = period.levels.flat_map(level => {
-      if is_track(level) or not @has_had_track { media_of(period, level) } else { [] }
+      if Track.of(level) is not none or not @has_had_track { media_of(period, level) } else { [] }
     })
 
     if manifest.has_expired(period) { found.push(media) } else { playing.append(media) }
@@ -112,6 +110,8 @@ fn Coverage.stages(self, manifest: Manifest) -> List<List<Media>> {
 pub fn Coverage.add(edit self, manifest: Manifest) -> List<Outage> {
   claim every outage in result { outage.ended.precedes(outage.resumed) }
 
+  // Other media only stood in for video and audio. If it were kept, the first of those could seem
+  // to resume from it, and thumbnails that reach far ahead would hide an outage.
   if not @has_had_track and manifest.periods.any(period => has_track(period)) {
     self = Coverage { has_had_track: true }
   }

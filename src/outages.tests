@@ -217,8 +217,8 @@ test "a level's outages are reported, and no others, whatever its numbers do" (
 }
 
 // A level of 1s segments, whose tick 2 is at its Period's start. It may overhang either end.
-data Track { first: Second, count: Few }
-data Act { duration: Second?, tracks: [Track; 2] }
+data DrawnLevel { first: Second, count: Few }
+data Act { duration: Second?, tracks: [DrawnLevel; 2] }
 
 // Period n starts at 8n seconds.
 data Capture { acts: [Act?; 4], is_renamed: Bool, declared: Declared }
@@ -229,7 +229,7 @@ fn Capture.periods(self, kind: Str = "video", other_sets: Str = "") -> Text {
   for id, each in @acts {
     act = each else continue
     var levels = ""
-    for name, Track { first, count } in act.tracks {
+    for name, DrawnLevel { first, count } in act.tracks {
       entry = if count == 0 { "" } else { "t={first} d=1 r={count - 1}" }
       levels += level("{name}{@is_renamed}", entry, "{by_time} presentationTimeOffset='2'")
     }
@@ -252,7 +252,7 @@ fn Capture.end(self, id: Int) -> Int {
 }
 
 fn Capture.lists(self, id: Int, track: Int, second: Int) -> Bool {
-  Track { first, count } = (@acts[id] else return false).tracks[track]
+  DrawnLevel { first, count } = (@acts[id] else return false).tracks[track]
   first <= second - 8 * id + 2 < first + count
 }
 
@@ -397,7 +397,7 @@ test "once a stream has had video or audio, no other media hides an outage or ma
   extra: Extra,
 ) {
   var captures = copy drawn
-  track = Track { first: 2, count: 1 }
+  track = DrawnLevel { first: 2, count: 1 }
   captures[0].acts = [Act { duration: none, tracks: [track, track] }, none, none, none]
 
   kind = if is_audio { "audio" } else { "video" }
