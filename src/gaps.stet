@@ -70,28 +70,6 @@ pub fn discontinuity(subject: Str, ended: Fraction, resumed: Fraction) -> Findin
   }
 }
 
-// Describes time that no manifest shows. Segments may have come and gone between two captures, so
-// it's only a gap if the later one's window reaches back to it.
-pub fn unseen(
-  subject: Str,
-  ended: Fraction,
-  resumed: Fraction,
-  trusted_start: Fraction?,
-) -> Finding? {
-  claim (result is not none) == ended.precedes(resumed)
-  claim if result is some(found) {
-    found.kind
-      == if trusted_start is some(start) and not ended.precedes(start) { :gap } else { :note }
-  }
-
-  if not ended.is_before(resumed) { return none }
-  if trusted_start is some(start) and not ended.is_before(start) {
-    return discontinuity(subject, ended, resumed)
-  }
-
-  Finding { kind: :note, subject, detail: "no manifest shows {ended} to {resumed}" }
-}
-
 // A late first segment is only a gap if playback can arrive there from an earlier Period. Otherwise
 // it's just the front of the live window.
 fn is_window_front(manifest: Manifest, index: Size, level: Level, start: Fraction) -> Bool {

@@ -4,6 +4,7 @@ import ./fraction { Fraction }
 import ./gaps
 import ./promises { Edition, Fate, Listing, Promise, Restart }
 import ./spans { Key, Meeting, Span }
+import ./outages
 
 // The range of keys that a manifest listed, and that manifest's name and position. `reached` is
 // the latest time at which a segment ended, in that manifest or an earlier one.
@@ -223,13 +224,13 @@ fn Ledger.jump(
     }
 
     if last.to == previous.to or not has_been_live {
-      return gaps.unseen(subject, ended, resumed, trusted_start)
+      return outages.describe(subject, ended, resumed, trusted_start)
     }
   }
 
   // The keys may have started again, so only times can say where a live level left off.
   if has_been_live {
-    gaps.unseen(subject, previous.reached, resumed, trusted_start)
+    outages.describe(subject, previous.reached, resumed, trusted_start)
   } else {
     none
   }

@@ -1,6 +1,10 @@
 // Finds where a whole stream resumes later than it left off, whatever its Periods and levels are
-// called. ledger.stet does that for each level that carries on.
+// called, and decides which line that gets. ledger.stet finds the outages of each level that
+// carries on, and has them described here.
+import ./finding { Finding }
 import ./fraction { Fraction }
+import ./gap_tally { Tally, copies }
+import ./gaps
 import ./level_media { Media, all_end_by, first_to_start, last_to_end, media_of }
 import ./manifest { Manifest, Period }
 import ./tracks { Track }
@@ -128,4 +132,85 @@ pub fn Coverage.add(edit self, manifest: Manifest) -> List<Outage> {
 
   @remember(shown)
   outages
+}
+
+// Describes time that no manifest shows. Segments may have come and gone between two captures, so
+// it's only a gap if the later one's window reaches back to it.
+pub fn describe(
+  subject: Str,
+  ended: Fraction,
+  resumed: Fraction,
+  trusted_start: Fraction?,
+) -> Finding? {
+  claim (result is not none) == ended.precedes(resumed)
+  claim if result is some(found) {
+    found.kind
+      == if trusted_start is some(start) and not ended.precedes(start) { :gap } else { :note }
+  }
+
+  if not ended.is_before(resumed) { return none }
+  if trusted_start is some(start) and not ended.is_before(start) {
+    return gaps.discontinuity(subject, ended, resumed)
+  }
+
+  Finding { kind: :note, subject, detail: "no manifest shows {ended} to {resumed}" }
+}
+
+// Describes an outage, unless it has been reported as a gap or is among the levels' `changes`.
+fn describe_if_new(
+  outage: Outage,
+  trusted_start: Fraction?,
+  reported: Tally,
+  changes: [Finding],
+) -> Finding? {
+  proved require outage.ended.precedes(outage.resumed)
+  claim if result is some(found) {
+    found.kind is :gap | :note
+  } else {
+    (any each in changes { each.kind is :gap | :note })
+      or any known, _ in reported { copies(reported, known) > 0 }
+  }
+
+  Outage { ended, resumed, carried_on, .. } = outage
+  found = try describe(outage.subject(), ended, resumed, trusted_start)
+  gap = try gaps.discontinuity(outage.subject(), ended, resumed)
+  is_in_levels = changes.any(each => {
+    has_same_times = each.detail == found.detail or each.detail == gap.detail
+    (each.kind is :gap | :note) and (has_same_times or carried_on.has(each.subject))
+  })
+
+  is_known = reported.any((each, count) => count > 0 and each.detail == gap.detail)
+  if is_in_levels or is_known { none } else { found }
+}
+
+fn add_outages(
+  edit changes: List<Finding>,
+  outages: [Outage],
+  trusted_start: Fraction?,
+  reported: Tally,
+) {
+  proved require every outage in outages { outage.ended.precedes(outage.resumed) }
+  claim every each in old changes { changes.has(each) }
+  claim outages.is_empty()
+    or (any each in changes { each.kind is :gap | :note })
+    or any known, _ in reported { copies(reported, known) > 0 }
+
+  for outage in outages {
+    if describe_if_new(outage, trusted_start, reported, changes) is some(found) {
+      changes.push(found)
+    }
+  }
+}
+
+// Adds the next manifest's outages to its other `changes`, unless they've been reported.
+pub fn Coverage.report_outages(
+  edit self,
+  edit changes: List<Finding>,
+  manifest: Manifest,
+  trusted_start: Fraction?,
+  reported: Tally,
+) {
+  // A stream that's on demand has no outages, but its media counts if it goes live later.
+  outages = @add(manifest)
+  if manifest.has_been_live { add_outages(edit changes, outages, trusted_start, reported) }
 }

@@ -4,7 +4,7 @@ import ./fraction { Fraction }
 import ./manifest { Manifest }
 import ./player { Place, Player }
 import ./starvation { Shortfall, Supplies, Supply }
-import ./tracks
+import ./tracks { Track }
 
 // `since` names the manifest where it began.
 data Stall { subject: Text, since: Text, worst: Fraction }
@@ -42,7 +42,7 @@ fn Judged.notice(edit self, next: Manifest) {
 }
 
 // A frozen packager's manifests don't say how far the player got before it thawed.
-fn Judged.suspicion(self, track: tracks.Track, next_position: Fraction) -> Finding? {
+fn Judged.suspicion(self, track: Track, next_position: Fraction) -> Finding? {
   if not @was_repeated { return none }
   end = try @newest.earliest_end(track)
   if not end.is_before(next_position) { return none }
@@ -68,17 +68,17 @@ fn Stalls.ask_for_dates(edit self, manifest: Manifest) -> List<Finding> {
   [Finding { kind: :unchecked, subject: "presentation", detail }]
 }
 
-pub spec fn Stalls.is_open(self, track: tracks.Track) -> Bool { @open[Int(track)] is not none }
+pub spec fn Stalls.is_open(self, track: Track) -> Bool { @open[Int(track)] is not none }
 
 // How many of the findings begin a stall of this track.
-spec fn stall_count(findings: [Finding], track: tracks.Track) -> Int {
+spec fn stall_count(findings: [Finding], track: Track) -> Int {
   findings.count(found => found.kind is :stall and track.is_named_in(found.subject))
 }
 
 // Whether the track's stall is open just if it's starved, and is reported once if it wasn't open.
 spec fn is_reported(
   findings: [Finding],
-  track: tracks.Track,
+  track: Track,
   is_starved: Bool,
   before: Stalls,
   after: Stalls,
@@ -87,15 +87,9 @@ spec fn is_reported(
     and stall_count(findings, track) == if is_starved and not before.is_open(track) { 1 } else { 0 }
 }
 
-fn Stalls.judge(
-  edit self,
-  name: Str,
-  periods: [Supply],
-  place: Place,
-  track: tracks.Track,
-) -> Finding? {
+fn Stalls.judge(edit self, name: Str, periods: [Supply], place: Place, track: Track) -> Finding? {
   claim @is_open(track) == starvation.is_starved(periods, track, place.edge, place.position())
-  claim every other: tracks.Track {
+  claim every other: Track {
     other == track or @is_open(other) == (old self).is_open(other)
   }
 
@@ -119,7 +113,7 @@ pub fn Stalls.add(edit self, name: Str, manifest: Manifest) -> List<Finding> {
   // No stall is reported otherwise.
   claim every Player.add returned judged {
     every Supplies.add returned offered {
-      every each: tracks.Track {
+      every each: Track {
         if judged is some(at) {
           is_starved = starvation.is_starved(offered, each, at.edge, at.position())
           is_reported(result, each, is_starved, old self, self)
@@ -135,7 +129,7 @@ pub fn Stalls.add(edit self, name: Str, manifest: Manifest) -> List<Finding> {
   place = @player.add(manifest) else return @ask_for_dates(manifest)
 
   var findings = List<Finding>()
-  for track in tracks.Track.all {
+  for track in Track.all {
     if @judge(name, periods, place, track) is some(found) { findings.push(found) }
   }
 

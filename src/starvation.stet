@@ -2,35 +2,35 @@
 import ./fraction { Fraction }
 import ./level_media { Media, first_to_start, last_to_end, media_of }
 import ./manifest { Level, Manifest, Period }
-import ./tracks
+import ./tracks { Track }
 
 // How far a level's media reaches inside its Period.
 pub data Reach {
-  track: tracks.Track,
+  track: Track,
   id: Text,
   start: Fraction?,  // none if the level is empty
   end: Fraction?,    // none if it goes on forever
 }
 
-spec fn Reach.is_late(self, track: tracks.Track, position: Fraction) -> Bool {
+spec fn Reach.is_late(self, track: Track, position: Fraction) -> Bool {
   @track == track and @end is some(end) and end.precedes(position)
 }
 
-spec fn Reach.is_gone(self, track: tracks.Track, position: Fraction) -> Bool {
+spec fn Reach.is_gone(self, track: Track, position: Fraction) -> Bool {
   @track == track and @start is some(start) and position.precedes(start)
 }
 
 // What one Period offers a player.
 pub data Supply { title: Text, start: Fraction, has_had_media: Bool, levels: List<Reach> }
 
-pub fn Supply.subject(self, track: tracks.Track) -> Text {
-  claim every other: tracks.Track { other.is_named_in(result) == (other == track) }
+pub fn Supply.subject(self, track: Track) -> Text {
+  claim every other: Track { other.is_named_in(result) == (other == track) }
 
   "{@title}, {track.name}"
 }
 
 // When the first of a track's levels runs out, if any does.
-pub fn Supply.earliest_end(self, track: tracks.Track) -> Fraction? {
+pub fn Supply.earliest_end(self, track: Track) -> Fraction? {
   fraction.earliest(@levels.filter(level => level.track == track).filter_map(level => level.end))
 }
 
@@ -42,7 +42,7 @@ pub type Supplies {
 
 pub fn Supplies.new() -> Supplies { Supplies {} }
 
-fn Supplies.measure(edit self, period: Period, level: Level, track: tracks.Track) -> Reach {
+fn Supplies.measure(edit self, period: Period, level: Level, track: Track) -> Reach {
   // A level is never starved while it has media at the player's position.
   claim every each in media_of(period, level) {
     every position: Fraction {
@@ -79,7 +79,7 @@ fn Supplies.last_end(self, period: Period, level: Level) -> Fraction? {
 fn Supplies.add_period(edit self, period: Period) -> Supply {
   var levels = List<Reach>()
   for level in period.levels {
-    track = tracks.Track.of(level) else continue
+    track = Track.of(level) else continue
     levels.push(@measure(period, level, track))
   }
 
@@ -136,7 +136,7 @@ pub fn Shortfall.distance(self, position: Fraction) -> Fraction {
   }
 }
 
-fn Supply.late(self, track: tracks.Track, position: Fraction) -> Shortfall? {
+fn Supply.late(self, track: Track, position: Fraction) -> Shortfall? {
   claim (result is not none) == any level in @levels { level.is_late(track, position) }
   claim if result is some(found) {
     found.subject == @subject(track) and found.distance(position).top() > 0
@@ -150,7 +150,7 @@ fn Supply.late(self, track: tracks.Track, position: Fraction) -> Shortfall? {
   Shortfall { subject: @subject(track), cause: :late, time, levels: starved.map(each => each.id) }
 }
 
-fn Supply.gone(self, track: tracks.Track, position: Fraction) -> Shortfall? {
+fn Supply.gone(self, track: Track, position: Fraction) -> Shortfall? {
   claim (result is not none) == any level in @levels { level.is_gone(track, position) }
   claim if result is some(found) {
     found.subject == @subject(track) and found.distance(position).top() > 0
@@ -167,7 +167,7 @@ fn Supply.gone(self, track: tracks.Track, position: Fraction) -> Shortfall? {
 // Whether one of a track's levels is late in the newest Period, or gone from the first with media.
 pub spec fn is_starved(
   periods: [Supply],
-  track: tracks.Track,
+  track: Track,
   edge: Fraction,
   position: Fraction,
 ) -> Bool {
@@ -181,12 +181,7 @@ pub spec fn is_starved(
 }
 
 // Returns a track's late levels, or if there are none, those that have gone.
-pub fn find(
-  periods: [Supply],
-  track: tracks.Track,
-  edge: Fraction,
-  position: Fraction,
-) -> Shortfall? {
+pub fn find(periods: [Supply], track: Track, edge: Fraction, position: Fraction) -> Shortfall? {
   claim (result is not none) == is_starved(periods, track, edge, position)
   claim if result is some(found) {
     track.is_named_in(found.subject) and found.distance(position).top() > 0

@@ -1,13 +1,12 @@
 import ./mpd
 import ./samples { adaptation_set, by_number, level, live, period, period_of_sets, steady_level }
-import ./tracks
 
 // Describes the starved levels of the last manifest. Each is given by its Periods.
 fn starved(manifests: [Text], position: Int, edge: Int = 100) -> List<Text> {
   var supplies = Supplies(), periods = List<Supply>()
   for each in manifests { periods = supplies.add(mpd.read(live(each))) }
 
-  tracks.Track.all.filter_map(track => {
+  Track.all.filter_map(track => {
     found = try find(periods, track, Fraction(edge), Fraction(position))
     "{found.subject} {found.levels.join(" ")} {found.cause.verb} at {found.time}"
   })
