@@ -13,7 +13,7 @@ import ./gap_tally { Tally, copies, new_gaps, without_known_gaps }
 pub type Audit {
   pub readonly manifests: Size = 0,
   pub readonly problems: Size = 0,
-  reported_gaps: Tally = Map(),
+  reported_gaps: Tally = Tally(),
   successors: Successors = Successors(),
   alignment: Alignment = Alignment(),
   history: History = History(),

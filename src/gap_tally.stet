@@ -1,10 +1,34 @@
 // Counts the gaps and overlaps that have been reported, so that no later manifest repeats them.
-import ./finding
+import ./finding { Finding, Hole }
 
-// How many there are of each finding.
-pub type Tally = Map<finding.Finding, Size>
+// How many there are of each finding, and the holes that they're about.
+pub type Tally { counts: Map<Finding, Size> = Map(), holes: Set<Hole> = Set() }
+  claim every hole in @holes {
+    any known, count in @counts { count > 0 and known.hole == hole }
+  }
 
-pub fn copies(tally: Tally, finding: finding.Finding) -> Size { tally.get(finding) else 0 }
+pub fn Tally.new() -> Tally { Tally {} }
+
+pub fn copies(tally: Tally, finding: Finding) -> Size { tally.counts.get(finding) else 0 }
+
+// Whether a gap with these times has been reported, for any Period or level.
+pub fn Tally.has_hole(self, hole: Hole) -> Bool {
+  claim if result {
+    any known: Finding { copies(self, known) > 0 and known.hole == hole }
+  }
+
+  @holes.has(hole)
+}
+
+fn Tally.set(edit self, finding: Finding, count: Size) {
+  proved require count > 0
+  claim every each: Finding {
+    copies(self, each) == if each == finding { count } else { copies(old self, each) }
+  }
+
+  @counts[finding] = count
+  if finding.hole is some(hole) { @holes.add(hole) }
+}
 
 // A gap stays in every refresh until it leaves the window, so this keeps only the new ones. They're
 // counted, since a timeline that loops has several overlaps that read the same.
@@ -18,14 +42,14 @@ pub fn new_gaps(edit reported: Tally, found: [finding.Finding]) -> List<finding.
     copies(reported, gap) == max(copies(old reported, gap), found.count_of(gap))
   }
 
-  var seen = Tally(), fresh = List<finding.Finding>()
+  var seen = Map<Finding, Size>(), fresh = List<finding.Finding>()
   for done, finding in found {
-    invariant every gap: finding.Finding { copies(seen, gap) == found[..done].count_of(gap) }
+    invariant every gap: finding.Finding { (seen.get(gap) else 0) == found[..done].count_of(gap) }
 
-    count = copies(seen, finding) + 1
+    count = (seen.get(finding) else 0) + 1
     seen[finding] = count
     if count > copies(reported, finding) {
-      reported[finding] = count
+      reported.set(finding, count)
       fresh.push(finding)
     }
   }
@@ -50,7 +74,7 @@ pub fn without_known_gaps(edit reported: Tally, found: [finding.Finding]) -> Lis
   for finding in found {
     if finding.kind is :gap {
       if copies(reported, finding) > 0 { continue }
-      reported[finding] = 1
+      reported.set(finding, 1)
     }
 
     fresh.push(finding)

@@ -1,6 +1,6 @@
 // Finds the gaps and overlaps in what a manifest lists, and the remote parts that could hide more.
 // From earlier manifests, it knows which Periods have left from behind an expired one.
-import ./finding { Finding }
+import ./finding { Finding, Hole }
 import ./fraction { Fraction }
 import ./manifest { Level, Manifest, Period }
 import ./successors { Successors }
@@ -64,7 +64,13 @@ pub fn discontinuity(subject: Str, ended: Fraction, resumed: Fraction) -> Findin
   size = ended.distance_to(resumed).in_lowest_terms()
   extent = "{size}, from {ended} to {resumed}"
   if ended.is_before(resumed) {
-    Finding { kind: :gap, subject, detail: "nothing for {extent}", size }
+    Finding {
+      kind: :gap,
+      subject,
+      detail: "nothing for {extent}",
+      size,
+      hole: Hole(ended, resumed),
+    }
   } else {
     Finding { kind: :overlap, subject, detail: "goes back {extent}", size }
   }

@@ -1,7 +1,7 @@
 // Finds where a whole stream resumes later than it left off, whatever its Periods and levels are
 // called, and decides which line that gets. ledger.stet finds the outages of each level that
 // carries on, and has them described here.
-import ./finding { Finding }
+import ./finding { Finding, Hole }
 import ./fraction { Fraction }
 import ./gap_tally { Tally, copies }
 import ./gaps
@@ -153,7 +153,8 @@ pub fn describe(
     return gaps.discontinuity(subject, ended, resumed)
   }
 
-  Finding { kind: :note, subject, detail: "no manifest shows {ended} to {resumed}" }
+  detail = "no manifest shows {ended} to {resumed}"
+  Finding { kind: :note, subject, detail, hole: Hole(ended, resumed) }
 }
 
 // Describes an outage, unless it has been reported as a gap or is among the levels' `changes`.
@@ -168,19 +169,17 @@ fn describe_if_new(
     found.kind is :gap | :note
   } else {
     (any each in changes { each.kind is :gap | :note })
-      or any known, _ in reported { copies(reported, known) > 0 }
+      or any known: Finding { copies(reported, known) > 0 }
   }
 
   Outage { ended, resumed, carried_on, .. } = outage
   found = try describe(outage.subject(), ended, resumed, trusted_start)
-  gap = try gaps.discontinuity(outage.subject(), ended, resumed)
+  hole = Hole(ended, resumed)
   is_in_levels = changes.any(each => {
-    has_same_times = each.detail == found.detail or each.detail == gap.detail
-    (each.kind is :gap | :note) and (has_same_times or carried_on.has(each.subject))
+    (each.kind is :gap | :note) and (each.hole == hole or carried_on.has(each.subject))
   })
 
-  is_known = reported.any((each, count) => count > 0 and each.detail == gap.detail)
-  if is_in_levels or is_known { none } else { found }
+  if is_in_levels or reported.has_hole(hole) { none } else { found }
 }
 
 fn add_outages(
@@ -193,7 +192,7 @@ fn add_outages(
   claim every each in old changes { changes.has(each) }
   claim outages.is_empty()
     or (any each in changes { each.kind is :gap | :note })
-    or any known, _ in reported { copies(reported, known) > 0 }
+    or any known: Finding { copies(reported, known) > 0 }
 
   for outage in outages {
     if describe_if_new(outage, trusted_start, reported, changes) is some(found) {

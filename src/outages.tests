@@ -87,6 +87,14 @@ test "so is one within a level" {
   ]) == ["m2: gap: period p, video v: nothing for 6s, from 40s to 46s"]
 }
 
+test "an outage is known again by its times, whatever their clock rate" {
+  clock = "{by_time} timescale='{each(1, 48_000)}'"
+  p = period(level("v", "d=1 r=-1", clock), "id='p' duration='PT40S'")
+  q = period(level("v", "d=1", clock), "id='q' start='PT46S'")
+  expect report([live(p), live(period("", "id='p' duration='PT40S'") + q)])
+    == ["m2: gap: between periods p and q: nothing for 6s, from 40s to 46s"]
+}
+
 test "a stream has outages as it ends, but not if it was never live" {
   (first, second) = (one_period(40, "p", 0, "t=0 r=19"), one_period(48, "q", 46, "t=0"))
   expect report([first, as_static(second)]) == report([first, second])
