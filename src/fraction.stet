@@ -107,6 +107,12 @@ pub fn latest(times: [Fraction]) -> Fraction? {
 pub fn Fraction.in_lowest_terms(self) -> Fraction {
   claim result.has_value(@top(), @bottom())
 
+  // Each gap is reduced anew in every refresh that has it, and Ints are much quicker.
+  if (@numerator.to_int(), @denominator.to_int()) is (some(above), some(below)) and above >= 0 {
+    factor = above.gcd(below)
+    return Fraction(above / factor, below / factor)
+  }
+
   common = @numerator.magnitude.gcd(@denominator.magnitude).to_integer()
   (top, bottom) = (divide(@numerator, common), divide(@denominator, common))
   if not top.remainder.is_zero() or not bottom.remainder.is_zero() {
@@ -153,14 +159,13 @@ fn decimal_text(units: Integer, places: Size) -> Text {
 pub Fraction is Shown {
   fn text(self) -> Text {
     Fraction { numerator, denominator } = @in_lowest_terms()
-    ten = Integer.from_int(10)
 
     // A decimal that ends has no more places than its denominator has bits.
     places = denominator.magnitude.bit_length()
-    exact = divide(numerator.mul(ten.pow(places)), denominator)
+    exact = divide(numerator.mul(Integer.from_int(10).pow(places)), denominator)
     if exact.remainder.is_zero() { return "{decimal_text(exact.quotient, places)}s" }
 
-    micros = numerator.mul(ten.pow(6)).div_rounded(denominator, :half_even)
+    micros = numerator.mul_int(1_000_000).div_rounded(denominator, :half_even)
       else panic("the divisor is positive")
     "{numerator}/{denominator}s (~{decimal_text(micros, 6)})"
   }

@@ -21,6 +21,17 @@ test "lowest terms keep the value" (ticks: Int, rate: Rate) {
   expect Fraction(ticks, rate).in_lowest_terms().equals(Fraction(ticks, rate))
 }
 
+test "lowest terms are the same at any clock rate, whether or not the ticks fit an Int" (
+  ticks: Int,
+  rate: Rate,
+  factor: Rate,
+) {
+  lowest = Fraction(ticks, rate).in_lowest_terms()
+  for scale in [i128(factor), i128(Int.max_value())] {
+    expect Fraction(ticks * scale, rate * scale).in_lowest_terms() == lowest
+  }
+}
+
 test "what's printed reads back exactly" (ticks: u64, rate: Rate) {
   text = "{Fraction(ticks, rate)}"
   expect Fraction.parse(text.cut(' ').0) is some(read) and read.equals(Fraction(ticks, rate))

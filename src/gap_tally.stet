@@ -42,12 +42,12 @@ pub fn new_gaps(edit reported: Tally, found: [finding.Finding]) -> List<finding.
     copies(reported, gap) == max(copies(old reported, gap), found.count_of(gap))
   }
 
-  var seen = Map<Finding, Size>(), fresh = List<finding.Finding>()
+  var seen = Map<read Finding, Size>(), fresh = List<finding.Finding>()
   for done, finding in found {
     invariant every gap: finding.Finding { (seen.get(gap) else 0) == found[..done].count_of(gap) }
 
-    count = (seen.get(finding) else 0) + 1
-    seen[finding] = count
+    edit count = seen.get_or_insert(finding, 0)
+    count += 1
     if count > copies(reported, finding) {
       reported.set(finding, count)
       fresh.push(finding)
