@@ -82,6 +82,13 @@ These are the rules that neither SPEC.md nor README.md gives.
   stream has one line, unless a gap with the same times has been reported. An outage that only
   shares some time with a gap is reported in full.
 
+### Stalls
+- Every readable manifest counts as an earlier one, even if it's static or isn't judged. Its
+  `publishTime` has to be passed and can be a repeat, and its Periods and media are remembered.
+- A Period has media if any video or audio does, so both kinds are judged in the same Periods.
+- A level that's no longer listed isn't starved. An empty one is never gone, and ends where it did
+  in the last manifest that gave it media, or at its Period's end if that's now sooner.
+
 ### What a refresh may change
 - Two segments are the same one if they have the same Period, Representation and number. If the
   template has `$Time$` and no `$Number$`, the media time takes the number's place.
