@@ -2,13 +2,13 @@
 import ./alignment { Alignment }
 import ./finding { Finding }
 import ./fraction { Fraction }
+import ./gap_tally { Tally, copies, new_gaps, without_known_gaps }
 import ./gaps
 import ./history { History }
 import ./manifest { Manifest }
 import ./outages { Coverage }
 import ./stalls { Stalls }
 import ./successors { Successors }
-import ./gap_tally { Tally, copies, new_gaps, without_known_gaps }
 
 pub type Audit {
   pub readonly manifests: Size = 0,

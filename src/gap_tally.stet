@@ -32,19 +32,19 @@ fn Tally.set(edit self, finding: Finding, count: Size) {
 
 // A gap stays in every refresh until it leaves the window, so this keeps only the new ones. They're
 // counted, since a timeline that loops has several overlaps that read the same.
-pub fn new_gaps(edit reported: Tally, found: [finding.Finding]) -> List<finding.Finding> {
+pub fn new_gaps(edit reported: Tally, found: [Finding]) -> List<Finding> {
   // In all, each is reported as many times as any one manifest has had it.
-  claim every gap: finding.Finding {
+  claim every gap: Finding {
     copies(reported, gap) == copies(old reported, gap) + result.count_of(gap)
   }
 
-  claim every gap: finding.Finding {
+  claim every gap: Finding {
     copies(reported, gap) == max(copies(old reported, gap), found.count_of(gap))
   }
 
-  var seen = Map<read Finding, Size>(), fresh = List<finding.Finding>()
+  var seen = Map<read Finding, Size>(), fresh = List<Finding>()
   for done, finding in found {
-    invariant every gap: finding.Finding { (seen.get(gap) else 0) == found[..done].count_of(gap) }
+    invariant every gap: Finding { (seen.get(gap) else 0) == found[..done].count_of(gap) }
 
     edit count = seen.get_or_insert(finding, 0)
     count += 1
@@ -58,19 +58,19 @@ pub fn new_gaps(edit reported: Tally, found: [finding.Finding]) -> List<finding.
 }
 
 // A gap between two manifests may also be one that a single manifest has, before or after.
-pub fn without_known_gaps(edit reported: Tally, found: [finding.Finding]) -> List<finding.Finding> {
+pub fn without_known_gaps(edit reported: Tally, found: [Finding]) -> List<Finding> {
   claim every each in found {
     result.has(each) or (each.kind is :gap and copies(old reported, each) > 0)
   }
 
-  claim every gap: finding.Finding {
+  claim every gap: Finding {
     result.has(gap) or copies(reported, gap) == copies(old reported, gap)
   }
 
-  claim every gap: finding.Finding { copies(reported, gap) >= copies(old reported, gap) }
+  claim every gap: Finding { copies(reported, gap) >= copies(old reported, gap) }
   claim every each in found { each.kind is not :gap or copies(reported, each) > 0 }
 
-  var fresh = List<finding.Finding>()
+  var fresh = List<Finding>()
   for finding in found {
     if finding.kind is :gap {
       if copies(reported, finding) > 0 { continue }

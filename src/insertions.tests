@@ -58,8 +58,8 @@ fn Capture.xml(self) -> Text {
 fn witness(earlier: [Capture], start: Int) -> Int? {
   for index, capture in reverse earlier {
     first = capture.periods()[0].1
-    was_live = earlier[..=index].any(each => each.is_live)
-    reach = if was_live { min(first, capture.window_start else first) } else { 0 }
+    has_been_live = earlier[..=index].any(each => each.is_live)
+    reach = if has_been_live { min(first, capture.window_start else first) } else { 0 }
     if reach <= start and capture.periods().any(each => start < each.1) { return index }
   }
 

@@ -2,9 +2,9 @@
 import ./finding { Finding, Kind }
 import ./fraction { Fraction }
 import ./gaps
+import ./outages
 import ./promises { Edition, Fate, Listing, Promise, Restart }
 import ./spans { Key, Meeting, Span }
-import ./outages
 
 // The range of keys that a manifest listed, and that manifest's name and position. `reached` is
 // the latest time at which a segment ended, in that manifest or an earlier one.
